@@ -1,0 +1,63 @@
+// Straight lines in whole numbers, and mirroring in them.
+//
+// A true mirror image seldom has whole coordinates, and rounding it would leave a point slightly
+// out of place once it had been folded and unfolded. So the mirror here is made of shears, whose
+// roundings cancel exactly on the way back, at any angle.
+
+// A slope of 45 degrees. Slopes are fractions of this.
+const diagonal = 16_384
+
+pub data Point { x: Int, y: Int }
+
+// The line y = offset + x * slope, with x and y swapped if it's steep. `flap` is the side that a
+// fold lifts.
+pub type Crease { is_steep: Bool, slope: Int, offset: Int, flap: Side }
+
+type Side = before | beyond
+
+// The line through two points, or none if they're the same. With y running down, its flap is on
+// the right of someone who walks from one to the other.
+pub fn Crease.through(from: Point, to: Point) -> Crease? {
+  claim (result is none) == (from == to)
+
+  if from == to { return none }
+  is_steep = (to.y - from.y).abs() > (to.x - from.x).abs()
+  (start, end) = (from.swapped_if(is_steep), to.swapped_if(is_steep))
+  slope = (end.y - start.y) * diagonal / (end.x - start.x)
+  flap = if (end.x > start.x) != is_steep { Side.beyond } else { Side.before }
+  Crease { is_steep, slope, offset: start.y - start.x * slope / diagonal, flap }
+}
+
+fn Point.swapped_if(self, is_swapped: Bool) -> Point {
+  if is_swapped { Point { x: @y, y: @x } } else { self }
+}
+
+fn Crease.y_at(self, x: Int) -> Int { @offset + x * @slope / diagonal }
+
+// How far into the flap a point is, measured along one axis. It's negative on the other side.
+pub fn Crease.depth(self, point: Point) -> Int {
+  at = point.swapped_if(@is_steep)
+  if @flap is :beyond { at.y - @y_at(at.x) } else { @y_at(at.x) - at.y }
+}
+
+pub fn Crease.lifts(self, point: Point) -> Bool { @depth(point) > 0 }
+
+pub fn Crease.mirror(self, point: Point) -> Point {
+  claim @depth(result) == -@depth(point)
+
+  at = point.swapped_if(@is_steep)
+  rise = at.y - @y_at(at.x)
+  x = at.x + @slide(rise)
+  Point { x, y: @y_at(x) - rise }.swapped_if(@is_steep)
+}
+
+// How far along the line a point's image is from the point. Division rounds toward zero, so the
+// image slides back by exactly as much.
+fn Crease.slide(self, rise: Int) -> Int {
+  skew = 2 * @slope * diagonal / (diagonal + @slope * @slope / diagonal)
+  rise * skew / diagonal
+}
+
+pub proof fn mirroring_twice_changes_nothing(crease: Crease, point: Point) {
+  claim crease.mirror(crease.mirror(point)) == point
+}
