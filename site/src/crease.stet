@@ -36,6 +36,8 @@ fn Crease.y_at(self, x: Int) -> Int { @offset + x * @slope / diagonal }
 
 // How far into the flap a point is, measured along one axis. It's negative on the other side.
 pub fn Crease.depth(self, point: Point) -> Int {
+  claim result == @exact_depth(point.exact())
+
   at = point.swapped_if(@is_steep)
   if @flap is :beyond { at.y - @y_at(at.x) } else { @y_at(at.x) - at.y }
 }
@@ -43,7 +45,7 @@ pub fn Crease.depth(self, point: Point) -> Int {
 pub fn Crease.lifts(self, point: Point) -> Bool { @depth(point) > 0 }
 
 pub fn Crease.mirror(self, point: Point) -> Point {
-  claim @depth(result) == -@depth(point)
+  claim result.exact() == @exact_mirror(point.exact())
 
   at = point.swapped_if(@is_steep)
   rise = at.y - @y_at(at.x)
@@ -58,6 +60,33 @@ fn Crease.slide(self, rise: Int) -> Int {
   rise * skew / diagonal
 }
 
-pub proof fn mirroring_twice_changes_nothing(crease: Crease, point: Point) {
-  claim crease.mirror(crease.mirror(point)) == point
+// ## The same in numbers that can't overflow, for claims about every point at once
+
+pub spec data ExactPoint { x: Int, y: Int }
+
+pub spec fn Point.exact(self) -> ExactPoint { ExactPoint { x: @x, y: @y } }
+
+pub spec fn Crease.exact_depth(self, point: ExactPoint) -> Int {
+  opaque
+
+  (x, y) = if @is_steep { (point.y, point.x) } else { (point.x, point.y) }
+  rise = y - (@offset + x * @slope / diagonal)
+  if @flap is :beyond { rise } else { -rise }
+}
+
+pub spec fn Crease.exact_mirror(self, point: ExactPoint) -> ExactPoint {
+  opaque
+
+  (x, y) = if @is_steep { (point.y, point.x) } else { (point.x, point.y) }
+  rise = y - (@offset + x * @slope / diagonal)
+  skew = 2 * @slope * diagonal / (diagonal + @slope * @slope / diagonal)
+  new_x = x + rise * skew / diagonal
+  new_y = @offset + new_x * @slope / diagonal - rise
+  if @is_steep { ExactPoint { x: new_y, y: new_x } } else { ExactPoint { x: new_x, y: new_y } }
+}
+
+// An image is as far from the crease as its point, on the other side, and mirrors back exactly.
+pub proof fn mirror_is_reversible(crease: Crease, point: ExactPoint) {
+  claim crease.exact_depth(crease.exact_mirror(point)) == -crease.exact_depth(point)
+  claim crease.exact_mirror(crease.exact_mirror(point)) == point
 }
