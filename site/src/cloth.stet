@@ -1,0 +1,75 @@
+// A cloth: how it's folded and clamped, and the dye in it. The rest of the program can change one
+// only through these methods, so the rules here hold whatever it does.
+import ./bundle { Bundle, Fold, Way }
+import ./clamp { Clamp }
+import ./crease { Crease }
+import ./dye { Bath, Dye, total_in }
+import ./paths { Binding, Paths }
+import ./weave { Weave }
+
+// The paths take a while to find, so they're kept until the folds or the clamps change.
+pub type Cloth {
+  pub readonly binding: Binding,
+  pub readonly dye: Dye,
+  paths: Paths? = none,
+  sweeps_backward: Bool = false,
+}
+  claim @dye.cells.size == @binding.weave.cell_count()
+  claim if @paths is some(paths) { paths.suit(@binding) }
+
+pub fn Cloth.new(weave: Weave) -> Cloth {
+  Cloth {
+    binding: Binding { weave, bundle: Bundle.flat(), clamps: [] },
+    dye: Dye(weave.cell_count()),
+  }
+}
+
+// Takes the clamps off, and makes a fold if the bundle can take another.
+pub fn Cloth.fold(edit self, crease: Crease, way: Way) -> Bool {
+  claim identical(@dye, old @dye)
+
+  @set_clamps([])
+  @binding.bundle.fold(crease, way)
+}
+
+// Takes the clamps off, and opens the last fold.
+pub fn Cloth.unfold(edit self) -> Fold? {
+  claim identical(@dye, old @dye)
+
+  @set_clamps([])
+  @binding.bundle.unfold()
+}
+
+pub fn Cloth.set_clamps(edit self, take clamps: List<Clamp>) {
+  claim identical(@dye, old @dye) and @binding.clamps == clamps
+
+  @paths = none
+  @binding.clamps = clamps
+}
+
+// Lets a moment pass, with the cloth in a bath or in the air.
+pub fn Cloth.step(edit self, bath: Bath) {
+  claim identical(@binding, old @binding)
+
+  // Blue lasts.
+  claim every k in 0..@dye.cells.size { @dye.cells[k].blue >= (old @dye).cells[k].blue }
+
+  // No dye enters or leaves a clamped cell.
+  claim every k in 0..@dye.cells.size {
+    if @binding.is_clamped(k) { @dye.cells[k].total() == (old @dye).cells[k].total() }
+  }
+
+  // Out of the baths, a region keeps exactly its dye unless a free cell in it touches one outside.
+  claim every region: Set<Int> {
+    if bath is :air and @binding.seals(region) {
+      total_in(@dye.cells, region) == total_in((old @dye).cells, region)
+    }
+  }
+
+  if @paths is none { @paths = @binding.find_paths() }
+  paths = @paths else never
+  @dye.expose(paths.openings, bath)
+  @dye.seep(paths.links, @sweeps_backward)
+  @dye.take_up()
+  @sweeps_backward = not @sweeps_backward
+}

@@ -1,0 +1,167 @@
+// Where the dye is. It's counted in whole units, which only ever move from one place to another.
+import ./crease { Crease }
+import ./paths { Link, Opening }
+
+// A fresh vat holds this much for each cell of the cloth.
+pub const supply_per_cell = 1_000_000
+
+// The vat is so much larger than the cloth that a soaked cell holds only this part of its share.
+const vat_volume = 20
+
+// The fibers of a cell can take up this much before they have to be aired.
+pub const capacity = 60_000
+
+// Fibers hold on to this much liquid, and pass on none until they have more.
+const clinging = 1500
+
+// `wet` is dissolved, and still moves. `green` has been taken up by the fibers. Air turns green to
+// `blue`, which lasts, and wet to `loose`, a blue dust that a rinse takes off.
+pub data Cell { wet: Size = 0, green: Size = 0, blue: Size = 0, loose: Size = 0 }
+
+pub spec fn Cell.total(self) -> Int { @wet + @green + @blue + @loose }
+
+// The liquid is on the flap's side of the waterline.
+pub type Bath = air | vat(waterline: Crease) | rinse(waterline: Crease)
+
+pub type Dye { pub readonly cells: List<Cell>, pub readonly vat: Size, pub readonly rinse: Size }
+  where cells.size > 0
+  // What has been taken from the vat is in the cloth or in the rinse.
+  claim @cells.size * supply_per_cell - @vat == @cells.sum(cell => cell.total()) + @rinse
+
+pub fn Dye.new(cell_count: Size) -> Dye {
+  require cell_count > 0
+  claim result.cells == List.filled(cell_count, Cell {})
+
+  Dye { cells: List.filled(cell_count, Cell {}), vat: cell_count * supply_per_cell, rinse: 0 }
+}
+
+// The dye in some of the cells.
+pub spec fn total_in(cells: [Cell], region: Set<Int>) -> Int {
+  range_list(0, cells.size).sum(k => if region.has(k) { cells[k].total() } else { 0 })
+}
+
+// ## The outside of the bundle
+
+// Lets the vat, the rinse or the air act on each opening for one step.
+pub fn Dye.expose(edit self, openings: [Opening], bath: Bath) {
+  claim @cells.size == old @cells.size
+  claim every k in 0..@cells.size { @cells[k].blue >= (old @cells)[k].blue }
+  claim every k in 0..@cells.size {
+    @cells[k] == (old @cells)[k] or any opening in openings { opening.cell == k }
+  }
+
+  claim if bath is :air {
+    every k in 0..@cells.size { @cells[k].total() == (old @cells)[k].total() }
+  }
+
+  strength = @vat / @cells.size / vat_volume
+  for opening in openings {
+    edit cell = @cells[opening.cell]
+    match bath {
+      :vat(waterline) if waterline.lifts(opening.at) => {
+        drawn = min(max(strength - cell.wet, 0) * opening.ease / 256, @vat)
+        cell.wet += drawn
+        @vat -= drawn
+      }
+      :rinse(waterline) if waterline.lifts(opening.at) => @rinse += cell.wash()
+      else => cell.air()
+    }
+  }
+}
+
+// Returns what the water takes. That includes some of the green, which isn't fast until it's aired.
+fn Cell.wash(edit self) -> Size {
+  (wet, loose, green) = (@wet.ceil_div(4), @loose.ceil_div(24), @green.ceil_div(90))
+  @wet -= wet
+  @loose -= loose
+  @green -= green
+  wet + loose + green
+}
+
+fn Cell.air(edit self) {
+  (fixed, dried) = (min((@green + 2000) / 150, @green), @wet.ceil_div(40))
+  @green -= fixed
+  @blue += fixed
+  @wet -= dried
+  @loose += dried
+}
+
+// ## The inside
+
+// Evens out the liquid across each link in turn. Liquid runs ahead in the direction of the sweep,
+// so callers alternate it.
+pub fn Dye.seep(edit self, links: [Link], is_backward: Bool) {
+  claim @cells.size == old @cells.size and @vat == old @vat and @rinse == old @rinse
+  claim every k in 0..@cells.size { @cells[k].blue == (old @cells)[k].blue }
+  claim every k in 0..@cells.size {
+    @cells[k] == (old @cells)[k] or any link in links { link.from == k or link.to == k }
+  }
+
+  claim every region: Set<Int> {
+    if every link in links { region.has(link.from) == region.has(link.to) } {
+      total_in(@cells, region) == total_in(old @cells, region)
+    }
+  }
+
+  for k in 0..links.size {
+    invariant every region: Set<Int> {
+      if every link in links { region.has(link.from) == region.has(link.to) } {
+        total_in(@cells, region) == total_in(old @cells, region)
+      }
+    }
+
+    link = links[if is_backward { links.size - 1 - k } else { k }]
+    even_out(edit @cells, link)
+  }
+}
+
+fn even_out(edit cells: List<Cell>, link: Link) {
+  claim cells.sum(cell => cell.total()) == (old cells).sum(cell => cell.total())
+  claim cells.size == old cells.size
+  claim every k in 0..cells.size {
+    cells[k].blue == (old cells)[k].blue
+      and (k == link.from or k == link.to or cells[k] == (old cells)[k])
+  }
+
+  claim every region: Set<Int> {
+    if region.has(link.from) == region.has(link.to) {
+      total_in(cells, region) == total_in(old cells, region)
+    }
+  }
+
+  (from, to) = (cells[link.from].wet, cells[link.to].wet)
+  if from <= clinging and to <= clinging { return }
+  flow = (max(from, clinging) - max(to, clinging)) * link.ease / 256
+  cells[link.from].wet -= flow
+  spec halfway = cells
+  cells[link.to].wet += flow
+  proof one_cell_differs(old cells, halfway, link.from)
+  proof one_cell_differs(halfway, cells, link.to)
+}
+
+proof fn one_cell_differs(before: [Cell], after: [Cell], at: Int) {
+  require 0 <= at < before.size and after.size == before.size
+  require every k in 0..before.size { k == at or after[k] == before[k] }
+  claim every region: Set<Int> {
+    gain = if region.has(at) { after[at].total() - before[at].total() } else { 0 }
+    total_in(after, region) == total_in(before, region) + gain
+  }
+}
+
+// The fibers take up dye from the liquid in them, more slowly as they fill. This is what weakens
+// the liquid as it travels.
+pub fn Dye.take_up(edit self) {
+  claim @cells.size == old @cells.size and @vat == old @vat and @rinse == old @rinse
+  claim every k in 0..@cells.size {
+    (cell, before) = (@cells[k], (old @cells)[k])
+    cell.total() == before.total() and cell.blue == before.blue
+  }
+
+  for edit cell in @cells {
+    if cell.wet == 0 { continue }
+    room = max(capacity - cell.green, 0)
+    taken = min((cell.wet / 100 + 8) * room / capacity, cell.wet)
+    cell.wet -= taken
+    cell.green += taken
+  }
+}

@@ -1,0 +1,106 @@
+// The ways that liquid can take into a folded and clamped bundle, and through it.
+import ./bundle { Bundle, Place, width }
+import ./clamp { Clamp }
+import ./crease { Point }
+import ./weave { Ease, Weave }
+
+const layer_ease = 22
+const face_ease = 60
+const rim_ease = 14
+
+// Two cells that touch.
+pub data Link { from: Size, to: Size, ease: Ease }
+
+// A cell on the outside of the bundle, and where it lies.
+pub data Opening { cell: Size, at: Point, ease: Ease }
+
+// How a cloth has been folded and clamped.
+pub data Binding { weave: Weave, bundle: Bundle, clamps: List<Clamp> }
+
+pub fn Binding.is_clamped(self, cell: Size) -> Bool {
+  at = @bundle.place_of(@weave.center_of(cell)).at
+  @clamps.any(clamp => clamp.covers(at))
+}
+
+// Whether a thread joins two cells, or cell b lies on the center of cell a with nothing between.
+pub spec fn Binding.touches(self, a: Size, b: Size) -> Bool {
+  @weave.is_threaded(a, b) or any point: Point {
+    @bundle.is_stacked(@weave.center_of(a), point) and @weave.cell_at(point) == b
+  }
+}
+
+pub spec fn Binding.is_free(self, cell: Size) -> Bool {
+  cell < @weave.cell_count() and not @is_clamped(cell)
+}
+
+pub spec fn Binding.allows(self, link: Link) -> Bool {
+  @is_free(link.from) and @is_free(link.to) and @touches(link.from, link.to)
+}
+
+// Whether no free cell inside a region touches a free cell outside it.
+pub spec fn Binding.seals(self, region: Set<Int>) -> Bool {
+  every a: Size {
+    every b: Size {
+      if @is_free(a) and @is_free(b) and @touches(a, b) { region.has(a) == region.has(b) }
+    }
+  }
+}
+
+pub data Paths { links: List<Link>, openings: List<Opening> }
+
+pub spec fn Paths.suit(self, binding: Binding) -> Bool {
+  (every link in @links { binding.allows(link) })
+    and (every opening in @openings { binding.is_free(opening.cell) })
+}
+
+pub fn Binding.find_paths(self) -> Paths {
+  claim result.suit(self)
+
+  clamped = List.filled_by(@weave.cell_count(), cell => @is_clamped(cell))
+  var links = List<Link>(), openings = List<Opening>()
+  for cell in 0..clamped.size {
+    invariant every link in links { @allows(link) }
+    invariant every opening in openings { @is_free(opening.cell) }
+
+    if clamped[cell] { continue }
+    if @link_to_right(cell) is some(link) and not clamped[link.to] { links.push(link) }
+    if @link_to_next_row(cell) is some(link) and not clamped[link.to] { links.push(link) }
+    if @link_to_next_layer(cell) is some(link) and not clamped[link.to] { links.push(link) }
+    if @opening_at(cell) is some(opening) { openings.push(opening) }
+  }
+
+  Paths { links, openings }
+}
+
+fn Binding.link_to_right(self, cell: Size) -> Link? {
+  (column, row) = (cell % @weave.across, cell / @weave.across)
+  if column == @weave.across - 1 { return none }
+  Link { from: cell, to: cell + 1, ease: @weave.ease_along(2 * row, column) }
+}
+
+fn Binding.link_to_next_row(self, cell: Size) -> Link? {
+  (column, row) = (cell % @weave.across, cell / @weave.across)
+  if cell + @weave.across >= @weave.cell_count() { return none }
+  Link { from: cell, to: cell + @weave.across, ease: @weave.ease_along(2 * column + 1, row) }
+}
+
+fn Binding.link_to_next_layer(self, cell: Size) -> Link? {
+  above = try @bundle.point_above(@weave.center_of(cell))
+  Link { from: cell, to: @weave.cell_at(above), ease: layer_ease }
+}
+
+// The two faces are wide open. The layers between them show only their edges, which are pressed
+// together and take in less.
+fn Binding.opening_at(self, cell: Size) -> Opening? {
+  place = @bundle.place_of(@weave.center_of(cell))
+  if @bundle.is_outermost(place) { return Opening { cell, at: place.at, ease: face_ease } }
+  if @is_on_rim(place.at) { return Opening { cell, at: place.at, ease: rim_ease } }
+  none
+}
+
+fn Binding.is_on_rim(self, at: Point) -> Bool {
+  step = width / @weave.across
+  [(step, 0), (-step, 0), (0, step), (0, -step)].any(((x, y)) => {
+    not @bundle.covers(Point { x: at.x + x, y: at.y + y })
+  })
+}
