@@ -1,0 +1,50 @@
+import ./bundle { Bundle, Place }
+import ./outline { Outline }
+import ./panels
+import ./plane { to_point, to_vec }
+
+fn folded(folding: Folding) -> Bundle {
+  var bundle = Bundle.flat()
+  for (line, way) in folding.folds() { expect bundle.fold(line.to_crease(), way) }
+  bundle
+}
+
+fn layers_and_corners(folding: Folding) -> (Int, Int) {
+  pieces = panels.of(folded(folding))
+  (pieces.size, Outline.around(pieces).corners.size)
+}
+
+test "each folding makes the bundle that it's named for" {
+  expect layers_and_corners(:snowflake) == (32, 3)
+  expect layers_and_corners(:triangles) == (32, 3)
+  expect layers_and_corners(:squares) == (16, 4)
+  expect layers_and_corners(:fan).0 == 16
+  expect layers_and_corners(:star).0 == 12
+  expect layers_and_corners(:pleats) == (8, 4)
+  expect layers_and_corners(:bias).0 == 8
+}
+
+test "a snowflake's triangle has equal sides" {
+  outline = Outline.around(panels.of(folded(:snowflake)))
+  for k in 0..3 {
+    expect ((outline.corner(k) - outline.corner(k + 1)).length() - 0.2887).abs() < 0.003
+  }
+}
+
+// The panels are what's drawn, so they have to agree with the rules about where the cloth is.
+test "every point of the cloth lies in the panel of its height" (x: u8, y: u8) {
+  point = to_point(vec2(F32(x) + 0.37, F32(y) + 0.61) / 256)
+  for folding in Folding.all {
+    bundle = folded(folding)
+    place = bundle.place_of(point)
+    panel = panels.of(bundle).first_where(it => it.height == place.height) else panic("no panel")
+    expect Outline.around([panel]).margin(to_vec(place.at)) > -0.002
+    expect panel.home_of(place.at, bundle) == point
+  }
+}
+
+test "a line comes back from its crease" (degrees: u16) {
+  line = Line { at: vec2(0.3, 0.8), toward_flap: direction(F32(degrees % 360) * pi / 180) }
+  again = Line.of(line.to_crease())
+  expect again.toward_flap.dot(line.toward_flap) > 0.9999 and again.depth(line.at).abs() < 0.002
+}

@@ -1,0 +1,66 @@
+// The flat pieces that creases divide the cloth into. They're what is drawn, and dye knows nothing
+// of them.
+import ./bundle { Bundle, Fold, Place, width }
+import ./crease { Crease, Point }
+
+// A crease that passes this close to a panel's edge runs along it, and cuts off no sliver.
+const sliver = 20
+
+// A convex piece, where it lies in the bundle. `parent` is the number of the panel that it was part
+// of before the last fold.
+pub data Panel { corners: List<Point>, height: Int, parent: Size = 0 }
+
+// The panels of a bundle, from the bottom up.
+pub fn of(bundle: Bundle) -> List<Panel> { after(bundle.folds) }
+
+pub fn after(folds: [Fold]) -> List<Panel> {
+  corners = [(0, 0), (width, 0), (width, width), (0, width)].map(((x, y)) => Point { x, y })
+  var panels: List<Panel> = [Panel { corners, height: 0 }]
+  for fold in folds { panels = folded(panels, fold) }
+  panels
+}
+
+fn folded(panels: [Panel], fold: Fold) -> List<Panel> {
+  var pieces = List<Panel>()
+  for parent, panel in panels {
+    if part(panel.corners, fold.crease, -1) is some(corners) {
+      pieces.push(Panel { corners, height: panel.height, parent })
+    }
+
+    if part(panel.corners, fold.crease, 1) is some(flap) {
+      corners = flap.map(corner => fold.crease.mirror(corner)).reversed()
+      pieces.push(Panel { corners, height: fold.hinge - panel.height, parent })
+    }
+  }
+
+  pieces.sorted_by(piece => piece.height)
+}
+
+// The part of a polygon on the flap's side of a crease if `side` is 1, or on the other if it's -1.
+fn part(corners: [Point], crease: Crease, side: Int) -> List<Point>? {
+  depths = corners.map(corner => {
+    depth = crease.depth(corner) * side
+    if depth.abs() <= sliver { 0 } else { depth }
+  })
+
+  if depths.all(depth => depth <= 0) { return none }
+  var kept = List<Point>()
+  for k, corner in corners {
+    next = (k + 1) % corners.size
+    if depths[k] >= 0 { kept.push(corner) }
+    if depths[k] * depths[next] < 0 {
+      kept.push(between(corner, corners[next], depths[k], depths[k] - depths[next]))
+    }
+  }
+
+  kept
+}
+
+fn between(from: Point, to: Point, part: Int, whole: Int) -> Point {
+  Point { x: from.x + (to.x - from.x) * part / whole, y: from.y + (to.y - from.y) * part / whole }
+}
+
+// Where a point of this panel is on the opened cloth.
+pub fn Panel.home_of(self, at: Point, bundle: Bundle) -> Point {
+  bundle.opened(Place { at, height: @height }).at
+}

@@ -1,0 +1,41 @@
+// The rules measure the cloth in whole units. Everything else measures it in floats, as a square
+// that's 1.0 wide.
+import shading { Vec2, saturate, vec2 }
+import ./bundle
+import ./crease { Crease, Point }
+
+pub fn to_vec(point: Point) -> Vec2 { vec2(F32(point.x), F32(point.y)) / F32(bundle.width) }
+
+pub fn to_point(at: Vec2) -> Point {
+  scaled = at * F32(bundle.width)
+  Point { x: scaled.x.round().to_int_clamped(), y: scaled.y.round().to_int_clamped() }
+}
+
+// A line through `at`, whose flap is on the side that `toward_flap`, a unit vector, points to.
+pub data Line { at: Vec2, toward_flap: Vec2 }
+
+// The line from one place to another, with its flap on the right.
+pub fn Line.joining(from: Vec2, to: Vec2) -> Line {
+  Line { at: from, toward_flap: (to - from).normalize_or_zero().perpendicular() }
+}
+
+pub fn Line.depth(self, at: Vec2) -> F32 { (at - @at).dot(@toward_flap) }
+
+pub fn Line.to_crease(self) -> Crease {
+  Crease.through(to_point(@at), to_point(@at - @toward_flap.perpendicular() * 4))
+    else panic("a line has no direction")
+}
+
+// A point and its image are on either side of a crease, so they give its place and its direction.
+pub fn Line.of(crease: Crease) -> Line {
+  far = [vec2(-3, -3), vec2(4, -3), vec2(-3, 4), vec2(4, 4)].map(to_point)
+  lifted = far.max_by(point => crease.depth(point)) else never
+  (from, to) = (to_vec(lifted), to_vec(crease.mirror(lifted)))
+  sense: F32 = if crease.lifts(lifted) { 1 } else { -1 }
+  Line { at: from.mix(to, 0.5), toward_flap: (from - to).normalize_or_zero() * sense }
+}
+
+pub fn distance_to_segment(at: Vec2, from: Vec2, to: Vec2) -> F32 {
+  along = saturate((at - from).dot(to - from) / max((to - from).length_squared(), 1e-12))
+  (at - from.mix(to, along)).length()
+}
