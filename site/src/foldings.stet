@@ -1,7 +1,7 @@
 // The traditional ways to fold a square, each as a list of creases.
 import math { pi }
 import shading { Vec2, direction, vec2 }
-import ./bundle { Way }
+import ./rules/bundle { Way }
 import ./plane { Line }
 
 pub table Folding | label: Str {

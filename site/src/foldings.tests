@@ -1,4 +1,4 @@
-import ./bundle { Bundle, Place }
+import ./rules/bundle { Bundle, Place }
 import ./outline { Outline }
 import ./panels
 import ./plane { to_point, to_vec }

@@ -1,7 +1,7 @@
 // The flat pieces that creases divide the cloth into. They're what is drawn, and dye knows nothing
 // of them.
-import ./bundle { Bundle, Fold, Place, width }
-import ./crease { Crease, Point }
+import ./rules/bundle { Bundle, Fold, Place, width }
+import ./rules/crease { Crease, Point }
 
 // A crease that passes this close to a panel's edge runs along it, and cuts off no sliver.
 const sliver = 20

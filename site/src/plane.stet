@@ -1,8 +1,8 @@
 // The rules measure the cloth in whole units. Everything else measures it in floats, as a square
 // that's 1.0 wide.
 import shading { Vec2, saturate, vec2 }
-import ./bundle
-import ./crease { Crease, Point }
+import ./rules/bundle
+import ./rules/crease { Crease, Point }
 
 pub fn to_vec(point: Point) -> Vec2 { vec2(F32(point.x), F32(point.y)) / F32(bundle.width) }
 
