@@ -1,7 +1,9 @@
 // The traditional ways to fold a square, each as a list of creases.
 import math { pi }
 import shading { Vec2, direction, vec2 }
-import ./rules/bundle { Way }
+import ./outline { Outline }
+import ./panels
+import ./rules/bundle { Bundle, Way }
 import ./plane { Line }
 
 pub table Folding | label: Str {
@@ -30,6 +32,14 @@ pub fn Folding.folds(self) -> List<(Line, Way)> {
 
   List.filled_by(lines.size, k => (lines[k], if k % 2 == 0 { Way.up } else { Way.down }))
 }
+
+pub fn Folding.bundle(self) -> Bundle {
+  var bundle = Bundle.flat()
+  for (line, way) in @folds() { _ = bundle.fold(line.to_crease(), way) }
+  bundle
+}
+
+pub fn Folding.outline(self) -> Outline { Outline.around(panels.of(@bundle())) }
 
 // Parallel creases, which divide the way from the top left corner to `end` into equal parts.
 fn pleats(count: Int, end: Vec2) -> List<Line> {

@@ -1,16 +1,7 @@
-import ./rules/bundle { Bundle, Place }
-import ./outline { Outline }
-import ./panels
 import ./plane { to_point, to_vec }
 
-fn folded(folding: Folding) -> Bundle {
-  var bundle = Bundle.flat()
-  for (line, way) in folding.folds() { expect bundle.fold(line.to_crease(), way) }
-  bundle
-}
-
 fn layers_and_corners(folding: Folding) -> (Int, Int) {
-  pieces = panels.of(folded(folding))
+  pieces = panels.of(folding.bundle())
   (pieces.size, Outline.around(pieces).corners.size)
 }
 
@@ -25,7 +16,7 @@ test "each folding makes the bundle that it's named for" {
 }
 
 test "a snowflake's triangle has equal sides" {
-  outline = Outline.around(panels.of(folded(:snowflake)))
+  outline = Folding.snowflake.outline()
   for k in 0..3 {
     expect ((outline.corner(k) - outline.corner(k + 1)).length() - 0.2887).abs() < 0.003
   }
@@ -35,7 +26,7 @@ test "a snowflake's triangle has equal sides" {
 test "every point of the cloth lies in the panel of its height" (x: u8, y: u8) {
   point = to_point(vec2(F32(x) + 0.37, F32(y) + 0.61) / 256)
   for folding in Folding.all {
-    bundle = folded(folding)
+    bundle = folding.bundle()
     place = bundle.place_of(point)
     panel = panels.of(bundle).first_where(it => it.height == place.height) else panic("no panel")
     expect Outline.around([panel]).margin(to_vec(place.at)) > -0.002

@@ -1,6 +1,7 @@
 // Where the dye is. It's counted in whole units, which only ever move from one place to another.
 import ./crease { Crease }
 import ./paths { Link, Opening }
+import ./weave { whole_ease }
 
 // A fresh vat holds this much for each cell of the cloth.
 pub const supply_per_cell = 1_000_000
@@ -59,7 +60,7 @@ pub fn Dye.expose(edit self, openings: [Opening], bath: Bath) {
     edit cell = @cells[opening.cell]
     match bath {
       :vat(waterline) if waterline.lifts(opening.at) => {
-        drawn = min(max(strength - cell.wet, 0) * opening.ease / 256, @vat)
+        drawn = min(max(strength - cell.wet, 0) * opening.ease / whole_ease, @vat)
         cell.wet += drawn
         @vat -= drawn
       }
@@ -79,7 +80,7 @@ fn Cell.wash(edit self) -> Size {
 }
 
 fn Cell.air(edit self) {
-  (fixed, dried) = (min((@green + 2000) / 150, @green), @wet.ceil_div(40))
+  (fixed, dried) = (min((@green + 6000) / 120, @green), @wet.ceil_div(40))
   @green -= fixed
   @blue += fixed
   @wet -= dried
@@ -131,7 +132,7 @@ fn even_out(edit cells: List<Cell>, link: Link) {
 
   (from, to) = (cells[link.from].wet, cells[link.to].wet)
   if from <= clinging and to <= clinging { return }
-  flow = (max(from, clinging) - max(to, clinging)) * link.ease / 256
+  flow = (max(from, clinging) - max(to, clinging)) * link.ease / whole_ease
   cells[link.from].wet -= flow
   spec halfway = cells
   cells[link.to].wet += flow

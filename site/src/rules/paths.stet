@@ -2,11 +2,11 @@
 import ./bundle { Bundle, Place, width }
 import ./clamp { Clamp }
 import ./crease { Point }
-import ./weave { Ease, Weave }
+import ./weave { Ease, Weave, finest }
 
-const layer_ease = 22
-const face_ease = 60
-const rim_ease = 14
+const layer_ease = 350
+const face_ease = 960
+const rim_ease = 224
 
 // Two cells that touch.
 pub data Link { from: Size, to: Size, ease: Ease }
@@ -94,8 +94,8 @@ fn Binding.link_to_next_layer(self, cell: Size) -> Link? {
 fn Binding.opening_at(self, cell: Size) -> Opening? {
   place = @bundle.place_of(@weave.center_of(cell))
   if @bundle.is_outermost(place) { return Opening { cell, at: place.at, ease: face_ease } }
-  if @is_on_rim(place.at) { return Opening { cell, at: place.at, ease: rim_ease } }
-  none
+  if not @is_on_rim(place.at) { return none }
+  Opening { cell, at: place.at, ease: rim_ease * @weave.across / finest }
 }
 
 fn Binding.is_on_rim(self, at: Point) -> Bool {

@@ -44,6 +44,7 @@ test "a clamp cuts off the cells that it covers, in every layer" {
 test "an inner layer is open only at the rim" {
   paths = Binding { ..in_quarters([]), weave: Weave { across: 16, seed: 1 } }.find_paths()
   in_row = List.filled_by(16, k => paths.openings.first_where(it => it.cell == 80 + k)?.ease else 0)
-  expect in_row[..8] == [rim_ease, 0, 0, rim_ease, rim_ease, 0, 0, rim_ease]
+  rim = rim_ease / 16
+  expect in_row[..8] == [rim, 0, 0, rim, rim, 0, 0, rim]
   expect in_row[8..].all(ease => ease == face_ease)
 }

@@ -2,10 +2,15 @@
 import ./bundle { is_on_cloth, width }
 import ./crease { Point }
 
-pub type Across = Int where 1 <= it <= 512
+// The most cells that a cloth has along each side.
+pub const finest = 256
 
-// How readily liquid passes, as the number of 256ths of a difference that one step evens out.
-pub type Ease = Int where 0 <= it <= 128
+pub type Across = Int where 1 <= it <= finest
+
+// How readily liquid passes, as the part of a difference that crosses in one step. At half of
+// `whole_ease`, both sides end up level.
+pub const whole_ease = 4096
+pub type Ease = Int where 0 <= it <= whole_ease / 2
 
 // Cells are numbered in rows from the top left. The seed decides which threads are thick or thin.
 pub data Weave { across: Across, seed: u32 }
@@ -33,7 +38,9 @@ pub spec fn Weave.is_threaded(self, a: Size, b: Size) -> Bool {
 pub fn Weave.ease_along(self, thread: Size, position: Size) -> Ease {
   length = (position + @roll(thread, 0)) / 14
   thickness = (@roll(thread, 1) + 2 * @roll(thread, 2 + length)) / 3
-  12 + thickness * thickness / 562
+
+  // A coarse cloth has longer cells to cross, and so takes the same pattern as a fine one.
+  (200 + thickness * thickness / 36) * @cell_count() / (finest * finest)
 }
 
 // A number from 0 to 255 that looks random.

@@ -1,0 +1,51 @@
+// The things that a dyer does to a cloth.
+import shading { Vec2 }
+import ./outline { Outline }
+import ./panels
+import ./plane { Line }
+import ./rules/bundle { Way }
+import ./rules/clamp { Clamp }
+import ./rules/cloth { Cloth }
+import ./rules/dye { Bath }
+
+// The dye moves in this many steps a second.
+pub const dye_rate = 60
+
+pub type Tub = vat | rinse
+
+pub fn Tub.bath(self, waterline: Line) -> Bath {
+  match self {
+    :vat => :vat(waterline.to_crease())
+    :rinse => :rinse(waterline.to_crease())
+  }
+}
+
+// `down` is the direction in the bundle that goes in first, and `depth` is how much of the bundle
+// goes under, where 1.0 is all of it.
+pub data Dip { tub: Tub = :vat, down: Vec2, depth: F32, seconds: F32 }
+
+pub fn Dip.waterline(self, outline: Outline) -> Line {
+  middle = outline.middle()
+  (lowest, highest) = (outline.reach(middle, @down), -outline.reach(middle, -@down))
+  Line { at: middle + @down * (lowest + (highest - lowest) * @depth), toward_flap: @down }
+}
+
+pub type Step = fold(Line, Way) | clamp(Clamp) | dip(Dip) | unfold | air(seconds: F32)
+
+// Does a step all at once, with nobody watching.
+pub fn Step.rush(self, edit cloth: Cloth) {
+  match self {
+    :fold(line, way) => _ = cloth.fold(line.to_crease(), way)
+    :clamp(clamp) => cloth.set_clamps(cloth.binding.clamps + [clamp])
+    :dip(dip) => {
+      waterline = dip.waterline(Outline.around(panels.of(cloth.binding.bundle)))
+      leave(edit cloth, dip.tub.bath(waterline), dip.seconds)
+    }
+    :unfold => while cloth.unfold() is not none {}
+    :air(seconds) => leave(edit cloth, :air, seconds)
+  }
+}
+
+fn leave(edit cloth: Cloth, bath: Bath, seconds: F32) {
+  for _ in 0..(seconds * dye_rate).to_int_clamped() { cloth.step(bath) }
+}
