@@ -6,8 +6,8 @@ test "every recipe leaves a flat cloth with deep blue, pale cloth and nothing gr
     var cloth = Cloth(Weave { across: 48, seed: 1 }), rng = random.new(1)
     for step in recipe.steps(edit rng) { step.rush(edit cloth) }
     expect cloth.binding.bundle.folds.is_empty()
-    expect cloth.dye.cells.count(cell => cell.blue > 40_000) > 200
-    expect cloth.dye.cells.count(cell => cell.blue < 25_000) > 100
+    expect cloth.dye.cells.count(cell => cell.blue > 30_000) > 200
+    expect cloth.dye.cells.count(cell => cell.blue < 15_000) > 100
     expect cloth.dye.cells.all(cell => cell.green == 0 and cell.wet == 0)
     expect cloth.dye.rinse > 0
   }

@@ -47,5 +47,6 @@ pub fn Step.rush(self, edit cloth: Cloth) {
 }
 
 fn leave(edit cloth: Cloth, bath: Bath, seconds: F32) {
+  while not cloth.is_ready() { cloth.step(bath) }
   for _ in 0..(seconds * dye_rate).to_int_clamped() { cloth.step(bath) }
 }

@@ -174,9 +174,22 @@ pub fn Bundle.point_above(self, point: Point) -> Point? {
   @first_met(@folds.size, @place_of(point), :up)
 }
 
-// Whether a place has no cloth over it, or has none under it.
-pub fn Bundle.is_outermost(self, place: Place) -> Bool {
-  @first_met(@folds.size, place, :up) is none or @first_met(@folds.size, place, :down) is none
+// Whether a place has no cloth under it.
+pub fn Bundle.is_lowest(self, place: Place) -> Bool {
+  @first_met(@folds.size, place, :down) is none
+}
+
+// Whether a point of the cloth is within about this distance of a hem or a crease.
+pub fn Bundle.is_near_an_edge(self, point: Point, distance: Int) -> Bool {
+  if min(point.x, point.y) <= distance or max(point.x, point.y) >= width - distance { return true }
+  var at = point
+  for fold in @folds {
+    depth = fold.crease.depth(at)
+    if depth.abs() <= distance { return true }
+    if depth > 0 { at = fold.crease.mirror(at) }
+  }
+
+  false
 }
 
 // Whether any layer of the bundle lies at a point.
@@ -203,6 +216,13 @@ fn Bundle.first_met(self, count: Int, from: Place, way: Way) -> Point? {
     is_ahead = if way is :up { from.height < 0 } else { from.height > 0 }
     return if is_ahead and is_on_cloth(from.at) { from.at } else { none }
   }
+
+  // A needle that's already clear of the bundle needn't look at its layers.
+  prove every other: Point { 2 * @folded(count, other).height.abs() < span(@folds, count) } by {
+    layers_clear_the_hinge(self, count, other)
+  }
+
+  if 2 * (if way is :up { from.height } else { -from.height }) > span(@folds, count) { return none }
 
   fold = @folds[count - 1]
   proof fold_is_reversible(self, count - 1)

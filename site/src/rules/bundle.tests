@@ -23,8 +23,8 @@ test "a roll wraps its first panel inside" {
   bundle = pleated(:up, :up)
   expect bundle.point_above(point(9000, 5)) == point(1000, 5)
   expect bundle.point_above(point(1000, 5)) == point(7000, 5)
-  outermost = [1000, 7000, 9000].map(x => bundle.is_outermost(bundle.place_of(point(x, 5))))
-  expect outermost == [false, true, true]
+  lowest = [1000, 7000, 9000].map(x => bundle.is_lowest(bundle.place_of(point(x, 5))))
+  expect lowest == [false, false, true]
 }
 
 test "a fold uncovers the table where its flap was" {

@@ -7,15 +7,17 @@ import ./dye { Bath, Dye, total_in }
 import ./paths { Binding, Paths }
 import ./weave { Weave }
 
+const cells_surveyed_each_step = 1200
+
 // The paths take a while to find, so they're kept until the folds or the clamps change.
 pub type Cloth {
   pub readonly binding: Binding,
   pub readonly dye: Dye,
-  paths: Paths? = none,
+  paths: Paths = Paths {},
   sweeps_backward: Bool = false,
 }
   claim @dye.cells.size == @binding.weave.cell_count()
-  claim if @paths is some(paths) { paths.suit(@binding) }
+  claim @paths.suit(@binding)
 
 pub fn Cloth.new(weave: Weave) -> Cloth {
   Cloth {
@@ -43,11 +45,15 @@ pub fn Cloth.unfold(edit self) -> Fold? {
 pub fn Cloth.set_clamps(edit self, take clamps: List<Clamp>) {
   claim identical(@dye, old @dye) and @binding.clamps == clamps
 
-  @paths = none
+  @paths = Paths {}
   @binding.clamps = clamps
 }
 
-// Lets a moment pass, with the cloth in a bath or in the air.
+// Whether all the paths have been found since the folds or the clamps last changed.
+pub fn Cloth.is_ready(self) -> Bool { @paths.surveyed == @dye.cells.size }
+
+// Lets a moment pass, with the cloth in a bath or in the air. No dye moves until the cloth is
+// ready, so the first steps after a change are spent on that.
 pub fn Cloth.step(edit self, bath: Bath) {
   claim identical(@binding, old @binding)
 
@@ -66,10 +72,10 @@ pub fn Cloth.step(edit self, bath: Bath) {
     }
   }
 
-  if @paths is none { @paths = @binding.find_paths() }
-  paths = @paths else never
-  @dye.expose(paths.openings, bath)
-  @dye.seep(paths.links, @sweeps_backward)
+  @paths.survey(@binding, cells_surveyed_each_step)
+  if not @is_ready() { return }
+  @dye.expose(@paths.openings, bath)
+  @dye.seep(@paths.links, @sweeps_backward)
   @dye.take_up()
   @sweeps_backward = not @sweeps_backward
 }

@@ -10,8 +10,10 @@ const diagonal = 16_384
 pub data Point { x: Int, y: Int }
 
 // The line y = offset + x * slope, with x and y swapped if it's steep. `flap` is the side that a
-// fold lifts.
-pub type Crease { is_steep: Bool, slope: Int, offset: Int, flap: Side }
+// fold lifts, and `skew` is how far a mirror image slides along x for each step that it rises.
+pub type Crease { is_steep: Bool, slope: Slope, skew: Slope, offset: Int, flap: Side }
+
+type Slope = Int where -diagonal <= it <= diagonal
 
 type Side = before | beyond
 
@@ -25,7 +27,8 @@ pub fn Crease.through(from: Point, to: Point) -> Crease? {
   (start, end) = (from.swapped_if(is_steep), to.swapped_if(is_steep))
   slope = (end.y - start.y) * diagonal / (end.x - start.x)
   flap = if (end.x > start.x) != is_steep { Side.beyond } else { Side.before }
-  Crease { is_steep, slope, offset: start.y - start.x * slope / diagonal, flap }
+  skew = 2 * slope * diagonal * diagonal / (diagonal * diagonal + slope * slope)
+  Crease { is_steep, slope, skew, offset: start.y - start.x * slope / diagonal, flap }
 }
 
 fn Point.swapped_if(self, is_swapped: Bool) -> Point {
@@ -49,15 +52,10 @@ pub fn Crease.mirror(self, point: Point) -> Point {
 
   at = point.swapped_if(@is_steep)
   rise = at.y - @y_at(at.x)
-  x = at.x + @slide(rise)
-  Point { x, y: @y_at(x) - rise }.swapped_if(@is_steep)
-}
 
-// How far along the line a point's image is from the point. Division rounds toward zero, so the
-// image slides back by exactly as much.
-fn Crease.slide(self, rise: Int) -> Int {
-  skew = 2 * @slope * diagonal / (diagonal + @slope * @slope / diagonal)
-  rise * skew / diagonal
+  // Division rounds toward zero, so the image's own image slides back by exactly as much.
+  x = at.x + rise * @skew / diagonal
+  Point { x, y: @y_at(x) - rise }.swapped_if(@is_steep)
 }
 
 // ## The same in numbers that can't overflow, for claims about every point at once
@@ -79,8 +77,7 @@ pub spec fn Crease.exact_mirror(self, point: ExactPoint) -> ExactPoint {
 
   (x, y) = if @is_steep { (point.y, point.x) } else { (point.x, point.y) }
   rise = y - (@offset + x * @slope / diagonal)
-  skew = 2 * @slope * diagonal / (diagonal + @slope * @slope / diagonal)
-  new_x = x + rise * skew / diagonal
+  new_x = x + rise * @skew / diagonal
   new_y = @offset + new_x * @slope / diagonal - rise
   if @is_steep { ExactPoint { x: new_y, y: new_x } } else { ExactPoint { x: new_x, y: new_y } }
 }

@@ -7,13 +7,13 @@ import ./weave { whole_ease }
 pub const supply_per_cell = 1_000_000
 
 // The vat is so much larger than the cloth that a soaked cell holds only this part of its share.
-const vat_volume = 20
+const vat_volume = 28
 
 // The fibers of a cell can take up this much before they have to be aired.
 pub const capacity = 60_000
 
 // Fibers hold on to this much liquid, and pass on none until they have more.
-const clinging = 1500
+const clinging = 500
 
 // `wet` is dissolved, and still moves. `green` has been taken up by the fibers. Air turns green to
 // `blue`, which lasts, and wet to `loose`, a blue dust that a rinse takes off.
@@ -161,7 +161,7 @@ pub fn Dye.take_up(edit self) {
   for edit cell in @cells {
     if cell.wet == 0 { continue }
     room = max(capacity - cell.green, 0)
-    taken = min((cell.wet / 100 + 8) * room / capacity, cell.wet)
+    taken = min((cell.wet / 90 + 4) * room / capacity, cell.wet)
     cell.wet -= taken
     cell.green += taken
   }

@@ -1,12 +1,12 @@
 // The ways that liquid can take into a folded and clamped bundle, and through it.
-import ./bundle { Bundle, Place, width }
+import ./bundle { Bundle, width }
 import ./clamp { Clamp }
 import ./crease { Point }
 import ./weave { Ease, Weave, finest }
 
-const layer_ease = 350
+const layer_ease = 130
 const face_ease = 960
-const rim_ease = 224
+const rim_ease = 130
 
 // Two cells that touch.
 pub data Link { from: Size, to: Size, ease: Ease }
@@ -18,6 +18,7 @@ pub data Opening { cell: Size, at: Point, ease: Ease }
 pub data Binding { weave: Weave, bundle: Bundle, clamps: List<Clamp> }
 
 pub fn Binding.is_clamped(self, cell: Size) -> Bool {
+  if @clamps.is_empty() { return false }
   at = @bundle.place_of(@weave.center_of(cell)).at
   @clamps.any(clamp => clamp.covers(at))
 }
@@ -46,30 +47,36 @@ pub spec fn Binding.seals(self, region: Set<Int>) -> Bool {
   }
 }
 
-pub data Paths { links: List<Link>, openings: List<Opening> }
+// The paths that start in the first `surveyed` cells.
+pub data Paths { links: List<Link> = [], openings: List<Opening> = [], surveyed: Size = 0 }
 
 pub spec fn Paths.suit(self, binding: Binding) -> Bool {
   (every link in @links { binding.allows(link) })
     and (every opening in @openings { binding.is_free(opening.cell) })
 }
 
-pub fn Binding.find_paths(self) -> Paths {
-  claim result.suit(self)
+// Finds the paths from up to `count` more cells. A thick bundle takes too long to do in one frame.
+pub fn Paths.survey(edit self, binding: Binding, count: Size) {
+  claim if (old self).suit(binding) { @suit(binding) }
+  claim @surveyed == min(old @surveyed + count, binding.weave.cell_count())
 
-  clamped = List.filled_by(@weave.cell_count(), cell => @is_clamped(cell))
-  var links = List<Link>(), openings = List<Opening>()
-  for cell in 0..clamped.size {
-    invariant every link in links { @allows(link) }
-    invariant every opening in openings { @is_free(opening.cell) }
+  end = min(@surveyed + count, binding.weave.cell_count())
+  for cell in @surveyed..end {
+    invariant if (old self).suit(binding) { @suit(binding) }
 
-    if clamped[cell] { continue }
-    if @link_to_right(cell) is some(link) and not clamped[link.to] { links.push(link) }
-    if @link_to_next_row(cell) is some(link) and not clamped[link.to] { links.push(link) }
-    if @link_to_next_layer(cell) is some(link) and not clamped[link.to] { links.push(link) }
-    if @opening_at(cell) is some(opening) { openings.push(opening) }
+    if binding.is_clamped(cell) { continue }
+    onward = binding.link_to_next_layer(cell)
+    if binding.opening_at(cell, onward is none) is some(opening) { @openings.push(opening) }
+    if binding.link_to_right(cell) is some(link) { @add(link, binding) }
+    if binding.link_to_next_row(cell) is some(link) { @add(link, binding) }
+    if onward is some(link) { @add(link, binding) }
   }
 
-  Paths { links, openings }
+  @surveyed = end
+}
+
+fn Paths.add(edit self, link: Link, binding: Binding) {
+  if not binding.is_clamped(link.to) { @links.push(link) }
 }
 
 fn Binding.link_to_right(self, cell: Size) -> Link? {
@@ -91,15 +98,19 @@ fn Binding.link_to_next_layer(self, cell: Size) -> Link? {
 
 // The two faces are wide open. The layers between them show only their edges, which are pressed
 // together and take in less.
-fn Binding.opening_at(self, cell: Size) -> Opening? {
-  place = @bundle.place_of(@weave.center_of(cell))
-  if @bundle.is_outermost(place) { return Opening { cell, at: place.at, ease: face_ease } }
-  if not @is_on_rim(place.at) { return none }
+fn Binding.opening_at(self, cell: Size, is_on_top: Bool) -> Opening? {
+  center = @weave.center_of(cell)
+  place = @bundle.place_of(center)
+  if is_on_top or @bundle.is_lowest(place) {
+    return Opening { cell, at: place.at, ease: face_ease }
+  }
+
+  step = width / @weave.across
+  if not (@bundle.is_near_an_edge(center, step) and @is_on_rim(place.at, step)) { return none }
   Opening { cell, at: place.at, ease: rim_ease * @weave.across / finest }
 }
 
-fn Binding.is_on_rim(self, at: Point) -> Bool {
-  step = width / @weave.across
+fn Binding.is_on_rim(self, at: Point, step: Int) -> Bool {
   [(step, 0), (-step, 0), (0, step), (0, -step)].any(((x, y)) => {
     not @bundle.covers(Point { x: at.x + x, y: at.y + y })
   })

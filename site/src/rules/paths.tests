@@ -12,6 +12,12 @@ fn in_quarters(clamps: List<Clamp>) -> Binding {
   Binding { weave: Weave { across: 8, seed: 1 }, bundle, clamps }
 }
 
+fn Binding.find_paths(self) -> Paths {
+  var paths = Paths {}
+  while paths.surveyed < @weave.cell_count() { paths.survey(self, 5) }
+  paths
+}
+
 fn neighbors(paths: Paths, cell: Int) -> List<Int> {
   paths.links
     .filter(link => link.from == cell or link.to == cell)

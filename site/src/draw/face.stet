@@ -1,0 +1,93 @@
+// The picture of an opened cloth, which every view of that cloth is cut from.
+import gpu
+import graphics { Fragment, Sampler, Texture }
+import math { tau }
+import shading { Camera2d, Quad, Rgb, Rgba, Vec2, exp, gray, noise, rgb, sin, smoothstep, vec2 }
+import ../plane { distance_to_segment }
+import ../rules/cloth { Cloth }
+import ../rules/dye { Cell, capacity }
+
+const undyed: Rgb = rgb(0.9, 0.87, 0.8)
+
+// The most of any kind of dye that a picture can show, as a number of full dips.
+const deepest = 4
+
+// A line that a fold has pressed into the cloth.
+pub data Wrinkle { from: Vec2, to: Vec2 }
+
+pub fn blank(size: graphics.Extent) -> Texture {
+  sampler = Sampler { repeats: false }
+  graphics.create_texture_by_drawing(
+    size,
+    size,
+    undyed.opaque(),
+    (edit _) => {},
+    format: :rgba8,
+    sampler: sampler,
+  )
+}
+
+pub fn paint(face: Texture, cloth: Cloth, wrinkles: [Wrinkle]) {
+  sampler = Sampler { repeats: false, srgb: false, mipmaps: false }
+  amounts =
+    graphics.create_texture(cloth.dye.cells.map(pack), cloth.binding.weave.across, sampler: sampler)
+  face.redraw(undyed.opaque(), (edit pass) => {
+    pass.camera = Camera2d { top_left: Vec2.zero(), size: vec2(1, 1) }
+    pass.fill(pixel => dyed_threads(amounts, pixel.uv))
+    pass.draw_quads(
+      gpu.Buffer.of(wrinkles),
+      :multiply,
+      wrinkle => Quad.stroke(wrinkle.from, wrinkle.to, 0.03),
+      (pixel, wrinkle) => gray(wrinkle.shade_at(pixel.position_2d())).opaque(),
+    )
+  })
+}
+
+fn pack(cell: Cell) -> u32 {
+  to_byte(cell.blue)
+    | (to_byte(cell.green) << 8)
+    | (to_byte(cell.wet) << 16)
+    | (to_byte(cell.loose) << 24)
+}
+
+// A square root keeps the steps between pale shades small.
+fn to_byte(amount: Size) -> u32 {
+  if amount == 0 { return 0 }
+  u32(((F64(amount) / F64(deepest * capacity)).sqrt() * 255).to_int_clamped(0, 255))
+}
+
+// Threads are finer than cells, and each takes the dye a little differently.
+fn dyed_threads(amounts: Texture, uv: Vec2) -> Rgb {
+  slubs = vec2(noise(uv * vec2(30, 380)), noise(uv * vec2(380, 30) + 50)) - 0.5
+  roots = amounts.sample(uv + slubs * 0.003)
+  tint(roots * roots * (deepest * (1 + (slubs.x + slubs.y) * 0.22)))
+    * (1 + (slubs.x + slubs.y) * 0.05)
+}
+
+// Each kind of dye absorbs its own share of red, green and blue light. `amounts` are in the order
+// that `pack` gives.
+fn tint(amounts: Rgba) -> Rgb {
+  absorbed = rgb(7.5, 3.3, 1.15) * amounts.r
+    + rgb(1.1, 0.5, 3.2) * amounts.g
+    + rgb(0.25, 0.25, 1.3) * amounts.b
+    + rgb(2.4, 1.8, 1.2) * amounts.a
+    + 1
+  undyed / (absorbed * absorbed)
+}
+
+// The cloth on one side of a wrinkle slopes away from the light.
+fn Wrinkle.shade_at(self, at: Vec2) -> F32 {
+  distance = distance_to_segment(at, @from, @to)
+  across = (@to - @from).normalize_or_zero().perpendicular()
+  is_shaded = (at - @from).dot(across) * across.dot(vec2(0.6, 0.8)) > 0
+  slope: F32 = if is_shaded { smoothstep(0.03, 0, distance).powi(2) } else { 0 }
+  1 - slope * 0.045 - exp(-distance * 700) * 0.05
+}
+
+// The cloth's color at `uv`. Its weave fades out where it's too fine for the pixels.
+pub inline fn color_at(pixel: Fragment, face: Texture, uv: Vec2) -> Rgb {
+  threads = uv * 190
+  visible = smoothstep(0.55, 0.3, pixel.gradients_of(threads).0.length())
+  over_and_under = sin(threads.x * (tau / 2)) * sin(threads.y * (tau / 2))
+  pixel.sample(face, uv).rgb() * (1 + (over_and_under.abs() - 0.4) * visible * 0.16)
+}
