@@ -4,7 +4,7 @@ import ./rules/bundle { Bundle, Fold, Place, width }
 import ./rules/crease { Crease, Point }
 
 // A crease that passes this close to a panel's edge runs along it, and cuts off no sliver.
-const sliver = 20
+pub const sliver = 20
 
 // A convex piece, where it lies in the bundle. `parent` is the number of the panel that it was part
 // of before the last fold.

@@ -6,14 +6,12 @@ import shading { Camera2d, Quad, Rgb, Rgba, Vec2, exp, gray, noise, rgb, sin, sm
 import ../plane { distance_to_segment }
 import ../rules/cloth { Cloth }
 import ../rules/dye { Cell, capacity }
+import ../stack { Wrinkle }
 
 const undyed: Rgb = rgb(0.9, 0.87, 0.8)
 
 // The most of any kind of dye that a picture can show, as a number of full dips.
 const deepest = 4
-
-// A line that a fold has pressed into the cloth.
-pub data Wrinkle { from: Vec2, to: Vec2 }
 
 pub fn blank(size: graphics.Extent) -> Texture {
   sampler = Sampler { repeats: false }
@@ -38,7 +36,7 @@ pub fn paint(face: Texture, cloth: Cloth, wrinkles: [Wrinkle]) {
       gpu.Buffer.of(wrinkles),
       :multiply,
       wrinkle => Quad.stroke(wrinkle.from, wrinkle.to, 0.03),
-      (pixel, wrinkle) => gray(wrinkle.shade_at(pixel.position_2d())).opaque(),
+      (pixel, wrinkle) => gray(shade_of(wrinkle, pixel.position_2d())).opaque(),
     )
   })
 }
@@ -76,10 +74,10 @@ fn tint(amounts: Rgba) -> Rgb {
 }
 
 // The cloth on one side of a wrinkle slopes away from the light.
-fn Wrinkle.shade_at(self, at: Vec2) -> F32 {
-  distance = distance_to_segment(at, @from, @to)
-  across = (@to - @from).normalize_or_zero().perpendicular()
-  is_shaded = (at - @from).dot(across) * across.dot(vec2(0.6, 0.8)) > 0
+fn shade_of(wrinkle: Wrinkle, at: Vec2) -> F32 {
+  distance = distance_to_segment(at, wrinkle.from, wrinkle.to)
+  across = (wrinkle.to - wrinkle.from).normalize_or_zero().perpendicular()
+  is_shaded = (at - wrinkle.from).dot(across) * across.dot(vec2(0.6, 0.8)) > 0
   slope: F32 = if is_shaded { smoothstep(0.03, 0, distance).powi(2) } else { 0 }
   1 - slope * 0.045 - exp(-distance * 700) * 0.05
 }

@@ -1,0 +1,85 @@
+// The piece of cloth that's being worked on, with all that the page shows of it kept up to date.
+import shading { Vec2 }
+import ./plane { Line, to_point }
+import ./rules/bundle { Way }
+import ./rules/clamp { Clamp }
+import ./rules/cloth { Cloth }
+import ./rules/dye { Bath, Cell, supply_per_cell }
+import ./rules/weave { Weave }
+import ./stack { Stack, Wrinkle }
+
+// The oldest wrinkles have relaxed by the time that there are more than this.
+const most_wrinkles = 200
+const most_clamps = 12
+
+// `held` is the dye in all the cells together. `revision` changes whenever the opened cloth would
+// look different.
+pub type Piece {
+  pub readonly cloth: Cloth,
+  pub readonly stack: Stack,
+  pub readonly wrinkles: List<Wrinkle> = [],
+  pub readonly held: Cell = Cell {},
+  pub readonly revision: Int = 0,
+}
+
+pub fn Piece.new(weave: Weave) -> Piece {
+  cloth = Cloth(weave)
+  Piece { stack: Stack.of(cloth.binding.bundle), cloth }
+}
+
+// Returns false, and does nothing, if the fold can't be made.
+pub fn Piece.fold(edit self, line: Line, way: Way) -> Bool {
+  if @stack.folded(line, way) is none or not @cloth.fold(line.to_crease(), way) { return false }
+  @stack = Stack.of(@cloth.binding.bundle)
+  @wrinkles.append(@stack.newest_wrinkles())
+  @wrinkles.remove_range(0, max(@wrinkles.size - most_wrinkles, 0))
+  @revision += 1
+  true
+}
+
+pub fn Piece.unfold(edit self) {
+  _ = @cloth.unfold()
+  @stack = Stack.of(@cloth.binding.bundle)
+}
+
+pub fn Piece.clamps(self) -> read List<Clamp> { @cloth.binding.clamps }
+
+// When the clamps run out, the oldest is used again.
+pub fn Piece.add_clamp(edit self, clamp: Clamp) {
+  @cloth.set_clamps(@clamps()[max(@clamps().size + 1 - most_clamps, 0)..] + [clamp])
+}
+
+// Takes off the top clamp at a point of the bundle, and returns whether there was one.
+pub fn Piece.remove_clamp_at(edit self, at: Vec2) -> Bool {
+  number = @clamps().find_last_where(clamp => clamp.covers(to_point(at))) else return false
+  @cloth.set_clamps(@clamps()[..number] + @clamps()[number + 1..])
+  true
+}
+
+pub fn Piece.remove_clamps(edit self) { @cloth.set_clamps([]) }
+
+pub fn Piece.step(edit self, bath: Bath) {
+  // Air does nothing more to a dry, blue cloth.
+  if bath is :air and @cloth.is_ready() and @held.wet == 0 and @held.green == 0 { return }
+  @cloth.step(bath)
+  if not @cloth.is_ready() { return }
+  @held = add_up(@cloth.dye.cells)
+  @revision += 1
+}
+
+fn add_up(cells: [Cell]) -> Cell {
+  var sum = Cell {}
+  for cell in cells {
+    sum.wet += cell.wet
+    sum.green += cell.green
+    sum.blue += cell.blue
+    sum.loose += cell.loose
+  }
+
+  sum
+}
+
+// All the dye that the vat had when this piece was white.
+pub fn Piece.supply(self) -> Int { @cloth.dye.cells.size * supply_per_cell }
+
+pub fn Piece.taken(self) -> Int { @supply() - @cloth.dye.vat }

@@ -1,0 +1,60 @@
+// A bundle, together with the shapes that are worked out from it for drawing and handling.
+import shading { Vec2 }
+import ./outline { Outline }
+import ./panels { Panel }
+import ./plane { Line, to_vec }
+import ./rules/bundle { Bundle, Way }
+
+// Nobody could clamp a thicker bundle than this.
+const most_layers = 96
+
+// `count_before` and `outline_before` are as they were before the last fold.
+pub type Stack {
+  pub readonly bundle: Bundle,
+  pub readonly panels: List<Panel>,
+  pub readonly outline: Outline,
+  pub readonly count_before: Size,
+  pub readonly outline_before: Outline,
+}
+
+pub fn Stack.of(bundle: Bundle) -> Stack {
+  now = panels.of(bundle)
+  before = panels.after(bundle.folds[..max(bundle.folds.size - 1, 0)])
+  Stack {
+    bundle,
+    panels: now,
+    outline: Outline.around(now),
+    count_before: before.size,
+    outline_before: Outline.around(before),
+  }
+}
+
+pub fn Stack.is_flat(self) -> Bool { @bundle.folds.is_empty() }
+
+pub fn Stack.can_fold_again(self) -> Bool {
+  @bundle.folds.size < bundle.max_folds and @panels.size < most_layers
+}
+
+// The stack after one more fold, or none if the line misses it or it would be too thick.
+pub fn Stack.folded(self, line: Line, way: Way) -> Stack? {
+  narrower_side =
+    min(@outline.reach(line.at, line.toward_flap), @outline.reach(line.at, -line.toward_flap))
+  var next = @bundle
+  if narrower_side < 0.01 or not next.fold(line.to_crease(), way) { return none }
+  stack = Stack.of(next)
+  if stack.panels.size <= most_layers { stack } else { none }
+}
+
+// A line that a fold has pressed into the cloth, where it is on the opened cloth.
+pub data Wrinkle { from: Vec2, to: Vec2 }
+
+// The last fold leaves one in each layer that it bends.
+pub fn Stack.newest_wrinkles(self) -> List<Wrinkle> {
+  fold = @bundle.folds.last() else return []
+  @panels.filter(panel => fold.has_lifted(panel.height)).filter_map(panel => {
+    [from, .., to] = panel.corners.filter(
+      corner => fold.crease.depth(corner).abs() <= 2 * panels.sliver
+    ) else return none
+    Wrinkle { from: to_vec(panel.home_of(from, @bundle)), to: to_vec(panel.home_of(to, @bundle)) }
+  })
+}
