@@ -44,3 +44,9 @@ pub fn Layout.new(aspect: F32) -> Layout {
 pub fn Layout.tank(self, tub: Tub) -> Tank {
   if tub is :vat { @vat } else { @rinse }
 }
+
+// The tub that a place is in, or straight above. The gap between the two is shared out.
+pub fn Layout.tub_under(self, at: Vec2) -> Tub? {
+  if at.x < @vat.left - 2 { return none }
+  if at.x < (@vat.right + @rinse.left) / 2 { :vat } else { :rinse }
+}

@@ -1,6 +1,6 @@
 // The rules measure the cloth in whole units. Everything else measures it in floats, as a square
 // that's 1.0 wide.
-import shading { Vec2, saturate, vec2 }
+import shading { Vec2, exp, saturate, vec2 }
 import ./rules/bundle
 import ./rules/crease { Crease, Point }
 
@@ -39,3 +39,6 @@ pub fn distance_to_segment(at: Vec2, from: Vec2, to: Vec2) -> F32 {
   along = saturate((at - from).dot(to - from) / max((to - from).length_squared(), 1e-12))
   (at - from.mix(to, along)).length()
 }
+
+// How much of the way to its goal something goes in this time, if it slows as it arrives.
+pub fn easing(rate: F32, seconds: F32) -> F32 { 1 - exp(-rate * seconds) }

@@ -1,0 +1,82 @@
+// The piece that's being worked on, and how it's moving: lying on the board, folding, or carried.
+import shading { Vec2 }
+import ./hand { Hand }
+import ./layout { Layout }
+import ./piece { Piece }
+import ./plane { Line, easing }
+import ./pose { Pose }
+import ./rules/bundle { Way }
+import ./steps { Tub }
+
+const folding_seconds: F32 = 0.55
+
+// The last fold is in motion. Its flap is closed at 0.0, and lies open at 1.0.
+pub data Swing { openness: F32, is_opening: Bool }
+
+pub type Bench {
+  pub piece: Piece,
+  pub pose: Pose,
+  pub hand: Hand? = none,
+  pub readonly swing: Swing? = none,
+}
+
+pub fn Bench.new(take piece: Piece, layout: Layout) -> Bench {
+  Bench { pose: Pose.on_board(layout, piece.stack.outline), piece }
+}
+
+// Whether the bundle is lying on the board, or very nearly, with no flap in the air.
+pub fn Bench.is_at_rest(self, layout: Layout) -> Bool {
+  resting = Pose.on_board(layout, @piece.stack.outline)
+  @hand is none and @swing is none and (@pose.to_room(resting.pivot) - resting.at).length() < 4
+}
+
+pub fn Bench.begin_fold(edit self, line: Line, way: Way) {
+  if @piece.fold(line, way) { @swing = Swing { openness: 1, is_opening: false } }
+}
+
+// The cloth stays folded, as far as the dye knows, until the flap has swung all the way open.
+pub fn Bench.begin_unfold(edit self) {
+  if @piece.stack.is_flat() { return }
+  @piece.remove_clamps()
+  @swing = Swing { openness: 0, is_opening: true }
+}
+
+pub fn Bench.pick_up(edit self, grip: Vec2) { @hand = Hand(grip, @pose.to_room(grip)) }
+
+pub fn Bench.let_go(edit self) {
+  if edit @hand is some(hand) { hand.is_letting_go = true }
+}
+
+// The tub that the bundle is dipped in, and where its surface crosses the bundle.
+pub fn Bench.immersion(self, layout: Layout) -> (Tub, Line)? {
+  hand = try @hand
+  (try hand.within, try hand.waterline(@pose, @piece.stack.outline, layout))
+}
+
+pub fn Bench.step(edit self, layout: Layout, seconds: F32) {
+  @move_flap(seconds)
+  @move_bundle(layout, seconds)
+  if @swing is not none { return }
+  @piece.step(if @immersion(layout) is some((tub, waterline)) { tub.bath(waterline) } else { :air })
+}
+
+fn Bench.move_flap(edit self, seconds: F32) {
+  Swing { openness, is_opening } = @swing else return
+  moved = openness + (if is_opening { seconds } else { -seconds }) / folding_seconds
+  @swing = if 0 < moved < 1 { Swing { openness: moved, is_opening } } else { none }
+  if moved >= 1 { @piece.unfold() }
+}
+
+fn Bench.move_bundle(edit self, layout: Layout, seconds: F32) {
+  stack = @piece.stack
+  if edit @hand is some(hand) {
+    hand.carry(edit @pose, stack.outline, layout, seconds)
+    if hand.is_done(@pose, stack.outline, layout) { @hand = none }
+    return
+  }
+
+  // While a flap is still out, the board has to have room for it.
+  is_open = @swing is some(swing) and (swing.is_opening or swing.openness > 0.6)
+  resting = Pose.on_board(layout, if is_open { stack.outline_before } else { stack.outline })
+  @pose = @pose.toward(resting, easing(6, seconds))
+}

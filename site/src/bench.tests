@@ -1,0 +1,79 @@
+import shading { vec2 }
+import ./foldings { Folding }
+import ./outline { bounds_of }
+import ./rules/weave { Weave }
+
+const room = Layout(1.9)
+
+// A square of sixteen layers, which covers the bottom right corner of where the cloth was.
+fn with_squares() -> Bench {
+  var piece = Piece(Weave { across: 32, seed: 1 })
+  for (line, way) in Folding.squares.folds() { expect piece.fold(line, way) }
+  Bench(piece, room)
+}
+
+fn Bench.wait(edit self, steps: Int) {
+  for _ in 0..steps { @step(room, 1.0 / 60) }
+}
+
+fn Bench.take_to(edit self, goal: Vec2) {
+  if edit @hand is some(hand) { hand.goal = goal }
+}
+
+fn Bench.bounds(self) -> (Vec2, Vec2) {
+  bounds_of(@piece.stack.outline.corners.map(corner => @pose.to_room(corner)))
+}
+
+fn Bench.dye_at(self, column: Int, row: Int) -> Int {
+  cell = @piece.cloth.dye.cells[row * 32 + column]
+  cell.wet + cell.green + cell.blue + cell.loose
+}
+
+test "a bundle that's held by one corner dips the opposite one" {
+  var bench = with_squares()
+  bench.pick_up(vec2(1, 0.75))
+  bench.take_to(vec2(120, 10))
+  bench.wait(120)
+  expect bench.piece.taken() == 0
+
+  // It hangs 33 long, and the surface is at 58.
+  bench.take_to(vec2(120, 33))
+  bench.wait(120)
+  expect bench.dye_at(24, 31) > 10_000
+  expect bench.dye_at(31, 24) == 0 and bench.dye_at(31, 31) == 0 and bench.dye_at(24, 24) == 0
+}
+
+test "a bundle that's let go of in the vat goes back to the board" {
+  var bench = with_squares()
+  bench.pick_up(vec2(1, 0.75))
+  bench.take_to(vec2(120, 90))
+  bench.wait(120)
+  expect bench.immersion(room) is some((:vat, _))
+  bench.let_go()
+  bench.wait(90)
+  expect bench.is_at_rest(room) and bench.pose.angle.abs() < 0.02
+}
+
+test "a bundle that's in a tub never pokes through its glass" (goals: List<(u8, u8)>) {
+  var bench = with_squares()
+  bench.pick_up(vec2(0.8, 0.9))
+  for (x, y) in goals[..min(goals.size, 4)] {
+    bench.take_to(vec2(F32(255 - x) * 0.8, F32(255 - y) / 2))
+    for _ in 0..40 {
+      bench.wait(1)
+      (tub, _) = bench.immersion(room) else continue
+      (low, high) = bench.bounds()
+      tank = room.tank(tub)
+      expect tank.left < low.x and high.x < tank.right and high.y < tank.floor
+    }
+  }
+}
+
+test "a flap swings open before the fold is undone" {
+  var bench = with_squares()
+  bench.begin_unfold()
+  bench.wait(20)
+  expect bench.piece.stack.panels.size == 16 and not bench.is_at_rest(room)
+  bench.wait(20)
+  expect bench.piece.stack.panels.size == 12 and bench.is_at_rest(room)
+}
