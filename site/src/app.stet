@@ -2,12 +2,9 @@
 import browser
 import gpu
 import graphics
-import random
 import ./draw/scene { Scene }
-import ./layout { Layout }
-import ./recipes { Recipe }
-import ./rules/cloth { Cloth }
-import ./rules/weave { Weave }
+import ./rules/weave { finest }
+import ./studio { Studio, step_seconds }
 
 var screen: HTMLCanvasElement? = none
 var has_gpu: Bool? = none
@@ -28,14 +25,22 @@ task find_gpu {
 task play {
   run while @has_gpu == true and @screen is some(canvas)
 
-  var cloth = Cloth(Weave { across: 96, seed: 1 }), rng = random.new(1)
-  for step in Recipe.moons.steps(edit rng) { step.rush(edit cloth) }
-  scene = Scene(cloth)
+  var studio = Studio(finest, 1), scene = Scene()
+  var last_frame = await Window.next_frame(), unspent = step_seconds / 4
   loop {
     now = await Window.next_frame()
+
+    // Steps are all the same length. A hidden tab gets no frames, so the gap is limited.
+    unspent = min(unspent + F32(now - last_frame) / 1000, 4.25 * step_seconds)
+    last_frame = now
     graphics.resize_to_display(canvas)
-    layout = Layout(F32(canvas.width) / F32(max(canvas.height, 1)))
-    scene.draw(canvas, layout, cloth, F32(now / 1000))
+    studio.resize(F32(canvas.width) / F32(max(canvas.height, 1)))
+    while unspent >= step_seconds {
+      studio.step()
+      unspent -= step_seconds
+    }
+
+    scene.draw(canvas, studio)
   }
 }
 

@@ -1,7 +1,7 @@
 // The shape of a bundle as a whole, by which it's picked up, clamped and dipped.
 import shading { Vec2, vec2 }
 import ./panels { Panel }
-import ./plane { distance_to_segment, to_vec }
+import ./plane { distance_to_polygon, distance_to_segment, to_vec }
 
 // The corners of the smallest convex shape around the bundle, clockwise from the left.
 pub type Outline { pub readonly corners: List<Vec2> } where corners.size > 0
@@ -58,9 +58,7 @@ pub fn Outline.reach(self, from: Vec2, toward: Vec2) -> F32 {
 }
 
 // How far a place is from the nearest edge. It's negative outside.
-pub fn Outline.margin(self, at: Vec2) -> F32 {
-  List.filled_by(@corners.size, k => (@corner(k) - at).dot(@out_of_edge(k))).min() else never
-}
+pub fn Outline.margin(self, at: Vec2) -> F32 { -distance_to_polygon(at, @corners) }
 
 pub fn Outline.diameter(self) -> F32 {
   @corners.flat_map(from => @corners.map(to => (to - from).length())).max() else never

@@ -42,3 +42,16 @@ pub fn distance_to_segment(at: Vec2, from: Vec2, to: Vec2) -> F32 {
 
 // How much of the way to its goal something goes in this time, if it slows as it arrives.
 pub fn easing(rate: F32, seconds: F32) -> F32 { 1 - exp(-rate * seconds) }
+
+// The distance to the edge of a convex shape whose corners run clockwise. It's negative inside.
+pub fn distance_to_polygon(at: Vec2, corners: [Vec2]) -> F32 {
+  var nearest: F32 = 1e9, is_inside = true
+  var from = corners.last() else at
+  for to in corners {
+    nearest = min(nearest, distance_to_segment(at, from, to))
+    if (to - from).cross(at - from) < 0 { is_inside = false }
+    from = to
+  }
+
+  if is_inside { -nearest } else { nearest }
+}

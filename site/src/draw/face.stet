@@ -1,8 +1,10 @@
 // The picture of an opened cloth, which every view of that cloth is cut from.
 import gpu
 import graphics { Fragment, Sampler, Texture }
-import math { tau }
-import shading { Camera2d, Quad, Rgb, Rgba, Vec2, exp, gray, noise, rgb, sin, smoothstep, vec2 }
+import math { pi, tau }
+import shading {
+  Camera2d, Quad, Rgb, Rgba, Vec2, cos, exp, gray, mix, noise, rgb, sin, smoothstep, vec2,
+}
 import ../plane { distance_to_segment }
 import ../rules/cloth { Cloth }
 import ../rules/dye { Cell, capacity }
@@ -84,8 +86,9 @@ fn shade_of(wrinkle: Wrinkle, at: Vec2) -> F32 {
 
 // The cloth's color at `uv`. Its weave fades out where it's too fine for the pixels.
 pub inline fn color_at(pixel: Fragment, face: Texture, uv: Vec2) -> Rgb {
-  threads = uv * 190
-  visible = smoothstep(0.55, 0.3, pixel.gradients_of(threads).0.length())
-  over_and_under = sin(threads.x * (tau / 2)) * sin(threads.y * (tau / 2))
-  pixel.sample(face, uv).rgb() * (1 + (over_and_under.abs() - 0.4) * visible * 0.16)
+  threads = uv * 230
+  visible = smoothstep(0.42, 0.24, pixel.gradients_of(threads).0.length())
+  warp_on_top = 0.5 + sin(threads.x * pi) * sin(threads.y * pi) * 0.5
+  ridge = mix(cos(threads.y * tau), cos(threads.x * tau), warp_on_top)
+  pixel.sample(face, uv).rgb() * (1 - ridge * visible * 0.06)
 }
