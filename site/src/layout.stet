@@ -33,7 +33,7 @@ pub fn Layout.new(aspect: F32) -> Layout {
   (left, floor) = (if is_wide { 98 } else { F32(3) }, size.y - 5)
   Layout {
     camera: Camera2d { top_left: (size - seen) / 2, size: seen },
-    board: vec2(48, if is_wide { 50 } else { 73 }),
+    board: vec2(48, if is_wide { 51 } else { 73 }),
     vat: Tank { left, right: left + 45, rim: floor - 42, floor },
     rinse: Tank { left: left + 49, right: left + 89, rim: floor - 42, floor },
     line_start: vec2(left - 1, if is_wide { 9 } else { 3 }),

@@ -68,7 +68,7 @@ fn dyed_threads(amounts: Texture, uv: Vec2) -> Rgb {
 // that `pack` gives.
 fn tint(amounts: Rgba) -> Rgb {
   absorbed = rgb(7.5, 3.3, 1.15) * amounts.r
-    + rgb(1.1, 0.5, 3.2) * amounts.g
+    + rgb(1.1, 0.64, 2.9) * amounts.g
     + rgb(0.25, 0.25, 1.3) * amounts.b
     + rgb(2.4, 1.8, 1.2) * amounts.a
     + 1

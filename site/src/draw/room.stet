@@ -1,5 +1,5 @@
 // The dye house: a clay wall, a shelf, the board, and the sunlight that falls across them all.
-import shading { Rgb, Vec2, abs, exp, floor, fract, noise, rgb, sin, smoothstep, step, vec2 }
+import shading { Rgb, Rgba, Vec2, abs, exp, floor, fract, noise, rgb, sin, smoothstep, step, vec2 }
 import ../layout { Layout, board_size }
 
 // How far a place is outside a box with round corners. It's negative inside.
@@ -12,6 +12,9 @@ pub fn distance_to_box(from_center: Vec2, half_size: Vec2, radius: F32) -> F32 {
 pub fn coverage(distance: F32, pixel_size: F32) -> F32 {
   smoothstep(pixel_size * 0.7, pixel_size * -0.7, distance)
 }
+
+// One premultiplied color laid over another.
+pub fn over(top: Rgba, bottom: Rgba) -> Rgba { top + bottom * (1 - top.a) }
 
 // The shade of wood whose grain runs along x.
 pub fn wood_grain(at: Vec2) -> F32 {
@@ -65,5 +68,5 @@ pub fn sunlight(at: Vec2, uv: Vec2, time: F32) -> Rgb {
   gaps = noise(slanted * 0.06 + sway * 0.4) * 0.55 + noise(slanted * 0.2 + sway) * 0.45
   leaves = smoothstep(0.56, 0.4, gaps) * smoothstep(0.2, 0.9, uv.x - uv.y * 0.4 + 0.2)
   corners = smoothstep(0.45, 0.95, (uv - 0.5).length())
-  rgb(1, 0.99, 0.97).mix(rgb(0.68, 0.7, 0.78), leaves * 0.8) * (1 - corners * 0.4)
+  rgb(1, 0.99, 0.97).mix(rgb(0.68, 0.7, 0.78), leaves * 0.65) * (1 - corners * 0.4)
 }
