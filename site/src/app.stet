@@ -2,7 +2,10 @@
 import browser
 import gpu
 import graphics
+import worker
 import ./draw/scene { Scene }
+import ./piece { Piece }
+import ./samples
 import ./rules/weave { finest }
 import ./studio { Studio, step_seconds }
 
@@ -22,10 +25,20 @@ task find_gpu {
   }
 }
 
+// The large sample has a core to itself. If the workers can't start, the page opens without
+// samples.
+fn dye_samples() -> List<Piece> {
+  (small, large) = await all(
+    () => await worker.run(() => samples.for_the_line()),
+    () => await worker.run(() => [samples.for_the_board()]),
+  )
+  (small else []) + (large else [])
+}
+
 task play {
   run while @has_gpu == true and @screen is some(canvas)
 
-  var studio = Studio(finest, 1), scene = Scene()
+  var studio = Studio(await dye_samples(), finest, 1.9, 1), scene = Scene()
   var last_frame = await Window.next_frame(), unspent = step_seconds / 4
   loop {
     now = await Window.next_frame()

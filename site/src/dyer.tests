@@ -1,7 +1,6 @@
 import random
 import ./piece { Piece }
 import ./recipes { Recipe }
-import ./rules/cloth { Cloth }
 import ./rules/weave { Weave }
 
 const coarse = Weave { across: 40, seed: 1 }
@@ -21,12 +20,13 @@ fn performed(steps: [Step], layout: Layout) -> Bench {
 test "a recipe that's acted out gives nearly the pattern that was planned" {
   recipe = each(Recipe.all)
   aspect = each(1.9, 0.6)
-  var planned = Cloth(coarse), rng = random.new(3)
+  var planned = Piece(coarse), rng = random.new(3)
   steps = recipe.steps(edit rng)
   for step in steps { step.rush(edit planned) }
   made = performed(steps, Layout(F32(aspect))).piece.cloth
   expect made.binding.bundle.folds.is_empty() and made.dye.rinse > 0
 
-  difference = List.filled_by(1600, k => (made.dye.cells[k].blue - planned.dye.cells[k].blue).abs())
-  expect difference.sum() < planned.dye.cells.sum(cell => cell.blue) / 5
+  difference =
+    List.filled_by(1600, k => (made.dye.cells[k].blue - planned.cloth.dye.cells[k].blue).abs())
+  expect difference.sum() < planned.cloth.dye.cells.sum(cell => cell.blue) / 5
 }

@@ -42,6 +42,9 @@ pub fn Piece.unfold(edit self) {
   @stack = Stack.of(@cloth.binding.bundle)
 }
 
+// No two pieces have the same threads.
+pub fn Piece.id(self) -> u32 { @cloth.binding.weave.seed }
+
 pub fn Piece.clamps(self) -> read List<Clamp> { @cloth.binding.clamps }
 
 // When the clamps run out, the oldest is used again.
@@ -60,12 +63,14 @@ pub fn Piece.remove_clamps(edit self) { @cloth.set_clamps([]) }
 
 pub fn Piece.step(edit self, bath: Bath) {
   // Air does nothing more to a dry, blue cloth.
-  if bath is :air and @cloth.is_ready() and @held.wet == 0 and @held.green == 0 { return }
+  if bath is :air and @cloth.is_ready() and @is_dry() { return }
   @cloth.step(bath)
   if not @cloth.is_ready() { return }
   @held = add_up(@cloth.dye.cells)
   @revision += 1
 }
+
+pub fn Piece.is_dry(self) -> Bool { @held.wet == 0 and @held.green == 0 }
 
 fn add_up(cells: [Cell]) -> Cell {
   var sum = Cell {}

@@ -52,7 +52,7 @@ pub fn dip_edge(outline: Outline, edge: Int, depth: F32, seconds: F32) -> Step {
 
 pub fn dip_all(seconds: F32) -> Step { :dip(Dip { down: vec2(0, 1), depth: 1.05, seconds }) }
 
-fn block(shape: Shape, center: Vec2, reach: Vec2) -> Step {
+pub fn block(shape: Shape, center: Vec2, reach: Vec2) -> Step {
   :clamp(Clamp { shape, center: to_point(center), reach: to_point(reach) })
 }
 

@@ -1,10 +1,8 @@
-import ./rules/cloth { Cloth }
-import ./rules/weave { Weave }
+import ./samples
 
 test "every recipe leaves a flat cloth with deep blue, pale cloth and nothing green" {
   for recipe in Recipe.all {
-    var cloth = Cloth(Weave { across: 48, seed: 1 }), rng = random.new(1)
-    for step in recipe.steps(edit rng) { step.rush(edit cloth) }
+    cloth = samples.dye(recipe, 48, 1).cloth
     expect cloth.binding.bundle.folds.is_empty()
     expect cloth.dye.cells.count(cell => cell.blue > 30_000) > 200
     expect cloth.dye.cells.count(cell => cell.blue < 15_000) > 100

@@ -1,11 +1,10 @@
 // The things that a dyer does to a cloth.
 import shading { Vec2 }
 import ./outline { Outline }
-import ./panels
+import ./piece { Piece }
 import ./plane { Line }
 import ./rules/bundle { Way }
 import ./rules/clamp { Clamp }
-import ./rules/cloth { Cloth }
 import ./rules/dye { Bath }
 
 // The dye moves in this many steps a second.
@@ -33,20 +32,17 @@ pub fn Dip.waterline(self, outline: Outline) -> Line {
 pub type Step = fold(Line, Way) | clamp(Clamp) | dip(Dip) | unfold | air(seconds: F32)
 
 // Does a step all at once, with nobody watching.
-pub fn Step.rush(self, edit cloth: Cloth) {
+pub fn Step.rush(self, edit piece: Piece) {
   match self {
-    :fold(line, way) => _ = cloth.fold(line.to_crease(), way)
-    :clamp(clamp) => cloth.set_clamps(cloth.binding.clamps + [clamp])
-    :dip(dip) => {
-      waterline = dip.waterline(Outline.around(panels.of(cloth.binding.bundle)))
-      leave(edit cloth, dip.tub.bath(waterline), dip.seconds)
-    }
-    :unfold => while cloth.unfold() is not none {}
-    :air(seconds) => leave(edit cloth, :air, seconds)
+    :fold(line, way) => _ = piece.fold(line, way)
+    :clamp(clamp) => piece.add_clamp(clamp)
+    :dip(dip) => leave(edit piece, dip.tub.bath(dip.waterline(piece.stack.outline)), dip.seconds)
+    :unfold => while not piece.stack.is_flat() { piece.unfold() }
+    :air(seconds) => leave(edit piece, :air, seconds)
   }
 }
 
-fn leave(edit cloth: Cloth, bath: Bath, seconds: F32) {
-  while not cloth.is_ready() { cloth.step(bath) }
-  for _ in 0..(seconds * dye_rate).to_int_clamped() { cloth.step(bath) }
+fn leave(edit piece: Piece, bath: Bath, seconds: F32) {
+  while not piece.cloth.is_ready() { piece.step(bath) }
+  for _ in 0..(seconds * dye_rate).to_int_clamped() { piece.step(bath) }
 }

@@ -1,41 +1,137 @@
-// The whole dye house: the bench, and the dyer who works at it.
+// The whole dye house. Left alone, its dyer makes one recipe after another.
 import random { Rng }
-import shading { mix }
+import shading { mix, vec2 }
 import ./bench { Bench }
 import ./dyer { Dyer }
-import ./layout { Layout }
+import ./layout { Layout, cloth_size }
+import ./orders { Order }
 import ./piece { Piece }
+import ./plane { easing }
+import ./pose { Pose }
 import ./recipes { Recipe }
 import ./rules/weave { Across, Weave }
 import ./steps { dye_rate }
+import ./washing { Hung, Washing }
 import ./water { Water }
-import ./plane { easing }
 
 pub const step_seconds: F32 = 1.0 / dye_rate
+const most_jobs = 6
 
+// What the dyer turns to once the steps in hand are done.
+pub type Job = order(Order) | new_cloth | recipe(Recipe)
+
+// `recipe` is the latest one that the dyer began, and `peek` is how clearly the board shows the
+// inside of a bundle that's away from it.
 pub type Studio {
   pub readonly layout: Layout,
   pub readonly bench: Bench,
-  pub readonly time: F32 = 0,
+  pub readonly washing: Washing,
+  pub readonly dyer: Dyer = Dyer([:air(2.5)]),
   pub readonly water: Water = Water(),
+  pub readonly is_showing_recipes: Bool = true,
+  pub readonly recipe: Recipe? = none,
+  pub readonly time: F32 = 0,
   pub readonly peek: F32 = 0,
-  dyer: Dyer,
+  pub is_peek_wanted: Bool = true,
+  jobs: List<Job> = [],
+  orders_done: Int = 0,
+  across: Across,
+  rng: Rng,
 }
 
-pub fn Studio.new(across: Across, seed: u32) -> Studio {
-  layout = Layout(2)
-  var rng = random.new(seed)
-  bench = Bench(Piece(Weave { across, seed }), layout)
-  Studio { layout, bench, dyer: Dyer(Recipe.moons.steps(edit rng)) }
+// The last of the samples lies on the board, and the rest hang on the line.
+pub fn Studio.new(take samples: List<Piece>, across: Across, aspect: F32, seed: u32) -> Studio {
+  layout = Layout(aspect)
+  bench = Bench(samples.pop() else Piece(Weave { across, seed }), layout)
+  Studio { layout, bench, washing: Washing(samples, layout), across, rng: random.new(seed) }
 }
 
 pub fn Studio.resize(edit self, aspect: F32) { @layout = Layout(aspect) }
 
+// ## What a person asks for
+
+pub fn Studio.ask(edit self, job: Job) {
+  if @is_showing_recipes { @stop_dyer() }
+  if @jobs.size < most_jobs { @jobs.push(job) }
+}
+
+pub fn Studio.show_recipes(edit self) {
+  @stop_dyer()
+  @is_showing_recipes = true
+}
+
+pub fn Studio.stop_dyer(edit self) {
+  (@dyer, @jobs, @is_showing_recipes) = (Dyer([]), [], false)
+  @bench.let_go()
+}
+
+// ## Moving on
+
 pub fn Studio.step(edit self) {
   @time += step_seconds
+  if @dyer.steps.is_empty() and @bench.hand is none and @bench.swing is none { @begin_next_job() }
   @dyer.work(edit @bench, @layout, step_seconds)
   @bench.step(@layout, step_seconds)
+  @washing.step(@layout, step_seconds)
   @water.step(@bench, @layout, step_seconds)
+
   is_away = @bench.hand is not none and @layout.tub_under(@bench.pose.at) is not none
-  @peek = mix(@peek, if is_away { 1 } else { 0 }, easing(6, step_seconds))
+  @peek = mix(@peek, if is_away and @is_peek_wanted { 1 } else { 0 }, easing(8, step_seconds))
+}
+
+fn Studio.begin_next_job(edit self) {
+  if @jobs.is_empty() and @is_showing_recipes {
+    next = if @recipe is some(last) { (Int(last) + 1) % Recipe.all.size } else { 0 }
+    @jobs.push(:recipe(Recipe.all[next]))
+  }
+
+  job = copy (@jobs.first() else return)
+  if job is not :order(_) and not @finish_piece() { return }
+  _ = @jobs.remove(0)
+  match job {
+    :order(order) => {
+      @dyer = Dyer(order.steps(@bench.piece.stack.outline, @orders_done))
+      @orders_done += 1
+    }
+    :new_cloth => @lay_white_cloth()
+    :recipe(recipe) => {
+      @lay_white_cloth()
+      (@recipe, @dyer) = (recipe, Dyer([:air(0.8)] + recipe.steps(edit @rng) + [:air(4)]))
+    }
+  }
+}
+
+// A dyed piece is opened and aired before it's hung up. Returns whether that has been done.
+fn Studio.finish_piece(edit self) -> Bool {
+  if @bench.piece.taken() == 0 { return true }
+  if not @bench.piece.stack.is_flat() or not @bench.piece.clamps().is_empty() {
+    @bench.piece.remove_clamps()
+    @dyer = Dyer([:unfold])
+    return false
+  }
+
+  // Nobody wants to wait for this, so the air works at twice its speed.
+  @bench.piece.step(:air)
+  @bench.piece.is_dry()
+}
+
+fn Studio.lay_white_cloth(edit self) {
+  piece = Piece(Weave { across: @across, seed: u32.wrap(@rng.next()) })
+  left_edge = @layout.camera.top_left.x
+  @replace_piece(Hung {
+    piece,
+    at: vec2(left_edge - cloth_size, @layout.board.y - cloth_size / 2),
+    size: cloth_size,
+  })
+}
+
+// The piece that was on the board goes to the line, unless it was never dyed.
+fn Studio.replace_piece(edit self, take arriving: Hung) {
+  Hung { piece, at, size } = take arriving
+  var bench = Bench(piece, @layout)
+  bench.pose = Pose { pivot: vec2(0.5, 0), at, scale: size }
+  leaving = replace(edit @bench, bench)
+  if leaving.piece.taken() == 0 { return }
+  (top, scale) = (leaving.pose.to_room(vec2(0.5, 0)), leaving.pose.scale)
+  @washing.hang(Hung { piece: leaving.piece, at: top, size: scale })
 }

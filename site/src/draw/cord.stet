@@ -46,3 +46,17 @@ pub fn draw_pegs(edit pass: RenderPass, places: [Vec2], pixel_size: F32) {
     },
   )
 }
+
+pub fn draw_nails(edit pass: RenderPass, places: [Vec2], pixel_size: F32) {
+  pass.draw_quads(
+    gpu.Buffer.of(places),
+    :alpha,
+    center => Quad.square(center, 1),
+    (pixel, center) => {
+      at = pixel.position_2d() - center
+      (rgb(0.06, 0.05, 0.05) * (1.2 - at.x - at.y)).with_alpha(
+        coverage(at.length() - 0.65, pixel_size)
+      )
+    },
+  )
+}

@@ -1,6 +1,6 @@
 // The picture of an opened cloth, which every view of that cloth is cut from.
 import gpu
-import graphics { Fragment, Sampler, Texture }
+import graphics { Fragment, Frame, Sampler, Texture }
 import math { pi, tau }
 import shading {
   Camera2d, Quad, Rgb, Rgba, Vec2, cos, exp, gray, mix, noise, rgb, sin, smoothstep, vec2,
@@ -15,32 +15,32 @@ const undyed: Rgb = rgb(0.9, 0.87, 0.8)
 // The most of any kind of dye that a picture can show, as a number of full dips.
 const deepest = 4
 
-pub fn blank(size: graphics.Extent) -> Texture {
-  sampler = Sampler { repeats: false }
-  graphics.create_texture_by_drawing(
+// A texture with a pixel for each cell, and a channel for each kind of dye.
+pub fn amounts_in(cloth: Cloth) -> Texture {
+  sampler = Sampler { repeats: false, srgb: false, mipmaps: false }
+  graphics.create_texture(cloth.dye.cells.map(pack), cloth.binding.weave.across, sampler: sampler)
+}
+
+// It's a little larger than the board, since a small bundle is magnified.
+pub fn paint(edit frame: Frame, amounts: Texture, wrinkles: [Wrinkle]) -> Texture {
+  size = (min(frame.width, frame.height) * 3 / 2).clamp(256, 1536)
+  frame.render_to_texture(
     size,
     size,
     undyed.opaque(),
-    (edit _) => {},
     format: :rgba8,
-    sampler: sampler,
+    sampler: Sampler { repeats: false },
+    (edit pass) => {
+      pass.camera = Camera2d { top_left: Vec2.zero(), size: vec2(1, 1) }
+      pass.fill(pixel => dyed_threads(amounts, pixel.uv))
+      pass.draw_quads(
+        gpu.Buffer.of(wrinkles),
+        :multiply,
+        wrinkle => Quad.stroke(wrinkle.from, wrinkle.to, 0.03),
+        (pixel, wrinkle) => gray(shade_of(wrinkle, pixel.position_2d())).opaque(),
+      )
+    },
   )
-}
-
-pub fn paint(face: Texture, cloth: Cloth, wrinkles: [Wrinkle]) {
-  sampler = Sampler { repeats: false, srgb: false, mipmaps: false }
-  amounts =
-    graphics.create_texture(cloth.dye.cells.map(pack), cloth.binding.weave.across, sampler: sampler)
-  face.redraw(undyed.opaque(), (edit pass) => {
-    pass.camera = Camera2d { top_left: Vec2.zero(), size: vec2(1, 1) }
-    pass.fill(pixel => dyed_threads(amounts, pixel.uv))
-    pass.draw_quads(
-      gpu.Buffer.of(wrinkles),
-      :multiply,
-      wrinkle => Quad.stroke(wrinkle.from, wrinkle.to, 0.03),
-      (pixel, wrinkle) => gray(shade_of(wrinkle, pixel.position_2d())).opaque(),
-    )
-  })
 }
 
 fn pack(cell: Cell) -> u32 {
@@ -62,6 +62,12 @@ fn dyed_threads(amounts: Texture, uv: Vec2) -> Rgb {
   roots = amounts.sample(uv + slubs * 0.003)
   tint(roots * roots * (deepest * (1 + (slubs.x + slubs.y) * 0.22)))
     * (1 + (slubs.x + slubs.y) * 0.05)
+}
+
+// The color without threads or wrinkles, for a cloth that's too far away to show them.
+pub fn distant_color(amounts: Texture, uv: Vec2) -> Rgb {
+  roots = amounts.sample(uv)
+  tint(roots * roots * deepest)
 }
 
 // Each kind of dye absorbs its own share of red, green and blue light. `amounts` are in the order

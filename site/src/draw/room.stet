@@ -1,4 +1,5 @@
 // The dye house: a clay wall, a shelf, the board, and the sunlight that falls across them all.
+import graphics { RenderPass }
 import shading { Rgb, Rgba, Vec2, abs, exp, floor, fract, noise, rgb, sin, smoothstep, step, vec2 }
 import ../layout { Layout, board_size }
 
@@ -62,7 +63,11 @@ fn board(at: Vec2, outside: F32) -> Rgb {
 }
 
 // Sun through a tree outside, which tints everything that's been drawn.
-pub fn sunlight(at: Vec2, uv: Vec2, time: F32) -> Rgb {
+pub fn draw_sunlight(edit pass: RenderPass, time: F32) {
+  pass.fill_with_alpha(:multiply, pixel => sunlight(pixel.position_2d(), pixel.uv, time).opaque())
+}
+
+fn sunlight(at: Vec2, uv: Vec2, time: F32) -> Rgb {
   slanted = at.rotate(vec2(0.8, -0.6)) * vec2(0.6, 1)
   sway = vec2(sin(time * 0.6 + at.y * 0.03), sin(time * 0.43 + at.x * 0.04)) * 0.14
   gaps = noise(slanted * 0.06 + sway * 0.4) * 0.55 + noise(slanted * 0.2 + sway) * 0.45

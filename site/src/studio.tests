@@ -1,0 +1,58 @@
+import ./samples
+
+fn Studio.wait(edit self, seconds: Int) {
+  for _ in 0..seconds * dye_rate { @step() }
+}
+
+fn with_white_cloth() -> Studio {
+  var studio = Studio([], 24, 1.9, 1)
+  studio.stop_dyer()
+  studio
+}
+
+test "left alone, the dyer makes every recipe in turn and keeps the newest on the line" {
+  var studio = Studio([samples.dye(:moons, 16, 1)], 16, 1.9, 1), made = List<Recipe>()
+  for _ in 0..420 {
+    studio.wait(1)
+    if studio.recipe is some(recipe) and made.last() != recipe { made.push(recipe) }
+  }
+
+  expect made[..Recipe.all.size] == Recipe.all
+  expect studio.washing.hung.size == washing.most_hung + 1
+  expect studio.washing.hung.all(
+    it => it.piece.stack.is_flat() and it.piece.is_dry() and it.piece.held.blue > 0
+  )
+}
+
+test "orders are done one after another, and then the dyer waits" {
+  var studio = with_white_cloth()
+  for order in [Order.fold(:squares), Order.clamp(:disc), Order.dip_all] {
+    studio.ask(:order(order))
+  }
+
+  studio.wait(30)
+  piece = studio.bench.piece
+  expect piece.stack.panels.size == 16 and piece.clamps().size == 1 and piece.held.blue > 0
+  expect studio.bench.is_at_rest(studio.layout) and studio.dyer.steps.is_empty()
+}
+
+test "a dyed piece is opened and aired before it's hung up, and a white one isn't kept" {
+  var studio = with_white_cloth()
+  for job in [Job.new_cloth, Job.order(:fold(:fan)), Job.order(:dip_edge), Job.new_cloth] {
+    studio.ask(job)
+  }
+
+  studio.wait(25)
+  [hung] = studio.washing.hung else panic("one piece should be hanging")
+  expect hung.piece.stack.is_flat() and hung.piece.held.green == 0 and hung.piece.held.blue > 0
+  expect hung.is_pegged() and studio.bench.piece.taken() == 0
+}
+
+test "an order stops a recipe, even in the middle of a dip" {
+  var studio = Studio([], 24, 1.9, 1)
+  while studio.bench.immersion(studio.layout) is none { studio.step() }
+  studio.ask(:order(:unfold))
+  studio.wait(20)
+  expect not studio.is_showing_recipes and studio.washing.hung.is_empty()
+  expect studio.bench.piece.stack.is_flat() and studio.bench.is_at_rest(studio.layout)
+}
