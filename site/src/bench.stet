@@ -41,7 +41,12 @@ pub fn Bench.begin_unfold(edit self) {
   @swing = Swing { openness: 0, is_opening: true }
 }
 
-pub fn Bench.pick_up(edit self, grip: Vec2) { @hand = Hand(grip, @pose.to_room(grip)) }
+pub fn Bench.finish_swing(edit self) { @move_flap(folding_seconds * 2) }
+
+// A bundle that changes hands stays in whichever tub it's in.
+pub fn Bench.pick_up(edit self, grip: Vec2) {
+  @hand = Hand(grip, @pose.to_room(grip), @hand?.within)
+}
 
 pub fn Bench.let_go(edit self) {
   if edit @hand is some(hand) { hand.is_letting_go = true }

@@ -23,7 +23,7 @@ pub type Hand {
   spin: F32 = 0,
 }
 
-pub fn Hand.new(grip: Vec2, goal: Vec2) -> Hand { Hand { grip, goal } }
+pub fn Hand.new(grip: Vec2, goal: Vec2, within: Tub?) -> Hand { Hand { grip, goal, within } }
 
 pub fn carried_scale(outline: Outline) -> F32 {
   min(carried_size / outline.diameter(), cloth_size * 2)

@@ -50,3 +50,13 @@ pub fn Layout.tub_under(self, at: Vec2) -> Tub? {
   if at.x < @vat.left - 2 { return none }
   if at.x < (@vat.right + @rinse.left) / 2 { :vat } else { :rinse }
 }
+
+// Whether a place is off the board, on the way to a tub.
+pub fn Layout.is_by_the_tubs(self, at: Vec2) -> Bool {
+  at.x > @board.x + board_size / 2 + 6
+    or (at.y > @vat.rim + 2 and @vat.rim > @board.y + board_size / 2)
+}
+
+pub fn Layout.nearest_in_view(self, at: Vec2) -> Vec2 {
+  at.max(@camera.top_left).min(@camera.top_left + @camera.size)
+}

@@ -52,11 +52,12 @@ pub fn Piece.add_clamp(edit self, clamp: Clamp) {
   @cloth.set_clamps(@clamps()[max(@clamps().size + 1 - most_clamps, 0)..] + [clamp])
 }
 
-// Takes off the top clamp at a point of the bundle, and returns whether there was one.
-pub fn Piece.remove_clamp_at(edit self, at: Vec2) -> Bool {
-  number = @clamps().find_last_where(clamp => clamp.covers(to_point(at))) else return false
+// Takes off the top clamp at a point of the bundle, and returns it.
+pub fn Piece.remove_clamp_at(edit self, at: Vec2) -> Clamp? {
+  number = try @clamps().find_last_where(clamp => clamp.covers(to_point(at)))
+  removed = copy @clamps()[number]
   @cloth.set_clamps(@clamps()[..number] + @clamps()[number + 1..])
-  true
+  removed
 }
 
 pub fn Piece.remove_clamps(edit self) { @cloth.set_clamps([]) }

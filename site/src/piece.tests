@@ -45,7 +45,7 @@ test "wrinkles stay where the creases were" {
 test "a clamp comes off where it's touched, and the oldest when they run out" {
   var piece = small()
   for k in 0..13 { piece.add_clamp(disc(F32(k) / 16)) }
-  expect not piece.remove_clamp_at(vec2(0, 0.5))
-  expect piece.remove_clamp_at(vec2(0.125, 0.5))
+  expect piece.remove_clamp_at(vec2(0, 0.5)) is none
+  expect piece.remove_clamp_at(vec2(0.125, 0.5)) == disc(0.125)
   expect piece.clamps() == [1, 3, 4, 5, 6, 7, 8, 9, 10, 11, 12].map(k => disc(F32(k) / 16))
 }

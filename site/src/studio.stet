@@ -1,8 +1,9 @@
 // The whole dye house. Left alone, its dyer makes one recipe after another.
 import random { Rng }
-import shading { mix, vec2 }
+import shading { Vec2, mix, vec2 }
 import ./bench { Bench }
 import ./dyer { Dyer }
+import ./gesture { Gesture, Tool, is_on_bundle }
 import ./layout { Layout, cloth_size }
 import ./orders { Order }
 import ./piece { Piece }
@@ -18,7 +19,7 @@ pub const step_seconds: F32 = 1.0 / dye_rate
 const most_jobs = 6
 
 // What the dyer turns to once the steps in hand are done.
-pub type Job = order(Order) | new_cloth | recipe(Recipe)
+pub type Job = order(Order) | new_cloth | recipe(Recipe) | take_down(id: u32)
 
 // `recipe` is the latest one that the dyer began, and `peek` is how clearly the board shows the
 // inside of a bundle that's away from it.
@@ -33,6 +34,7 @@ pub type Studio {
   pub readonly time: F32 = 0,
   pub readonly peek: F32 = 0,
   pub is_peek_wanted: Bool = true,
+  pub readonly gesture: Gesture? = none,
   jobs: List<Job> = [],
   orders_done: Int = 0,
   across: Across,
@@ -61,15 +63,40 @@ pub fn Studio.show_recipes(edit self) {
 }
 
 pub fn Studio.stop_dyer(edit self) {
+  @cancel_gesture()
   (@dyer, @jobs, @is_showing_recipes) = (Dyer([]), [], false)
   @bench.let_go()
+}
+
+// A press on the bundle takes it from the dyer, and one on the line asks for that piece back.
+pub fn Studio.press(edit self, place: Vec2, tool: Tool) {
+  @cancel_gesture()
+  if is_on_bundle(place, @bench) {
+    @stop_dyer()
+    @gesture = Gesture.begin(tool, place, edit @bench)
+  } else if @washing.id_at(place) is some(id) {
+    @ask(:take_down(id))
+  }
+}
+
+pub fn Studio.drag(edit self, place: Vec2) {
+  if edit @gesture is some(gesture) { gesture.drag(place, edit @bench, @layout) }
+}
+
+pub fn Studio.release(edit self) {
+  if @gesture.take() is some(gesture) { gesture.release(edit @bench) }
+}
+
+pub fn Studio.cancel_gesture(edit self) {
+  if @gesture.take() is some(gesture) { gesture.cancel(edit @bench) }
 }
 
 // ## Moving on
 
 pub fn Studio.step(edit self) {
   @time += step_seconds
-  if @dyer.steps.is_empty() and @bench.hand is none and @bench.swing is none { @begin_next_job() }
+  are_hands_free = @gesture is none and @bench.hand is none and @bench.swing is none
+  if are_hands_free and @dyer.steps.is_empty() { @begin_next_job() }
   @dyer.work(edit @bench, @layout, step_seconds)
   @bench.step(@layout, step_seconds)
   @washing.step(@layout, step_seconds)
@@ -94,6 +121,7 @@ fn Studio.begin_next_job(edit self) {
       @orders_done += 1
     }
     :new_cloth => @lay_white_cloth()
+    :take_down(id) => if @washing.take_down(id) is some(hung) { @replace_piece(hung) }
     :recipe(recipe) => {
       @lay_white_cloth()
       (@recipe, @dyer) = (recipe, Dyer([:air(0.8)] + recipe.steps(edit @rng) + [:air(4)]))

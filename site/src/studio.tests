@@ -56,3 +56,55 @@ test "an order stops a recipe, even in the middle of a dip" {
   expect not studio.is_showing_recipes and studio.washing.hung.is_empty()
   expect studio.bench.piece.stack.is_flat() and studio.bench.is_at_rest(studio.layout)
 }
+
+test "a piece that's pressed on the line changes places with the one on the board" {
+  var studio = Studio(
+    [samples.dye(:moons, 16, 1), samples.dye(:tiles, 16, 2), samples.dye(:moons, 16, 3)],
+    16,
+    1.9,
+    1,
+  )
+  studio.press(vec2(131, 20), :dip)
+  studio.release()
+  studio.wait(3)
+  expect studio.bench.piece.id() == 2 and studio.bench.is_at_rest(studio.layout)
+  expect studio.washing.hung.map(it => it.piece.id()) == [3, 1]
+}
+
+type Input =
+  | press(u8, u8, Tool)
+  | drag(u8, u8)
+  | release
+  | cancel
+  | ask(Job)
+  | show
+  | resize(Bool)
+  | wait
+
+// The pointer mostly stays near the board, where there's most to go wrong.
+fn place(x: u8, y: u8) -> Vec2 { vec2(F32(x *% 37) * 0.6, F32(y *% 59) * 0.45) }
+
+test "whatever a person does, the cloth can still be opened and laid on the board" (
+  inputs: List<Input>,
+) {
+  var studio = Studio([], 6, 1.9, 1)
+  for input in inputs {
+    match input {
+      :press(x, y, tool) => studio.press(place(x, y), tool)
+      :drag(x, y) => studio.drag(place(x, y))
+      :release => studio.release()
+      :cancel => studio.cancel_gesture()
+      :ask(job) => studio.ask(job)
+      :show => studio.show_recipes()
+      :resize(is_wide) => studio.resize(if is_wide { 2.4 } else { 0.5 })
+      :wait => studio.wait(2)
+    }
+
+    studio.step()
+  }
+
+  studio.stop_dyer()
+  studio.ask(:order(:unfold))
+  studio.wait(14)
+  expect studio.bench.piece.stack.is_flat() and studio.bench.is_at_rest(studio.layout)
+}

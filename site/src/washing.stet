@@ -39,11 +39,19 @@ pub fn Washing.hang(edit self, take hung: Hung) {
   @hung.truncate(most_hung + 1)
 }
 
-pub fn Washing.number_at(self, place: Vec2) -> Int? {
-  @hung.find_where(it => (place - it.at - vec2(0, it.size / 2)).max_abs_component() < it.size / 2)
+// The id of the piece that's hanging at a place.
+pub fn Washing.id_at(self, place: Vec2) -> u32? {
+  @hung
+    .filter_map(it => {
+      from_center = place - it.at - vec2(0, it.size / 2)
+      if from_center.max_abs_component() < it.size / 2 { it.piece.id() } else { none }
+    })
+    .first()
 }
 
-pub fn Washing.take_down(edit self, number: Int) -> Hung { @hung.remove(number) }
+pub fn Washing.take_down(edit self, id: u32) -> Hung? {
+  @hung.remove(try @hung.find_where(it => it.piece.id() == id))
+}
 
 pub fn Washing.step(edit self, layout: Layout, seconds: F32) {
   for number, edit hung in @hung {

@@ -59,9 +59,19 @@ fn to_byte(amount: Size) -> u32 {
 // Threads are finer than cells, and each takes the dye a little differently.
 fn dyed_threads(amounts: Texture, uv: Vec2) -> Rgb {
   slubs = vec2(noise(uv * vec2(30, 380)), noise(uv * vec2(380, 30) + 50)) - 0.5
-  roots = amounts.sample(uv + slubs * 0.003)
+  roots = softened(amounts, uv + slubs * 0.004)
   tint(roots * roots * (deepest * (1 + (slubs.x + slubs.y) * 0.22)))
     * (1 + (slubs.x + slubs.y) * 0.05)
+}
+
+// Four samples around a point round off the corners of the cells.
+fn softened(amounts: Texture, uv: Vec2) -> Rgba {
+  offset = vec2(0.5, 0.2) / F32(amounts.width)
+  turned = offset.perpendicular()
+  (
+    amounts.sample(uv + offset) + amounts.sample(uv - offset) + amounts.sample(uv + turned)
+      + amounts.sample(uv - turned)
+  ) / 4
 }
 
 // The color without threads or wrinkles, for a cloth that's too far away to show them.

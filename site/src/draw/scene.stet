@@ -14,6 +14,9 @@ import ./peek
 import ./room
 import ./tubs
 
+// A flap that's still being dragged isn't quite pressed flat.
+const held_open: F32 = 0.1
+
 // A piece's dye, and which revision of the piece that was.
 data Upload { amounts: Texture, revision: Int }
 
@@ -68,8 +71,15 @@ fn Scene.draw_washing(self, edit pass: RenderPass, studio: Studio, pixel_size: F
 
 fn draw_bundle(edit pass: RenderPass, studio: Studio, picture: Texture, pixel_size: F32) {
   (bench, stack) = (studio.bench, studio.bench.piece.stack)
+  if studio.gesture is some(:folding(_, _, some((_, preview)))) {
+    layers.draw(edit pass, preview, held_open, bench.pose, picture, pixel_size)
+    return
+  }
+
+  var clamps = copy bench.piece.clamps()
+  if studio.gesture?.clamp() is some(in_hand) { clamps.push(in_hand) }
   layers.draw(edit pass, stack, bench.swing?.openness else 0, bench.pose, picture, pixel_size)
-  blocks.draw(edit pass, bench.piece.clamps(), stack, bench.pose, pixel_size)
+  blocks.draw(edit pass, clamps, stack, bench.pose, pixel_size)
   if bench.hand is some(hand) {
     grip = bench.pose.to_room(hand.grip)
     ceiling = vec2(hand.goal.x, studio.layout.camera.top_left.y - 30)

@@ -1,0 +1,102 @@
+// What a press, a drag and a release do to the piece on the bench.
+import shading { Vec2, vec2 }
+import ./bench { Bench }
+import ./layout { Layout }
+import ./peeling
+import ./plane { Line, to_point, to_vec }
+import ./rules/bundle { Way }
+import ./rules/clamp { Clamp, Shape }
+import ./stack { Stack }
+
+// Two places in the room are the same to a finger if they're this close.
+const fingertip: F32 = 4
+
+pub type Tool = fold(Way) | clamp(Shape) | dip
+
+// Nothing is done to the cloth until the release, so a fold or a clamp is only a preview till then.
+// Each `from` is the point of the bundle that was pressed.
+pub type Gesture =
+  | folding(from: Vec2, way: Way, preview: (Line, Stack)?)
+  | placing(from: Vec2, clamp: Clamp)
+  | moving(from: Vec2, clamp: Clamp, shift: Vec2?)
+  | carrying
+
+pub fn is_on_bundle(place: Vec2, bench: Bench) -> Bool {
+  bench.piece.stack.outline.margin(bench.pose.to_bundle(place)) * bench.pose.scale > -fingertip
+}
+
+pub fn Gesture.begin(tool: Tool, place: Vec2, edit bench: Bench) -> Gesture {
+  from = bench.pose.to_bundle(place)
+
+  // A bundle that's in the air can only be carried.
+  if bench.hand is not none { return carry(from, edit bench) }
+  bench.finish_swing()
+  match tool {
+    :fold(way) => :folding(from, way, none)
+    :dip => carry(from, edit bench)
+    :clamp(shape) => {
+      if bench.piece.remove_clamp_at(from) is some(clamp) { return :moving(from, clamp, none) }
+      reach = to_point(vec2(0, -0.16) * bench.piece.stack.outline.diameter())
+      :placing(from, Clamp { shape, center: to_point(from), reach })
+    }
+  }
+}
+
+fn carry(grip: Vec2, edit bench: Bench) -> Gesture {
+  bench.pick_up(grip)
+  :carrying
+}
+
+pub fn Gesture.drag(edit self, place: Vec2, edit bench: Bench, layout: Layout) {
+  (to, near) = (bench.pose.to_bundle(place), fingertip / bench.pose.scale)
+  self = match self {
+    // Whoever pulls the cloth right off the board means to dip it.
+    :folding(from, _, _) if layout.is_by_the_tubs(place) => carry(from, edit bench)
+    :folding(from, way, _) =>
+      :folding(from, way, preview_of(bench.piece.stack, from, to, way, near))
+    :placing(from, clamp) if (to - from).length() > near / 2 =>
+      :placing(from, Clamp { ..clamp, reach: to_point(to - from) })
+    :moving(from, clamp, shift) if shift is not none or (to - from).length() > near / 2 =>
+      :moving(from, clamp, to - from)
+    else => self
+  }
+
+  if self is :carrying and edit bench.hand is some(hand) {
+    hand.goal = layout.nearest_in_view(place)
+  }
+}
+
+fn preview_of(stack: Stack, from: Vec2, to: Vec2, way: Way, near: F32) -> (Line, Stack)? {
+  line = try peeling.crease_for(from, to, stack.outline, near)
+  (line, try stack.folded(line, way))
+}
+
+pub fn Gesture.release(self, edit bench: Bench) {
+  if self is :folding(_, way, some((line, _))) { _ = bench.piece.fold(line, way) }
+  bench.let_go()
+
+  // A clamp that's only tapped, or that's dragged off the bundle, stays off.
+  if self is :moving(_, _, none) { return }
+  clamp = @clamp() else return
+  if bench.piece.stack.outline.margin(to_vec(clamp.center)) > -to_vec(clamp.reach).length() {
+    bench.piece.add_clamp(clamp)
+  }
+}
+
+// Leaves the piece as it was before the press, as when the browser takes a touch away.
+pub fn Gesture.cancel(self, edit bench: Bench) {
+  if self is :moving(_, clamp, _) { bench.piece.add_clamp(clamp) }
+  bench.let_go()
+}
+
+// The clamp that's in the person's hand.
+pub fn Gesture.clamp(self) -> Clamp? {
+  match self {
+    :placing(_, clamp) => clamp
+    :moving(_, clamp, shift) => Clamp {
+      ..clamp,
+      center: to_point(to_vec(clamp.center) + (shift else Vec2.zero())),
+    }
+    :folding(_, _, _) | :carrying => none
+  }
+}

@@ -1,0 +1,68 @@
+import ./piece { Piece }
+import ./rules/weave { Weave }
+
+// The cloth covers the room from (8, 11) to (88, 91).
+const room = Layout(1.9)
+
+fn white() -> Bench { Bench(Piece(Weave { across: 16, seed: 1 }), room) }
+
+fn drag(edit bench: Bench, tool: Tool, from: Vec2, to: Vec2) {
+  var gesture = Gesture.begin(tool, from, edit bench)
+  gesture.drag(to, edit bench, room)
+  gesture.release(edit bench)
+}
+
+fn corners_after(from: Vec2, to: Vec2) -> List<Vec2> {
+  var bench = white()
+  drag(edit bench, :fold(:up), from, to)
+  bench.piece.stack.outline.corners
+}
+
+test "a corner that's dragged to about another corner lands exactly on it" {
+  expect corners_after(vec2(10, 12), vec2(86, 92)) == [vec2(0, 1), vec2(1, 0), vec2(1, 1)]
+  expect corners_after(vec2(10, 12), vec2(86, 13))
+    == [vec2(0.5, 0), vec2(1, 0), vec2(1, 1), vec2(0.5, 1)]
+}
+
+test "a drag in the middle peels the cloth from behind, square to the edge" {
+  expect corners_after(vec2(30, 51), vec2(70, 51))
+    == [vec2(0.25, 0), vec2(1, 0), vec2(1, 1), vec2(0.25, 1)]
+  expect corners_after(vec2(9, 40), vec2(87, 42))[0] == vec2(0.5, 0)
+}
+
+test "a tap folds nothing" {
+  expect corners_after(vec2(30, 51), vec2(31, 52))[0] == vec2(0, 0)
+}
+
+test "a flap can be tucked underneath" {
+  var bench = white()
+  drag(edit bench, :fold(:down), vec2(30, 51), vec2(70, 51))
+  expect bench.piece.stack.bundle.folds.map(fold => fold.way()) == [Way.down]
+}
+
+test "a clamp is sized by a drag, moved by another, and taken off by a tap" {
+  var bench = white()
+  drag(edit bench, :clamp(:petal), vec2(48, 51), vec2(68, 51))
+  reach = to_point(vec2(0.25, 0))
+  expect bench.piece.clamps() == [Clamp { shape: :petal, center: to_point(vec2(0.5, 0.5)), reach }]
+  drag(edit bench, :clamp(:disc), vec2(53, 51), vec2(53, 71))
+  expect bench.piece.clamps() == [Clamp { shape: :petal, center: to_point(vec2(0.5, 0.75)), reach }]
+  drag(edit bench, :clamp(:disc), vec2(50, 71), vec2(50, 71))
+  expect bench.piece.clamps().is_empty()
+}
+
+test "a canceled gesture puts a clamp back" {
+  var bench = white()
+  drag(edit bench, :clamp(:disc), vec2(48, 51), vec2(48, 51))
+  before = copy bench.piece.clamps()
+  var gesture = Gesture.begin(:clamp(:disc), vec2(48, 51), edit bench)
+  gesture.drag(vec2(70, 70), edit bench, room)
+  gesture.cancel(edit bench)
+  expect bench.piece.clamps() == before and before.size == 1
+}
+
+test "a fold that's pulled on to the vat becomes a dip" {
+  var bench = white()
+  drag(edit bench, :fold(:up), vec2(30, 51), vec2(120, 70))
+  expect bench.piece.stack.is_flat() and bench.hand?.goal == vec2(120, 70)
+}
