@@ -1,65 +1,82 @@
-// The page: it finds a GPU, and has it draw each frame.
+// The page: the picture of the dye house, with the tools and the ledger below it.
 import browser
-import gpu
-import graphics
-import worker
-import ./draw/scene { Scene }
-import ./piece { Piece }
-import ./samples
-import ./rules/weave { finest }
-import ./studio { Studio, step_seconds }
-
-var screen: HTMLCanvasElement? = none
-var has_gpu: Bool? = none
-
-// A browser may take its GPU away, as after a long sleep, and then have none for a while.
-task find_gpu {
-  loop {
-    @has_gpu = await gpu.start()
-    if @has_gpu == true {
-      await gpu.lost()
-      @has_gpu = none
-    }
-
-    await sleep(2s)
-  }
-}
-
-// The large sample has a core to itself. If the workers can't start, the page opens without
-// samples.
-fn dye_samples() -> List<Piece> {
-  (small, large) = await all(
-    () => await worker.run(() => samples.for_the_line()),
-    () => await worker.run(() => [samples.for_the_board()]),
-  )
-  (small else []) + (large else [])
-}
-
-task play {
-  run while @has_gpu == true and @screen is some(canvas)
-
-  var studio = Studio(await dye_samples(), finest, 1.9, 1), scene = Scene()
-  var last_frame = await Window.next_frame(), unspent = step_seconds / 4
-  loop {
-    now = await Window.next_frame()
-
-    // Steps are all the same length. A hidden tab gets no frames, so the gap is limited.
-    unspent = min(unspent + F32(now - last_frame) / 1000, 4.25 * step_seconds)
-    last_frame = now
-    graphics.resize_to_display(canvas)
-    studio.resize(F32(canvas.width) / F32(max(canvas.height, 1)))
-    while unspent >= step_seconds {
-      studio.step()
-      unspent -= step_seconds
-    }
-
-    scene.draw(canvas, studio)
-  }
-}
+import shading { Vec2, vec2 }
+import ./controls { Tools }
+import ./report { Label, Ledger, Report }
+import ./session
 
 view Page() {
-  <main>
-    <canvas role="img" aria-label="A cloth dyed with indigo" on.mount={@screen = element}></canvas>
-    if @has_gpu == false { <p>"This page needs WebGPU."</p> }
+  <main class="dark">
+    <Picture labels={session.latest?.labels else []}/>
+    <Desk report={session.latest else Report {}}/>
   </main>
+}
+
+view Picture(labels: [Label]) {
+  // A second finger is ignored while the first is down.
+  var pointer: Int? = none
+
+  fn press(event: PointerEvent) {
+    if @pointer is not none or event.button != 0 { return }
+    @pointer = event.id
+    session.send(:press(place_of(event), controls.tool(event.shift)))
+  }
+
+  fn lift(event: PointerEvent, input: session.Input) {
+    if @pointer != event.id { return }
+    @pointer = none
+    session.send(input)
+  }
+
+  <div class="picture">
+    <canvas
+      role="img"
+      aria-label="A cloth on a board, beside a washing line, a vat of indigo and a tub of rinse water"
+      class.pressed={@pointer is not none}
+      on.mount={session.draw_on(element)}
+      on.pointerdown={press(event)}
+      on.pointermove={if @pointer == event.id { session.send(:drag(place_of(event))) }}
+      on.pointerup={lift(event, :release)}
+      on.pointercancel={lift(event, :cancel)}
+    ></canvas>
+    for label in labels {
+      <span class="tag" style.left="{label.at.x * 100}%" style.top="{label.at.y * 100}%">
+        {label.text}
+      </span>
+    }
+    if session.has_gpu == false {
+      <p class="notice">"This page needs WebGPU."</p>
+    } else if session.latest is none {
+      <p class="notice">"Warming the vat…"</p>
+    }
+  </div>
+}
+
+fn place_of(event: PointerEvent) -> Vec2 {
+  vec2(F32(event.x / max(event.width, 1.0)), F32(event.y / max(event.height, 1.0)))
+}
+
+view Desk(report: Report) {
+  <footer>
+    <Tools report={report}/>
+    <div class="notes">
+      <h1>"Folded Cloth, Indigo Vat"</h1>
+      <p role="status">{report.activity else controls.hint(report)}</p>
+      <p class="bundle">
+        "{report.layers.with_noun("layer", "layers")}, {report.clamps.with_noun("clamp", "clamps")}"
+      </p>
+      <Sum ledger={report.ledger}/>
+    </div>
+  </footer>
+}
+
+view Sum(ledger: Ledger) {
+  <p class="ledger">
+    "{ledger.taken.with_commas()} mg from the vat = "
+    <span class="green">"{ledger.green.with_commas()} green"</span>
+    " + "
+    <span class="blue">"{ledger.blue.with_commas()} blue"</span>
+    " + "
+    <span class="rinsed">"{ledger.rinse.with_commas()} rinsed"</span>
+  </p>
 }

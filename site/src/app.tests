@@ -1,13 +1,222 @@
-import test_tabs { css, open_blank_tab, wait }
+// These open the page in a browser, and look at the picture and the words. Places are given in the
+// room's units, in which the opened cloth runs from (8, 11) to (88, 91).
+import test_tabs { BrowserTab, TestColor, css, open_blank_tab, role, wait }
 
-test "the page opens on a dyed cloth, with more on the line" with test_tabs {
+with test_tabs
+
+fn open_dye_house(width: Int = 780, height: Int = 330) -> BrowserTab {
   tab = open_blank_tab()
   tab.add_gpu()
-  tab.resize(380, 200)
+  tab.resize(width, height)
+  tab.set_frame_rate(15)
+  tab.set_gpu_drawing(false)
   tab.visit("/")
-  wait(100ms)
-  for (x, y) in [(25.0, 30.0), (216.0, 40.0)] {
-    color = tab.color_at(css("canvas"), x, y)
-    expect color.b > color.r
+  wait(300ms)
+  tab
+}
+
+fn open_with_white_cloth() -> BrowserTab {
+  tab = open_dye_house()
+  tab.click("New cloth")
+  wait(1500ms)
+  tab
+}
+
+// Drawing is slow without a real GPU, so it's on only for this.
+fn look(tab: BrowserTab) {
+  tab.set_gpu_drawing(true)
+  wait(70ms)
+}
+
+fn pass(tab: BrowserTab, time: Duration) {
+  tab.set_gpu_drawing(false)
+  wait(time)
+}
+
+// The room is 190 by 100 in a wide window and 96 by 168 in a tall one, and is fitted in the middle.
+fn pixel_of(tab: BrowserTab, x: F64, y: F64) -> (F64, F64) {
+  box = tab.bounding_box(css("canvas"))
+  (width, height) = if box.width > box.height { (190.0, 100.0) } else { (96.0, 168.0) }
+  scale = min(box.width / width, box.height / height)
+  (box.width / 2 + (x - width / 2) * scale, box.height / 2 + (y - height / 2) * scale)
+}
+
+fn color(tab: BrowserTab, x: F64, y: F64) -> TestColor {
+  (column, row) = pixel_of(tab, x, y)
+  tab.color_at(css("canvas"), column, row)
+}
+
+fn move_to(tab: BrowserTab, x: F64, y: F64) {
+  (column, row) = pixel_of(tab, x, y)
+  tab.point_at(css("canvas"), column, row)
+}
+
+fn press_at(tab: BrowserTab, x: F64, y: F64) {
+  move_to(tab, x, y)
+  tab.pointer_down()
+}
+
+type Stuff = white_cloth | blue | green | water | block | wall | wood
+
+fn seen(tab: BrowserTab, x: F64, y: F64) -> Stuff {
+  TestColor { r, g, b, .. } = color(tab, x, y)
+  if b > r + 25 {
+    return if g > b - 12 { :water } else { :blue }
+  }
+
+  if g > r + 4 and g > b + 20 { return :green }
+  if b > 170 and r < b + 25 { return :white_cloth }
+  if r < 165 { return :wood }
+  if r > b + 90 { :block } else { :wall }
+}
+
+fn status(tab: BrowserTab) -> Text { tab.texts(role(:status)).join("") }
+
+fn bundle(tab: BrowserTab) -> Text { tab.texts(css(".bundle")).join("") }
+
+// The milligrams that are taken, green, blue and rinsed. Every reading also checks the sum.
+fn ledger(tab: BrowserTab) -> (Int, Int, Int, Int) {
+  words = tab.texts(css(".ledger")).join("").replace(",", "").split(' ').list()
+  [taken, green, blue, rinsed] = words.filter_map(word => word.to_int()) else panic("no ledger")
+  expect taken == green + blue + rinsed
+  (taken, green, blue, rinsed)
+}
+
+test "the page opens on a finished piece, a washing line and two tubs" {
+  set_time_limit(4m)
+  tab = open_dye_house()
+  look(tab)
+  expect seen(tab, 84, 15) == :blue and seen(tab, 60, 46) == :white_cloth
+  expect seen(tab, 6, 50) == :wood and seen(tab, 140, 42) == :wall and seen(tab, 140, 97) == :wood
+  expect seen(tab, 120, 75) == :green and seen(tab, 130, 58.3) == :blue
+  expect seen(tab, 165, 75) is :water | :blue
+  expect seen(tab, 149, 16.5) == :blue and seen(tab, 176, 20) == :wall
+  expect tab.texts(css(".tag")) == ["Indigo vat", "Rinse water"]
+  expect ledger(tab).2 > 1000
+}
+
+test "left alone, the dyer hangs that piece up and begins a recipe" {
+  set_time_limit(4m)
+  tab = open_dye_house()
+  pass(tab, 5s)
+  expect status(tab) == "Snow flowers. Folding the cloth."
+  look(tab)
+  expect seen(tab, 116, 13) == :blue and seen(tab, 176, 28) != :wall
+  expect seen(tab, 48, 51) == :white_cloth and seen(tab, 12, 51) == :wood
+  tab.click("All in turn")
+  pass(tab, 1s)
+  expect status(tab) == "The dyer is resting. Press a piece on the line to take it down."
+}
+
+test "a corner follows a drag, and the fold stays when it's let go" {
+  set_time_limit(4m)
+  tab = open_with_white_cloth()
+  press_at(tab, 9, 12)
+  move_to(tab, 48, 51)
+  look(tab)
+  expect seen(tab, 18, 21) == :wood and seen(tab, 40, 43) == :white_cloth
+  expect ledger(tab) == (0, 0, 0, 0) and tab.is_disabled("Unfold")
+  pass(tab, 70ms)
+  tab.pointer_up()
+  wait(200ms)
+  tab.click("Unfold")
+  wait(1500ms)
+  look(tab)
+  expect seen(tab, 18, 21) == :white_cloth and tab.is_disabled("Unfold")
+}
+
+test "a clamped bundle that's dipped opens on repeated shapes, which turn from green to blue" {
+  set_time_limit(4m)
+  tab = open_with_white_cloth()
+  tab.resize(1010, 330)
+  for label in ["Fold", "Squares", "Clamp", "Clamp the middle"] { tab.click(label) }
+  pass(tab, 5500ms)
+  expect bundle(tab) == "16 layers, 1 clamp"
+  look(tab)
+  expect seen(tab, 48, 62) == :block and seen(tab, 68, 71) == :white_cloth
+
+  pass(tab, 70ms)
+  for label in ["Dip", "Dip it all", "Unfold"] { tab.click(label) }
+  wait(6s)
+  expect status(tab) == "The dye is soaking in." and tab.is_visible("Inside the bundle")
+  look(tab)
+  expect seen(tab, 11, 14) == :green and seen(tab, 18, 21) == :white_cloth
+
+  pass(tab, 6s)
+  expect status(tab) == "The air is turning green to blue." and bundle(tab) == "1 layer, 0 clamps"
+  expect ledger(tab).1 > 0
+  wait(6s)
+  look(tab)
+  for row in 0..4 {
+    for column in 0..4 {
+      expect seen(tab, F64(18 + 20 * column), F64(21 + 20 * row)) == :white_cloth
+    }
+  }
+
+  // The first square was on the outside of the bundle, and the one below it was well inside.
+  expect seen(tab, 11.5, 14.5) == :blue and color(tab, 11.5, 34.5).r > color(tab, 11.5, 14.5).r + 40
+  expect ledger(tab) is (_, 0, 100.., 0)
+}
+
+test "a cloth that's dragged to the vat is dyed up to the surface, and then clouds the rinse" {
+  set_time_limit(4m)
+  tab = open_with_white_cloth()
+  tab.click("Dip")
+  tab.click("Peek inside while dipping")
+  press_at(tab, 9, 12)
+  move_to(tab, 120, 10)
+  wait(1500ms)
+  move_to(tab, 120, 37)
+  wait(2s)
+  look(tab)
+  expect seen(tab, 120, 48) == :white_cloth and seen(tab, 120, 63) == :green
+  expect color(tab, 120, 63).g > color(tab, 120, 85).g + 25
+  expect seen(tab, 48, 51) == :wood and not tab.is_visible("Inside the bundle")
+
+  pass(tab, 70ms)
+  tab.pointer_up()
+  wait(6s)
+  look(tab)
+  expect seen(tab, 80, 83) == :blue
+  expect [seen(tab, 16, 19), seen(tab, 80, 19), seen(tab, 16, 83)]
+    == List.filled(3, Stuff.white_cloth)
+
+  (clear, taken) = (color(tab, 151, 90), ledger(tab).0)
+  pass(tab, 70ms)
+  tab.click("Rinse")
+  wait(4500ms)
+  expect status(tab) == "The rinse takes off what hasn't held."
+  look(tab)
+  expect color(tab, 151, 90).r < clear.r - 10
+  expect ledger(tab).3 > 0 and ledger(tab).0 == taken
+}
+
+test "a piece comes down from the line, and is still there after the GPU is lost" {
+  set_time_limit(4m)
+  tab = open_with_white_cloth()
+  press_at(tab, 176, 20)
+  tab.pointer_up()
+  wait(2s)
+  before = ledger(tab)
+  tab.lose_gpu(missing_for: 3s)
+  wait(2500ms)
+  expect tab.is_visible("This page needs WebGPU.")
+  wait(3s)
+  look(tab)
+  expect seen(tab, 28, 31) == :blue and seen(tab, 48, 51) == :white_cloth
+  expect ledger(tab) == before and before.2 > 0 and not tab.is_visible("This page needs WebGPU.")
+}
+
+test "on a phone the tubs are below the board, and every tool fits" {
+  set_time_limit(4m)
+  tab = open_dye_house(width: 360, height: 640)
+  look(tab)
+  expect seen(tab, 84, 37) == :blue and seen(tab, 25, 145) == :green
+  pass(tab, 70ms)
+  height = tab.bounding_box(css("canvas")).height
+  for tool in ["Fold", "Clamp", "Dip"] {
+    tab.click(tool)
+    expect not tab.overflows_horizontally(css("footer"))
+    expect tab.bounding_box(css("canvas")).height == height
   }
 }

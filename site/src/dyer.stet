@@ -20,8 +20,6 @@ pub type Dyer { pub readonly steps: List<Step> = [], elapsed: F32? = none }
 
 pub fn Dyer.new(take steps: List<Step>) -> Dyer { Dyer { steps } }
 
-pub fn Dyer.add(edit self, steps: [Step]) { @steps.extend(steps) }
-
 pub fn Dyer.work(edit self, edit bench: Bench, layout: Layout, seconds: F32) {
   step = copy (@steps.first() else return)
   if @elapsed is none {

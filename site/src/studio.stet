@@ -21,8 +21,8 @@ const most_jobs = 6
 // What the dyer turns to once the steps in hand are done.
 pub type Job = order(Order) | new_cloth | recipe(Recipe) | take_down(id: u32)
 
-// `recipe` is the latest one that the dyer began, and `peek` is how clearly the board shows the
-// inside of a bundle that's away from it.
+// `peek` is how clearly the board shows the inside of a bundle that's away from it, from 0.0 to
+// 1.0.
 pub type Studio {
   pub readonly layout: Layout,
   pub readonly bench: Bench,
@@ -30,11 +30,12 @@ pub type Studio {
   pub readonly dyer: Dyer = Dyer([:air(2.5)]),
   pub readonly water: Water = Water(),
   pub readonly is_showing_recipes: Bool = true,
-  pub readonly recipe: Recipe? = none,
   pub readonly time: F32 = 0,
   pub readonly peek: F32 = 0,
   pub is_peek_wanted: Bool = true,
   pub readonly gesture: Gesture? = none,
+  pub readonly recipe_in_hand: Recipe? = none,
+  next_recipe: Recipe = :snow_flowers,
   jobs: List<Job> = [],
   orders_done: Int = 0,
   across: Across,
@@ -53,7 +54,7 @@ pub fn Studio.resize(edit self, aspect: F32) { @layout = Layout(aspect) }
 // ## What a person asks for
 
 pub fn Studio.ask(edit self, job: Job) {
-  if @is_showing_recipes { @stop_dyer() }
+  @interrupt_recipe()
   if @jobs.size < most_jobs { @jobs.push(job) }
 }
 
@@ -62,9 +63,14 @@ pub fn Studio.show_recipes(edit self) {
   @is_showing_recipes = true
 }
 
-pub fn Studio.stop_dyer(edit self) {
+// Orders wait their turn, but nobody should have to wait for a whole recipe.
+pub fn Studio.interrupt_recipe(edit self) {
+  if @is_showing_recipes or @recipe_in_hand is not none { @stop_dyer() }
+}
+
+fn Studio.stop_dyer(edit self) {
   @cancel_gesture()
-  (@dyer, @jobs, @is_showing_recipes) = (Dyer([]), [], false)
+  (@dyer, @jobs, @recipe_in_hand, @is_showing_recipes) = (Dyer([]), [], none, false)
   @bench.let_go()
 }
 
@@ -107,11 +113,8 @@ pub fn Studio.step(edit self) {
 }
 
 fn Studio.begin_next_job(edit self) {
-  if @jobs.is_empty() and @is_showing_recipes {
-    next = if @recipe is some(last) { (Int(last) + 1) % Recipe.all.size } else { 0 }
-    @jobs.push(:recipe(Recipe.all[next]))
-  }
-
+  @recipe_in_hand = none
+  if @jobs.is_empty() and @is_showing_recipes { @jobs.push(:recipe(@next_recipe)) }
   job = copy (@jobs.first() else return)
   if job is not :order(_) and not @finish_piece() { return }
   _ = @jobs.remove(0)
@@ -124,7 +127,8 @@ fn Studio.begin_next_job(edit self) {
     :take_down(id) => if @washing.take_down(id) is some(hung) { @replace_piece(hung) }
     :recipe(recipe) => {
       @lay_white_cloth()
-      (@recipe, @dyer) = (recipe, Dyer([:air(0.8)] + recipe.steps(edit @rng) + [:air(4)]))
+      @dyer = Dyer([:air(0.8)] + recipe.steps(edit @rng) + [:air(4)])
+      (@recipe_in_hand, @next_recipe) = (recipe, Recipe.all[(Int(recipe) + 1) % Recipe.all.size])
     }
   }
 }

@@ -14,7 +14,7 @@ test "left alone, the dyer makes every recipe in turn and keeps the newest on th
   var studio = Studio([samples.dye(:moons, 16, 1)], 16, 1.9, 1), made = List<Recipe>()
   for _ in 0..420 {
     studio.wait(1)
-    if studio.recipe is some(recipe) and made.last() != recipe { made.push(recipe) }
+    if studio.recipe_in_hand is some(recipe) and made.last() != recipe { made.push(recipe) }
   }
 
   expect made[..Recipe.all.size] == Recipe.all

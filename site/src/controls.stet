@@ -1,0 +1,119 @@
+// The tools, and the buttons that go with each.
+import icons { Icon }
+import widgets/tabs
+import ./foldings { Folding }
+import ./gesture { Tool }
+import ./orders { Order }
+import ./recipes { Recipe }
+import ./report { Report }
+import ./rules/clamp { Shape }
+import ./session
+
+table Mode | label: Str | hint: Str {
+  watch    | "Watch"    | "The dyer is resting. Press a piece on the line to take it down."
+  fold     | "Fold"     | "Drag a corner or an edge to fold it over. Hold Shift to tuck it under."
+  clamp    | "Clamp"    | "Press the cloth to clamp it, and drag for size. Tap a block to take it off."
+  dip      | "Dip"      | "Drag the cloth into a tub, and hold it there. It hangs from where you grip it."
+}
+
+var mode = Mode.watch
+var shape = Shape.disc
+var pattern = Recipe.snow_flowers
+var is_peeking = true
+
+pub fn tool(is_shifted: Bool) -> Tool {
+  match @mode {
+    :watch | :fold => :fold(if is_shifted { :down } else { :up })
+    :clamp => :clamp(@shape)
+    :dip => :dip
+  }
+}
+
+pub fn hint(report: Report) -> Str {
+  if @mode is :fold and not report.can_fold {
+    "The bundle won't take another fold."
+  } else {
+    @mode.hint
+  }
+}
+
+// Whoever picks up a tool is taking over from the dyer.
+fn choose(chosen: Mode) {
+  @mode = chosen
+  if chosen is not :watch { session.send(:interrupt_recipe) }
+}
+
+fn order(it: Order) { session.send(:ask(:order(it))) }
+
+pub view Tools(report: Report) {
+  <div class="tools">
+    <tabs.Tabs
+      id="tools"
+      aria-label="Tools"
+      items={Mode.all}
+      selected={@mode}
+      on.select={choose(value)}
+    >
+      view label(it) { {it.label} }
+    </tabs.Tabs>
+    <tabs.Panel id="tools" class="choices">
+      match @mode {
+        :watch => <Recipes is_showing_all={report.is_showing_recipes}/>
+        :fold => <Foldings/>
+        :clamp => <Shapes/>
+        :dip => <Dips/>
+      }
+    </tabs.Panel>
+    <div class="finishing">
+      <button disabled={report.layers == 1} on.click={order(:unfold)}>
+        <Icon name={icons.unfold_horizontal}/>"Unfold"
+      </button>
+      <button on.click={order(:rinse)}><Icon name={icons.droplets}/>"Rinse"</button>
+      <button class="primary" on.click={session.send(:ask(:new_cloth))}>
+        <Icon name={icons.plus}/>"New cloth"
+      </button>
+    </div>
+  </div>
+}
+
+view Recipes(is_showing_all: Bool) {
+  <button
+    aria-pressed={is_showing_all}
+    on.click={session.send(if is_showing_all { :interrupt_recipe } else { :show_recipes })}
+  >
+    <Icon name={if is_showing_all { icons.pause } else { icons.play }}/>"All in turn"
+  </button>
+  <select aria-label="Pattern" value={edit @pattern}>
+    for recipe in Recipe.all { <option value={recipe.name}>{recipe.title}</option> }
+  </select>
+  <button on.click={session.send(:ask(:recipe(@pattern)))}>"Make it"</button>
+  <span class="invitation">"Or drag the cloth, and dye your own."</span>
+}
+
+view Foldings() {
+  for folding in Folding.all {
+    <button on.click={order(:fold(folding))}>{folding.label}</button>
+  }
+}
+
+view Shapes() {
+  for it in Shape.all {
+    <button aria-pressed={@shape == it} on.click={@shape = it}>{it.label}</button>
+  }
+  <button on.click={order(:clamp(@shape))}>"Clamp the middle"</button>
+}
+
+view Dips() {
+  <button on.click={order(:dip_corner)}>"Dip a corner"</button>
+  <button on.click={order(:dip_edge)}>"Dip an edge"</button>
+  <button on.click={order(:dip_all)}>"Dip it all"</button>
+  <label>
+    <input
+      type="checkbox"
+      role="switch"
+      checked={edit @is_peeking}
+      on.change={session.send(:peek(checked))}
+    />
+    "Peek inside while dipping"
+  </label>
+}

@@ -1,0 +1,100 @@
+// What the page says in words about the dye house.
+import shading { Vec2, vec2 }
+import ./layout { Layout, board_size }
+import ./piece { Piece }
+import ./studio { Studio }
+
+const milligrams_in_vat = 50_000
+
+// Where the dye that a piece has taken from the vat is now, in milligrams.
+pub data Ledger { taken: Int = 0, green: Int = 0, blue: Int = 0, rinse: Int = 0 }
+
+// Running totals are rounded, and not the parts, so that rounding can't make the parts fall short.
+pub fn Ledger.of(piece: Piece) -> Ledger {
+  (held, supply) = (piece.held, piece.supply())
+  in_cloth = held.wet + held.green + held.blue + held.loose
+  green = milligrams(held.wet + held.green, supply)
+  cloth = milligrams(in_cloth, supply)
+  cloth_and_rinse = milligrams(in_cloth + piece.cloth.dye.rinse, supply)
+  Ledger {
+    taken: milligrams(piece.taken(), supply),
+    green,
+    blue: cloth - green,
+    rinse: cloth_and_rinse - cloth,
+  }
+}
+
+fn milligrams(amount: Int, supply: Int) -> Int { amount * milligrams_in_vat / supply }
+
+// `at` runs from (0, 0) to (1, 1) across the picture.
+pub data Label { key text: Text, at: Vec2 }
+
+// `activity` is what the dyer or the cloth is doing, if anything.
+pub data Report {
+  activity: Text? = none,
+  is_showing_recipes: Bool = true,
+  layers: Int = 1,
+  clamps: Int = 0,
+  can_fold: Bool = true,
+  ledger: Ledger = Ledger {},
+  labels: List<Label> = [],
+}
+
+pub fn Report.of(studio: Studio) -> Report {
+  piece = studio.bench.piece
+  Report {
+    activity: activity(studio),
+    is_showing_recipes: studio.is_showing_recipes,
+    layers: piece.stack.panels.size,
+    clamps: piece.clamps().size,
+    can_fold: piece.stack.can_fold_again(),
+    ledger: Ledger.of(piece),
+    labels: labels(studio),
+  }
+}
+
+fn activity(studio: Studio) -> Text? {
+  doing = try (dyers_work(studio) else cloths_work(studio))
+  if studio.recipe_in_hand is some(recipe) { "{recipe.title}. {doing}" } else { doing }
+}
+
+fn dyers_work(studio: Studio) -> Str? {
+  match try studio.dyer.steps.first() {
+    :fold(_, _) => "Folding the cloth."
+    :clamp(_) => "Clamping on blocks, which keep the dye out."
+    :dip(dip) => cloths_work(studio)
+      else (if dip.tub is :vat { "Carrying it to the vat." } else { "Carrying it to the rinse." })
+    :unfold => "Unfolding."
+    :air(_) => cloths_work(studio)
+      else (if studio.bench.piece.taken() == 0 { "A white cloth." } else { "Finished." })
+  }
+}
+
+fn cloths_work(studio: Studio) -> Str? {
+  piece = studio.bench.piece
+  match studio.bench.immersion(studio.layout) {
+    some((:vat, _)) => "The dye is soaking in."
+    some((:rinse, _)) => "The rinse takes off what hasn't held."
+    none if piece.stack.is_flat() and not piece.is_dry() and piece.clamps().is_empty() =>
+      "The air is turning green to blue."
+    none => none
+  }
+}
+
+fn labels(studio: Studio) -> List<Label> {
+  layout = studio.layout
+  var found: List<Label> = [
+    label("Indigo vat", vec2(layout.vat.middle(), layout.vat.floor + 2.2), layout),
+    label("Rinse water", vec2(layout.rinse.middle(), layout.rinse.floor + 2.2), layout),
+  ]
+
+  if studio.peek > 0.5 {
+    found.push(label("Inside the bundle", layout.board - vec2(0, board_size / 2 - 0.5), layout))
+  }
+
+  found
+}
+
+fn label(text: Str, place: Vec2, layout: Layout) -> Label {
+  Label { text, at: (place - layout.camera.top_left) / layout.camera.size }
+}

@@ -1,0 +1,112 @@
+// Runs the dye house in the page: it takes in input, steps 60 times a second, and draws each frame.
+//
+// The studio is far too large to keep in a var, so it belongs to the task that runs it. Input waits
+// for it in `inbox`, and it answers with a small `report`.
+import browser
+import gpu
+import graphics
+import shading { Vec2 }
+import worker
+import ./draw/scene { Scene }
+import ./gesture { Tool }
+import ./piece { Piece }
+import ./report { Report }
+import ./rules/weave { finest }
+import ./samples
+import ./studio { Job, Studio, step_seconds }
+
+// A pointer's place runs from (0, 0) to (1, 1) across the picture.
+pub type Input =
+  | press(Vec2, Tool)
+  | drag(Vec2)
+  | release
+  | cancel
+  | ask(Job)
+  | show_recipes
+  | interrupt_recipe
+  | peek(Bool)
+
+pub var has_gpu: Bool? = none
+pub var latest: Report? = none
+
+var inbox: List<Input> = []
+var screen: HTMLCanvasElement? = none
+var gpus_found = 0
+
+pub fn send(input: Input) {
+  if @latest is not none { @inbox.push(input) }
+}
+
+pub fn draw_on(canvas: HTMLCanvasElement) { @screen = canvas }
+
+// A browser may take its GPU away, as after a long sleep, and then have none for a while.
+task find_gpu {
+  loop {
+    @has_gpu = await gpu.start()
+    if @has_gpu == true {
+      @gpus_found += 1
+      await gpu.lost()
+      @has_gpu = none
+    }
+
+    await sleep(2s)
+  }
+}
+
+// The cloth is kept on the CPU, so it only has to wait while there's no GPU to draw it.
+task play {
+  run while @screen is some(canvas)
+
+  var studio = Studio(await dye_samples(), finest, aspect_of(canvas), u32(Random.below(1 << 31)))
+  var scene = Scene(), scene_gpu = 0
+  var last_frame = await Window.next_frame(), unspent = step_seconds / 4
+  loop {
+    now = await Window.next_frame()
+    elapsed = F32(now - replace(edit last_frame, now)) / 1000
+    if @has_gpu != true { continue }
+    if replace(edit scene_gpu, @gpus_found) != @gpus_found { scene = Scene() }
+
+    graphics.resize_to_display(canvas)
+    studio.resize(aspect_of(canvas))
+    for input in replace(edit @inbox, []) { apply(input, edit studio) }
+
+    // Steps are all the same length. A slow device falls behind, and doesn't try to catch up.
+    unspent = min(unspent + elapsed, 4.25 * step_seconds)
+    while unspent >= step_seconds {
+      studio.step()
+      unspent -= step_seconds
+    }
+
+    scene.draw(canvas, studio)
+    @latest = Report.of(studio)
+  }
+}
+
+fn aspect_of(canvas: HTMLCanvasElement) -> F32 {
+  F32(max(canvas.client_width, 1)) / F32(max(canvas.client_height, 1))
+}
+
+// The large sample has a core to itself. If the workers can't start, the page opens without
+// samples.
+fn dye_samples() -> List<Piece> {
+  (small, large) = await all(
+    () => await worker.run(() => samples.for_the_line()),
+    () => await worker.run(() => [samples.for_the_board()]),
+  )
+
+  (small else []) + (large else [])
+}
+
+fn apply(input: Input, edit studio: Studio) {
+  camera = studio.layout.camera
+  match input {
+    :press(at, tool) => studio.press(camera.top_left + at * camera.size, tool)
+    :drag(at) => studio.drag(camera.top_left + at * camera.size)
+    :release => studio.release()
+    :cancel => studio.cancel_gesture()
+    :ask(job) => studio.ask(job)
+    :show_recipes => studio.show_recipes()
+    :interrupt_recipe => studio.interrupt_recipe()
+    :peek(is_wanted) => studio.is_peek_wanted = is_wanted
+  }
+}
