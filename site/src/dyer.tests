@@ -22,7 +22,12 @@ test "a recipe that's acted out gives nearly the pattern that was planned" {
   aspect = each(1.9, 0.6)
   var planned = Piece(coarse), rng = random.new(3)
   steps = recipe.steps(edit rng)
-  for step in steps { step.rush(edit planned) }
+  for step in steps {
+    // A bundle gets some air while it hangs over the tub before each dip.
+    if step is :dip(_) { Step.air(hovering_seconds).rush(edit planned) }
+    step.rush(edit planned)
+  }
+
   made = performed(steps, Layout(F32(aspect))).piece.cloth
   expect made.binding.bundle.folds.is_empty() and made.dye.rinse > 0
 

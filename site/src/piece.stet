@@ -31,7 +31,10 @@ pub fn Piece.new(weave: Weave) -> Piece {
 pub fn Piece.fold(edit self, line: Line, way: Way) -> Bool {
   if @stack.folded(line, way) is none or not @cloth.fold(line.to_crease(), way) { return false }
   @stack = Stack.of(@cloth.binding.bundle)
-  @wrinkles.append(@stack.newest_wrinkles())
+  for wrinkle in @stack.newest_wrinkles() {
+    if not @wrinkles.any(other => other.is_same_as(wrinkle)) { @wrinkles.push(wrinkle) }
+  }
+
   @wrinkles.remove_range(0, max(@wrinkles.size - most_wrinkles, 0))
   @revision += 1
   true

@@ -33,11 +33,14 @@ test "every fold of every folding can be made" {
   }
 }
 
-test "wrinkles stay where the creases were" {
+test "wrinkles stay where the creases were, and folding there again adds none" {
   var piece = small()
-  expect piece.fold(left_of(0.5), :up) and piece.fold(left_of(0.75), :up)
-  piece.unfold()
-  piece.unfold()
+  for _ in 0..2 {
+    expect piece.fold(left_of(0.5), :up) and piece.fold(left_of(0.75), :up)
+    piece.unfold()
+    piece.unfold()
+  }
+
   expect piece.wrinkles.map(wrinkle => wrinkle.from.x).sorted_by(x => x) == [0.25, 0.5, 0.75]
   expect piece.wrinkles.all(wrinkle => (wrinkle.to - wrinkle.from).abs() == vec2(0, 1))
 }

@@ -48,6 +48,14 @@ pub fn Stack.folded(self, line: Line, way: Way) -> Stack? {
 // A line that a fold has pressed into the cloth, where it is on the opened cloth.
 pub data Wrinkle { from: Vec2, to: Vec2 }
 
+pub fn Wrinkle.is_same_as(self, other: Wrinkle) -> Bool {
+  gap = min(
+    (@from - other.from).length() + (@to - other.to).length(),
+    (@from - other.to).length() + (@to - other.from).length(),
+  )
+  gap < 0.01
+}
+
 // The last fold leaves one in each layer that it bends.
 pub fn Stack.newest_wrinkles(self) -> List<Wrinkle> {
   fold = @bundle.folds.last() else return []

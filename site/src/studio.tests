@@ -12,7 +12,7 @@ fn with_white_cloth() -> Studio {
 
 test "left alone, the dyer makes every recipe in turn and keeps the newest on the line" {
   var studio = Studio([samples.dye(:moons, 16, 1)], 16, 1.9, 1), made = List<Recipe>()
-  for _ in 0..420 {
+  for _ in 0..520 {
     studio.wait(1)
     if studio.recipe_in_hand is some(recipe) and made.last() != recipe { made.push(recipe) }
   }

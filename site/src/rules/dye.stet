@@ -15,6 +15,10 @@ pub const capacity = 60_000
 // Fibers hold on to this much liquid, and pass on none until they have more.
 const clinging = 500
 
+// Cloth dries more slowly in the damp over a tub, which lets dye climb above the waterline.
+const steps_to_dry = 14
+const steps_to_dry_over_a_tub = 40
+
 // `wet` is dissolved, and still moves. `green` has been taken up by the fibers. Air turns green to
 // `blue`, which lasts, and wet to `loose`, a blue dust that a rinse takes off.
 pub data Cell { wet: Size = 0, green: Size = 0, blue: Size = 0, loose: Size = 0 }
@@ -65,7 +69,8 @@ pub fn Dye.expose(edit self, openings: [Opening], bath: Bath) {
         @vat -= drawn
       }
       :rinse(waterline) if waterline.lifts(opening.at) => @rinse += cell.wash()
-      else => cell.air()
+      :vat(_) | :rinse(_) => cell.air(steps_to_dry_over_a_tub)
+      :air => cell.air(steps_to_dry)
     }
   }
 }
@@ -79,8 +84,8 @@ fn Cell.wash(edit self) -> Size {
   wet + loose + green
 }
 
-fn Cell.air(edit self) {
-  (fixed, dried) = (min((@green + 6000) / 120, @green), @wet.ceil_div(40))
+fn Cell.air(edit self, drying_steps: Size) {
+  (fixed, dried) = (min((@green + 6000) / 120, @green), @wet.ceil_div(drying_steps))
   @green -= fixed
   @blue += fixed
   @wet -= dried
