@@ -28,7 +28,7 @@ pub fn Cloth.new(weave: Weave) -> Cloth {
 
 // Takes the clamps off, and makes a fold if the bundle can take another.
 pub fn Cloth.fold(edit self, crease: Crease, way: Way) -> Bool {
-  claim identical(@dye, old @dye)
+  claim identical(@dye, old @dye) and @binding.weave == old @binding.weave
 
   @set_clamps([])
   @binding.bundle.fold(crease, way)
@@ -36,14 +36,16 @@ pub fn Cloth.fold(edit self, crease: Crease, way: Way) -> Bool {
 
 // Takes the clamps off, and opens the last fold.
 pub fn Cloth.unfold(edit self) -> Fold? {
-  claim identical(@dye, old @dye)
+  claim identical(@dye, old @dye) and @binding.weave == old @binding.weave
+  claim @binding.bundle.folds
+    == (old @binding).bundle.folds[..max(old @binding.bundle.folds.size - 1, 0)]
 
   @set_clamps([])
   @binding.bundle.unfold()
 }
 
 pub fn Cloth.set_clamps(edit self, take clamps: List<Clamp>) {
-  claim identical(@dye, old @dye) and @binding.clamps == clamps
+  claim identical(@dye, old @dye) and identical(@binding, Binding { ..old @binding, clamps })
 
   @paths = Paths {}
   @binding.clamps = clamps
@@ -57,6 +59,10 @@ pub fn Cloth.is_ready(self) -> Bool { @paths.surveyed == @dye.cells.size }
 pub fn Cloth.step(edit self, bath: Bath) {
   claim identical(@binding, old @binding)
 
+  // Dye leaves the vat only during a dip, and reaches the rinse only during a rinse.
+  claim (bath is :vat(_) or @dye.vat == old @dye.vat)
+    and (bath is :rinse(_) or @dye.rinse == old @dye.rinse)
+
   // Blue lasts.
   claim every k in 0..@dye.cells.size { @dye.cells[k].blue >= (old @dye).cells[k].blue }
 
@@ -65,9 +71,10 @@ pub fn Cloth.step(edit self, bath: Bath) {
     if @binding.is_clamped(k) { @dye.cells[k].total() == (old @dye).cells[k].total() }
   }
 
-  // Out of the baths, a region keeps exactly its dye unless a free cell in it touches one outside.
+  // A region that's above the liquid keeps exactly its dye, unless a free cell in it touches a free
+  // cell outside.
   claim every region: Set<Int> {
-    if bath is :air and @binding.seals(region) {
+    if @binding.seals(region) and @is_clear_of(bath, region) {
       total_in(@dye.cells, region) == total_in((old @dye).cells, region)
     }
   }
@@ -78,4 +85,8 @@ pub fn Cloth.step(edit self, bath: Bath) {
   @dye.seep(@paths.links, @sweeps_backward)
   @dye.take_up()
   @sweeps_backward = not @sweeps_backward
+}
+
+spec fn Cloth.is_clear_of(self, bath: Bath, region: Set<Int>) -> Bool {
+  every k in 0..@dye.cells.size { not (region.has(k) and bath.covers(@binding.position_of(k))) }
 }

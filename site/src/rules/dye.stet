@@ -1,5 +1,5 @@
 // Where the dye is. It's counted in whole units, which only ever move from one place to another.
-import ./crease { Crease }
+import ./crease { Crease, Point }
 import ./paths { Link, Opening }
 import ./weave { whole_ease }
 
@@ -28,6 +28,13 @@ pub spec fn Cell.total(self) -> Int { @wet + @green + @blue + @loose }
 // The liquid is on the flap's side of the waterline.
 pub type Bath = air | vat(waterline: Crease) | rinse(waterline: Crease)
 
+pub spec fn Bath.covers(self, at: Point) -> Bool {
+  match self {
+    :air => false
+    :vat(waterline) | :rinse(waterline) => waterline.exact_depth(at.exact()) > 0
+  }
+}
+
 pub type Dye { pub readonly cells: List<Cell>, pub readonly vat: Size, pub readonly rinse: Size }
   where cells.size > 0
   // What has been taken from the vat is in the cloth or in the rinse.
@@ -51,12 +58,18 @@ pub spec fn total_in(cells: [Cell], region: Set<Int>) -> Int {
 pub fn Dye.expose(edit self, openings: [Opening], bath: Bath) {
   claim @cells.size == old @cells.size
   claim every k in 0..@cells.size { @cells[k].blue >= (old @cells)[k].blue }
+  claim (bath is :vat(_) or @vat == old @vat) and (bath is :rinse(_) or @rinse == old @rinse)
+
+  // Only a cell that's open to a bath, and under its surface, gains or loses any dye.
   claim every k in 0..@cells.size {
-    @cells[k] == (old @cells)[k] or any opening in openings { opening.cell == k }
+    @cells[k].total() == (old @cells)[k].total()
+      or any opening in openings { opening.cell == k and bath.covers(opening.at) }
   }
 
-  claim if bath is :air {
-    every k in 0..@cells.size { @cells[k].total() == (old @cells)[k].total() }
+  // The vat only gives and the rinse only takes, so neither carries dye from cell to cell.
+  claim every k in 0..@cells.size {
+    gain = @cells[k].total() - (old @cells)[k].total()
+    if bath is :vat(_) { gain >= 0 } else { gain <= 0 }
   }
 
   strength = @vat / @cells.size / vat_volume

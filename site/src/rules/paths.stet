@@ -17,9 +17,14 @@ pub data Opening { cell: Size, at: Point, ease: Ease }
 // How a cloth has been folded and clamped.
 pub data Binding { weave: Weave, bundle: Bundle, clamps: List<Clamp> }
 
+// Where the center of a cell lies, seen from above the bundle.
+pub fn Binding.position_of(self, cell: Size) -> Point {
+  @bundle.place_of(@weave.center_of(cell)).at
+}
+
 pub fn Binding.is_clamped(self, cell: Size) -> Bool {
   if @clamps.is_empty() { return false }
-  at = @bundle.place_of(@weave.center_of(cell)).at
+  at = @position_of(cell)
   @clamps.any(clamp => clamp.covers(at))
 }
 
@@ -52,7 +57,9 @@ pub data Paths { links: List<Link> = [], openings: List<Opening> = [], surveyed:
 
 pub spec fn Paths.suit(self, binding: Binding) -> Bool {
   (every link in @links { binding.allows(link) })
-    and (every opening in @openings { binding.is_free(opening.cell) })
+    and (every opening in @openings {
+      binding.is_free(opening.cell) and opening.at == binding.position_of(opening.cell)
+    })
 }
 
 // Finds the paths from up to `count` more cells. A thick bundle takes too long to do in one frame.
