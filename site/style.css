@@ -51,9 +51,9 @@ footer { display: grid; grid-template-columns: minmax(0, 1fr); gap: 0.5rem; padd
 @media (max-width: 760px) {
   footer { padding: 0.4rem 0.6rem; }
   .tools, .notes { flex-wrap: wrap; justify-content: space-between; gap: 0.35rem; }
-  .choices { flex-basis: 100%; order: 1; }
-  .finishing svg { display: none; }
-  .finishing button, .tools [role=tab] { padding-inline: 0.45rem; }
+  .choices { flex-basis: 100%; }
+  .tag { font-size: 0.75rem; }
+  .finishing, .tools .finishing button { flex: 1; }
   .notes { font-size: 0.8rem; gap: 0; }
   .notes [role=status] { flex-basis: 100%; height: 2lh; white-space: normal; }
 }

@@ -89,6 +89,7 @@ test "the page opens on a finished piece, a washing line and two tubs" {
   expect seen(tab, 84, 15) == :blue and seen(tab, 60, 46) == :white_cloth
   expect seen(tab, 6, 50) == :wood and seen(tab, 140, 42) == :wall and seen(tab, 140, 97) == :wood
   expect seen(tab, 120, 75) == :green and seen(tab, 130, 58.3) == :blue
+  expect color(tab, 104, 56.6).r < 150 and seen(tab, 115, 56) == :wall  // The froth is at the left.
   expect seen(tab, 165, 75) is :water | :blue
   expect seen(tab, 149, 16.5) == :blue and seen(tab, 176, 20) == :wall
   expect tab.texts(css(".tag")) == ["Indigo vat", "Rinse water"]
@@ -120,7 +121,13 @@ test "a corner follows a drag, and the fold stays when it's let go" {
   tab.pointer_up()
   wait(200ms)
   tab.click("Unfold")
-  wait(1500ms)
+
+  // Part of the way open, the flap is past its crease but short of its corner.
+  wait(340ms)
+  look(tab)
+  expect seen(tab, 22, 25) == :white_cloth and seen(tab, 70, 13) == :white_cloth
+  expect seen(tab, 12, 49) == :white_cloth and tab.is_enabled("Unfold")
+  pass(tab, 1s)
   look(tab)
   expect seen(tab, 18, 21) == :white_cloth and tab.is_disabled("Unfold")
 }
@@ -169,6 +176,7 @@ test "a cloth that's dragged to the vat is dyed up to the surface, and then clou
   move_to(tab, 120, 37)
   wait(2s)
   look(tab)
+  expect color(tab, 120, 37.6).r > color(tab, 120, 37.6).b + 50  // This is the peg that holds it.
   expect seen(tab, 120, 48) == :white_cloth and seen(tab, 120, 63) == :green
   expect color(tab, 120, 63).g > color(tab, 120, 85).g + 25
   expect seen(tab, 48, 51) == :wood and not tab.is_visible("Inside the bundle")

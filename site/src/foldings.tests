@@ -34,8 +34,12 @@ test "every point of the cloth lies in the panel of its height" (x: u8, y: u8) {
   }
 }
 
-test "a line comes back from its crease" (degrees: u16) {
-  line = Line { at: vec2(0.3, 0.8), toward_flap: direction(F32(degrees % 360) * pi / 180) }
+test "a line comes back from its crease" (degrees: u16, shift: i8) {
+  line = Line {
+    at: vec2(0.3 + F32(shift) / 30, 0.8),
+    toward_flap: direction(F32(degrees % 360) * pi / 180),
+  }
+
   again = Line.of(line.to_crease())
   expect again.toward_flap.dot(line.toward_flap) > 0.9999 and again.depth(line.at).abs() < 0.002
 }

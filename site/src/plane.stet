@@ -29,9 +29,9 @@ pub fn Line.to_crease(self) -> Crease {
 // A point and its image are on either side of a crease, so they give its place and its direction.
 pub fn Line.of(crease: Crease) -> Line {
   far = [vec2(-3, -3), vec2(4, -3), vec2(-3, 4), vec2(4, 4)].map(to_point)
-  lifted = far.max_by(point => crease.depth(point)) else never
-  (from, to) = (to_vec(lifted), to_vec(crease.mirror(lifted)))
-  sense: F32 = if crease.lifts(lifted) { 1 } else { -1 }
+  farthest = far.max_by(point => crease.depth(point).abs()) else never
+  (from, to) = (to_vec(farthest), to_vec(crease.mirror(farthest)))
+  sense: F32 = if crease.lifts(farthest) { 1 } else { -1 }
   Line { at: from.mix(to, 0.5), toward_flap: (from - to).normalize_or_zero() * sense }
 }
 

@@ -162,8 +162,11 @@ fn Studio.replace_piece(edit self, take arriving: Hung) {
   Hung { piece, at, size } = take arriving
   var bench = Bench(piece, @layout)
   bench.pose = Pose { pivot: vec2(0.5, 0), at, scale: size }
-  leaving = replace(edit @bench, bench)
+  var leaving = replace(edit @bench, bench)
   if leaving.piece.taken() == 0 { return }
+
+  // This also frees its paths, which take far more memory than its dye.
+  leaving.piece.remove_clamps()
   (top, scale) = (leaving.pose.to_room(vec2(0.5, 0)), leaving.pose.scale)
   @washing.hang(Hung { piece: leaving.piece, at: top, size: scale })
 }
