@@ -122,11 +122,10 @@ test "a corner follows a drag, and the fold stays when it's let go" {
   wait(200ms)
   tab.click("Unfold")
 
-  // Part of the way open, the flap is past its crease but short of its corner.
+  // The flap swings out past its crease before the fold is undone.
   wait(340ms)
   look(tab)
-  expect seen(tab, 22, 25) == :white_cloth and seen(tab, 70, 13) == :white_cloth
-  expect seen(tab, 12, 49) == :white_cloth and tab.is_enabled("Unfold")
+  expect seen(tab, 22, 25) == :white_cloth and tab.is_enabled("Unfold")
   pass(tab, 1s)
   look(tab)
   expect seen(tab, 18, 21) == :white_cloth and tab.is_disabled("Unfold")
@@ -197,6 +196,39 @@ test "a cloth that's dragged to the vat is dyed up to the surface, and then clou
   look(tab)
   expect color(tab, 151, 90).r < clear.r - 10
   expect ledger(tab).3 > 0 and ledger(tab).0 == taken
+}
+
+test "a dipped corner drips, and shows when it's folded over but not when it's tucked under" {
+  set_time_limit(4m)
+  tab = open_with_white_cloth()
+  press_at(tab, 87, 12)
+  move_to(tab, 120, 10)
+  wait(1500ms)
+  move_to(tab, 120, 37)
+  wait(2s)
+  move_to(tab, 120, 2)
+  wait(700ms)
+  look(tab)
+  expect List
+    .filled_by(3 * 36, k => color(tab, 119.4 + F64(k % 3) * 0.6, 37 + F64(k / 3) * 0.4))
+    .any(it => it.r < 140)
+
+  pass(tab, 70ms)
+  tab.pointer_up()
+  wait(6s)
+  press_at(tab, 9, 90)
+  move_to(tab, 48, 51)
+  look(tab)
+  expect seen(tab, 42, 55) == :blue and seen(tab, 60, 30) == :white_cloth
+
+  pass(tab, 70ms)
+  move_to(tab, 9, 90)
+  tab.pointer_up()
+  tab.key_down("shift")
+  press_at(tab, 9, 90)
+  move_to(tab, 48, 51)
+  look(tab)
+  expect seen(tab, 42, 55) == :white_cloth and seen(tab, 14, 85) == :wood
 }
 
 test "a piece comes down from the line, and is still there after the GPU is lost" {

@@ -13,7 +13,7 @@ pub fn dye(recipe: Recipe, across: Across, seed: u32) -> Piece {
 }
 
 pub fn for_the_line() -> List<Piece> {
-  [dye(:hemp_leaf, 96, 1), dye(:snow_flowers, 96, 2), dye(:moons, 80, 3)]
+  [dye(:hemp_leaf, 96, 1), dye(:mountain_paths, 112, 2), dye(:moons, 80, 3)]
 }
 
 pub fn for_the_board() -> Piece { dye(:rose_window, 160, 4) }

@@ -28,5 +28,5 @@ fn cloud(at: Vec2, from_center: F32, life: F32, rinse: Tank) -> Rgba {
     min(min(at.x - rinse.left, rinse.right - at.x), min(at.y - rinse.surface(), rinse.floor - at.y))
   strength = smoothstep(1, 0, from_center) * smoothstep(0, 0.1, life) * (1 - life)
     * smoothstep(0, 0.5, in_water)
-  rgb(0.01, 0.05, 0.25).with_alpha(strength * curls * 0.6)
+  rgb(0.01, 0.05, 0.25).with_alpha(strength * curls * 0.4)
 }
