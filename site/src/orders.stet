@@ -7,7 +7,7 @@ import ./steps { Step }
 
 pub type Order = fold(Folding) | clamp(Shape) | dip_corner | dip_edge | dip_all | unfold | rinse
 
-// `turn` counts the orders so far, so that each dip takes a different corner from the last.
+// `turn` counts the orders so far, so that dips in a row go round the corners.
 pub fn Order.steps(self, outline: Outline, turn: Int) -> List<Step> {
   match self {
     :fold(folding) => [Step.unfold] + recipes.fold(folding)

@@ -1,4 +1,4 @@
-// The picture of an opened cloth, which every view of that cloth is cut from.
+// The picture of an opened cloth, from which the panels of its bundle are cut.
 import gpu
 import graphics { Fragment, Frame, Sampler, Texture }
 import math { pi, tau }
@@ -21,7 +21,7 @@ pub fn amounts_in(cloth: Cloth) -> Texture {
   graphics.create_texture(cloth.dye.cells.map(pack), cloth.binding.weave.across, sampler: sampler)
 }
 
-// It's a little larger than the board, since a small bundle is magnified.
+// The picture is larger than the board, since a small bundle is magnified.
 pub fn paint(edit frame: Frame, amounts: Texture, wrinkles: [Wrinkle]) -> Texture {
   size = (min(frame.width, frame.height) * 3 / 2).clamp(256, 1536)
   frame.render_to_texture(
