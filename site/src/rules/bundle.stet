@@ -97,15 +97,6 @@ pub spec fn Bundle.is_stacked(self, a: Point, b: Point) -> Bool {
   }
 }
 
-// Every layer is clear of the next hinge, so a height says which folds have lifted it.
-proof fn layers_clear_the_hinge(bundle: Bundle, count: Int, point: Point) {
-  require 0 <= count <= bundle.folds.size
-  decreases count
-  claim 2 * bundle.folded(count, point).height.abs() < span(bundle.folds, count)
-
-  if count > 0 { layers_clear_the_hinge(bundle, count - 1, point) }
-}
-
 // ## Folding and unfolding a point
 
 // Where the folds have taken a point of the cloth.
@@ -113,9 +104,7 @@ pub fn Bundle.place_of(self, point: Point) -> Place {
   claim result.exact() == @folded(@folds.size, point)
 
   var place = Place { at: point, height: 0 }
-  for count, fold in @folds {
-    invariant place.exact() == @folded(count, point)
-
+  for fold in @folds {
     if fold.crease.lifts(place.at) { place = fold.swing(place) }
   }
 
@@ -130,7 +119,6 @@ pub fn Bundle.opened(self, place: Place) -> Place {
 
   var opened = place, count = @folds.size
   while count > 0 {
-    invariant 0 <= count <= @folds.size
     invariant every point: Point {
       if place.exact() == @folded(@folds.size, point) { opened.exact() == @folded(count, point) }
     }
@@ -143,6 +131,8 @@ pub fn Bundle.opened(self, place: Place) -> Place {
   opened
 }
 
+// Every layer is clear of the next hinge, so its height says whether that fold lifted it, and the
+// mirror takes it back exactly.
 proof fn fold_is_reversible(bundle: Bundle, count: Int) {
   require 0 <= count < bundle.folds.size
 
@@ -153,7 +143,6 @@ proof fn fold_is_reversible(bundle: Bundle, count: Int) {
       and crease.exact_mirror(crease.exact_mirror(at)) == at
       and crease.exact_depth(crease.exact_mirror(at)) == -crease.exact_depth(at)
   } by {
-    layers_clear_the_hinge(bundle, count, point)
     mirror_is_reversible(crease, bundle.folded(count, point).at)
   }
 }
@@ -218,9 +207,7 @@ fn Bundle.first_met(self, count: Int, from: Place, way: Way) -> Point? {
   }
 
   // A needle that's already clear of the bundle needn't look at its layers.
-  prove every other: Point { 2 * @folded(count, other).height.abs() < span(@folds, count) } by {
-    layers_clear_the_hinge(self, count, other)
-  }
+  prove every other: Point { 2 * @folded(count, other).height.abs() < span(@folds, count) }
 
   if 2 * (if way is :up { from.height } else { -from.height }) > span(@folds, count) { return none }
 

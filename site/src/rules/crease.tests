@@ -18,7 +18,7 @@ test "the flap is on the walker's right, whichever way the line runs" (x: i8, y:
 
 type Coordinate = Int where 0 <= it <= 16_384
 
-// The cloth is 16,384 units wide, so this is about a tenth of a cell.
+// The cloth is 16,384 units wide, so this is an eighth of a cell.
 test "an image is within 8 units of the true one, at any angle" (
   xs: [Coordinate; 3],
   ys: [Coordinate; 3],

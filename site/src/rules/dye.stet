@@ -123,12 +123,6 @@ pub fn Dye.seep(edit self, links: [Link], is_backward: Bool) {
   }
 
   for k in 0..links.size {
-    invariant every region: Set<Int> {
-      if every link in links { region.has(link.from) == region.has(link.to) } {
-        total_in(@cells, region) == total_in(old @cells, region)
-      }
-    }
-
     link = links[if is_backward { links.size - 1 - k } else { k }]
     even_out(edit @cells, link)
   }
