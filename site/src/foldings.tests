@@ -23,15 +23,34 @@ test "a snowflake's triangle has equal sides" {
 }
 
 // The panels are what's drawn, so they have to agree with the rules about where the cloth is.
-test "every point of the cloth lies in the panel of its height" (x: u8, y: u8) {
+fn expect_drawn_in_place(x: u8, y: u8) {
   point = to_point(vec2(F32(x) + 0.37, F32(y) + 0.61) / 256)
   for folding in Folding.all {
     bundle = folding.bundle()
-    place = bundle.place_of(point)
-    panel = panels.of(bundle).first_where(it => it.height == place.height) else panic("no panel")
-    expect Outline.around([panel]).margin(to_vec(place.at)) > -0.002
-    expect panel.home_of(place.at, bundle) == point
+    (place, pieces) = (bundle.place_of(point), panels.of(bundle))
+    if pieces.first_where(it => it.height == place.height) is some(panel) {
+      expect Outline.around([panel]).margin(to_vec(place.at)) > -0.002
+      expect panel.home_of(place.at, bundle) == point
+      continue
+    }
+
+    // A crease that runs along a panel's edge can leave a sliver behind, at a height of its own.
+    // That's drawn as part of the panel, which has to be in the same place.
+    expect bundle.is_near_an_edge(point, panels.sliver)
+    expect pieces.any(panel => {
+      drift = to_vec(panel.home_of(place.at, bundle)) - to_vec(point)
+      Outline.around([panel]).margin(to_vec(place.at)).abs() < 0.002 and drift.length() < 0.003
+    })
   }
+}
+
+test "every point of the cloth is drawn where it lies" (x: u8, y: u8) {
+  expect_drawn_in_place(x, y)
+}
+
+test "so is a point that one crease lays exactly on another" {
+  expect_drawn_in_place(18, 10)
+  expect_drawn_in_place(14, 65)
 }
 
 test "a line comes back from its crease" (degrees: u16, shift: i8) {
