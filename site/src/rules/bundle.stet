@@ -97,6 +97,20 @@ pub spec fn Bundle.is_stacked(self, a: Point, b: Point) -> Bool {
   }
 }
 
+// Whether there's any cloth straight above a point of the cloth, or straight below it.
+pub spec fn Bundle.hides(self, point: Point, way: Way) -> Bool {
+  any other: Point {
+    is_on_cloth(other) and is_past(@folded(@folds.size, point), @folded(@folds.size, other), way)
+  }
+}
+
+// Whether the folds have left some point of the cloth at (x, y).
+pub spec fn Bundle.has_cloth_at(self, x: Int, y: Int) -> Bool {
+  any point: Point {
+    is_on_cloth(point) and @folded(@folds.size, point).at == ExactPoint { x, y }
+  }
+}
+
 // ## Folding and unfolding a point
 
 // Where the folds have taken a point of the cloth.
@@ -160,11 +174,17 @@ pub fn Bundle.point_above(self, point: Point) -> Point? {
     every other: Point { not @is_stacked(point, other) }
   }
 
+  claim (result is none) == not @hides(point, :up)
+
   @first_met(@folds.size, @place_of(point), :up)
 }
 
 // Whether a place has no cloth under it.
 pub fn Bundle.is_lowest(self, place: Place) -> Bool {
+  claim every point: Point {
+    if place.exact() == @folded(@folds.size, point) { result == not @hides(point, :down) }
+  }
+
   @first_met(@folds.size, place, :down) is none
 }
 
@@ -183,6 +203,13 @@ pub fn Bundle.is_near_an_edge(self, point: Point, distance: Int) -> Bool {
 
 // Whether any layer of the bundle lies at a point.
 pub fn Bundle.covers(self, at: Point) -> Bool {
+  claim result == @has_cloth_at(at.x, at.y)
+
+  // The needle starts above every layer.
+  prove every point: Point {
+    2 * @folded(@folds.size, point).height.abs() < span(@folds, @folds.size)
+  }
+
   @first_met(@folds.size, Place { at, height: span(@folds, @folds.size) }, :down) is not none
 }
 

@@ -66,13 +66,19 @@ pub fn Cloth.step(edit self, bath: Bath) {
   // Blue lasts.
   claim every k in 0..@dye.cells.size { @dye.cells[k].blue >= (old @dye).cells[k].blue }
 
+  // Air reaches no cell that's buried, clamped or under the surface.
+  claim every k in 0..@dye.cells.size {
+    @dye.cells[k].blue == (old @dye).cells[k].blue
+      or (@binding.is_exposed(k) and not bath.covers(@binding.position_of(k)))
+  }
+
   // No dye enters or leaves a clamped cell.
   claim every k in 0..@dye.cells.size {
     if @binding.is_clamped(k) { @dye.cells[k].total() == (old @dye).cells[k].total() }
   }
 
-  // A region that's above the liquid keeps exactly its dye, unless a free cell in it touches a free
-  // cell outside.
+  // A region keeps exactly its dye, unless the liquid is at one of its exposed cells, or a free
+  // cell in it touches a free cell outside. So being under the surface gives a buried cell nothing.
   claim every region: Set<Int> {
     if @binding.seals(region) and @is_clear_of(bath, region) {
       total_in(@dye.cells, region) == total_in((old @dye).cells, region)
@@ -88,5 +94,7 @@ pub fn Cloth.step(edit self, bath: Bath) {
 }
 
 spec fn Cloth.is_clear_of(self, bath: Bath, region: Set<Int>) -> Bool {
-  every k in 0..@dye.cells.size { not (region.has(k) and bath.covers(@binding.position_of(k))) }
+  every k in 0..@dye.cells.size {
+    not (region.has(k) and @binding.is_exposed(k) and bath.covers(@binding.position_of(k)))
+  }
 }

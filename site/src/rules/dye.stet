@@ -66,6 +66,12 @@ pub fn Dye.expose(edit self, openings: [Opening], bath: Bath) {
       or any opening in openings { opening.cell == k and bath.covers(opening.at) }
   }
 
+  // Dye turns blue only at an opening that's out of the liquid.
+  claim every k in 0..@cells.size {
+    @cells[k].blue == (old @cells)[k].blue
+      or any opening in openings { opening.cell == k and not bath.covers(opening.at) }
+  }
+
   // The vat only gives and the rinse only takes, so neither carries dye from cell to cell.
   claim every k in 0..@cells.size {
     gain = @cells[k].total() - (old @cells)[k].total()

@@ -39,6 +39,25 @@ pub spec fn Binding.is_free(self, cell: Size) -> Bool {
   cell < @weave.cell_count() and not @is_clamped(cell)
 }
 
+// Whether a cell is on one of the bundle's two faces, with no cloth over its center or none under.
+pub spec fn Binding.is_on_a_face(self, cell: Size) -> Bool {
+  not @bundle.hides(@weave.center_of(cell), :up) or not @bundle.hides(@weave.center_of(cell), :down)
+}
+
+// Whether a cell has cloth over it and under it, and for a cell's width to each side. Any other
+// cell is on the outside of the bundle.
+pub spec fn Binding.is_buried(self, cell: Size) -> Bool {
+  (at, step) = (@position_of(cell), width / @weave.across)
+  not @is_on_a_face(cell)
+    and @bundle.has_cloth_at(at.x + step, at.y)
+    and @bundle.has_cloth_at(at.x - step, at.y)
+    and @bundle.has_cloth_at(at.x, at.y + step)
+    and @bundle.has_cloth_at(at.x, at.y - step)
+}
+
+// Whether a tub or the air may act on a cell directly.
+pub spec fn Binding.is_exposed(self, cell: Size) -> Bool { @is_free(cell) and not @is_buried(cell) }
+
 pub spec fn Binding.allows(self, link: Link) -> Bool {
   @is_free(link.from) and @is_free(link.to) and @touches(link.from, link.to)
 }
@@ -58,7 +77,7 @@ pub data Paths { links: List<Link> = [], openings: List<Opening> = [], surveyed:
 pub spec fn Paths.suit(self, binding: Binding) -> Bool {
   (every link in @links { binding.allows(link) })
     and (every opening in @openings {
-      binding.is_free(opening.cell) and opening.at == binding.position_of(opening.cell)
+      binding.is_exposed(opening.cell) and opening.at == binding.position_of(opening.cell)
     })
 }
 

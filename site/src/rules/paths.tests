@@ -54,3 +54,16 @@ test "an inner layer is open only at the rim" {
   expect in_row[..8] == [rim, 0, 0, rim, rim, 0, 0, rim]
   expect in_row[8..].all(ease => ease == face_ease)
 }
+
+test "a hem that ends in the middle of the bundle is closed" {
+  var bundle = Bundle.flat()
+  for x in [4096, 10_240] {
+    line = Crease.through(Point { x, y: 0 }, Point { x, y: 1 }) else panic("no line")
+    expect bundle.fold(line, :up)
+  }
+
+  // Column 0 is that hem, and shows only at its two ends.
+  paths = Binding { weave: Weave { across: 64, seed: 1 }, bundle, clamps: [] }.find_paths()
+  expect paths.openings.map(opening => opening.cell).filter(cell => cell % 64 == 0) == [0, 63 * 64]
+  expect paths.openings.size == 3166
+}
