@@ -28,7 +28,7 @@ pub fn Fold.has_lifted(self, height: Int) -> Bool { 2 * height.abs() > @hinge.ab
 
 // Each hinge is three times as far out as the last, which clears every layer so far.
 pub type Bundle { pub readonly folds: List<Fold> = [] }
-  claim @folds.size <= max_folds
+  claim @folds.size <= 16
   claim every k in 0..@folds.size { @folds[k].hinge.abs() == span(@folds, k) }
 
 pub fn Bundle.flat() -> Bundle { Bundle {} }

@@ -18,6 +18,11 @@ pub table Shape | label: Str {
 pub data Clamp { shape: Shape, center: Point, reach: Point }
 
 pub fn Clamp.covers(self, point: Point) -> Bool {
+  spec dx = point.x - @center.x
+  spec dy = point.y - @center.y
+  spec is_in_circle = dx * dx + dy * dy < @reach.x * @reach.x + @reach.y * @reach.y
+  claim if @shape is :disc { result == is_in_circle } else { is_in_circle or not result }
+
   (x, y) = (point.x - @center.x, point.y - @center.y)
   squared_radius = @reach.x * @reach.x + @reach.y * @reach.y
   if x * x + y * y >= squared_radius { return false }

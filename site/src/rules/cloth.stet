@@ -20,6 +20,10 @@ pub type Cloth {
   claim @paths.suit(@binding)
 
 pub fn Cloth.new(weave: Weave) -> Cloth {
+  claim result.binding.weave == weave
+  claim result.binding.bundle.folds.is_empty() and result.binding.clamps.is_empty()
+  claim result.dye.rinse == 0 and every cell in result.dye.cells { cell.total() == 0 }
+
   Cloth {
     binding: Binding { weave, bundle: Bundle.flat(), clamps: [] },
     dye: Dye(weave.cell_count()),
@@ -29,6 +33,19 @@ pub fn Cloth.new(weave: Weave) -> Cloth {
 // Takes the clamps off, and makes a fold if the bundle can take another.
 pub fn Cloth.fold(edit self, crease: Crease, way: Way) -> Bool {
   claim identical(@dye, old @dye) and @binding.weave == old @binding.weave
+  claim @binding.clamps.is_empty()
+
+  spec before = (old @binding).bundle.folds
+  claim result == (before.size < 16)
+  claim if result {
+    folds = @binding.bundle.folds
+    folds.size == before.size + 1
+      and folds[..before.size] == before
+      and folds[before.size].crease == crease
+      and folds[before.size].way() == way
+  } else {
+    @binding.bundle.folds == before
+  }
 
   @set_clamps([])
   @binding.bundle.fold(crease, way)
@@ -37,6 +54,7 @@ pub fn Cloth.fold(edit self, crease: Crease, way: Way) -> Bool {
 // Takes the clamps off, and opens the last fold.
 pub fn Cloth.unfold(edit self) -> Fold? {
   claim identical(@dye, old @dye) and @binding.weave == old @binding.weave
+  claim @binding.clamps.is_empty()
   claim @binding.bundle.folds
     == (old @binding).bundle.folds[..max(old @binding.bundle.folds.size - 1, 0)]
 

@@ -21,6 +21,7 @@ type Side = before | beyond
 // the right of someone who walks from one to the other.
 pub fn Crease.through(from: Point, to: Point) -> Crease? {
   claim (result is none) == (from == to)
+  claim if result is some(crease) { crease.exact_depth(from.exact()) == 0 }
 
   if from == to { return none }
   is_steep = (to.y - from.y).abs() > (to.x - from.x).abs()
@@ -80,6 +81,11 @@ pub spec fn Crease.exact_mirror(self, point: ExactPoint) -> ExactPoint {
   new_x = x + rise * @skew / diagonal
   new_y = @offset + new_x * @slope / diagonal - rise
   if @is_steep { ExactPoint { x: new_y, y: new_x } } else { ExactPoint { x: new_x, y: new_y } }
+}
+
+// The cloth isn't torn along a crease, since the points on it stay where they are.
+pub proof fn crease_stays_in_place(crease: Crease, point: ExactPoint) {
+  claim (crease.exact_mirror(point) == point) == (crease.exact_depth(point) == 0)
 }
 
 // An image is as far from the crease as its point, on the other side, and mirrors back exactly.

@@ -42,7 +42,7 @@ pub type Dye { pub readonly cells: List<Cell>, pub readonly vat: Size, pub reado
 
 pub fn Dye.new(cell_count: Size) -> Dye {
   require cell_count > 0
-  claim result.cells == List.filled(cell_count, Cell {})
+  claim result.cells == List.filled(cell_count, Cell {}) and result.rinse == 0
 
   Dye { cells: List.filled(cell_count, Cell {}), vat: cell_count * supply_per_cell, rinse: 0 }
 }

@@ -23,6 +23,9 @@ pub fn Binding.position_of(self, cell: Size) -> Point {
 }
 
 pub fn Binding.is_clamped(self, cell: Size) -> Bool {
+  // Every clamp holds every layer that's under it.
+  claim result == any clamp in @clamps { clamp.covers(@position_of(cell)) }
+
   if @clamps.is_empty() { return false }
   at = @position_of(cell)
   @clamps.any(clamp => clamp.covers(at))

@@ -17,14 +17,26 @@ pub data Weave { across: Across, seed: u32 }
 
 pub fn Weave.cell_count(self) -> Size { @across * @across }
 
+// Whether a point is in a cell's square, which includes its left and top edges.
+spec fn Weave.contains(self, cell: Size, point: Point) -> Bool {
+  (column, row) = (cell % @across, cell / @across)
+  column * width <= point.x * @across < (column + 1) * width
+    and row * width <= point.y * @across < (row + 1) * width
+}
+
 pub fn Weave.center_of(self, cell: Size) -> Point {
+  // A center is within a unit of the middle of its cell.
+  claim 0 <= (2 * (cell % @across) + 1) * width - 2 * @across * result.x < 2 * @across
+  claim 0 <= (2 * (cell / @across) + 1) * width - 2 * @across * result.y < 2 * @across
+  claim if cell < @cell_count() { is_on_cloth(result) and @contains(cell, result) }
+
   (column, row) = (cell % @across, cell / @across)
   Point { x: (2 * column + 1) * width / (2 * @across), y: (2 * row + 1) * width / (2 * @across) }
 }
 
 pub fn Weave.cell_at(self, point: Point) -> Size {
   require is_on_cloth(point)
-  claim result < @cell_count()
+  claim result < @cell_count() and @contains(result, point)
 
   point.y * @across / width * @across + point.x * @across / width
 }
