@@ -165,17 +165,28 @@ pub proof fn unfolding_returns_every_point(bundle: Bundle, point: Point) {
   claim bundle.opened(bundle.place_of(point)) == Place { at: point, height: 0 }
 }
 
+proof fn no_two_points_share_a_place(bundle: Bundle, count: Int) {
+  require 0 <= count <= bundle.folds.size
+  decreases count
+  claim every a: Point {
+    every b: Point {
+      if bundle.folded(count, a) == bundle.folded(count, b) { a == b }
+    }
+  }
+
+  if count == 0 { return }
+  no_two_points_share_a_place(bundle, count - 1)
+  fold_is_reversible(bundle, count - 1)
+}
+
 // ## Finding the layers that touch
 
 // The point of the cloth that lies on top of this one, or none if it's on top of the bundle.
 pub fn Bundle.point_above(self, point: Point) -> Point? {
-  claim if result is some(above) { @is_stacked(point, above) }
-  claim if result is none {
-    every other: Point { not @is_stacked(point, other) }
-  }
-
+  claim every other: Point { @is_stacked(point, other) == (result == other) }
   claim (result is none) == not @hides(point, :up)
 
+  proof no_two_points_share_a_place(self, @folds.size)
   @first_met(@folds.size, @place_of(point), :up)
 }
 

@@ -17,7 +17,7 @@ pub type Cloth {
   sweeps_backward: Bool = false,
 }
   claim @dye.cells.size == @binding.weave.cell_count()
-  claim @paths.suit(@binding)
+  claim @paths.suit(@binding) and @paths.are_whole(@binding, @paths.surveyed)
 
 pub fn Cloth.new(weave: Weave) -> Cloth {
   claim result.binding.weave == weave

@@ -84,14 +84,35 @@ pub spec fn Paths.suit(self, binding: Binding) -> Bool {
     })
 }
 
+// Whether no path is missing from the first `count` cells. Each free one is linked to every free
+// cell that it touches, and is open if it's on a face.
+pub spec fn Paths.are_whole(self, binding: Binding, count: Size) -> Bool {
+  every a in 0..count {
+    if binding.is_free(a) { @are_whole_from(a, binding) }
+  }
+}
+
+spec fn Paths.are_whole_from(self, a: Size, binding: Binding) -> Bool {
+  (every b: Size {
+    if binding.is_free(b) and binding.touches(a, b) {
+      any link in @links { link.from == a and link.to == b }
+    }
+  })
+    and (if binding.is_on_a_face(a) {
+      any opening in @openings { opening.cell == a }
+    })
+}
+
 // Finds the paths from up to `count` more cells. A thick bundle takes too long to do in one frame.
 pub fn Paths.survey(edit self, binding: Binding, count: Size) {
   claim if (old self).suit(binding) { @suit(binding) }
+  claim if (old self).are_whole(binding, old @surveyed) { @are_whole(binding, @surveyed) }
   claim @surveyed == min(old @surveyed + count, binding.weave.cell_count())
 
   end = min(@surveyed + count, binding.weave.cell_count())
   for cell in @surveyed..end {
     invariant if (old self).suit(binding) { @suit(binding) }
+    invariant if (old self).are_whole(binding, old @surveyed) { @are_whole(binding, cell) }
 
     if binding.is_clamped(cell) { continue }
     onward = binding.link_to_next_layer(cell)
