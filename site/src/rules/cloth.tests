@@ -124,3 +124,18 @@ test "the dye adds up whatever the dyer does" (moves: List<Move>) {
   in_cloth = List.filled_by(36, k => cloth.dye_at(k % 6, k / 6)).sum()
   expect 36 * dye.supply_per_cell - cloth.dye.vat == in_cloth + cloth.dye.rinse
 }
+
+// The other tests use coarser cloth, whose threads and edges are scaled to match.
+test "on the page's own cloth, dye soaks into every layer along the threads and across them" {
+  var cloth = plain(256)
+  for x in [8192, 12_288] { expect cloth.fold(line(x, 0, x, 1), :up) }
+  while not cloth.is_ready() { cloth.step(:air) }
+  expect cloth.paths.links.all(link => link.ease > 0)
+  expect cloth.paths.openings.all(opening => opening.ease > 0)
+
+  // Rows 192 and below are under the surface.
+  cloth.wait(:vat(below(width * 3 / 4)), 30)
+  for column in 0..256 {
+    expect cloth.dye_at(column, 224) > cloth.dye_at(column, 191) > cloth.dye_at(column, 100) == 0
+  }
+}
