@@ -76,8 +76,10 @@ fn bundle(tab: BrowserTab) -> Text { tab.texts(css(".bundle")).join("") }
 
 // The milligrams that are taken, green, blue and rinsed. Every reading also checks the sum.
 fn ledger(tab: BrowserTab) -> (Int, Int, Int, Int) {
-  words = tab.texts(css(".ledger")).join("").replace(",", "").split(' ').list()
+  text = tab.texts(css(".ledger")).join("").replace(",", "")
+  words = text.split(' ').list()
   [taken, green, blue, rinsed] = words.filter_map(word => word.to_int()) else panic("no ledger")
+  expect text == "{taken} mg from the vat = {green} green + {blue} blue + {rinsed} rinsed"
   expect taken == green + blue + rinsed
   (taken, green, blue, rinsed)
 }

@@ -21,6 +21,14 @@ pub type Piece {
   pub readonly held: Cell = Cell {},
   pub readonly revision: Int = 0,
 }
+  claim is_sum_of(@held, @cloth.dye.cells)
+
+spec fn is_sum_of(sum: Cell, cells: [Cell]) -> Bool {
+  sum.wet == cells.sum(cell => cell.wet)
+    and sum.green == cells.sum(cell => cell.green)
+    and sum.blue == cells.sum(cell => cell.blue)
+    and sum.loose == cells.sum(cell => cell.loose)
+}
 
 pub fn Piece.new(weave: Weave) -> Piece {
   cloth = Cloth(weave)
@@ -74,9 +82,15 @@ pub fn Piece.step(edit self, bath: Bath) {
   @revision += 1
 }
 
-pub fn Piece.is_dry(self) -> Bool { @held.wet == 0 and @held.green == 0 }
+pub fn Piece.is_dry(self) -> Bool {
+  claim result == every cell in @cloth.dye.cells { cell.wet == 0 and cell.green == 0 }
+
+  @held.wet == 0 and @held.green == 0
+}
 
 fn add_up(cells: [Cell]) -> Cell {
+  claim is_sum_of(result, cells)
+
   var sum = Cell {}
   for cell in cells {
     sum.wet += cell.wet
@@ -91,4 +105,8 @@ fn add_up(cells: [Cell]) -> Cell {
 // All the dye that the vat had when this piece was white.
 pub fn Piece.supply(self) -> Int { @cloth.dye.cells.size * supply_per_cell }
 
-pub fn Piece.taken(self) -> Int { @supply() - @cloth.dye.vat }
+pub fn Piece.taken(self) -> Int {
+  claim result == @held.total() + @cloth.dye.rinse
+
+  @supply() - @cloth.dye.vat
+}

@@ -76,6 +76,7 @@ pub fn Cloth.is_ready(self) -> Bool { @paths.surveyed == @dye.cells.size }
 // ready, so the first steps after a change are spent on that.
 pub fn Cloth.step(edit self, bath: Bath) {
   claim identical(@binding, old @binding)
+  claim @is_ready() or identical(@dye, old @dye)
 
   // Dye leaves the vat only during a dip, and reaches the rinse only during a rinse.
   claim (bath is :vat(_) or @dye.vat == old @dye.vat)
