@@ -1,5 +1,6 @@
 // The piece of cloth that's being worked on, with all that the page shows of it kept up to date.
 import shading { Vec2 }
+import ./panels
 import ./plane { Line, to_point }
 import ./rules/bundle { Way }
 import ./rules/clamp { Clamp }
@@ -22,6 +23,13 @@ pub type Piece {
   pub readonly revision: Int = 0,
 }
   claim is_sum_of(@held, @cloth.dye.cells)
+  // The bundle that's drawn is the one that's dyed.
+  claim identical(@stack.bundle, @cloth.binding.bundle)
+  claim @cloth.binding.clamps.size <= 12
+  // It has no more than 96 layers, and won't have as it's unfolded.
+  claim every count in 0..=@stack.bundle.folds.size {
+    panels.after(@stack.bundle.folds[..count]).size <= 96
+  }
 
 spec fn is_sum_of(sum: Cell, cells: [Cell]) -> Bool {
   sum.wet == cells.sum(cell => cell.wet)
@@ -37,6 +45,9 @@ pub fn Piece.new(weave: Weave) -> Piece {
 
 // Returns false, and does nothing, if the fold can't be made.
 pub fn Piece.fold(edit self, line: Line, way: Way) -> Bool {
+  claim identical(@cloth.dye, old @cloth.dye)
+  claim if result { @cloth.binding.clamps.is_empty() } else { identical(self, old self) }
+
   if @stack.folded(line, way) is none or not @cloth.fold(line.to_crease(), way) { return false }
   @stack = Stack.of(@cloth.binding.bundle)
   for wrinkle in @stack.newest_wrinkles() {
@@ -74,6 +85,9 @@ pub fn Piece.remove_clamp_at(edit self, at: Vec2) -> Clamp? {
 pub fn Piece.remove_clamps(edit self) { @cloth.set_clamps([]) }
 
 pub fn Piece.step(edit self, bath: Bath) {
+  // The picture of the dye is sent to the GPU again only if the revision has changed.
+  claim @revision > old @revision or identical(@cloth.dye, old @cloth.dye)
+
   // Air does nothing more to a dry, blue cloth.
   if bath is :air and @cloth.is_ready() and @is_dry() { return }
   @cloth.step(bath)

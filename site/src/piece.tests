@@ -5,6 +5,8 @@ fn small() -> Piece { Piece(Weave { across: 16, seed: 1 }) }
 
 fn left_of(x: F32) -> Line { Line { at: vec2(x, 0), toward_flap: vec2(-1, 0) } }
 
+fn above(y: F32) -> Line { Line { at: vec2(0, y), toward_flap: vec2(0, -1) } }
+
 fn disc(x: F32) -> Clamp {
   Clamp { shape: :disc, center: to_point(vec2(x, 0.5)), reach: to_point(vec2(0.02, 0)) }
 }
@@ -19,11 +21,30 @@ test "a line that misses the cloth, on either side, makes no fold" {
 test "a bundle stops at 96 layers" {
   var piece = small()
   made = [0.5, 0.75, 0.875, 0.9375].map(x => piece.fold(left_of(F32(x)), :up))
-    + [0.5, 0.75, 0.875].map(
-      y => piece.fold(Line { at: vec2(0, F32(y)), toward_flap: vec2(0, -1) }, :up)
-    )
+    + [0.5, 0.75, 0.875].map(y => piece.fold(above(F32(y)), :up))
   expect made == [true, true, true, true, true, true, false]
   expect piece.stack.panels.size == 64
+}
+
+test "a 96th layer is allowed, and a 97th isn't" {
+  // The first fold each way falls short, so one panel sticks out at the bottom right.
+  var piece = small()
+  for x in [0.3, 0.6, 0.75, 0.825] { expect piece.fold(left_of(F32(x)), :up) }
+  for y in [0.45, 0.675] { expect piece.fold(above(F32(y)), :up) }
+  corner = Line.joining(vec2(0.95, 1), vec2(1, 0.95))
+  expect piece.stack.panels.size == 48 and piece.stack.folded(corner, :up)?.panels.size == 49
+  expect piece.stack.can_fold_again() and piece.fold(above(0.7875), :up)
+  expect piece.stack.panels.size == 96 and not piece.stack.can_fold_again()
+  expect not piece.fold(corner, :up)
+}
+
+test "a 16th fold is allowed, and a 17th isn't" {
+  var piece = small()
+  for k in 1..=16 {
+    expect piece.stack.can_fold_again() and piece.fold(left_of(F32(k) / 32), :up)
+  }
+
+  expect not piece.stack.can_fold_again() and not piece.fold(left_of(17.0 / 32), :up)
 }
 
 test "every fold of every folding can be made" {

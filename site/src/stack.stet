@@ -16,8 +16,11 @@ pub type Stack {
   pub readonly count_before: Size,
   pub readonly outline_before: Outline,
 }
+  claim @panels == panels.after(@bundle.folds)
 
 pub fn Stack.of(bundle: Bundle) -> Stack {
+  claim identical(result.bundle, bundle)
+
   now = panels.of(bundle)
   before = panels.after(bundle.folds[..max(bundle.folds.size - 1, 0)])
   Stack {
@@ -37,6 +40,8 @@ pub fn Stack.can_fold_again(self) -> Bool {
 
 // The stack after one more fold, or none if the line misses it or it would be too thick.
 pub fn Stack.folded(self, line: Line, way: Way) -> Stack? {
+  claim if result is some(stack) { stack.panels.size <= 96 }
+
   narrower_side =
     min(@outline.reach(line.at, line.toward_flap), @outline.reach(line.at, -line.toward_flap))
   var next = @bundle
