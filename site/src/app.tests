@@ -262,3 +262,31 @@ test "on a phone the tubs are below the board, and every tool fits" {
     expect tab.bounding_box(css("canvas")).height == height
   }
 }
+
+test "each block leaves white the shape that it was drawn as" {
+  set_time_limit(4m)
+  tab = open_with_white_cloth()
+  tab.click("Clamp")
+  for (shape, x, y) in [("Ring", 28.0, 31.0), ("Triangle", 66.0, 31.0), ("Petal", 28.0, 71.0)] {
+    tab.click(shape)
+    press_at(tab, x, y)
+    move_to(tab, x + 17, y)
+    tab.pointer_up()
+  }
+
+  // These are in the ring's band, the triangle's tip and a back corner, and the petal's end. The
+  // rest are in the ring's hole, behind the triangle and beside its tip, and beside the petal.
+  held = [(28.0, 44.3), (77.0, 31.0), (60.0, 41.0), (39.0, 71.0)]
+  free = [(28.0, 31.0), (54.5, 31.0), (73.0, 41.0), (28.0, 60.0)]
+  look(tab)
+  for (x, y) in held { expect seen(tab, x, y) == :block }
+  for (x, y) in free { expect seen(tab, x, y) == :white_cloth }
+
+  pass(tab, 70ms)
+  for label in ["Dip", "Dip it all"] { tab.click(label) }
+  wait(5s)
+  look(tab)
+  expect tab.is_visible("Inside the bundle")
+  for (x, y) in held { expect seen(tab, x, y) == :white_cloth }
+  for (x, y) in free { expect seen(tab, x, y) == :green }
+}
