@@ -1,6 +1,7 @@
 import shading { vec2 }
 import ./foldings { Folding }
 import ./outline { bounds_of }
+import ./plane { to_vec }
 import ./rules/weave { Weave }
 
 const room = Layout(1.9)
@@ -65,6 +66,53 @@ test "a bundle that's in a tub never pokes through its glass" (goals: List<(u8, 
       (low, high) = bench.bounds()
       tank = room.tank(tub)
       expect tank.left < low.x and high.x < tank.right and high.y < tank.floor
+    }
+  }
+}
+
+// How far a place is inside a tub's liquid. It's negative outside.
+fn depth_in(tank: layout.Tank, at: Vec2) -> F32 {
+  min(min(at.x - tank.left, tank.right - at.x), min(at.y - tank.surface(), tank.floor - at.y))
+}
+
+// The bath that the cloth is given has to cover the cells that are seen in the liquid, and no
+// others.
+fn Bench.expect_bathed_as_shown(self, layout: Layout) {
+  binding = @piece.cloth.binding
+  bath = @immersion(layout).map(((tub, waterline)) => tub.bath(waterline))
+
+  // A bundle that hasn't gone in over a rim is drawn in front of the tubs.
+  is_behind_glass = @hand?.within is not none
+  for cell in 0..binding.weave.cell_count() {
+    at = binding.position_of(cell)
+    shown = @pose.to_room(to_vec(at))
+    (vat, rinse) = (depth_in(layout.vat, shown), depth_in(layout.rinse, shown))
+    if vat.abs() < 0.1 or rinse.abs() < 0.1 { continue }
+    expect (bath is some(:vat(line)) and line.lifts(at)) == (is_behind_glass and vat > 0)
+    expect (bath is some(:rinse(line)) and line.lifts(at)) == (is_behind_glass and rinse > 0)
+  }
+}
+
+data Tug { x: u8, y: u8, steps: Int where 1 <= it <= 60 }
+type Tugs = List<Tug> where it.size <= 5
+
+test "a carried bundle is in a bath just where it's seen to be in the liquid" (
+  folding: Folding?,
+  corner: u8,
+  is_wide: Bool,
+  tugs: Tugs,
+) {
+  var piece = Piece(Weave { across: 6, seed: 1 })
+  for (line, way) in folding?.folds() else [] { expect piece.fold(line, way) }
+  layout = Layout(if is_wide { 1.9 } else { 0.6 })
+  var bench = Bench(piece, layout)
+  bench.pick_up(bench.piece.stack.outline.corner(corner))
+  for tug in tugs {
+    across_view = vec2(F32(tug.x *% 157), F32(255 - tug.y *% 59)) / 255
+    bench.take_to(layout.camera.top_left + layout.camera.size * across_view)
+    for _ in 0..tug.steps {
+      bench.step(layout, 1.0 / 60)
+      bench.expect_bathed_as_shown(layout)
     }
   }
 }
