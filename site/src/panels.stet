@@ -21,16 +21,23 @@ pub fn after(folds: [Fold]) -> List<Panel> {
 }
 
 fn folded(panels: [Panel], fold: Fold) -> List<Panel> {
+  // No panel is lost, since it would then be neither drawn nor counted as a layer.
+  claim every k in 0..panels.size { any piece in result { piece.parent == k } }
+
   var pieces = List<Panel>()
   for parent, panel in panels {
+    // A panel that has no flap stays whole, even if it's so thin that it's all along the crease.
+    flap = part(panel.corners, fold.crease, 1) else {
+      pieces.push(Panel { ..panel, parent })
+      continue
+    }
+
     if part(panel.corners, fold.crease, -1) is some(corners) {
       pieces.push(Panel { corners, height: panel.height, parent })
     }
 
-    if part(panel.corners, fold.crease, 1) is some(flap) {
-      corners = flap.map(corner => fold.crease.mirror(corner)).reversed()
-      pieces.push(Panel { corners, height: fold.hinge - panel.height, parent })
-    }
+    mirrored = flap.map(corner => fold.crease.mirror(corner)).reversed()
+    pieces.push(Panel { corners: mirrored, height: fold.hinge - panel.height, parent })
   }
 
   pieces.sorted_by(piece => piece.height)

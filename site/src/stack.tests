@@ -1,0 +1,63 @@
+import math { pi }
+import shading { direction }
+import ./plane { distance_to_polygon }
+import ./rules/weave { Weave }
+
+// A crease at any angle, somewhere between the middle of the bundle and one of its corners.
+data Move { corner: u8, outward: u8, degrees: u16, way: Way }
+
+fn stack_after(moves: [Move]) -> Stack {
+  var stack = Stack.of(Bundle.flat())
+  for move in moves {
+    line = Line {
+      at: stack.outline.middle().mix(stack.outline.corner(move.corner), F32(move.outward) / 255),
+      toward_flap: direction(F32(move.degrees % 360) * pi / 180),
+    }
+
+    if stack.folded(line, move.way) is some(next) { stack = next }
+  }
+
+  stack
+}
+
+// foldings.tests has the traditional foldings. These are what a person might do by hand.
+test "after any folds, each cell is drawn where it lies, in its own layer" (moves: List<Move>) {
+  (stack, weave) = (stack_after(moves), Weave { across: 11, seed: 1 })
+  for cell in 0..weave.cell_count() {
+    center = weave.center_of(cell)
+    place = stack.bundle.place_of(center)
+
+    // A crease can shave off a sliver, which gets no panel.
+    if stack.bundle.is_near_an_edge(center, 2 * panels.sliver) { continue }
+    [panel] = stack.panels.filter(it => it.height == place.height) else panic("no single panel")
+    expect distance_to_polygon(to_vec(place.at), panel.corners.map(to_vec)) < 0
+    expect panel.home_of(place.at, stack.bundle) == center
+  }
+}
+
+fn area(panel: Panel) -> F32 {
+  corners = panel.corners.map(to_vec)
+  var twice: F32 = 0
+  for k, corner in corners { twice += corner.cross(corners[(k + 1) % corners.size]) }
+  twice / 2
+}
+
+fn expect_one_whole_cloth(stack: Stack) {
+  expect (stack.panels.map(area).sum() - 1).abs() < 0.005
+  for k in 1..stack.panels.size { expect stack.panels[k - 1].height < stack.panels[k].height }
+}
+
+test "after any folds, the panels are one whole cloth, from the bottom up" (moves: List<Move>) {
+  expect_one_whole_cloth(stack_after(moves))
+}
+
+test "so they are when a crease runs down a strip that's thinner than a cell" {
+  halves = List.filled(2, Move { corner: 0, outward: 0, degrees: 0, way: :up })
+  slanting = [(0, 144), (2, 227), (2, 229), (2, 171), (2, 152)].map(((corner, outward)) => {
+    Move { corner: u8(corner), outward: u8(outward), degrees: 8, way: :up }
+  })
+
+  stack = stack_after(halves + slanting)
+  expect stack.panels.size == 48
+  expect_one_whole_cloth(stack)
+}
