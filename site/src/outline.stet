@@ -3,16 +3,20 @@ import shading { Vec2, vec2 }
 import ./panels { Panel }
 import ./plane { distance_to_polygon, distance_to_segment, to_vec }
 
+// No cloth sticks out of an outline by as much as this, which is less than a cell.
+const unseen: F32 = 0.003
+
 // The corners of the smallest convex shape around the bundle, clockwise from the left.
 pub type Outline { pub readonly corners: List<Vec2> } where corners.size > 0
 
 pub fn Outline.around(panels: [Panel]) -> Outline {
   points =
     panels.flat_map(panel => panel.corners).sorted_by(point => (point.x, point.y)).map(to_vec)
-  var corners = half_hull(points) + half_hull(points.reversed())
+  hull = half_hull(points) + half_hull(points.reversed())
+  var corners = hull
 
   // Layers line up only to within a rounding error, which leaves corners that nobody could see.
-  while corners.size > 3 and needless_corner(corners) is some(k) { _ = corners.remove(k) }
+  while corners.size > 3 and needless_corner(corners, hull) is some(k) { _ = corners.remove(k) }
 
   Outline { corners }
 }
@@ -29,13 +33,17 @@ fn half_hull(points: [Vec2]) -> List<Vec2> {
   hull
 }
 
-fn needless_corner(corners: [Vec2]) -> Int? {
+// The corners that have already gone are measured too, so that small cuts can't add up.
+fn needless_corner(corners: [Vec2], hull: [Vec2]) -> Int? {
   count = corners.size
-  bulges = List.filled_by(count, k => {
-    distance_to_segment(corners[k], corners[(k + count - 1) % count], corners[(k + 1) % count])
-  })
+  for k in 0..count {
+    (from, to) = (corners[(k + count - 1) % count], corners[(k + 1) % count])
+    if distance_to_segment(corners[k], from, to) >= unseen { continue }
+    cut_off = hull.filter(point => (to - from).cross(point - from) < 0)
+    if cut_off.all(point => distance_to_segment(point, from, to) < unseen) { return k }
+  }
 
-  bulges.find_where(bulge => bulge < 0.003)
+  none
 }
 
 // Corners are counted round and round, so any number names one.

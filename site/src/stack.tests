@@ -61,3 +61,24 @@ test "so they are when a crease runs down a strip that's thinner than a cell" {
   expect stack.panels.size == 48
   expect_one_whole_cloth(stack)
 }
+
+fn expect_inside_the_outline(stack: Stack) {
+  for corner in stack.panels.flat_map(panel => panel.corners) {
+    expect stack.outline.margin(to_vec(corner)) > -0.003
+  }
+}
+
+test "after any folds, the outline goes around every panel" (moves: List<Move>) {
+  expect_inside_the_outline(stack_after(moves))
+}
+
+test "so it does around a curve of many slight corners" {
+  moves = [
+    (19, 96, 13), (12, 2, 17), (13, 41, 0), (12, 2, 17), (0, 0, 40), (17, 40, 10), (0, 0, 18),
+    (17, 40, 4),
+  ].map(((corner, outward, degrees)) => {
+    Move { corner: u8(corner), outward: u8(outward), degrees: u16(degrees), way: :up }
+  })
+
+  expect_inside_the_outline(stack_after(moves))
+}
