@@ -82,6 +82,9 @@ pub fn Cloth.step(edit self, bath: Bath) {
   claim (bath is :vat(_) or @dye.vat == old @dye.vat)
     and (bath is :rinse(_) or @dye.rinse == old @dye.rinse)
 
+  // None goes back, so neither tub carries dye from one cell to another.
+  claim @dye.vat <= old @dye.vat and @dye.rinse >= old @dye.rinse
+
   // Blue lasts.
   claim every k in 0..@dye.cells.size { @dye.cells[k].blue >= (old @dye).cells[k].blue }
 

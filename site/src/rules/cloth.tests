@@ -139,3 +139,49 @@ test "on the page's own cloth, dye soaks into every layer along the threads and 
     expect cloth.dye_at(column, 224) > cloth.dye_at(column, 191) > cloth.dye_at(column, 100) == 0
   }
 }
+
+// The links are swept in order, which on its own would carry dye further one way than the other.
+test "dye soaks as far down from a surface as it climbs up from one" {
+  var climbing = plain(128), sinking = plain(128)
+  climbing.wait(:vat(below(width / 2)), 100)
+  sinking.wait(:vat(line(1, width / 2, 0, width / 2)), 100)
+  up = List.filled_by(128, column => climbing.dye_at(column, 62)).sum()
+  down = List.filled_by(128, column => sinking.dye_at(column, 65)).sum()
+  expect up > 0 and (up - down).abs() < up / 50
+}
+
+test "the part of a cloth that's above a tub is aired, and the part that's in it isn't" {
+  var cloth = plain(4)
+  cloth.wait(:vat(below(0)), 50)
+  cloth.wait(each(Bath.vat(below(width / 2)), Bath.rinse(below(width / 2))), 20)
+  expect cloth.dye.cells.map(cell => cell.blue > 0) == List.filled(8, true) + List.filled(8, false)
+}
+
+test "buried fibers go on taking up dye after the bundle leaves the vat" {
+  var cloth = pleated()
+  cloth.wait(:vat(below(0)), 40)
+  before = cloth.dye.cells[32 * 64 + 28].green
+  cloth.wait(:air, 10)
+  expect cloth.dye.cells[32 * 64 + 28].green > before
+}
+
+test "a rinse straight after a dip takes the liquid out of the cloth" {
+  var cloth = plain(4)
+  cloth.wait(:vat(below(0)), 50)
+  wet = cloth.dye.cells.sum(cell => cell.wet)
+  cloth.wait(:rinse(below(0)), 40)
+  expect cloth.dye.cells.all(cell => cell.wet == 0) and cloth.dye.rinse > wet > 0
+}
+
+test "a vat weakens as it's used, and can be used up without the sums going wrong" {
+  var cloth = plain(1), gains = List<Int>()
+  for _ in 0..200 {
+    before = cloth.dye.vat
+    cloth.wait(:vat(below(0)), 100)
+    cloth.wait(:air, 400)
+    gains.push(before - cloth.dye.vat)
+  }
+
+  expect gains[0] > gains[1] > gains[2] > gains[199] == 0
+  expect cloth.dye_at(0, 0) == dye.supply_per_cell - cloth.dye.vat
+}

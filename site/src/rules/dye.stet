@@ -39,6 +39,12 @@ pub type Dye { pub readonly cells: List<Cell>, pub readonly vat: Size, pub reado
   where cells.size > 0
   // What has been taken from the vat is in the cloth or in the rinse.
   claim @cells.size * supply_per_cell - @vat == @cells.sum(cell => cell.total()) + @rinse
+  claim every cell in @cells { cell.is_within_limits() }
+
+// No liquid in the cloth is stronger than a fresh vat, and no fibers hold more than they can.
+spec fn Cell.is_within_limits(self) -> Bool {
+  @wet <= supply_per_cell / vat_volume and @green <= capacity
+}
 
 pub fn Dye.new(cell_count: Size) -> Dye {
   require cell_count > 0
@@ -59,6 +65,7 @@ pub fn Dye.expose(edit self, openings: [Opening], bath: Bath) {
   claim @cells.size == old @cells.size
   claim every k in 0..@cells.size { @cells[k].blue >= (old @cells)[k].blue }
   claim (bath is :vat(_) or @vat == old @vat) and (bath is :rinse(_) or @rinse == old @rinse)
+  claim @vat <= old @vat and @rinse >= old @rinse
 
   // Only a cell that's open to a bath, and under its surface, gains or loses any dye.
   claim every k in 0..@cells.size {
@@ -137,6 +144,18 @@ pub fn Dye.seep(edit self, links: [Link], is_backward: Bool) {
 fn even_out(edit cells: List<Cell>, link: Link) {
   claim cells.sum(cell => cell.total()) == (old cells).sum(cell => cell.total())
   claim cells.size == old cells.size
+
+  // Liquid runs from the wetter cell to the drier, and never past level.
+  claim if (old cells)[link.from].wet <= (old cells)[link.to].wet {
+    (old cells)[link.from].wet <= cells[link.from].wet <= cells[link.to].wet
+  } else {
+    (old cells)[link.to].wet <= cells[link.to].wet <= cells[link.from].wet
+  }
+
+  claim if every cell in old cells { cell.is_within_limits() } {
+    every cell in cells { cell.is_within_limits() }
+  }
+
   claim every k in 0..cells.size {
     cells[k].blue == (old cells)[k].blue
       and (k == link.from or k == link.to or cells[k] == (old cells)[k])
