@@ -22,7 +22,9 @@ pub fn after(folds: [Fold]) -> List<Panel> {
 
 fn folded(panels: [Panel], fold: Fold) -> List<Panel> {
   // No panel is lost, since it would then be neither drawn nor counted as a layer.
-  claim every k in 0..panels.size { any piece in result { piece.parent == k } }
+  claim every k in 0..panels.size {
+    any piece in result { piece.parent == k }
+  }
 
   var pieces = List<Panel>()
   for parent, panel in panels {

@@ -85,6 +85,14 @@ pub fn Cloth.step(edit self, bath: Bath) {
   // None goes back, so neither tub carries dye from one cell to another.
   claim @dye.vat <= old @dye.vat and @dye.rinse >= old @dye.rinse
 
+  // A dip does take dye, if a free, dry cell on one of the bundle's faces is under the surface.
+  claim every k in 0..@dye.cells.size {
+    is_dipped =
+      @binding.is_free(k) and @binding.is_on_a_face(k) and bath.covers(@binding.position_of(k))
+    can_draw = @is_ready() and (old @dye).has_dye_to_give() and (old @dye).cells[k].wet == 0
+    if bath is :vat(_) and is_dipped and can_draw { @dye.vat < old @dye.vat }
+  }
+
   // Blue lasts.
   claim every k in 0..@dye.cells.size { @dye.cells[k].blue >= (old @dye).cells[k].blue }
 

@@ -53,6 +53,9 @@ pub fn Dye.new(cell_count: Size) -> Dye {
   Dye { cells: List.filled(cell_count, Cell {}), vat: cell_count * supply_per_cell, rinse: 0 }
 }
 
+// Whether the vat has at least a hundredth of its dye left.
+pub spec fn Dye.has_dye_to_give(self) -> Bool { 100 * @vat >= @cells.size * supply_per_cell }
+
 // The dye in some of the cells.
 pub spec fn total_in(cells: [Cell], region: Set<Int>) -> Int {
   range_list(0, cells.size).sum(k => if region.has(k) { cells[k].total() } else { 0 })
@@ -85,8 +88,16 @@ pub fn Dye.expose(edit self, openings: [Opening], bath: Bath) {
     if bath is :vat(_) { gain >= 0 } else { gain <= 0 }
   }
 
+  // A dry cell that's wide open to the vat draws on it.
+  claim if (old self).is_drawn_on_by(openings, bath) { @vat < old @vat }
+
   strength = @vat / @cells.size / vat_volume
-  for opening in openings {
+  for done, opening in openings {
+    invariant if (old self).is_drawn_on_by(openings[..done], bath) { @vat < old @vat }
+    invariant if bath is :vat(_) and @vat == old @vat {
+      every k in 0..@cells.size { @cells[k].wet <= (old @cells)[k].wet }
+    }
+
     edit cell = @cells[opening.cell]
     match bath {
       :vat(waterline) if waterline.lifts(opening.at) => {
@@ -98,6 +109,15 @@ pub fn Dye.expose(edit self, openings: [Opening], bath: Bath) {
       :vat(_) | :rinse(_) => cell.air(steps_to_dry_over_a_tub)
       :air => cell.air(steps_to_dry)
     }
+  }
+}
+
+spec fn Dye.is_drawn_on_by(self, openings: [Opening], bath: Bath) -> Bool {
+  bath is :vat(_) and @has_dye_to_give() and any opening in openings {
+    opening.ease >= whole_ease / 8
+      and bath.covers(opening.at)
+      and opening.cell < @cells.size
+      and @cells[opening.cell].wet == 0
   }
 }
 

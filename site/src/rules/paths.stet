@@ -99,7 +99,7 @@ spec fn Paths.are_whole_from(self, a: Size, binding: Binding) -> Bool {
     }
   })
     and (if binding.is_on_a_face(a) {
-      any opening in @openings { opening.cell == a }
+      any opening in @openings { opening.cell == a and opening.ease == face_ease }
     })
 }
 
