@@ -2,6 +2,7 @@ import shading { vec2 }
 import ./foldings { Folding }
 import ./outline { bounds_of }
 import ./plane { to_vec }
+import ./recipes
 import ./rules/weave { Weave }
 
 const room = Layout(1.9)
@@ -124,4 +125,17 @@ test "a flap swings open before the fold is undone" {
   expect bench.piece.stack.panels.size == 16 and not bench.is_at_rest(room)
   bench.wait(20)
   expect bench.piece.stack.panels.size == 12 and bench.is_at_rest(room)
+}
+
+test "the clamps come off before a flap moves, and no dye moves until it has landed" {
+  var bench = with_squares()
+  recipes.dip_all(1).rush(edit bench.piece)
+  recipes.block(:disc, vec2(0.9, 0.9), vec2(0.05, 0)).rush(edit bench.piece)
+  before = copy bench.piece.cloth.dye.cells
+  bench.begin_unfold()
+  expect bench.piece.clamps().is_empty()
+  bench.wait(20)
+  expect bench.piece.cloth.dye.cells == before
+  bench.wait(20)
+  expect bench.piece.cloth.dye.cells != before
 }

@@ -1,3 +1,5 @@
+import math { pi }
+import shading { direction }
 import ./piece { Piece }
 import ./rules/weave { Weave }
 
@@ -65,4 +67,38 @@ test "a fold that's pulled on to the vat becomes a dip" {
   var bench = white()
   drag(edit bench, :fold(:up), vec2(30, 51), vec2(120, 70))
   expect bench.piece.stack.is_flat() and bench.hand?.goal == vec2(120, 70)
+}
+
+test "a drag settles on the nearest multiple of 7.5 degrees" {
+  degrees = F32(each(0..48)) * 7.5
+  pull = direction((degrees + each(-3, 3)) * pi / 180) * 20
+  var bench = white()
+  drag(edit bench, :fold(:up), vec2(48, 51), vec2(48, 51) + pull)
+  [fold] = bench.piece.stack.bundle.folds else panic("no fold")
+  expect (Line.of(fold.crease).toward_flap + direction(degrees * pi / 180)).length() < 0.002
+}
+
+test "a clamp that's dragged off the bundle stays off" {
+  var bench = white()
+  drag(edit bench, :clamp(:disc), vec2(48, 51), vec2(58, 51))
+  drag(edit bench, :clamp(:disc), vec2(48, 51), vec2(93, 51))
+  expect bench.piece.clamps().size == 1
+  drag(edit bench, :clamp(:disc), vec2(86, 51), vec2(96, 51))
+  expect bench.piece.clamps().is_empty()
+}
+
+test "a bundle that's in the air can't be folded or clamped" {
+  var bench = white()
+  bench.pick_up(vec2(0, 0))
+  drag(edit bench, each(Tool.fold(:up), Tool.clamp(:disc)), vec2(30, 51), vec2(70, 51))
+  expect bench.piece.stack.is_flat() and bench.piece.clamps().is_empty()
+}
+
+test "a clamp that's put on while a flap is opening isn't lost when the flap lands" {
+  var bench = white()
+  drag(edit bench, :fold(:up), vec2(30, 51), vec2(70, 51))
+  bench.begin_unfold()
+  drag(edit bench, :clamp(:disc), vec2(60, 51), vec2(70, 51))
+  for _ in 0..60 { bench.step(room, 1.0 / 60) }
+  expect bench.piece.stack.is_flat() and bench.piece.clamps().size == 1
 }

@@ -19,6 +19,8 @@ test "left alone, the dyer makes every recipe in turn and keeps the newest on th
 
   expect made[..Recipe.all.size] == Recipe.all
   expect studio.washing.hung.size == washing.most_hung + 1
+  view_ends = studio.layout.camera.top_left.x + studio.layout.camera.size.x
+  expect studio.washing.hung.count(it => it.at.x < view_ends) == 4
   expect studio.washing.hung.all(
     it => it.piece.stack.is_flat() and it.piece.is_dry() and it.piece.held.blue > 0
   )
