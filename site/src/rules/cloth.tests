@@ -145,9 +145,13 @@ test "dye soaks as far down from a surface as it climbs up from one" {
   var climbing = plain(128), sinking = plain(128)
   climbing.wait(:vat(below(width / 2)), 100)
   sinking.wait(:vat(line(1, width / 2, 0, width / 2)), 100)
-  up = List.filled_by(128, column => climbing.dye_at(column, 62)).sum()
-  down = List.filled_by(128, column => sinking.dye_at(column, 65)).sum()
-  expect up > 0 and (up - down).abs() < up / 50
+
+  // The faint edge of the stain shows a bias most. Sweeping one way makes it differ by over half.
+  for (rows_away, parts) in [(1, 50), (5, 5)] {
+    up = List.filled_by(128, column => climbing.dye_at(column, 63 - rows_away)).sum()
+    down = List.filled_by(128, column => sinking.dye_at(column, 64 + rows_away)).sum()
+    expect up > 0 and (up - down).abs() < up / parts
+  }
 }
 
 test "the part of a cloth that's above a tub is aired, and the part that's in it isn't" {
