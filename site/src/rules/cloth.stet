@@ -3,7 +3,7 @@
 import ./bundle { Bundle, Fold, Way }
 import ./clamp { Clamp }
 import ./crease { Crease }
-import ./dye { Bath, Dye, total_in }
+import ./dye { Bath, Dye, regions_keep_their_totals, total_in }
 import ./paths { Binding, Paths }
 import ./weave { Weave }
 
@@ -118,8 +118,26 @@ pub fn Cloth.step(edit self, bath: Bath) {
   @paths.survey(@binding, cells_surveyed_each_step)
   if not @is_ready() { return }
   @dye.expose(@paths.openings, bath)
+
+  // Without these steps, the claim about regions takes over a minute to prove.
+  proof regions_keep_their_totals((old @dye).cells, @dye.cells)
+  prove every region: Set<Int> {
+    if @is_clear_of(bath, region) {
+      total_in(@dye.cells, region) == total_in((old @dye).cells, region)
+    }
+  }
+
+  prove every region: Set<Int> {
+    if @binding.seals(region) {
+      every link in @paths.links { region.has(link.from) == region.has(link.to) }
+    }
+  }
+
   @dye.seep(@paths.links, @sweeps_backward)
+  spec seeped = @dye.cells
   @dye.take_up()
+  proof regions_keep_their_totals(seeped, @dye.cells)
+  prove every region: Set<Int> { total_in(@dye.cells, region) == total_in(seeped, region) }
   @sweeps_backward = not @sweeps_backward
 }
 

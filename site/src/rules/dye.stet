@@ -1,7 +1,7 @@
 // Where the dye is. It's counted in whole units, which only ever move from one place to another.
 import ./crease { Crease, Point }
 import ./paths { Link, Opening }
-import ./weave { whole_ease }
+import ./weave { Ease, whole_ease }
 
 // A fresh vat holds this much for each cell of the cloth.
 pub const supply_per_cell = 1_000_000
@@ -58,7 +58,19 @@ pub spec fn Dye.has_dye_to_give(self) -> Bool { 100 * @vat >= @cells.size * supp
 
 // The dye in some of the cells.
 pub spec fn total_in(cells: [Cell], region: Set<Int>) -> Int {
+  opaque
+
   range_list(0, cells.size).sum(k => if region.has(k) { cells[k].total() } else { 0 })
+}
+
+// A region's total depends only on the totals of its own cells.
+pub proof fn regions_keep_their_totals(before: [Cell], after: [Cell]) {
+  require after.size == before.size
+  claim every region: Set<Int> {
+    if every k in 0..before.size { not region.has(k) or after[k].total() == before[k].total() } {
+      total_in(after, region) == total_in(before, region)
+    }
+  }
 }
 
 // ## The outside of the bundle
@@ -92,16 +104,28 @@ pub fn Dye.expose(edit self, openings: [Opening], bath: Bath) {
   claim if (old self).is_drawn_on_by(openings, bath) { @vat < old @vat }
 
   strength = @vat / @cells.size / vat_volume
+
+  // The vat is never stronger than when it was fresh, nor so weak that a draw rounds to nothing.
+  prove strength <= supply_per_cell / vat_volume and (if @has_dye_to_give() { strength >= 8 })
+
   for done, opening in openings {
-    invariant if (old self).is_drawn_on_by(openings[..done], bath) { @vat < old @vat }
+    // These two are spelled out to keep the proof quick.
+    invariant @vat <= old @vat
+    invariant every k in 0..@cells.size { @cells[k].is_within_limits() }
+
+    // Until the vat gives some dye, no cell gets wetter, and so none so far was thirsty.
     invariant if bath is :vat(_) and @vat == old @vat {
       every k in 0..@cells.size { @cells[k].wet <= (old @cells)[k].wet }
+    }
+
+    invariant if bath is :vat(_) and @vat == old @vat and (old self).has_dye_to_give() {
+      every k in 0..done { not (old self).is_thirsty_at(openings[k], bath) }
     }
 
     edit cell = @cells[opening.cell]
     match bath {
       :vat(waterline) if waterline.lifts(opening.at) => {
-        drawn = min(max(strength - cell.wet, 0) * opening.ease / whole_ease, @vat)
+        drawn = min(cell.draw(strength, opening.ease), @vat)
         cell.wet += drawn
         @vat -= drawn
       }
@@ -113,16 +137,31 @@ pub fn Dye.expose(edit self, openings: [Opening], bath: Bath) {
 }
 
 spec fn Dye.is_drawn_on_by(self, openings: [Opening], bath: Bath) -> Bool {
-  bath is :vat(_) and @has_dye_to_give() and any opening in openings {
-    opening.ease >= whole_ease / 8
-      and bath.covers(opening.at)
-      and opening.cell < @cells.size
-      and @cells[opening.cell].wet == 0
-  }
+  bath is :vat(_)
+    and @has_dye_to_give()
+    and any opening in openings { @is_thirsty_at(opening, bath) }
+}
+
+spec fn Dye.is_thirsty_at(self, opening: Opening, bath: Bath) -> Bool {
+  opening.ease >= whole_ease / 8
+    and bath.covers(opening.at)
+    and opening.cell < @cells.size
+    and @cells[opening.cell].wet == 0
+}
+
+// What a cell would draw from liquid of this strength in one step.
+fn Cell.draw(self, strength: Size, ease: Ease) -> Size {
+  claim result <= max(strength - @wet, 0)
+  claim if @wet == 0 and strength >= 8 and ease >= whole_ease / 8 { result > 0 }
+
+  max(strength - @wet, 0) * ease / whole_ease
 }
 
 // Returns what the water takes. That includes some of the green, which isn't fast until it's aired.
 fn Cell.wash(edit self) -> Size {
+  claim @total() + result == (old self).total() and @blue == old @blue
+  claim @wet <= old @wet and @green <= old @green
+
   (wet, loose, green) = (@wet.ceil_div(4), @loose.ceil_div(24), @green.ceil_div(90))
   @wet -= wet
   @loose -= loose
@@ -131,6 +170,9 @@ fn Cell.wash(edit self) -> Size {
 }
 
 fn Cell.air(edit self, drying_steps: Size) {
+  claim @total() == (old self).total() and @blue >= old @blue
+  claim @wet <= old @wet and @green <= old @green
+
   (fixed, dried) = (min((@green + 6000) / 120, @green), @wet.ceil_div(drying_steps))
   @green -= fixed
   @blue += fixed
