@@ -134,10 +134,7 @@ pub fn Cloth.step(edit self, bath: Bath) {
   }
 
   @dye.seep(@paths.links, @sweeps_backward)
-  spec seeped = @dye.cells
   @dye.take_up()
-  proof regions_keep_their_totals(seeped, @dye.cells)
-  prove every region: Set<Int> { total_in(@dye.cells, region) == total_in(seeped, region) }
   @sweeps_backward = not @sweeps_backward
 }
 

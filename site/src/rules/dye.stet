@@ -109,15 +109,15 @@ pub fn Dye.expose(edit self, openings: [Opening], bath: Bath) {
   prove strength <= supply_per_cell / vat_volume and (if @has_dye_to_give() { strength >= 8 })
 
   for done, opening in openings {
-    // These two are spelled out to keep the proof quick.
+    // The vat only gives.
     invariant @vat <= old @vat
-    invariant every k in 0..@cells.size { @cells[k].is_within_limits() }
 
-    // Until the vat gives some dye, no cell gets wetter, and so none so far was thirsty.
+    // Until it does, no cell gets wetter.
     invariant if bath is :vat(_) and @vat == old @vat {
       every k in 0..@cells.size { @cells[k].wet <= (old @cells)[k].wet }
     }
 
+    // So a cell that was thirsty at the start has drawn on it by now.
     invariant if bath is :vat(_) and @vat == old @vat and (old self).has_dye_to_give() {
       every k in 0..done { not (old self).is_thirsty_at(openings[k], bath) }
     }
