@@ -57,9 +57,10 @@ task find_gpu {
 task play {
   run while @screen is some(canvas)
 
+  // The samples take seconds to dye, so they wait until the page has loaded and had a frame.
+  var last_frame = await Window.next_frame(), unspent = step_seconds / 4
   var studio = Studio(await dye_samples(), finest, aspect_of(canvas), u32(Random.below(1 << 31)))
   var scene = Scene(), scene_gpu = 0
-  var last_frame = await Window.next_frame(), unspent = step_seconds / 4
   loop {
     now = await Window.next_frame()
     elapsed = F32(now - replace(edit last_frame, now)) / 1000
