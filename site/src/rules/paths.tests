@@ -69,6 +69,19 @@ test "a hem that ends in the middle of the bundle is closed" {
   expect paths.openings.size == 3166
 }
 
+test "a crease that runs through the centers of cells doesn't put an inner layer on a face" {
+  // The bottom right quarter is under the other three, so the diagonal leaves it on both faces.
+  bundle = bundle_after([
+    Move { x: 8, y: 0, turn: 2, way: :up },
+    Move { x: 0, y: 8, turn: 4, way: :up },
+    Move { x: 8, y: 8, turn: 1, way: :up },
+  ])
+
+  paths = Binding { weave: Weave { across: 16, seed: 1 }, bundle, clamps: [] }.find_paths()
+  expect paths.openings.filter(it => it.ease == face_ease).map(it => Int(it.cell))
+    == List.filled_by(64, k => (8 + k / 8) * 16 + 8 + k % 8)
+}
+
 // ## A plain model, in which the cloth is 16 by 16 tiles that are picked up and piled on one another
 //
 // The claims say what touches in terms of heights and hinges. This knows nothing of those, so it
