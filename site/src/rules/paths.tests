@@ -96,21 +96,42 @@ const headings = [(1, 0), (1, 1), (0, 1), (-1, 1), (-1, 0), (-1, -1), (0, -1), (
 data Move { x: Spot, y: Spot, turn: Turn, way: Way }
 type Moves = List<Move> where it.size <= 8
 
-// The tiles at each column and row, from the bottom up.
-type Piles = Map<(Int, Int), List<Int>>
+// A diagonal crease folds a tile onto itself, so each is cut like a cake into eight scraps, which
+// no crease can divide. A tile is 8 wide, and these are where its scraps lie. The first speaks for
+// it.
+const scrap_places = [(5, 7), (3, 7), (1, 5), (1, 3), (3, 1), (5, 1), (7, 3), (7, 5)]
+
+data Scrap { tile: Int, is_first: Bool }
+
+// The scraps at each place, from the bottom up.
+type Piles = Map<(Int, Int), List<Scrap>>
+
+// How far into the flap a place is. It's negative on the other side.
+fn Move.jump(self, place: (Int, Int)) -> Int {
+  (dx, dy) = headings[@turn]
+  2 * ((place.1 - 8 * @y) * dx - (place.0 - 8 * @x) * dy) / (dx * dx + dy * dy)
+}
+
+fn Move.mirror(self, place: (Int, Int)) -> (Int, Int) {
+  (dx, dy) = headings[@turn]
+  (place.0 + @jump(place) * dy, place.1 - @jump(place) * dx)
+}
 
 fn piles_after(moves: [Move]) -> Piles {
   var piles = Piles()
-  for tile in 0..256 { piles[(tile % 16, tile / 16)] = [tile] }
+  for tile in 0..256 {
+    for k, offset in scrap_places {
+      piles[(tile % 16 * 8 + offset.0, tile / 16 * 8 + offset.1)] = [
+        Scrap { tile, is_first: k == 0 },
+      ]
+    }
+  }
+
   for move in moves {
-    (dx, dy) = headings[move.turn]
     var kept = Piles(), lifted = Piles()
     for place, pile in piles {
-      (x, y) = place
-      to_the_right = (2 * (y - move.y) + 1) * dx - (2 * (x - move.x) + 1) * dy
-      jump = to_the_right / (dx * dx + dy * dy)
-      if jump > 0 {
-        lifted[(x + jump * dy, y - jump * dx)] = pile.reversed()
+      if move.jump(place) > 0 {
+        lifted[move.mirror(place)] = pile.reversed()
       } else {
         kept[place] = pile
       }
@@ -143,29 +164,60 @@ test "the links and openings are exactly those of a pile of tiles" (
   pressed_tiles: [u8; 2],
 ) {
   piles = piles_after(moves)
-  var clamps = List<Clamp>(), pressed = Set<Int>()
-  var contacts = List<(Int, Int)>(), outside = List<(Int, Point)>()
+  var centers = List.filled(256, Point { x: 0, y: 0 })
+  var contacts = List<(Int, Int)>(), outside = List<(Int, Bool)>()
   for place, pile in piles {
     (x, y) = place
-    center = Point { x: x * 1024 + 512, y: y * 1024 + 512 }
-    if pressed_tiles.any(tile => pile.has(tile)) {
-      clamps.push(Clamp { shape: :disc, center, reach: Point { x: 500, y: 0 } })
-      for tile in pile { pressed.add(tile) }
-    }
-
-    is_on_rim = [(x + 1, y), (x - 1, y), (x, y + 1), (x, y - 1)].any(it => not piles.has(it))
-    for layer, tile in pile {
-      if layer == 0 or layer == pile.size - 1 or is_on_rim { outside.push((tile, center)) }
-      if layer > 0 { contacts.push((pile[layer - 1], tile)) }
+    is_on_rim = [(x + 8, y), (x - 8, y), (x, y + 8), (x, y - 8)].any(it => not piles.has(it))
+    for layer, scrap in pile {
+      if not scrap.is_first { continue }
+      (tile, is_on_a_face) = (scrap.tile, layer == 0 or layer == pile.size - 1)
+      centers[tile] = Point { x: x.floor_div(8) * 1024 + 512, y: y.floor_div(8) * 1024 + 512 }
+      if is_on_a_face or is_on_rim { outside.push((tile, is_on_a_face)) }
+      if pile.get(layer + 1) is some(above) { contacts.push((tile, above.tile)) }
       if tile % 16 < 15 { contacts.push((tile, tile + 1)) }
       if tile / 16 < 15 { contacts.push((tile, tile + 16)) }
     }
   }
 
+  reach = Point { x: 500, y: 0 }
+  clamps = pressed_tiles.map(tile => Clamp { shape: :disc, center: centers[tile], reach })
+  is_free = centers.map(center => clamps.all(clamp => clamp.center != center))
   weave = Weave { across: 16, seed: 1 }
   paths = Binding { weave, bundle: bundle_after(moves), clamps }.find_paths()
   expect paths.links.map(link => (Int(link.from), Int(link.to))).sorted()
-    == contacts.filter(((a, b)) => not pressed.has(a) and not pressed.has(b)).sorted()
-  expect paths.openings.map(opening => (Int(opening.cell), opening.at))
-    == outside.filter(((tile, _)) => not pressed.has(tile)).sorted_by(((tile, _)) => tile)
+    == contacts.filter(((a, b)) => is_free[a] and is_free[b]).sorted()
+  expect paths.openings.map(opening => (Int(opening.cell), opening.ease == face_ease))
+    == outside.filter(((tile, _)) => is_free[tile]).sorted()
+  expect paths.openings.all(opening => opening.at == centers[opening.cell])
+}
+
+// ## Creases at any angle
+
+type Near = Int where -4 <= it <= 4
+
+// The last quarter of the cloth is under the others, so it's outside them in any fold that's laid
+// on top. The crease goes through a point at or beside the center of a cell in that quarter.
+test "a fold leaves only its outer layer on the faces, wherever it crosses a cell" (
+  beside: [Near; 2],
+  heading: [Near; 2],
+) {
+  var bundle =
+    bundle_after([Move { x: 8, y: 0, turn: 2, way: :up }, Move { x: 0, y: 8, turn: 4, way: :up }])
+  from = Point { x: 12_800 + beside[0], y: 12_800 + beside[1] }
+  crease =
+    Crease.through(from, Point { x: from.x + heading[0], y: from.y + heading[1] }) else return
+  expect bundle.fold(crease, :up)
+  paths = Binding { weave: Weave { across: 16, seed: 1 }, bundle, clamps: [] }.find_paths()
+
+  // Further from the crease, the flap may not cover the layers under it.
+  for opening in paths.openings {
+    if opening.ease != face_ease
+        or (opening.at.x - from.x).abs() > 1100
+        or (opening.at.y - from.y).abs() > 1100 {
+      continue
+    }
+
+    expect opening.cell % 16 >= 8 and opening.cell / 16 >= 8
+  }
 }
