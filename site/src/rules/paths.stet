@@ -8,6 +8,10 @@ const layer_ease = 130
 const face_ease = 960
 const rim_ease = 130
 
+// Points just beside a cell's center. Tidy creases run through the corners and the centers
+// of cells, and so miss the first.
+const asides = [(1, 3), (4, -1), (-2, 5), (-5, -3), (2, -4)]
+
 // Two cells that touch.
 pub data Link { from: Size, to: Size, ease: Ease }
 
@@ -22,6 +26,22 @@ pub fn Binding.position_of(self, cell: Size) -> Point {
   @bundle.place_of(@weave.center_of(cell)).at
 }
 
+// The point that says which layer a cell is in. It keeps clear of creases, since a point that's on
+// one is in neither layer, and has no flap over it however deep in the bundle it is.
+fn Binding.spot_of(self, cell: Size) -> Point {
+  spec middle = @weave.center_of(cell)
+  claim (result.x - middle.x).abs() <= 5 and (result.y - middle.y).abs() <= 5
+
+  center = @weave.center_of(cell)
+  for (x, y) in asides {
+    spot = Point { x: center.x + x, y: center.y + y }
+    if not @bundle.is_near_an_edge(spot, 0) { return spot }
+  }
+
+  // Only a cell with several creases through its very middle has no such point.
+  center
+}
+
 pub fn Binding.is_clamped(self, cell: Size) -> Bool {
   // Every clamp holds every layer that's under it.
   claim result == any clamp in @clamps { clamp.covers(@position_of(cell)) }
@@ -31,10 +51,10 @@ pub fn Binding.is_clamped(self, cell: Size) -> Bool {
   @clamps.any(clamp => clamp.covers(at))
 }
 
-// Whether a thread joins two cells, or cell b lies on the center of cell a with nothing between.
+// Whether a thread joins two cells, or cell b lies on the spot of cell a with nothing between.
 pub spec fn Binding.touches(self, a: Size, b: Size) -> Bool {
   @weave.is_threaded(a, b) or any point: Point {
-    @bundle.is_stacked(@weave.center_of(a), point) and @weave.cell_at(point) == b
+    @bundle.is_stacked(@spot_of(a), point) and @weave.cell_at(point) == b
   }
 }
 
@@ -42,15 +62,15 @@ pub spec fn Binding.is_free(self, cell: Size) -> Bool {
   cell < @weave.cell_count() and not @is_clamped(cell)
 }
 
-// Whether a cell is on one of the bundle's two faces, with no cloth over its center or none under.
+// Whether a cell is on one of the bundle's two faces, with no cloth over its spot or none under.
 pub spec fn Binding.is_on_a_face(self, cell: Size) -> Bool {
-  not @bundle.hides(@weave.center_of(cell), :up) or not @bundle.hides(@weave.center_of(cell), :down)
+  not @bundle.hides(@spot_of(cell), :up) or not @bundle.hides(@spot_of(cell), :down)
 }
 
 // Whether a cell has cloth over it and under it, and for a cell's width to each side. Any other
 // cell is on the outside of the bundle.
 pub spec fn Binding.is_buried(self, cell: Size) -> Bool {
-  (at, step) = (@position_of(cell), width / @weave.across)
+  (at, step) = (@bundle.place_of(@spot_of(cell)).at, width / @weave.across)
   not @is_on_a_face(cell)
     and @bundle.has_cloth_at(at.x + step, at.y)
     and @bundle.has_cloth_at(at.x - step, at.y)
@@ -142,22 +162,22 @@ fn Binding.link_to_next_row(self, cell: Size) -> Link? {
 }
 
 fn Binding.link_to_next_layer(self, cell: Size) -> Link? {
-  above = try @bundle.point_above(@weave.center_of(cell))
+  above = try @bundle.point_above(@spot_of(cell))
   Link { from: cell, to: @weave.cell_at(above), ease: layer_ease }
 }
 
 // The two faces are wide open. The layers between them show only their edges, which are pressed
 // together and take in less.
 fn Binding.opening_at(self, cell: Size, is_on_top: Bool) -> Opening? {
-  center = @weave.center_of(cell)
-  place = @bundle.place_of(center)
+  spot = @spot_of(cell)
+  place = @bundle.place_of(spot)
   if is_on_top or @bundle.is_lowest(place) {
-    return Opening { cell, at: place.at, ease: face_ease }
+    return Opening { cell, at: @position_of(cell), ease: face_ease }
   }
 
   step = width / @weave.across
-  if not (@bundle.is_near_an_edge(center, step) and @is_on_rim(place.at, step)) { return none }
-  Opening { cell, at: place.at, ease: rim_ease * @weave.across / finest }
+  if not (@bundle.is_near_an_edge(spot, step) and @is_on_rim(place.at, step)) { return none }
+  Opening { cell, at: @position_of(cell), ease: rim_ease * @weave.across / finest }
 }
 
 fn Binding.is_on_rim(self, at: Point, step: Int) -> Bool {
