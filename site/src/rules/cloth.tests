@@ -43,6 +43,15 @@ test "dye soaks through the touching layers, and fades toward the inner ones" {
   expect layers[7] > layers[6] > layers[5] > layers[4] > 0
 }
 
+test "the vat doesn't reach a crease that other layers are folded around" {
+  // Halving it four times wraps seven layers around the crease between columns 207 and 208.
+  var cloth = plain(256)
+  for x in [8192, 12_288, 14_336, 15_360] { expect cloth.fold(line(x, 0, x, 1), :up) }
+  while not cloth.is_ready() { cloth.step(:air) }
+  cloth.step(:vat(below(0)))
+  expect cloth.dye_at(240, 128) > 0 and cloth.dye_at(207, 128) + cloth.dye_at(208, 128) == 0
+}
+
 test "a stick across the bundle stays white, and keeps the dye from climbing past it" {
   var cloth = pleated()
   center = Point { x: 15_360, y: 12_032 }
