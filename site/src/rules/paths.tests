@@ -1,4 +1,4 @@
-import ./bundle { Way }
+import ./bundle { Way, is_on_cloth }
 import ./crease { Crease }
 
 // A cloth of 8 by 8 cells, each 2048 wide, folded in quarters to the right. From the bottom up, its
@@ -101,10 +101,16 @@ type Moves = List<Move> where it.size <= 8
 // it.
 const scrap_places = [(5, 7), (3, 7), (1, 5), (1, 3), (3, 1), (5, 1), (7, 3), (7, 5)]
 
-data Scrap { tile: Int, is_first: Bool }
+// `shut` has the places beside a scrap that other cloth has been bent in front of.
+data Scrap { tile: Int, is_first: Bool, shut: List<(Int, Int)> = [] }
 
-// The scraps at each place, from the bottom up.
-type Piles = Map<(Int, Int), List<Scrap>>
+// A flat piece of the cloth, as the scrap at each place.
+type Sheet = Map<(Int, Int), Scrap>
+
+fn beside(place: (Int, Int)) -> List<(Int, Int)> {
+  (x, y) = place
+  [(x + 8, y), (x - 8, y), (x, y + 8), (x, y - 8)]
+}
 
 // How far into the flap a place is. It's negative on the other side.
 fn Move.jump(self, place: (Int, Int)) -> Int {
@@ -117,32 +123,59 @@ fn Move.mirror(self, place: (Int, Int)) -> (Int, Int) {
   (place.0 + @jump(place) * dy, place.1 - @jump(place) * dx)
 }
 
-fn piles_after(moves: [Move]) -> Piles {
-  var piles = Piles()
+// The sheets from the bottom up.
+fn sheets_after(moves: [Move]) -> List<Sheet> {
+  var whole = Sheet()
   for tile in 0..256 {
     for k, offset in scrap_places {
-      piles[(tile % 16 * 8 + offset.0, tile / 16 * 8 + offset.1)] = [
-        Scrap { tile, is_first: k == 0 },
-      ]
+      whole[(tile % 16 * 8 + offset.0, tile / 16 * 8 + offset.1)] = Scrap { tile, is_first: k == 0 }
     }
   }
 
+  var sheets: List<Sheet> = [whole]
   for move in moves {
-    var kept = Piles(), lifted = Piles()
-    for place, pile in piles {
-      if move.jump(place) > 0 {
-        lifted[move.mirror(place)] = pile.reversed()
+    // Tucking a flap under is laying it on top of a bundle that's upside down.
+    sheets = if move.way is :up {
+      fold_up(sheets, move)
+    } else {
+      fold_up(sheets.reversed(), move).reversed()
+    }
+  }
+
+  sheets
+}
+
+// Each sheet that crosses the crease is bent around all those that were on top of it.
+fn fold_up(sheets: [Sheet], move: Move) -> List<Sheet> {
+  var staying = List<Sheet>(), flaps = List<Sheet>()
+  for layer, sheet in sheets {
+    var kept = Sheet(), lifted = Sheet()
+    for place, scrap in sheet {
+      is_lifted = move.jump(place) > 0
+      shut = scrap.shut + beside(place).filter(it => {
+        (move.jump(it) > 0) != is_lifted
+          and sheets[..layer].any(outer => outer.has(it) and outer.has(move.mirror(it)))
+      })
+
+      if is_lifted {
+        lifted[move.mirror(place)] = Scrap { ..scrap, shut: shut.map(it => move.mirror(it)) }
       } else {
-        kept[place] = pile
+        kept[place] = Scrap { ..scrap, shut }
       }
     }
 
-    for place, flap in lifted {
-      rest = copy (kept.get(place) else [])
-      kept[place] = if move.way is :up { rest + flap } else { flap + rest }
-    }
+    staying.push(kept)
+    flaps.push(lifted)
+  }
 
-    piles = kept
+  (staying + flaps.reversed()).filter(sheet => sheet.size > 0)
+}
+
+// The scraps at each place, from the bottom up.
+fn piles_after(moves: [Move]) -> Map<(Int, Int), List<Scrap>> {
+  var piles = Map<(Int, Int), List<Scrap>>()
+  for sheet in sheets_after(moves) {
+    for place, scrap in sheet { piles.get_or_insert(place, []).push(scrap) }
   }
 
   piles
@@ -168,11 +201,11 @@ test "the links and openings are exactly those of a pile of tiles" (
   var contacts = List<(Int, Int)>(), outside = List<(Int, Bool)>()
   for place, pile in piles {
     (x, y) = place
-    is_on_rim = [(x + 8, y), (x - 8, y), (x, y + 8), (x, y - 8)].any(it => not piles.has(it))
     for layer, scrap in pile {
       if not scrap.is_first { continue }
       (tile, is_on_a_face) = (scrap.tile, layer == 0 or layer == pile.size - 1)
       centers[tile] = Point { x: x.floor_div(8) * 1024 + 512, y: y.floor_div(8) * 1024 + 512 }
+      is_on_rim = beside(place).any(it => not piles.has(it) and not scrap.shut.has(it))
       if is_on_a_face or is_on_rim { outside.push((tile, is_on_a_face)) }
       if pile.get(layer + 1) is some(above) { contacts.push((tile, above.tile)) }
       if tile % 16 < 15 { contacts.push((tile, tile + 1)) }
@@ -190,6 +223,37 @@ test "the links and openings are exactly those of a pile of tiles" (
   expect paths.openings.map(opening => (Int(opening.cell), opening.ease == face_ease))
     == outside.filter(((tile, _)) => is_free[tile]).sorted()
   expect paths.openings.all(opening => opening.at == centers[opening.cell])
+}
+
+// The model keeps track of bends as they're made, much as the code does. This looks only at the
+// finished bundle, where a thread that joins two tiles of one pile goes round all those between.
+test "no cell is open on a side where a thread goes round it" (moves: Moves) {
+  bundle = bundle_after(moves.map(move => Move { ..move, turn: move.turn / 2 * 2 }))
+  binding = Binding { weave: Weave { across: 16, seed: 1 }, bundle, clamps: [] }
+  places = List.filled_by(256, tile => bundle.place_of(binding.weave.center_of(tile)))
+  var shut = Set<(Int, Point)>()
+  for tile, place in places {
+    center = binding.weave.center_of(tile)
+    for (x, y) in [(1, 0), (0, 1)] {
+      next = Point { x: center.x + 1024 * x, y: center.y + 1024 * y }
+      other = bundle.place_of(next)
+      if not is_on_cloth(next) or other.at != place.at { continue }
+      bend = bundle.place_of(Point { x: center.x + 511 * x, y: center.y + 511 * y }).at
+      side = Point { x: (bend.x - place.at.x) / 511, y: (bend.y - place.at.y) / 511 }
+      for inner, it in places {
+        if it.at == place.at and (it.height - place.height) * (it.height - other.height) < 0 {
+          shut.add((inner, side))
+        }
+      }
+    }
+  }
+
+  expect binding.find_paths().openings.all(opening => {
+    opening.ease == face_ease or [(1, 0), (-1, 0), (0, 1), (0, -1)].any(((x, y)) => {
+      outside = Point { x: opening.at.x + 1024 * x, y: opening.at.y + 1024 * y }
+      places.all(it => it.at != outside) and not shut.has((opening.cell, Point { x, y }))
+    })
+  })
 }
 
 // ## Creases at any angle
