@@ -16,13 +16,12 @@ pub table Folding | label: Str {
   bias            | "Bias"
 }
 
-// The folds to make in a flat cloth. They go back and forth, as an accordion's do, so that every
-// layer has its edges on the outside.
+// The folds to make in a flat cloth. They go back and forth, as an accordion's do, so that few
+// creases are wrapped in others.
 pub fn Folding.folds(self) -> List<(Line, Way)> {
   lines = match self {
     :snowflake => pleats(4, vec2(1, 0)) + zigzag(0.25 / F32(3).sqrt())
-    :triangles =>
-      pleats(4, vec2(1, 0)) + pleats(4, vec2(0, 1)) + [Line.joining(vec2(1, 1), vec2(0, 0))]
+    :triangles => pleats(4, vec2(1, 0)) + in_turn(zigzag(0.25), pleats(4, vec2(0, 1)))
     :squares => pleats(4, vec2(1, 0)) + pleats(4, vec2(0, 1))
     :fan => spokes([0, 90, 135, 157.5])
     :star => spokes([0, 60, 120, 150])
@@ -58,6 +57,15 @@ fn zigzag(drop: F32) -> List<Line> {
     } else {
       Line.joining(vec2(1, low), vec2(0.75, high))
     }
+  })
+}
+
+// One of the first creases, then one of those between them, and so on.
+fn in_turn(first: [Line], between: [Line]) -> List<Line> {
+  List.filled_by(first.size + between.size, k => if k % 2 == 0 {
+    first[k / 2]
+  } else {
+    between[k / 2]
   })
 }
 

@@ -68,9 +68,9 @@ fn snow_flowers(edit rng: Rng) -> List<Step> {
   heart = between(edit rng, 0.025, 0.04)
   fold(:snowflake) + [
     block(:disc, outline.corner(first), vec2(heart, 0)),
-    dip_corner(outline, first, between(edit rng, 0.42, 0.5), 6),
-    dip_corner(outline, first + 1, between(edit rng, 0.15, 0.28), 3),
-    dip_corner(outline, first + 2, between(edit rng, 0.08, 0.16), 2),
+    dip_corner(outline, first, between(edit rng, 0.42, 0.5), 7),
+    dip_corner(outline, first + 1, between(edit rng, 0.15, 0.28), 4),
+    dip_corner(outline, first + 2, between(edit rng, 0.08, 0.16), 3),
   ]
 }
 
@@ -183,8 +183,8 @@ fn tiles(edit rng: Rng) -> List<Step> {
   slant = direction(between(edit rng, 0.5, 1.1))
   fold(:triangles) + [
     block(:stick, outline.middle(), slant.perpendicular() * 0.16),
-    dip_corner(outline, 0, between(edit rng, 0.35, 0.5), 4),
-    dip_corner(outline, 1, between(edit rng, 0.3, 0.5), 3),
-    dip_corner(outline, 2, between(edit rng, 0.3, 0.45), 4),
+    dip_corner(outline, 0, between(edit rng, 0.35, 0.5), 5),
+    dip_corner(outline, 1, between(edit rng, 0.3, 0.5), 4),
+    dip_corner(outline, 2, between(edit rng, 0.3, 0.45), 5),
   ]
 }

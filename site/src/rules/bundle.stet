@@ -8,6 +8,10 @@ pub const max_folds = 16
 // Up is toward the dyer, who looks down on the bundle.
 pub type Way = up | down
 
+fn Way.opposite(self) -> Way {
+  if self is :up { :down } else { :up }
+}
+
 // A place in the bundle. Heights only put the layers in order, so there are gaps between them.
 pub data Place { at: Point, height: Int }
 
@@ -257,10 +261,57 @@ fn Bundle.first_met(self, count: Int, from: Place, way: Way) -> Point? {
   if depth == 0 { return @first_met(count - 1, from, way) }
 
   // The flap is the earlier bundle upside down, so the needle goes through that the other way.
-  back = if way is :up { Way.down } else { Way.up }
+  back = way.opposite()
   if fold.way() == way {
     @first_met(count - 1, from, way) else @first_met(count - 1, fold.swing(from), back)
   } else {
     @first_met(count - 1, fold.swing(from), back) else @first_met(count - 1, from, way)
   }
+}
+
+// ## Finding the layers that are bent around others
+
+// Whether a fold has bent cloth across the short way from a place to a point beside it, so that
+// nothing can slip along between the layers from one to the other.
+pub fn Bundle.is_shut_off(self, place: Place, beside: Point) -> Bool {
+  // The folds are opened one by one, and both ends of the way are carried along with its layer.
+  var from = place, to = beside
+  for count in reverse 0..@folds.size {
+    fold = @folds[count]
+    (image, is_lifted) = (fold.crease.mirror(to), fold.has_lifted(from.height))
+    if is_lifted { from = fold.swing(from) }
+
+    // What was underneath goes round the outside of a flap that's laid on top.
+    outward = fold.way().opposite()
+    if fold.crease.lifts(to) and @has_layer_across(count, to, image, from.height, outward) {
+      return true
+    }
+
+    if is_lifted { to = image }
+  }
+
+  false
+}
+
+// Whether one flat layer lies at both of two points, somewhere above or below a height, when only
+// the first `count` folds have been made.
+fn Bundle.has_layer_across(self, count: Int, a: Point, b: Point, height: Int, way: Way) -> Bool {
+  require 0 <= count <= @folds.size
+  decreases count
+
+  if count == 0 {
+    is_ahead = if way is :up { height < 0 } else { height > 0 }
+    return is_ahead and is_on_cloth(a) and is_on_cloth(b)
+  }
+
+  Fold { crease, hinge } = @folds[count - 1]
+  if crease.lifts(a) or crease.lifts(b) { return false }
+  @has_layer_across(count - 1, a, b, height, way)
+    or @has_layer_across(
+      count - 1,
+      crease.mirror(a),
+      crease.mirror(b),
+      hinge - height,
+      way.opposite(),
+    )
 }

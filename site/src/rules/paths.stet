@@ -1,5 +1,5 @@
 // The ways that liquid can take into a folded and clamped bundle, and through it.
-import ./bundle { Bundle, width }
+import ./bundle { Bundle, Place, width }
 import ./clamp { Clamp }
 import ./crease { Point }
 import ./weave { Ease, Weave, finest }
@@ -67,15 +67,28 @@ pub spec fn Binding.is_on_a_face(self, cell: Size) -> Bool {
   not @bundle.hides(@spot_of(cell), :up) or not @bundle.hides(@spot_of(cell), :down)
 }
 
-// Whether a cell has cloth over it and under it, and for a cell's width to each side. Any other
-// cell is on the outside of the bundle.
+// Whether a cell has cloth over it and under it, and is closed in on all four sides. Any other cell
+// is on the outside of the bundle.
 pub spec fn Binding.is_buried(self, cell: Size) -> Bool {
-  (at, step) = (@bundle.place_of(@spot_of(cell)).at, width / @weave.across)
-  not @is_on_a_face(cell)
-    and @bundle.has_cloth_at(at.x + step, at.y)
-    and @bundle.has_cloth_at(at.x - step, at.y)
-    and @bundle.has_cloth_at(at.x, at.y + step)
-    and @bundle.has_cloth_at(at.x, at.y - step)
+  place = @bundle.place_of(@spot_of(cell))
+  not @is_on_a_face(cell) and every side in @sides_of(place.at) {
+    @bundle.has_cloth_at(side.x, side.y) or @bundle.is_shut_off(place, side)
+  }
+}
+
+// The points that are a cell's width to the left, right, front and back.
+fn Binding.sides_of(self, at: Point) -> [Point; 4] {
+  claim every side in result {
+    (side.x - at.x).abs() + (side.y - at.y).abs() == width / @weave.across
+  }
+
+  step = width / @weave.across
+  [
+    Point { ..at, x: at.x - step },
+    Point { ..at, x: at.x + step },
+    Point { ..at, y: at.y + step },
+    Point { ..at, y: at.y - step },
+  ]
 }
 
 // Whether a tub or the air may act on a cell directly.
@@ -167,7 +180,7 @@ fn Binding.link_to_next_layer(self, cell: Size) -> Link? {
 }
 
 // The two faces are wide open. The layers between them show only their edges, which are pressed
-// together and take in less.
+// together and take in less, and not even those where an outer layer is folded around them.
 fn Binding.opening_at(self, cell: Size, is_on_top: Bool) -> Opening? {
   spot = @spot_of(cell)
   place = @bundle.place_of(spot)
@@ -176,12 +189,10 @@ fn Binding.opening_at(self, cell: Size, is_on_top: Bool) -> Opening? {
   }
 
   step = width / @weave.across
-  if not (@bundle.is_near_an_edge(spot, step) and @is_on_rim(place.at, step)) { return none }
+  if not (@bundle.is_near_an_edge(spot, step) and @is_on_rim(place)) { return none }
   Opening { cell, at: @position_of(cell), ease: rim_ease * @weave.across / finest }
 }
 
-fn Binding.is_on_rim(self, at: Point, step: Int) -> Bool {
-  [(step, 0), (-step, 0), (0, step), (0, -step)].any(((x, y)) => {
-    not @bundle.covers(Point { x: at.x + x, y: at.y + y })
-  })
+fn Binding.is_on_rim(self, place: Place) -> Bool {
+  @sides_of(place.at).any(side => not @bundle.covers(side) and not @bundle.is_shut_off(place, side))
 }

@@ -44,16 +44,30 @@ test "a clamp cuts off the cells that it covers, in every layer" {
   for cell in 0..64 {
     is_covered = cell is 8 | 11 | 12 | 15
     expect neighbors(paths, cell).is_empty() == is_covered
-    expect paths.openings.any(opening => opening.cell == cell) != is_covered
+
+    // Columns 5 and 6 are folded around columns 1 and 2, which show only at their ends.
+    is_wrapped = cell % 8 is 1 | 2 and cell / 8 is 1..=6
+    expect paths.openings.any(opening => opening.cell == cell) != (is_covered or is_wrapped)
   }
 }
 
-test "an inner layer is open only at the rim" {
+test "an inner layer is open only at the rim, and not where it's wrapped" {
   paths = Binding { ..in_quarters([]), weave: Weave { across: 16, seed: 1 } }.find_paths()
   in_row = List.filled_by(16, k => paths.openings.first_where(it => it.cell == 80 + k)?.ease else 0)
   rim = rim_ease / 16
-  expect in_row[..8] == [rim, 0, 0, rim, rim, 0, 0, rim]
+  expect in_row[..8] == [rim, 0, 0, 0, 0, 0, 0, rim]
   expect in_row[8..].all(ease => ease == face_ease)
+}
+
+test "every crease of an accordion is open" {
+  bundle = bundle_after(List.filled_by(7, k => {
+    Move { x: 2 * k + 2, y: 0, turn: 2, way: if k % 2 == 0 { :up } else { :down } }
+  }))
+
+  paths = Binding { weave: Weave { across: 64, seed: 1 }, bundle, clamps: [] }.find_paths()
+  for column in 8..56 {
+    expect paths.openings.any(it => it.cell == 32 * 64 + column) == (column % 8 is 0 | 7)
+  }
 }
 
 test "a hem that ends in the middle of the bundle is closed" {
