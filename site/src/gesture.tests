@@ -1,5 +1,7 @@
 import math { pi }
 import shading { direction }
+import ./draw/layers
+import ./foldings { Folding }
 import ./piece { Piece }
 import ./rules/weave { Weave }
 
@@ -50,6 +52,17 @@ test "a clamp is sized by a drag, moved by another, and taken off by a tap" {
   drag(edit bench, :clamp(:disc), vec2(53, 51), vec2(53, 71))
   expect bench.piece.clamps() == [Clamp { shape: :petal, center: to_point(vec2(0.5, 0.75)), reach }]
   drag(edit bench, :clamp(:disc), vec2(50, 71), vec2(50, 71))
+  expect bench.piece.clamps().is_empty()
+}
+
+test "a stick on a thick bundle comes off when it's tapped where it's drawn" {
+  var piece = Piece(Weave { across: 16, seed: 1 })
+  for (line, way) in Folding.squares.folds() { expect piece.fold(line, way) }
+  var bench = Bench(piece, room)
+  drag(edit bench, :clamp(:stick), vec2(48, 51), vec2(48, 51))
+  drawn = bench.pose.to_room(to_vec(bench.piece.clamps()[0].center))
+    + layers.stacking(15, 16, bench.pose.scale)
+  drag(edit bench, :clamp(:stick), drawn, drawn)
   expect bench.piece.clamps().is_empty()
 }
 
