@@ -1,8 +1,8 @@
 import math { pi }
 import shading { direction }
-import ./draw/layers
 import ./foldings { Folding }
 import ./piece { Piece }
+import ./rules/crease { Point }
 import ./rules/weave { Weave }
 
 // The cloth covers the room from (8, 11) to (88, 91).
@@ -61,8 +61,35 @@ test "a stick on a thick bundle comes off when it's tapped where it's drawn" {
   var bench = Bench(piece, room)
   drag(edit bench, :clamp(:stick), vec2(48, 51), vec2(48, 51))
   drawn = bench.pose.to_room(to_vec(bench.piece.clamps()[0].center))
-    + layers.stacking(15, 16, bench.pose.scale)
+    + stack.stacking(15, 16, bench.pose.scale)
   drag(edit bench, :clamp(:stick), drawn, drawn)
+  expect bench.piece.clamps().is_empty()
+}
+
+fn Bench.drawn_at(self, point: Point) -> Vec2 {
+  @piece.stack.top_face(@pose).to_room(to_vec(point))
+}
+
+test "on any bundle, a block goes where it's pressed, and comes off where it's seen" (
+  folding: Folding?,
+  shape: Shape,
+  corner: u8,
+  turn: u8,
+) {
+  var piece = Piece(Weave { across: 4, seed: 1 })
+  for (line, way) in folding?.folds() else [] { expect piece.fold(line, way) }
+  var bench = Bench(piece, room)
+  outline = copy bench.piece.stack.outline
+  from = bench.pose.to_room(outline.middle().mix(outline.corner(corner), 0.4))
+  to = from + direction(F32(turn)) * 6
+  drag(edit bench, :clamp(shape), from, to)
+  [clamp] = copy bench.piece.clamps() else panic("one clamp")
+  tip = Point { x: clamp.center.x + clamp.reach.x, y: clamp.center.y + clamp.reach.y }
+  expect (bench.drawn_at(clamp.center) - from).length() < 0.05
+  expect (bench.drawn_at(tip) - to).length() < 0.05
+
+  // Every shape has wood this far along its axis.
+  drag(edit bench, :clamp(shape), from.mix(to, 0.8), from.mix(to, 0.8))
   expect bench.piece.clamps().is_empty()
 }
 

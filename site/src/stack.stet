@@ -1,12 +1,15 @@
 // A bundle, together with the shapes that are worked out from it for drawing and handling.
-import shading { Vec2 }
+import shading { Vec2, vec2 }
 import ./outline { Outline }
 import ./panels { Panel }
 import ./plane { Line, to_vec }
+import ./pose { Pose }
 import ./rules/bundle { Bundle, Way }
 
 // Nobody could clamp a thicker bundle than this.
 const most_layers = 96
+
+pub const toward_viewer = vec2(-0.6, -0.8)
 
 // `count_before` and `outline_before` are as they were before the last fold.
 pub type Stack {
@@ -48,6 +51,17 @@ pub fn Stack.folded(self, line: Line, way: Way) -> Stack? {
   if narrower_side < 0.01 or not next.fold(line.to_crease(), way) { return none }
   stack = Stack.of(next)
   if stack.panels.size <= most_layers { stack } else { none }
+}
+
+// Each layer is drawn a little up and to the left of the last, so that the stack shows.
+pub fn stacking(rank: Int, count: Int, scale: F32) -> Vec2 {
+  spacing = min(0.0016, 0.02 / F32(count)) * scale
+  toward_viewer * ((F32(rank) - F32(count - 1) / 2) * spacing)
+}
+
+// Where the top layer is seen, and so the blocks that are on it.
+pub fn Stack.top_face(self, pose: Pose) -> Pose {
+  Pose { ..pose, at: pose.at + stacking(@panels.size - 1, @panels.size, pose.scale) }
 }
 
 // A line that a fold has pressed into the cloth, where it is on the opened cloth.

@@ -6,7 +6,6 @@ import ../plane { distance_to_polygon, distance_to_segment, to_vec }
 import ../pose { Pose }
 import ../rules/clamp { Clamp, Shape }
 import ../stack { Stack }
-import ./layers { stacking }
 import ./room { coverage, distance_to_box, wood_grain }
 
 const maple: Rgb = rgb(0.74, 0.42, 0.15)
@@ -26,8 +25,7 @@ data Block {
 }
 
 pub fn draw(edit pass: RenderPass, clamps: [Clamp], stack: Stack, pose: Pose, pixel_size: F32) {
-  on_top = stacking(stack.panels.size - 1, stack.panels.size, pose.scale)
-  top_face = Pose { ..pose, at: pose.at + on_top }
+  top_face = stack.top_face(pose)
   corners = stack.outline.corners.map(corner => top_face.to_room(corner))
   outline = gpu.Buffer.of(corners)
   pass.draw_quads(

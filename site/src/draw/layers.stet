@@ -6,14 +6,12 @@ import shading { Quad, Vec2, black, cos, exp, sin, smoothstep, vec2 }
 import ../outline { bounds_of }
 import ../plane { Line, distance_to_polygon, to_point, to_vec }
 import ../pose { Pose }
-import ../stack { Stack }
+import ../stack { Stack, stacking, toward_viewer }
 import ./face
 import ./room { coverage }
 
 // How far beyond a panel its shadow may reach, in the room's units.
 const shadow_reach: F32 = 1.6
-
-const toward_viewer = vec2(-0.6, -0.8)
 
 // The same box in three places: around the panel in the bundle, on the opened cloth, and in the
 // room. The panel's corners are in a list that all the layers share.
@@ -98,12 +96,6 @@ fn place_in_room(at: Vec2, stack: Stack, rank: Int, openness: F32, pose: Pose) -
   pose.to_room(at + hinge.toward_flap * (from_hinge * (1 - cos(angle))))
     + offset
     + toward_viewer * rise
-}
-
-// Each layer is drawn a little up and to the left of the last, so that the stack shows.
-pub fn stacking(rank: Int, count: Int, scale: F32) -> Vec2 {
-  spacing = min(0.0016, 0.02 / F32(count)) * scale
-  toward_viewer * ((F32(rank) - F32(count - 1) / 2) * spacing)
 }
 
 fn box_around(corners: [Vec2], margin: F32) -> Quad {
