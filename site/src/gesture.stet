@@ -13,8 +13,8 @@ const fingertip: F32 = 4
 
 pub type Tool = fold(Way) | clamp(Shape) | dip
 
-// Nothing is done to the cloth until the release, so a fold or a clamp is only a preview till then.
-// Each `from` is the point of the bundle that was pressed.
+// A fold or a clamp is only a preview until the release, and a clamp that's being moved is off the
+// cloth till then. Each `from` is the point of the bundle that was pressed.
 pub type Gesture =
   | folding(from: Vec2, way: Way, preview: (Line, Stack)?)
   | placing(from: Vec2, clamp: Clamp)
@@ -35,11 +35,17 @@ pub fn Gesture.begin(tool: Tool, place: Vec2, edit bench: Bench) -> Gesture {
     :fold(way) => :folding(from, way, none)
     :dip => carry(from, edit bench)
     :clamp(shape) => {
-      if bench.piece.remove_clamp_at(from) is some(clamp) { return :moving(from, clamp, none) }
+      at = on_top(place, bench)
+      if bench.piece.remove_clamp_at(at) is some(clamp) { return :moving(at, clamp, none) }
       reach = to_point(vec2(0, -0.16) * bench.piece.stack.outline.diameter())
-      :placing(from, Clamp { shape, center: to_point(from), reach })
+      :placing(at, Clamp { shape, center: to_point(at), reach })
     }
   }
+}
+
+// Blocks are seen on the top layer, so that's where they're handled.
+fn on_top(place: Vec2, bench: Bench) -> Vec2 {
+  bench.piece.stack.top_face(bench.pose).to_bundle(place)
 }
 
 fn carry(grip: Vec2, edit bench: Bench) -> Gesture {
@@ -48,7 +54,8 @@ fn carry(grip: Vec2, edit bench: Bench) -> Gesture {
 }
 
 pub fn Gesture.drag(edit self, place: Vec2, edit bench: Bench, layout: Layout) {
-  (to, near) = (bench.pose.to_bundle(place), fingertip / bench.pose.scale)
+  to = if @clamp() is none { bench.pose.to_bundle(place) } else { on_top(place, bench) }
+  near = fingertip / bench.pose.scale
   self = match self {
     // Whoever pulls the cloth right off the board means to dip it.
     :folding(from, _, _) if layout.is_by_the_tubs(place) => carry(from, edit bench)
