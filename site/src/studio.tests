@@ -38,6 +38,17 @@ test "orders are done one after another, and then the dyer waits" {
   expect studio.bench.is_at_rest(studio.layout) and studio.dyer.steps.is_empty()
 }
 
+test "a long run of orders is done to the end" {
+  var studio = with_white_cloth()
+  corners = List.filled(4, Order.dip_corner)
+  for order in [Order.fold(:squares), Order.clamp(:disc)] + corners + [Order.unfold] {
+    studio.ask(:order(order))
+  }
+
+  studio.wait(60)
+  expect studio.bench.piece.taken() > 0 and studio.bench.piece.stack.is_flat()
+}
+
 test "a dyed piece is opened and aired before it's hung up, and a white one isn't kept" {
   var studio = with_white_cloth()
   for job in [Job.new_cloth, Job.order(:fold(:fan)), Job.order(:dip_edge), Job.new_cloth] {
