@@ -54,6 +54,10 @@ pub fn Studio.resize(edit self, aspect: F32) { @layout = Layout(aspect) }
 // ## What a person asks for
 
 pub fn Studio.ask(edit self, job: Job) {
+  // No request is dropped, and none makes the dyer forget an order that was waiting.
+  claim @jobs.last() == job
+  claim if not (old self).is_making_a_recipe() { @jobs == old @jobs + [job] }
+
   @interrupt_recipe()
   if @jobs.size < most_jobs { @jobs.push(job) }
 }
@@ -65,8 +69,10 @@ pub fn Studio.show_recipes(edit self) {
 
 // Orders wait their turn, but nobody should have to wait for a whole recipe.
 pub fn Studio.interrupt_recipe(edit self) {
-  if @is_showing_recipes or @recipe_in_hand is not none { @stop_dyer() }
+  if @is_making_a_recipe() { @stop_dyer() }
 }
+
+fn Studio.is_making_a_recipe(self) -> Bool { @is_showing_recipes or @recipe_in_hand is not none }
 
 fn Studio.stop_dyer(edit self) {
   @cancel_gesture()
