@@ -16,7 +16,6 @@ import ./washing { Hung, Washing }
 import ./water { Water }
 
 pub const step_seconds: F32 = 1.0 / dye_rate
-const most_jobs = 6
 
 // What the dyer turns to once the steps in hand are done.
 pub type Job = order(Order) | new_cloth | recipe(Recipe) | take_down(id: u32)
@@ -59,7 +58,7 @@ pub fn Studio.ask(edit self, job: Job) {
   claim if not (old self).is_making_a_recipe() { @jobs == old @jobs + [job] }
 
   @interrupt_recipe()
-  if @jobs.size < most_jobs { @jobs.push(job) }
+  @jobs.push(job)
 }
 
 pub fn Studio.show_recipes(edit self) {
