@@ -70,6 +70,17 @@ test "an order stops a recipe, even in the middle of a dip" {
   expect studio.bench.piece.stack.is_flat() and studio.bench.is_at_rest(studio.layout)
 }
 
+test "a recipe that hasn't begun is called off too, when a person takes over" {
+  var studio = with_white_cloth()
+  studio.ask(:order(:dip_all))
+  studio.ask(:recipe(:moons))
+  studio.wait(1)
+  studio.ask(:order(:fold(:pleats)))
+  studio.wait(20)
+  expect studio.recipe_in_hand is none and studio.washing.hung.is_empty()
+  expect studio.bench.piece.taken() > 0 and studio.bench.piece.stack.panels.size == 8
+}
+
 test "a piece that's pressed on the line changes places with the one on the board" {
   var studio = Studio(
     [samples.dye(:moons, 16, 1), samples.dye(:tiles, 16, 2), samples.dye(:moons, 16, 3)],
