@@ -68,6 +68,9 @@ pub fn Studio.show_recipes(edit self) {
 
 // Orders wait their turn, but nobody should have to wait for a whole recipe.
 pub fn Studio.interrupt_recipe(edit self) {
+  claim not @is_showing_recipes and @recipe_in_hand is none
+  claim every job in @jobs { job is not :recipe(_) }
+
   if @is_making_a_recipe() { @stop_dyer() }
 }
 
