@@ -55,7 +55,9 @@ pub fn Studio.resize(edit self, aspect: F32) { @layout = Layout(aspect) }
 pub fn Studio.ask(edit self, job: Job) {
   // No request is dropped, and none makes the dyer forget an order that was waiting.
   claim @jobs.last() == job
-  claim if not (old self).is_making_a_recipe() { @jobs == old @jobs + [job] }
+  claim if not (old self).is_making_a_recipe() {
+    @jobs == (old @jobs).filter(it => it is not :recipe(_)) + [job]
+  }
 
   @interrupt_recipe()
   @jobs.push(job)
@@ -72,6 +74,7 @@ pub fn Studio.interrupt_recipe(edit self) {
   claim every job in @jobs { job is not :recipe(_) }
 
   if @is_making_a_recipe() { @stop_dyer() }
+  @jobs.retain(job => job is not :recipe(_))
 }
 
 fn Studio.is_making_a_recipe(self) -> Bool { @is_showing_recipes or @recipe_in_hand is not none }
