@@ -111,6 +111,24 @@ test "left alone, the dyer hangs that piece up and begins a recipe" {
   expect status(tab) == "The dyer is resting. Press a piece on the line to take it down."
 }
 
+test "what a person chooses while the vat is warming isn't forgotten" {
+  set_time_limit(4m)
+  tab = open_blank_tab()
+  tab.add_gpu()
+  tab.resize(780, 330)
+  tab.set_frame_rate(15)
+  tab.set_gpu_drawing(false)
+  tab.visit("/")
+  for label in ["Dip", "Peek inside while dipping"] { tab.click(label) }
+  expect tab.is_visible("Warming the vat…")
+  wait(300ms)
+  expect status(tab)
+    == "Drag the cloth into a tub, and hold it there. It hangs from where you grip it."
+  tab.click("Dip it all")
+  wait(3s)
+  expect status(tab) == "The dye is soaking in." and not tab.is_visible("Inside the bundle")
+}
+
 test "a corner follows a drag, and the fold stays when it's let go" {
   set_time_limit(4m)
   tab = open_with_white_cloth()
