@@ -34,6 +34,9 @@ var screen: HTMLCanvasElement? = none
 var gpus_found = 0
 
 pub fn send(input: Input) {
+  // The controls are always live, so whatever they send has to be acted on.
+  claim input is :press(_, _) | :drag(_) or identical(@inbox, old @inbox + [input])
+
   if @latest is not none { @inbox.push(input) }
 }
 
