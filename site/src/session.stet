@@ -37,7 +37,9 @@ pub fn send(input: Input) {
   // The controls are always live, so whatever they send has to be acted on.
   claim input is :press(_, _) | :drag(_) or identical(@inbox, old @inbox + [input])
 
-  if @latest is not none { @inbox.push(input) }
+  // A press means nothing unless there's a picture to aim at.
+  has_picture = @latest is not none and @has_gpu == true
+  if has_picture or input is not :press(_, _) | :drag(_) { @inbox.push(input) }
 }
 
 pub fn draw_on(canvas: HTMLCanvasElement) { @screen = canvas }
