@@ -267,6 +267,37 @@ test "a piece comes down from the line, and is still there after the GPU is lost
   expect ledger(tab) == before and before.2 > 0 and not tab.is_visible("This page needs WebGPU.")
 }
 
+fn press_button(tab: BrowserTab, label: Str) {
+  tab.focus(label)
+  tab.press("enter")
+}
+
+test "a keyboard can unclamp a flat cloth, stop the dyer and take a piece from the line" {
+  set_time_limit(4m)
+  tab = open_dye_house(width: 1010)
+  sample = ledger(tab)
+  press_button(tab, "New cloth")
+  tab.click("Clamp")
+  press_button(tab, "Clamp the middle")
+  wait(2500ms)
+  expect bundle(tab) == "1 layer, 1 clamp"
+  press_button(tab, "Unclamp")
+  wait(300ms)
+  expect bundle(tab) == "1 layer, 0 clamps" and tab.is_disabled("Unfold")
+
+  for _ in 0..3 { press_button(tab, "Rinse") }
+  wait(300ms)
+  expect status(tab) == "Carrying it to the rinse."
+  tab.press("escape")
+  wait(2s)
+  expect status(tab).starts_with("Press the cloth to clamp it") and ledger(tab).0 == 0
+
+  expect tab.count(css(".peg")) == 4
+  press_button(tab, "Take down piece 1")
+  wait(300ms)
+  expect ledger(tab) == sample and tab.count(css(".peg")) == 3
+}
+
 test "on a phone the tubs are below the board, and every tool fits" {
   set_time_limit(4m)
   tab = open_dye_house(width: 360, height: 640)
