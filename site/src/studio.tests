@@ -108,7 +108,7 @@ type Input =
 // The pointer mostly stays near the board, where there's most to go wrong.
 fn place(x: u8, y: u8) -> Vec2 { vec2(F32(x *% 37) * 0.6, F32(y *% 59) * 0.45) }
 
-test "whatever a person does, the cloth can still be opened and laid on the board" (
+test "whatever a person does, the cloth can still be opened, unclamped and laid on the board" (
   inputs: List<Input>,
 ) {
   var studio = Studio([], 6, 1.9, 1)
@@ -131,4 +131,5 @@ test "whatever a person does, the cloth can still be opened and laid on the boar
   studio.ask(:order(:unfold))
   studio.wait(14)
   expect studio.bench.piece.stack.is_flat() and studio.bench.is_at_rest(studio.layout)
+  expect studio.bench.piece.clamps().is_empty()
 }
