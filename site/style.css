@@ -15,6 +15,8 @@ canvas.pressed { cursor: grabbing; }
 
 .tag, .notice { position: absolute; translate: -50% -50%; pointer-events: none; white-space: nowrap; }
 .tag { padding: 0 0.7em; border-radius: 1em; font: italic 0.95rem/1.35 var(--font-heading); color: #f3e7cf; background: #2b1c12; }
+.peg { position: absolute; aspect-ratio: 1; translate: -50% 0; pointer-events: none; }
+.peg:focus-visible { outline: 3px solid #111a2e; outline-offset: 3px; }
 .notice { left: 50%; top: 50%; margin: 0; font: italic 1.4rem var(--font-heading); color: #dfe7f5; }
 
 /* The desk keeps one height whichever tool is chosen, so that the picture doesn't jump. */

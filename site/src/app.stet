@@ -2,17 +2,17 @@
 import browser
 import shading { Vec2, vec2 }
 import ./controls { Tools }
-import ./report { Label, Ledger, Report }
+import ./report { Label, Ledger, Peg, Report }
 import ./session
 
 view Page() {
-  <main class="dark">
-    <Picture labels={session.latest?.labels else []}/>
+  <main class="dark" on.keydown.escape={session.send(:stop_dyer)}>
+    <Picture labels={session.latest?.labels else []} pegs={session.latest?.pegs else []}/>
     <Desk report={session.latest else Report {}}/>
   </main>
 }
 
-view Picture(labels: [Label]) {
+view Picture(labels: [Label], pegs: [Peg]) {
   // A second finger is ignored while the first is down.
   var pointer: Int? = none
 
@@ -43,6 +43,17 @@ view Picture(labels: [Label]) {
       <span class="tag" style.left="{label.at.x * 100}%" style.top="{label.at.y * 100}%">
         {label.text}
       </span>
+    }
+    // These are for a keyboard. A pointer goes through them to the canvas.
+    for number, peg in pegs key number {
+      <button
+        class="peg plain"
+        aria-label="Take down piece {number + 1}"
+        style.left="{peg.at.x * 100}%"
+        style.top="{peg.at.y * 100}%"
+        style.width="{peg.width * 100}%"
+        on.click={session.send(:ask(:take_down(peg.id)))}
+      ></button>
     }
     if session.has_gpu == false {
       <p class="notice">"This page needs WebGPU."</p>

@@ -36,9 +36,8 @@ pub fn Bench.begin_fold(edit self, line: Line, way: Way) {
 
 // The cloth stays folded, as far as the dye knows, until the flap has swung all the way open.
 pub fn Bench.begin_unfold(edit self) {
-  if @piece.stack.is_flat() { return }
   @piece.remove_clamps()
-  @swing = Swing { openness: 0, is_opening: true }
+  if not @piece.stack.is_flat() { @swing = Swing { openness: 0, is_opening: true } }
 }
 
 pub fn Bench.finish_swing(edit self) { @move_flap(folding_seconds * 2) }

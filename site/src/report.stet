@@ -4,6 +4,7 @@ import ./layout { Layout, board_size }
 import ./piece { Piece }
 import ./rules/dye { Dye, supply_per_cell }
 import ./studio { Studio }
+import ./washing { hung_size, most_hung, peg_place }
 
 const milligrams_in_vat = 50_000
 
@@ -44,6 +45,9 @@ fn milligrams(amount: Int, supply: Int) -> Int { amount * milligrams_in_vat / su
 // `at` runs from (0, 0) to (1, 1) across the picture.
 pub data Label { key text: Text, at: Vec2 }
 
+// The id of a piece on the line, the middle of its top edge and its width, as parts of the picture.
+pub data Peg { id: u32, at: Vec2, width: F32 }
+
 // `activity` is what the dyer or the cloth is doing, if anything.
 pub data Report {
   activity: Text? = none,
@@ -53,6 +57,7 @@ pub data Report {
   can_fold: Bool = true,
   ledger: Ledger = Ledger {},
   labels: List<Label> = [],
+  pegs: List<Peg> = [],
 }
 
 pub fn Report.of(studio: Studio) -> Report {
@@ -65,6 +70,7 @@ pub fn Report.of(studio: Studio) -> Report {
     can_fold: piece.stack.can_fold_again(),
     ledger: Ledger.of(piece),
     labels: labels(studio),
+    pegs: pegs(studio),
   }
 }
 
@@ -111,5 +117,18 @@ fn labels(studio: Studio) -> List<Label> {
 }
 
 fn label(text: Str, place: Vec2, layout: Layout) -> Label {
-  Label { text, at: (place - layout.camera.top_left) / layout.camera.size }
+  Label { text, at: in_picture(place, layout) }
+}
+
+fn pegs(studio: Studio) -> List<Peg> {
+  (hung, layout) = (studio.washing.hung, studio.layout)
+  List.filled_by(min(hung.size, most_hung), number => Peg {
+    id: hung[number].piece.id(),
+    at: in_picture(peg_place(number, layout), layout),
+    width: hung_size / layout.camera.size.x,
+  })
+}
+
+fn in_picture(place: Vec2, layout: Layout) -> Vec2 {
+  (place - layout.camera.top_left) / layout.camera.size
 }

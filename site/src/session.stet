@@ -24,6 +24,7 @@ pub type Input =
   | ask(Job)
   | show_recipes
   | interrupt_recipe
+  | stop_dyer
   | peek(Bool)
 
 pub var has_gpu: Bool? = none
@@ -113,6 +114,7 @@ fn apply(input: Input, edit studio: Studio) {
     :ask(job) => studio.ask(job)
     :show_recipes => studio.show_recipes()
     :interrupt_recipe => studio.interrupt_recipe()
+    :stop_dyer => studio.stop_dyer()
     :peek(is_wanted) => studio.is_peek_wanted = is_wanted
   }
 }

@@ -37,7 +37,10 @@ pub fn Step.rush(self, edit piece: Piece) {
     :fold(line, way) => _ = piece.fold(line, way)
     :clamp(clamp) => piece.add_clamp(clamp)
     :dip(dip) => leave(edit piece, dip.tub.bath(dip.waterline(piece.stack.outline)), dip.seconds)
-    :unfold => while not piece.stack.is_flat() { piece.unfold() }
+    :unfold => {
+      piece.remove_clamps()
+      while not piece.stack.is_flat() { piece.unfold() }
+    }
     :air(seconds) => leave(edit piece, :air, seconds)
   }
 }

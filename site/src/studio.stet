@@ -79,7 +79,7 @@ pub fn Studio.interrupt_recipe(edit self) {
 
 fn Studio.is_making_a_recipe(self) -> Bool { @is_showing_recipes or @recipe_in_hand is not none }
 
-fn Studio.stop_dyer(edit self) {
+pub fn Studio.stop_dyer(edit self) {
   @cancel_gesture()
   (@dyer, @jobs, @recipe_in_hand, @is_showing_recipes) = (Dyer([]), [], none, false)
   @bench.let_go()
@@ -148,7 +148,6 @@ fn Studio.begin_next_job(edit self) {
 fn Studio.finish_piece(edit self) -> Bool {
   if @bench.piece.taken() == 0 { return true }
   if not @bench.piece.stack.is_flat() or not @bench.piece.clamps().is_empty() {
-    @bench.piece.remove_clamps()
     @dyer = Dyer([:unfold])
     return false
   }

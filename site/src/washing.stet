@@ -5,7 +5,7 @@ import ./piece { Piece }
 import ./plane { easing }
 
 pub const most_hung = 4
-const hung_size: F32 = 19.5
+pub const hung_size: F32 = 19.5
 const sag: F32 = 2.6
 
 // `at` is the middle of the piece's top edge.
@@ -28,7 +28,7 @@ pub fn line_at(along: F32, layout: Layout) -> Vec2 {
   layout.line_start.mix(layout.line_end, along) + vec2(0, sag * 4 * along * (1 - along))
 }
 
-fn peg_place(number: Int, layout: Layout) -> Vec2 {
+pub fn peg_place(number: Int, layout: Layout) -> Vec2 {
   if number < most_hung { return line_at((F32(number) + 0.5) / most_hung, layout) }
   vec2(layout.camera.top_left.x + layout.camera.size.x + 2 * hung_size, layout.line_end.y)
 }
