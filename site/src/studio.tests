@@ -1,3 +1,4 @@
+import ./rules/dye { Cell }
 import ./samples
 
 fn Studio.wait(edit self, seconds: Int) {
@@ -79,6 +80,17 @@ test "a recipe that hasn't begun is called off too, when a person takes over" {
   studio.wait(20)
   expect studio.recipe_in_hand is none and studio.washing.hung.is_empty()
   expect studio.bench.piece.taken() > 0 and studio.bench.piece.stack.panels.size == 8
+}
+
+test "turning a phone in the middle of a dip doesn't dunk the rest of the cloth" {
+  var studio = with_white_cloth()
+  studio.resize(0.6)
+  studio.ask(:order(:dip_corner))
+  studio.wait(4)
+  studio.resize(1.9)
+  studio.wait(4)
+  cells = studio.bench.piece.cloth.dye.cells
+  expect cells[0].blue > 0 and cells[24 * 24 - 1] == Cell {}
 }
 
 test "a piece that's pressed on the line changes places with the one on the board" {
