@@ -107,6 +107,29 @@ test "a piece that's pressed on the line changes places with the one on the boar
   expect studio.washing.hung.map(it => it.piece.id()) == [3, 1]
 }
 
+// The picture's shape, from much taller than it is wide to much wider.
+type Tenths = Int where 4 <= it <= 30
+
+test "no change in the window's shape changes what a dip does" (
+  shapes: [Tenths; 2],
+  hold: [u8; 2],
+  steps: u8,
+) {
+  var studio = Studio([], 8, F32(shapes[0]) / 10, 1)
+  studio.press(studio.layout.board - 30, :dip)
+  vat = studio.layout.vat
+  studio.drag(vec2(vat.left + F32(hold[0] *% 37) / 3, vat.rim - F32(hold[1] *% 59) / 8))
+  for _ in 0..steps { studio.step() }
+  var resized = copy studio
+  resized.resize(F32(shapes[1]) / 10)
+  studio.wait(2)
+  resized.wait(2)
+
+  // Rounding may put a cell under the surface a step sooner or later.
+  (taken, expected) = (resized.bench.piece.taken(), studio.bench.piece.taken())
+  expect (taken - expected).abs() <= expected / 20
+}
+
 type Input =
   | press(u8, u8, Tool)
   | drag(u8, u8)
