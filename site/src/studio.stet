@@ -48,7 +48,15 @@ pub fn Studio.new(take samples: List<Piece>, across: Across, aspect: F32, seed: 
   Studio { layout, bench, washing: Washing(samples, layout), across, rng: random.new(seed) }
 }
 
-pub fn Studio.resize(edit self, aspect: F32) { @layout = Layout(aspect) }
+// A bundle that's being carried moves with the tubs, so that it stays at the same depth.
+pub fn Studio.resize(edit self, aspect: F32) {
+  before = replace(edit @layout, Layout(aspect))
+  shift = vec2(@layout.vat.left - before.vat.left, @layout.vat.rim - before.vat.rim)
+  if edit @bench.hand is some(hand) {
+    hand.goal += shift
+    @bench.pose.at += shift
+  }
+}
 
 // ## What a person asks for
 
