@@ -312,6 +312,20 @@ test "on a phone the tubs are below the board, and every tool fits" {
   }
 }
 
+test "at any width, every button of every tool is in view, and the picture doesn't jump" {
+  set_time_limit(4m)
+  tab = open_dye_house()
+  for width in 360..=1320 by 40 {
+    tab.resize(width, 640)
+    height = tab.bounding_box(css("canvas")).height
+    for tool in ["Fold", "Clamp", "Dip", "Watch"] {
+      tab.click(tool)
+      expect not tab.overflows_horizontally(css(".choices"))
+      expect tab.bounding_box(css("canvas")).height == height
+    }
+  }
+}
+
 test "each block leaves white the shape that it was drawn as" {
   set_time_limit(4m)
   tab = open_with_white_cloth()
