@@ -24,7 +24,7 @@ footer { display: grid; grid-template-columns: minmax(0, 1fr); gap: 0.5rem; padd
 .tools, .notes { display: flex; align-items: center; gap: 0.5rem 1.2rem; }
 .tools button, .tools label { flex: none; white-space: nowrap; }
 .tools [role=tablist] { flex: none; }
-.choices { display: flex; flex: 1; align-items: center; gap: 0.35rem; min-width: 0; margin: 0; padding: 2px; overflow-x: auto; scrollbar-width: none; }
+.choices { display: flex; flex: 1; flex-wrap: wrap; align-items: center; gap: 0.35rem; min-width: 0; margin: 0; padding: 2px; }
 .choices button { padding-inline: 0.6rem; }
 .tools :is(button:not(.primary, [role=tab]), select) { background-color: #223052; }
 .tools button:not(.primary, [role=tab], :disabled):hover { background-color: #2e406b; }
@@ -44,18 +44,32 @@ footer { display: grid; grid-template-columns: minmax(0, 1fr); gap: 0.5rem; padd
 
 @media (max-width: 1240px) {
   .notes h1 { position: absolute; clip-path: inset(50%); }
+  .invitation { display: none; }
+}
+
+/* Buttons are larger under a finger. */
+@media (max-width: 1100px), (max-width: 1400px) and (pointer: coarse) {
+  .tools { flex-wrap: wrap; justify-content: space-between; gap: 0.35rem; }
+  .choices { flex-basis: 100%; order: 1; }
 }
 
 @media (max-width: 1000px) {
-  .bundle, .invitation { display: none; }
+  .bundle { display: none; }
 }
 
 @media (max-width: 760px) {
   footer { padding: 0.4rem 0.6rem; }
-  .tools, .notes { flex-wrap: wrap; justify-content: space-between; gap: 0.35rem; }
-  .choices { flex-basis: 100%; }
+  .choices { order: 0; }
   .tag { font-size: 0.75rem; }
   .finishing, .tools .finishing button { flex: 1; }
-  .notes { font-size: 0.8rem; gap: 0; }
+  .notes { flex-wrap: wrap; justify-content: space-between; font-size: 0.8rem; gap: 0; }
   .notes [role=status] { flex-basis: 100%; height: 2lh; white-space: normal; }
+}
+
+@media (max-width: 600px) {
+  .choices { align-content: start; min-height: 5.25rem; }
+}
+
+@media (max-width: 600px) and (pointer: coarse) {
+  .choices { min-height: 6.125rem; }
 }

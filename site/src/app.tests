@@ -4,13 +4,20 @@ import test_tabs { BrowserTab, TestColor, css, open_blank_tab, role, wait }
 
 with test_tabs
 
-fn open_dye_house(width: Int = 780, height: Int = 330) -> BrowserTab {
+// Returns before the first frame, while the vat is still warming.
+fn begin_visit(width: Int = 780, height: Int = 372, has_touch: Bool = false) -> BrowserTab {
   tab = open_blank_tab()
+  if has_touch { tab.add_touch_screen() }
   tab.add_gpu()
   tab.resize(width, height)
   tab.set_frame_rate(15)
   tab.set_gpu_drawing(false)
   tab.visit("/")
+  tab
+}
+
+fn open_dye_house(width: Int = 780, height: Int = 372) -> BrowserTab {
+  tab = begin_visit(width: width, height: height)
   wait(300ms)
   tab
 }
@@ -113,12 +120,7 @@ test "left alone, the dyer hangs that piece up and begins a recipe" {
 
 test "what a person chooses while the vat is warming isn't forgotten" {
   set_time_limit(4m)
-  tab = open_blank_tab()
-  tab.add_gpu()
-  tab.resize(780, 330)
-  tab.set_frame_rate(15)
-  tab.set_gpu_drawing(false)
-  tab.visit("/")
+  tab = begin_visit()
   for label in ["Dip", "Peek inside while dipping"] { tab.click(label) }
   expect tab.is_visible("Warming the vat…")
   wait(300ms)
@@ -154,7 +156,7 @@ test "a corner follows a drag, and the fold stays when it's let go" {
 test "a clamped bundle that's dipped opens on repeated shapes, which turn from green to blue" {
   set_time_limit(4m)
   tab = open_with_white_cloth()
-  tab.resize(1010, 330)
+  tab.resize(1010, 372)
   for label in ["Fold", "Squares", "Clamp", "Clamp the middle"] { tab.click(label) }
   pass(tab, 5500ms)
   expect bundle(tab) == "16 layers, 1 clamp"
@@ -314,8 +316,8 @@ test "on a phone the tubs are below the board, and every tool fits" {
 
 test "at any width, every button of every tool is in view, and the picture doesn't jump" {
   set_time_limit(4m)
-  tab = open_dye_house()
-  for width in 360..=1320 by 40 {
+  tab = begin_visit(has_touch: each(false, true))
+  for width in 360..=1440 by 40 {
     tab.resize(width, 640)
     height = tab.bounding_box(css("canvas")).height
     for tool in ["Fold", "Clamp", "Dip", "Watch"] {
