@@ -47,6 +47,12 @@ pub fn Piece.new(weave: Weave) -> Piece {
 pub fn Piece.fold(edit self, line: Line, way: Way) -> Bool {
   claim identical(@cloth.dye, old @cloth.dye)
   claim if result { @cloth.binding.clamps.is_empty() } else { identical(self, old self) }
+  claim if result {
+    (folds, before) = (@stack.bundle.folds, (old @stack).bundle.folds)
+    folds.size == before.size + 1
+      and folds[..before.size] == before
+      and folds[before.size].way() == way
+  }
 
   if @stack.folded(line, way) is none or not @cloth.fold(line.to_crease(), way) { return false }
   @stack = Stack.of(@cloth.binding.bundle)
@@ -60,6 +66,10 @@ pub fn Piece.fold(edit self, line: Line, way: Way) -> Bool {
 }
 
 pub fn Piece.unfold(edit self) {
+  spec before = (old @stack).bundle.folds
+  claim identical(@cloth.dye, old @cloth.dye) and @cloth.binding.clamps.is_empty()
+  claim @stack.bundle.folds == before[..max(before.size - 1, 0)]
+
   _ = @cloth.unfold()
   @stack = Stack.of(@cloth.binding.bundle)
 }
@@ -71,22 +81,37 @@ pub fn Piece.clamps(self) -> read List<Clamp> { @cloth.binding.clamps }
 
 // When the clamps run out, the oldest is used again.
 pub fn Piece.add_clamp(edit self, clamp: Clamp) {
+  spec before = (old @cloth).binding.clamps
+  claim identical(@cloth.dye, old @cloth.dye) and identical(@stack, old @stack)
+  claim @cloth.binding.clamps == (if before.size < 12 { before[..] } else { before[1..] }) + [clamp]
+
   @cloth.set_clamps(@clamps()[max(@clamps().size + 1 - most_clamps, 0)..] + [clamp])
 }
 
 // Takes off the top clamp at a point of the bundle, and returns it.
 pub fn Piece.remove_clamp_at(edit self, at: Vec2) -> Clamp? {
+  claim identical(@cloth.dye, old @cloth.dye) and identical(@stack, old @stack)
+
   number = try @clamps().find_last_where(clamp => clamp.covers(to_point(at)))
   removed = copy @clamps()[number]
   @cloth.set_clamps(@clamps()[..number] + @clamps()[number + 1..])
   removed
 }
 
-pub fn Piece.remove_clamps(edit self) { @cloth.set_clamps([]) }
+pub fn Piece.remove_clamps(edit self) {
+  claim identical(@cloth.dye, old @cloth.dye) and identical(@stack, old @stack)
+  claim @cloth.binding.clamps.is_empty()
+
+  @cloth.set_clamps([])
+}
 
 pub fn Piece.step(edit self, bath: Bath) {
   // The picture of the dye is sent to the GPU again only if the revision has changed.
   claim @revision > old @revision or identical(@cloth.dye, old @cloth.dye)
+  claim identical(@cloth.binding, old @cloth.binding)
+  claim every k in 0..@cloth.dye.cells.size {
+    @cloth.dye.cells[k].blue >= (old @cloth).dye.cells[k].blue
+  }
 
   // Air does nothing more to a dry, blue cloth.
   if bath is :air and @cloth.is_ready() and @is_dry() { return }

@@ -78,6 +78,9 @@ pub fn Cloth.step(edit self, bath: Bath) {
   claim identical(@binding, old @binding)
   claim @is_ready() or identical(@dye, old @dye)
 
+  // So the wait does end, and is at most 55 steps for the finest cloth.
+  claim @is_ready() or @paths.surveyed >= old @paths.surveyed + 1200
+
   // Dye leaves the vat only during a dip, and reaches the rinse only during a rinse.
   claim (bath is :vat(_) or @dye.vat == old @dye.vat)
     and (bath is :rinse(_) or @dye.rinse == old @dye.rinse)
