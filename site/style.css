@@ -48,7 +48,7 @@ footer { display: grid; grid-template-columns: minmax(0, 1fr); gap: 0.5rem; padd
 }
 
 /* Buttons are larger under a finger. */
-@media (max-width: 1100px), (max-width: 1400px) and (pointer: coarse) {
+@media (max-width: 1200px), (max-width: 1400px) and (pointer: coarse) {
   .tools { flex-wrap: wrap; justify-content: space-between; gap: 0.35rem; }
   .choices { flex-basis: 100%; order: 1; }
 }
@@ -66,10 +66,10 @@ footer { display: grid; grid-template-columns: minmax(0, 1fr); gap: 0.5rem; padd
   .notes [role=status] { flex-basis: 100%; height: 2lh; white-space: normal; }
 }
 
-@media (max-width: 600px) {
+@media (max-width: 660px) {
   .choices { align-content: start; min-height: 5.25rem; }
 }
 
-@media (max-width: 600px) and (pointer: coarse) {
+@media (max-width: 720px) and (pointer: coarse) {
   .choices { min-height: 6.125rem; }
 }

@@ -355,3 +355,42 @@ test "each block leaves white the shape that it was drawn as" {
   for (x, y) in held { expect seen(tab, x, y) == :white_cloth }
   for (x, y) in free { expect seen(tab, x, y) == :green }
 }
+
+// In a tall window, the opened cloth runs from (8, 33) to (88, 113).
+test "on a phone, Tuck under sends a dragged flap below, and Shift gives the opposite" {
+  set_time_limit(4m)
+  tab = begin_visit(width: 390, height: 700, has_touch: true)
+  for label in ["New cloth", "Dip", "Dip a corner", "Fold"] { tab.tap(label) }
+  wait(15s)
+  expect status(tab).contains("Tuck under") and not tab.is_checked("Tuck under")
+
+  // The dyed corner is at the top left, so it shows at the top right if its flap is on top.
+  for (is_on, is_shifted, corner) in [
+    (true, false, Stuff.white_cloth),
+    (true, true, Stuff.blue),
+    (false, true, Stuff.white_cloth),
+    (false, false, Stuff.blue),
+  ] {
+    if tab.is_checked("Tuck under") != is_on { tab.tap("Tuck under") }
+    if is_shifted {
+      // A test's finger doesn't carry the keys that are held, so this drag is the mouse's.
+      tab.key_down("shift")
+      press_at(tab, 9, 73)
+      move_to(tab, 88, 73)
+      tab.pointer_up()
+      tab.key_up("shift")
+    } else {
+      (from, to) = (pixel_of(tab, 9, 73), pixel_of(tab, 88, 73))
+      tab.finger_down(css("canvas"), from.0, from.1)
+      tab.finger_move(css("canvas"), to.0, to.1)
+      tab.finger_up()
+    }
+
+    wait(1s)
+    look(tab)
+    expect seen(tab, 64, 37) == corner and seen(tab, 20, 73) == :wood
+    pass(tab, 70ms)
+    tab.tap("Unfold")
+    wait(2s)
+  }
+}

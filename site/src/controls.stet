@@ -11,7 +11,7 @@ import ./session
 
 table Mode | label: Str | hint: Str {
   watch    | "Watch"    | "The dyer is resting. Press a piece on the line to take it down."
-  fold     | "Fold"     | "Drag a corner or an edge to fold it over. Hold Shift to tuck it under."
+  fold     | "Fold"     | "Drag a corner or an edge to fold it. Tuck under sends it below, and Shift swaps."
   clamp    | "Clamp"    | "Press the cloth to clamp it, and drag for size. Tap a block to take it off."
   dip      | "Dip"      | "Drag the cloth into a tub, and hold it there. It hangs from where you grip it."
 }
@@ -20,10 +20,11 @@ var mode = Mode.watch
 var shape = Shape.disc
 var pattern = Recipe.snow_flowers
 var is_peeking = true
+var is_tucking = false
 
 pub fn tool(is_shifted: Bool) -> Tool {
   match @mode {
-    :watch | :fold => :fold(if is_shifted { :down } else { :up })
+    :watch | :fold => :fold(if is_shifted != @is_tucking { :down } else { :up })
     :clamp => :clamp(@shape)
     :dip => :dip
   }
@@ -95,6 +96,7 @@ view Foldings() {
   for folding in Folding.all {
     <button on.click={order(:fold(folding))}>{folding.label}</button>
   }
+  <label><input type="checkbox" role="switch" checked={edit @is_tucking}/>"Tuck under"</label>
 }
 
 view Shapes() {
