@@ -394,3 +394,16 @@ test "on a phone, Tuck under sends a dragged flap below, and Shift gives the opp
     wait(2s)
   }
 }
+
+test "two flaps that lie side by side read as two layers" {
+  set_time_limit(4m)
+  tab = open_with_white_cloth()
+  tab.resize(1010, 372)
+  for (x, y) in [(9.0, 12.0), (87.0, 90.0)] {
+    press_at(tab, x, y)
+    move_to(tab, x * 0.3 + 48 * 0.7, y * 0.3 + 51 * 0.7)
+    tab.pointer_up()
+    wait(200ms)
+    expect bundle(tab) == "2 layers, 0 clamps"
+  }
+}

@@ -66,9 +66,9 @@ pub view Tools(report: Report) {
       }
     </tabs.Panel>
     <div class="finishing">
-      <button disabled={report.layers == 1 and report.clamps == 0} on.click={order(:unfold)}>
+      <button disabled={report.is_flat and report.clamps == 0} on.click={order(:unfold)}>
         <Icon name={icons.unfold_horizontal}/>
-        if report.layers == 1 and report.clamps > 0 { "Unclamp" } else { "Unfold" }
+        if report.is_flat and report.clamps > 0 { "Unclamp" } else { "Unfold" }
       </button>
       <button on.click={order(:rinse)}><Icon name={icons.droplets}/>"Rinse"</button>
       <button class="primary" on.click={session.send(:ask(:new_cloth))}>

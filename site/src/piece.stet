@@ -8,16 +8,18 @@ import ./rules/cloth { Cloth }
 import ./rules/dye { Bath, Cell, supply_per_cell }
 import ./rules/weave { Weave }
 import ./stack { Stack, Wrinkle }
+import ./thickness
 
 // The oldest wrinkles have relaxed by the time that there are more than this.
 const most_wrinkles = 200
 const most_clamps = 12
 
-// `held` is the dye in all the cells together. `revision` changes whenever the opened cloth would
-// look different.
+// `layers` is the bundle's thickness, and `held` is the dye in all the cells together. `revision`
+// changes whenever the opened cloth would look different.
 pub type Piece {
   pub readonly cloth: Cloth,
   pub readonly stack: Stack,
+  pub readonly layers: Int = 1,
   pub readonly wrinkles: List<Wrinkle> = [],
   pub readonly held: Cell = Cell {},
   pub readonly revision: Int = 0,
@@ -26,7 +28,7 @@ pub type Piece {
   // The bundle that's drawn is the one that's dyed.
   claim identical(@stack.bundle, @cloth.binding.bundle)
   claim @cloth.binding.clamps.size <= 12
-  // It has no more than 96 layers, and won't have as it's unfolded.
+  // It has no more than 96 panels, and won't have as it's unfolded.
   claim every count in 0..=@stack.bundle.folds.size {
     panels.after(@stack.bundle.folds[..count]).size <= 96
   }
@@ -56,6 +58,7 @@ pub fn Piece.fold(edit self, line: Line, way: Way) -> Bool {
 
   if @stack.folded(line, way) is none or not @cloth.fold(line.to_crease(), way) { return false }
   @stack = Stack.of(@cloth.binding.bundle)
+  @layers = thickness.of(@stack.panels, @cloth.binding.weave.across)
   for wrinkle in @stack.newest_wrinkles() {
     if not @wrinkles.any(other => other.is_same_as(wrinkle)) { @wrinkles.push(wrinkle) }
   }
@@ -72,6 +75,7 @@ pub fn Piece.unfold(edit self) {
 
   _ = @cloth.unfold()
   @stack = Stack.of(@cloth.binding.bundle)
+  @layers = thickness.of(@stack.panels, @cloth.binding.weave.across)
 }
 
 // No two pieces have the same threads.

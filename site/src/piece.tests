@@ -18,7 +18,7 @@ test "a line that misses the cloth, on either side, makes no fold" {
   expect piece.stack.is_flat() and piece.clamps().size == 1
 }
 
-test "a bundle stops at 96 layers" {
+test "a bundle stops at 96 panels" {
   var piece = small()
   made = [0.5, 0.75, 0.875, 0.9375].map(x => piece.fold(left_of(F32(x)), :up))
     + [0.5, 0.75, 0.875].map(y => piece.fold(above(F32(y)), :up))
@@ -26,7 +26,7 @@ test "a bundle stops at 96 layers" {
   expect piece.stack.panels.size == 64
 }
 
-test "a 96th layer is allowed, and a 97th isn't" {
+test "a 96th panel is allowed, and a 97th isn't" {
   // The first fold each way falls short, so one panel sticks out at the bottom right.
   var piece = small()
   for x in [0.3, 0.6, 0.75, 0.825] { expect piece.fold(left_of(F32(x)), :up) }

@@ -52,6 +52,7 @@ pub data Peg { id: u32, at: Vec2, width: F32 }
 pub data Report {
   activity: Text? = none,
   is_showing_recipes: Bool = true,
+  is_flat: Bool = true,
   layers: Int = 1,
   clamps: Int = 0,
   can_fold: Bool = true,
@@ -65,7 +66,8 @@ pub fn Report.of(studio: Studio) -> Report {
   Report {
     activity: activity(studio),
     is_showing_recipes: studio.is_showing_recipes,
-    layers: piece.stack.panels.size,
+    is_flat: piece.stack.is_flat(),
+    layers: piece.layers,
     clamps: piece.clamps().size,
     can_fold: piece.stack.can_fold_again(),
     ledger: Ledger.of(piece),

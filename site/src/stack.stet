@@ -6,8 +6,8 @@ import ./plane { Line, to_vec }
 import ./pose { Pose }
 import ./rules/bundle { Bundle, Way }
 
-// Nobody could clamp a thicker bundle than this.
-const most_layers = 96
+// Nobody could handle a bundle of more flat pieces than this.
+const most_panels = 96
 
 pub const toward_viewer = vec2(-0.6, -0.8)
 
@@ -38,10 +38,10 @@ pub fn Stack.of(bundle: Bundle) -> Stack {
 pub fn Stack.is_flat(self) -> Bool { @bundle.folds.is_empty() }
 
 pub fn Stack.can_fold_again(self) -> Bool {
-  @bundle.folds.size < bundle.max_folds and @panels.size < most_layers
+  @bundle.folds.size < bundle.max_folds and @panels.size < most_panels
 }
 
-// The stack after one more fold, or none if the line misses it or it would be too thick.
+// The stack after one more fold, or none if the line misses it or it would pass a limit.
 pub fn Stack.folded(self, line: Line, way: Way) -> Stack? {
   claim if result is some(stack) { stack.panels.size <= 96 }
 
@@ -50,7 +50,7 @@ pub fn Stack.folded(self, line: Line, way: Way) -> Stack? {
   var next = @bundle
   if narrower_side < 0.01 or not next.fold(line.to_crease(), way) { return none }
   stack = Stack.of(next)
-  if stack.panels.size <= most_layers { stack } else { none }
+  if stack.panels.size <= most_panels { stack } else { none }
 }
 
 // Each layer is drawn a little up and to the left of the last, so that the stack shows.

@@ -1,24 +1,6 @@
-import math { pi }
-import shading { direction }
 import ./plane { distance_to_polygon }
 import ./rules/weave { Weave }
-
-// A crease at any angle, somewhere between the middle of the bundle and one of its corners.
-data Move { corner: u8, outward: u8, degrees: u16, way: Way }
-
-fn stack_after(moves: [Move]) -> Stack {
-  var stack = Stack.of(Bundle.flat())
-  for move in moves {
-    line = Line {
-      at: stack.outline.middle().mix(stack.outline.corner(move.corner), F32(move.outward) / 255),
-      toward_flap: direction(F32(move.degrees % 360) * pi / 180),
-    }
-
-    if stack.folded(line, move.way) is some(next) { stack = next }
-  }
-
-  stack
-}
+import ./test_folds { Move, stack_after }
 
 // foldings.tests has the traditional foldings. These are what a person might do by hand.
 test "after any folds, each cell is drawn where it lies, in its own layer" (moves: List<Move>) {
