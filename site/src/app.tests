@@ -1,6 +1,10 @@
 // These open the page in a browser, and look at the picture and the words. Places are given in the
 // room's units, in which the opened cloth runs from (8, 11) to (88, 91).
+import shading { vec2 }
 import test_tabs { BrowserTab, TestColor, css, open_blank_tab, role, wait }
+import ./layout { Layout }
+import ./pose { Pose }
+import ./test_folds { corners_to_the_middle, stack_after }
 
 with test_tabs
 
@@ -406,4 +410,28 @@ test "two flaps that lie side by side read as two layers" {
     wait(200ms)
     expect bundle(tab) == "2 layers, 0 clamps"
   }
+}
+
+test "rounds of corners read 2, 4 and 8 layers, and the page says why the fourth can't be ended" {
+  set_time_limit(4m)
+  tab = open_with_white_cloth()
+  tab.resize(1010, 372)
+
+  // This follows the bundle, to know where the board shows its corners.
+  var stack = stack_after([]), readings = List<Text>()
+  for k, line in corners_to_the_middle(4) {
+    pose = Pose.on_board(Layout(1.9), stack.outline)
+    (corner, middle) = (pose.to_room(line.at * 2 - 0.5), pose.to_room(vec2(0.5, 0.5)))
+    press_at(tab, F64(corner.x), F64(corner.y))
+    move_to(tab, F64(middle.x), F64(middle.y))
+    wait(200ms)
+    expect (status(tab) == "The bundle won't take that fold.") == (k == 15)
+    tab.pointer_up()
+    wait(2s)
+    if k % 4 == 3 { readings.push(bundle(tab)) }
+    if stack.folded(line, :up) is some(next) { stack = next }
+  }
+
+  expect readings == [2, 4, 8, 16].map(layers => "{layers} layers, 0 clamps")
+  expect status(tab).starts_with("The dyer is resting.")
 }

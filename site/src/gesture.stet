@@ -13,10 +13,13 @@ const fingertip: F32 = 4
 
 pub type Tool = fold(Way) | clamp(Shape) | dip
 
+// What a drag would do if it ended now.
+pub type Preview = no_fold | too_many_panels | folded(Line, Stack)
+
 // A fold or a clamp is only a preview until the release, and a clamp that's being moved is off the
 // cloth till then. Each `from` is the point of the bundle that was pressed.
 pub type Gesture =
-  | folding(from: Vec2, way: Way, preview: (Line, Stack)?)
+  | folding(from: Vec2, way: Way, preview: Preview)
   | placing(from: Vec2, clamp: Clamp)
   | moving(from: Vec2, clamp: Clamp, shift: Vec2?)
   | carrying
@@ -32,7 +35,7 @@ pub fn Gesture.begin(tool: Tool, place: Vec2, edit bench: Bench) -> Gesture {
   if bench.hand is not none { return carry(from, edit bench) }
   bench.finish_swing()
   match tool {
-    :fold(way) => :folding(from, way, none)
+    :fold(way) => :folding(from, way, :no_fold)
     :dip => carry(from, edit bench)
     :clamp(shape) => {
       at = on_top(place, bench)
@@ -73,13 +76,14 @@ pub fn Gesture.drag(edit self, place: Vec2, edit bench: Bench, layout: Layout) {
   }
 }
 
-fn preview_of(stack: Stack, from: Vec2, to: Vec2, way: Way, near: F32) -> (Line, Stack)? {
-  line = try peeling.crease_for(from, to, stack.outline, near)
-  (line, try stack.folded(line, way))
+fn preview_of(stack: Stack, from: Vec2, to: Vec2, way: Way, near: F32) -> Preview {
+  line = peeling.crease_for(from, to, stack.outline, near) else return :no_fold
+  if stack.folded(line, way) is some(folded) { return :folded(line, folded) }
+  if stack.would_have_too_many_panels(line) { :too_many_panels } else { :no_fold }
 }
 
 pub fn Gesture.release(self, edit bench: Bench) {
-  if self is :folding(_, way, some((line, _))) { _ = bench.piece.fold(line, way) }
+  if self is :folding(_, way, :folded(line, _)) { _ = bench.piece.fold(line, way) }
   bench.let_go()
 
   // A clamp that's only tapped, or that's dragged off the bundle, stays off.

@@ -20,8 +20,13 @@ pub fn after(folds: [Fold]) -> List<Panel> {
   panels
 }
 
+// How many panels there would be after a fold along a crease, whichever way its flap went.
+pub fn count_if_folded(panels: [Panel], crease: Crease) -> Size {
+  folded(panels, Fold { crease, hinge: 0 }).size
+}
+
 fn folded(panels: [Panel], fold: Fold) -> List<Panel> {
-  // No panel is lost, since it would then be neither drawn nor counted as a layer.
+  // No panel is lost, since it would then be neither drawn nor counted.
   claim every k in 0..panels.size {
     any piece in result { piece.parent == k }
   }

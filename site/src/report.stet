@@ -77,6 +77,10 @@ pub fn Report.of(studio: Studio) -> Report {
 }
 
 fn activity(studio: Studio) -> Text? {
+  if studio.gesture is some(:folding(_, _, :too_many_panels)) {
+    return "The bundle won't take that fold."
+  }
+
   doing = try (dyers_work(studio) else cloths_work(studio))
   if studio.recipe_in_hand is some(recipe) { "{recipe.title}. {doing}" } else { doing }
 }

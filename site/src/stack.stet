@@ -45,12 +45,18 @@ pub fn Stack.can_fold_again(self) -> Bool {
 pub fn Stack.folded(self, line: Line, way: Way) -> Stack? {
   claim if result is some(stack) { stack.panels.size <= 96 }
 
-  narrower_side =
-    min(@outline.reach(line.at, line.toward_flap), @outline.reach(line.at, -line.toward_flap))
   var next = @bundle
-  if narrower_side < 0.01 or not next.fold(line.to_crease(), way) { return none }
+  if @is_missed_by(line) or not next.fold(line.to_crease(), way) { return none }
   stack = Stack.of(next)
   if stack.panels.size <= most_panels { stack } else { none }
+}
+
+fn Stack.is_missed_by(self, line: Line) -> Bool {
+  min(@outline.reach(line.at, line.toward_flap), @outline.reach(line.at, -line.toward_flap)) < 0.01
+}
+
+pub fn Stack.would_have_too_many_panels(self, line: Line) -> Bool {
+  not @is_missed_by(line) and panels.count_if_folded(@panels, line.to_crease()) > most_panels
 }
 
 // Each layer is drawn a little up and to the left of the last, so that the stack shows.

@@ -64,3 +64,13 @@ test "so it does around a curve of many slight corners" {
 
   expect_inside_the_outline(stack_after(moves))
 }
+
+test "a fold that crosses the bundle is refused just when it's said to make too many panels" (
+  moves: List<Move>,
+  last: Move,
+) {
+  stack = stack_after(moves[..min(moves.size, 15)])
+  line = last.line(stack)
+  is_refused = not stack.is_missed_by(line) and stack.folded(line, last.way) is none
+  expect stack.would_have_too_many_panels(line) == is_refused
+}

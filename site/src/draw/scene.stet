@@ -71,7 +71,7 @@ fn Scene.draw_washing(self, edit pass: RenderPass, studio: Studio, pixel_size: F
 
 fn draw_bundle(edit pass: RenderPass, studio: Studio, picture: Texture, pixel_size: F32) {
   (bench, stack) = (studio.bench, studio.bench.piece.stack)
-  if studio.gesture is some(:folding(_, _, some((_, preview)))) {
+  if studio.gesture is some(:folding(_, _, :folded(_, preview))) {
     layers.draw(edit pass, preview, held_open, bench.pose, picture, pixel_size)
     return
   }
