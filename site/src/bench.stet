@@ -2,10 +2,11 @@
 import shading { Vec2 }
 import ./hand { Hand }
 import ./layout { Layout }
-import ./piece { Piece }
+import ./piece { Piece, Who }
 import ./plane { Line, easing }
 import ./pose { Pose }
 import ./rules/bundle { Way }
+import ./rules/clamp { Clamp }
 import ./steps { Tub }
 
 const folding_seconds: F32 = 0.55
@@ -13,9 +14,11 @@ const folding_seconds: F32 = 0.55
 // The last fold is in motion. Its flap is closed at 0.0, and lies open at 1.0.
 pub data Swing { openness: F32, is_opening: Bool }
 
+// `worker` is whose doing the folds, blocks and dips are, whether by hand or by a button.
 pub type Bench {
   pub piece: Piece,
   pub pose: Pose,
+  pub worker: Who = :dyer,
   pub hand: Hand? = none,
   pub readonly swing: Swing? = none,
 }
@@ -30,8 +33,19 @@ pub fn Bench.is_at_rest(self, layout: Layout) -> Bool {
   @hand is none and @swing is none and (@pose.to_room(resting.pivot) - resting.at).length() < 4
 }
 
+pub fn Bench.fold(edit self, line: Line, way: Way) -> Bool {
+  is_made = @piece.fold(line, way)
+  if is_made { @piece.note_work_by(@worker) }
+  is_made
+}
+
+pub fn Bench.add_clamp(edit self, clamp: Clamp) {
+  @piece.add_clamp(clamp)
+  @piece.note_work_by(@worker)
+}
+
 pub fn Bench.begin_fold(edit self, line: Line, way: Way) {
-  if @piece.fold(line, way) { @swing = Swing { openness: 1, is_opening: false } }
+  if @fold(line, way) { @swing = Swing { openness: 1, is_opening: false } }
 }
 
 // The cloth stays folded, as far as the dye knows, until the flap has swung all the way open.
@@ -61,7 +75,9 @@ pub fn Bench.step(edit self, layout: Layout, seconds: F32) {
   @move_flap(seconds)
   @move_bundle(layout, seconds)
   if @swing is not none { return }
-  @piece.step(if @immersion(layout) is some((tub, waterline)) { tub.bath(waterline) } else { :air })
+  bath = if @immersion(layout) is some((tub, waterline)) { tub.bath(waterline) } else { :air }
+  if bath is not :air { @piece.note_work_by(@worker) }
+  @piece.step(bath)
 }
 
 fn Bench.move_flap(edit self, seconds: F32) {

@@ -47,7 +47,7 @@ fn can_begin(step: Step, bench: Bench, layout: Layout) -> Bool {
 fn begin(step: Step, edit bench: Bench) {
   match step {
     :fold(line, way) => bench.begin_fold(line, way)
-    :clamp(clamp) => bench.piece.add_clamp(clamp)
+    :clamp(clamp) => bench.add_clamp(clamp)
     :dip(dip) => bench.pick_up(grip_for(dip, bench.piece.stack.outline))
     :unfold | :air(_) => {}
   }

@@ -30,6 +30,7 @@ pub fn is_on_bundle(place: Vec2, bench: Bench) -> Bool {
 
 pub fn Gesture.begin(tool: Tool, place: Vec2, edit bench: Bench) -> Gesture {
   from = bench.pose.to_bundle(place)
+  bench.worker = :person
 
   // A bundle that's in the air can only be carried.
   if bench.hand is not none { return carry(from, edit bench) }
@@ -83,14 +84,14 @@ fn preview_of(stack: Stack, from: Vec2, to: Vec2, way: Way, near: F32) -> Previe
 }
 
 pub fn Gesture.release(self, edit bench: Bench) {
-  if self is :folding(_, way, :folded(line, _)) { _ = bench.piece.fold(line, way) }
+  if self is :folding(_, way, :folded(line, _)) { _ = bench.fold(line, way) }
   bench.let_go()
 
   // A clamp that's only tapped, or that's dragged off the bundle, stays off.
   if self is :moving(_, _, none) { return }
   clamp = @clamp() else return
   if bench.piece.stack.outline.margin(to_vec(clamp.center)) > -to_vec(clamp.reach).length() {
-    bench.piece.add_clamp(clamp)
+    bench.add_clamp(clamp)
   }
 }
 

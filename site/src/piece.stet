@@ -14,11 +14,14 @@ import ./thickness
 const most_wrinkles = 200
 const most_clamps = 12
 
+pub type Who = dyer | person
+
 // `layers` is the bundle's thickness, and `held` is the dye in all the cells together. `revision`
 // changes whenever the opened cloth would look different.
 pub type Piece {
   pub readonly cloth: Cloth,
   pub readonly stack: Stack,
+  pub readonly owner: Who = :dyer,
   pub readonly layers: Int = 1,
   pub readonly wrinkles: List<Wrinkle> = [],
   pub readonly held: Cell = Cell {},
@@ -80,6 +83,14 @@ pub fn Piece.unfold(edit self) {
 
 // No two pieces have the same threads.
 pub fn Piece.id(self) -> u32 { @cloth.binding.weave.seed }
+
+// Once a piece is the person's, it stays theirs.
+pub fn Piece.note_work_by(edit self, who: Who) {
+  claim identical(self, Piece { ..old self, owner: @owner })
+  claim (@owner is :person) == (who is :person or old @owner is :person)
+
+  if who is :person { @owner = :person }
+}
 
 pub fn Piece.clamps(self) -> read List<Clamp> { @cloth.binding.clamps }
 

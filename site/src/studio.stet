@@ -140,6 +140,7 @@ fn Studio.begin_next_job(edit self) {
   match job {
     :order(order) => {
       @dyer = Dyer(order.steps(@bench.piece.stack.outline, @orders_done))
+      @bench.worker = :person
       @orders_done += 1
     }
     :new_cloth => @lay_white_cloth()

@@ -107,6 +107,63 @@ test "a piece that's pressed on the line changes places with the one on the boar
   expect studio.washing.hung.map(it => it.piece.id()) == [3, 1]
 }
 
+fn with_a_sample() -> Studio { Studio([samples.dye(:moons, 8, 1)], 8, 1.9, 1) }
+
+fn Studio.drag_for(edit self, seconds: Int, tool: Tool, from: Vec2, to: Vec2) {
+  @press(from, tool)
+  @drag(to)
+  @wait(seconds)
+  @release()
+}
+
+test "a sample is the person's once a button has folded, clamped, dipped or rinsed it" {
+  order = each(Order.fold(:fan), Order.clamp(:ring), Order.dip_corner, Order.rinse, Order.unfold)
+  var studio = with_a_sample()
+  studio.ask(:order(order))
+  studio.wait(4)
+  expect (studio.bench.piece.owner is :person) == (order is not :unfold)
+}
+
+test "so it is when that's done by hand" {
+  (tool, to) = each(
+    (Tool.fold(:up), vec2(70, 51)),
+    (Tool.clamp(:disc), vec2(40, 51)),
+    (Tool.dip, vec2(120, 70)),
+    (Tool.dip, vec2(167, 70)),
+  )
+
+  var studio = with_a_sample()
+  studio.drag_for(3, tool, vec2(30, 51), to)
+  expect studio.bench.piece.owner is :person
+}
+
+test "a piece that's only tapped, carried about, or called back from the vat stays the dyer's" {
+  var studio = with_a_sample()
+  studio.drag_for(1, :fold(:up), vec2(30, 51), vec2(30, 51))
+  studio.drag_for(3, :dip, vec2(30, 51), vec2(120, 5))
+  studio.wait(2)
+  studio.press(vec2(30, 51), :clamp(:disc))
+  studio.cancel_gesture()
+  studio.ask(:order(:dip_all))
+  studio.wait(1)
+  studio.stop_dyer()
+  studio.wait(3)
+  expect studio.bench.piece.owner is :dyer
+}
+
+test "a recipe that's stopped in the vat stays the dyer's, until the person dips it" {
+  var studio = Studio([], 8, 1.9, 1)
+  studio.ask(:order(:dip_all))
+  studio.ask(:recipe(:moons))
+  while studio.recipe_in_hand is none or studio.bench.piece.taken() == 0 { studio.step() }
+  studio.ask(:order(:unfold))
+  studio.wait(8)
+  expect studio.bench.piece.owner is :dyer
+  studio.ask(:order(:dip_edge))
+  studio.wait(4)
+  expect studio.bench.piece.owner is :person
+}
+
 // The picture's shape, from much taller than it is wide to much wider.
 type Tenths = Int where 4 <= it <= 30
 
