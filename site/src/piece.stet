@@ -19,6 +19,8 @@ pub type Who = dyer | person
 // `layers` is the bundle's thickness, and `held` is the dye in all the cells together. `revision`
 // changes whenever the opened cloth would look different.
 pub type Piece {
+  // The studio numbers its pieces, since a sample and a kept copy of it have the same threads.
+  pub id: u32 = 0,
   pub readonly cloth: Cloth,
   pub readonly stack: Stack,
   pub readonly owner: Who = :dyer,
@@ -80,9 +82,6 @@ pub fn Piece.unfold(edit self) {
   @stack = Stack.of(@cloth.binding.bundle)
   @layers = thickness.of(@stack.panels, @cloth.binding.weave.across)
 }
-
-// No two pieces have the same threads.
-pub fn Piece.id(self) -> u32 { @cloth.binding.weave.seed }
 
 // Once a piece is the person's, it stays theirs.
 pub fn Piece.note_work_by(edit self, who: Who) {

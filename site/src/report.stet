@@ -4,7 +4,7 @@ import ./layout { Layout, board_size }
 import ./piece { Piece }
 import ./rules/dye { Dye, supply_per_cell }
 import ./studio { Studio }
-import ./washing { hung_size, most_hung, peg_place }
+import ./washing { hung_size, peg_place }
 
 const milligrams_in_vat = 50_000
 
@@ -128,8 +128,8 @@ fn label(text: Str, place: Vec2, layout: Layout) -> Label {
 
 fn pegs(studio: Studio) -> List<Peg> {
   (hung, layout) = (studio.washing.hung, studio.layout)
-  List.filled_by(min(hung.size, most_hung), number => Peg {
-    id: hung[number].piece.id(),
+  List.filled_by(hung.size, number => Peg {
+    id: hung[number].piece.id,
     at: in_picture(peg_place(number, layout), layout),
     width: hung_size / layout.camera.size.x,
   })

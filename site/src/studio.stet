@@ -37,6 +37,7 @@ pub type Studio {
   next_recipe: Recipe = :snow_flowers,
   jobs: List<Job> = [],
   orders_done: Int = 0,
+  last_id: u32,
   across: Across,
   rng: Rng,
 }
@@ -44,8 +45,18 @@ pub type Studio {
 // The last of the samples lies on the board, and the rest hang on the line.
 pub fn Studio.new(take samples: List<Piece>, across: Across, aspect: F32, seed: u32) -> Studio {
   layout = Layout(aspect)
-  bench = Bench(samples.pop() else Piece(Weave { across, seed }), layout)
-  Studio { layout, bench, washing: Washing(samples, layout), across, rng: random.new(seed) }
+  if samples.is_empty() { samples.push(Piece(Weave { across, seed })) }
+  for number, edit piece in samples { piece.id = u32(number + 1) }
+  last_id = u32(samples.size)
+  bench = Bench(samples.pop() else never, layout)
+  Studio {
+    layout,
+    bench,
+    washing: Washing(samples, layout),
+    last_id,
+    across,
+    rng: random.new(seed),
+  }
 }
 
 // A bundle that's being carried moves with the tubs, so that it stays at the same depth.
@@ -167,7 +178,9 @@ fn Studio.finish_piece(edit self) -> Bool {
 }
 
 fn Studio.lay_white_cloth(edit self) {
-  piece = Piece(Weave { across: @across, seed: u32.wrap(@rng.next()) })
+  var piece = Piece(Weave { across: @across, seed: u32.wrap(@rng.next()) })
+  @last_id += 1
+  piece.id = @last_id
   left_edge = @layout.camera.top_left.x
   @replace_piece(Hung {
     piece,

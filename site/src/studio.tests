@@ -19,9 +19,10 @@ test "left alone, the dyer makes every recipe in turn and keeps the newest on th
   }
 
   expect made[..Recipe.all.size] == Recipe.all
-  expect studio.washing.hung.size == washing.most_hung + 1
+  expect studio.washing.hung.size == 4
   view_ends = studio.layout.camera.top_left.x + studio.layout.camera.size.x
   expect studio.washing.hung.count(it => it.at.x < view_ends) == 4
+  expect studio.washing.leaving is some(gone) and gone.at.x > view_ends
   expect studio.washing.hung.all(
     it => it.piece.stack.is_flat() and it.piece.is_dry() and it.piece.held.blue > 0
   )
@@ -103,8 +104,8 @@ test "a piece that's pressed on the line changes places with the one on the boar
   studio.press(vec2(131, 20), :dip)
   studio.release()
   studio.wait(3)
-  expect studio.bench.piece.id() == 2 and studio.bench.is_at_rest(studio.layout)
-  expect studio.washing.hung.map(it => it.piece.id()) == [3, 1]
+  expect studio.bench.piece.id == 2 and studio.bench.is_at_rest(studio.layout)
+  expect studio.washing.hung.map(it => it.piece.id) == [3, 1]
 }
 
 fn with_a_sample() -> Studio { Studio([samples.dye(:moons, 8, 1)], 8, 1.9, 1) }
@@ -162,6 +163,64 @@ test "a recipe that's stopped in the vat stays the dyer's, until the person dips
   studio.ask(:order(:dip_edge))
   studio.wait(4)
   expect studio.bench.piece.owner is :person
+}
+
+// Dyes the white cloth on the board, hangs it up, and returns its id.
+fn Studio.dye_and_hang(edit self) -> u32 {
+  id = @bench.piece.id
+  @ask(:order(:dip_corner))
+  @ask(:new_cloth)
+  @wait(15)
+  id
+}
+
+fn Studio.line(self) -> List<u32> { @washing.hung.map(it => it.piece.id) }
+
+test "a person's piece is still on the line after six recipes, behind the dyer's last three" {
+  var studio = Studio([], 8, 1.9, 1), made = List<u32>()
+  mine = studio.dye_and_hang()
+  studio.show_recipes()
+  while made.size < 6 {
+    studio.wait(1)
+    if studio.line()[0] != (made.last() else mine) { made.push(studio.line()[0]) }
+  }
+
+  expect studio.line() == [made[5], made[4], made[3], mine]
+}
+
+test "a line that's full of the person's pieces turns the dyer's away, but takes their fifth" {
+  var studio = Studio([], 8, 1.9, 1)
+  [a, b, c, d] = List.filled_by(4, _ => studio.dye_and_hang()) else panic("four pieces")
+  studio.ask(:recipe(:moons))
+  studio.wait(60)
+  expect studio.bench.piece.held.blue > 0
+  studio.ask(:new_cloth)
+  studio.wait(2)
+  expect studio.line() == [d, c, b, a]
+  e = studio.dye_and_hang()
+  expect studio.line() == [e, d, c, b]
+
+  // A piece that has left doesn't return to a peg that's freed.
+  studio.ask(:take_down(c))
+  studio.wait(2)
+  expect studio.line() == [e, d, b]
+}
+
+test "a piece that was asked for still comes down, if it loses its peg while the request waits" {
+  var studio = Studio([], 8, 1.9, 1)
+  ids = List.filled_by(4, _ => studio.dye_and_hang())
+  for job in [Job.order(:dip_all), Job.new_cloth, Job.take_down(ids[0])] { studio.ask(job) }
+  studio.wait(20)
+  expect studio.bench.piece.id == ids[0]
+}
+
+test "of two pieces with the same threads, the one that's pressed comes down" {
+  pieces = [Recipe.moons, Recipe.tiles, Recipe.hemp_leaf].map(it => samples.dye(it, 8, 1))
+  peg = each(0, 1)
+  var studio = Studio(pieces, 8, 1.9, 1)
+  studio.press(studio.washing.hung[peg].at + vec2(0, 9), :dip)
+  studio.wait(1)
+  expect studio.bench.piece.cloth.dye == pieces[peg].cloth.dye
 }
 
 // The picture's shape, from much taller than it is wide to much wider.

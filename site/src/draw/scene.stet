@@ -26,18 +26,19 @@ pub type Scene { uploads: Map<u32, Upload> = Map() }
 pub fn Scene.new() -> Scene { Scene {} }
 
 fn Scene.upload_dye(edit self, studio: Studio) {
-  ids = studio.washing.hung.map(hung => hung.piece.id()) + [studio.bench.piece.id()]
-  @uploads.retain((id, _) => ids.has(id))
+  ids = studio.washing.hung.map(hung => hung.piece.id) + [studio.bench.piece.id]
+  @uploads.retain((id, _) => ids.has(id) or studio.washing.leaving?.piece.id == id)
   @upload(studio.bench.piece)
   for hung in studio.washing.hung { @upload(hung.piece) }
+  if studio.washing.leaving is some(hung) { @upload(hung.piece) }
 }
 
 fn Scene.upload(edit self, piece: Piece) {
-  if @uploads.get(piece.id())?.revision == piece.revision { return }
-  @uploads[piece.id()] = Upload { amounts: face.amounts_in(piece.cloth), revision: piece.revision }
+  if @uploads.get(piece.id)?.revision == piece.revision { return }
+  @uploads[piece.id] = Upload { amounts: face.amounts_in(piece.cloth), revision: piece.revision }
 }
 
-fn Scene.amounts_in(self, piece: Piece) -> Texture { @uploads[piece.id()].amounts }
+fn Scene.amounts_in(self, piece: Piece) -> Texture { @uploads[piece.id].amounts }
 
 pub fn Scene.draw(edit self, canvas: HTMLCanvasElement, studio: Studio) {
   @upload_dye(studio)
@@ -64,6 +65,10 @@ pub fn Scene.draw(edit self, canvas: HTMLCanvasElement, studio: Studio) {
 fn Scene.draw_washing(self, edit pass: RenderPass, studio: Studio, pixel_size: F32) {
   (layout, time) = (studio.layout, studio.time)
   hanging.draw_line(edit pass, layout, pixel_size)
+  if studio.washing.leaving is some(hung) {
+    hanging.draw_piece(edit pass, hung, @amounts_in(hung.piece), layout, time, pixel_size)
+  }
+
   for hung in reverse studio.washing.hung {
     hanging.draw_piece(edit pass, hung, @amounts_in(hung.piece), layout, time, pixel_size)
   }
