@@ -20,6 +20,12 @@ pub fn after(folds: [Fold]) -> List<Panel> {
   panels
 }
 
+// Whether there's cloth on both sides of a crease.
+pub fn are_crossed_by(panels: [Panel], crease: Crease) -> Bool {
+  depths = panels.flat_map(panel => panel.corners.map(corner => crease.depth(corner)))
+  depths.any(depth => depth > 0) and depths.any(depth => depth < 0)
+}
+
 // How many panels there would be after a fold along a crease, whichever way its flap went.
 pub fn count_if_folded(panels: [Panel], crease: Crease) -> Size {
   folded(panels, Fold { crease, hinge: 0 }).size

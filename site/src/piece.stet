@@ -7,7 +7,7 @@ import ./rules/clamp { Clamp }
 import ./rules/cloth { Cloth }
 import ./rules/dye { Bath, Cell, supply_per_cell }
 import ./rules/weave { Weave }
-import ./stack { Stack, Wrinkle }
+import ./stack { Stack, Wrinkle, most_panels }
 import ./thickness
 
 // The oldest wrinkles have relaxed by the time that there are more than this.
@@ -48,6 +48,28 @@ spec fn is_sum_of(sum: Cell, cells: [Cell]) -> Bool {
 pub fn Piece.new(weave: Weave) -> Piece {
   cloth = Cloth(weave)
   Piece { stack: Stack.of(cloth.binding.bundle), cloth }
+}
+
+// A piece of the person's that was kept from an earlier visit, or none if it passes a limit.
+pub fn Piece.restored(take cloth: Cloth, wrinkles: [Wrinkle]) -> Piece? {
+  claim if result is some(piece) {
+    identical(piece.cloth, old cloth)
+      and identical(piece.wrinkles[..], wrinkles)
+      and piece.owner is :person
+  }
+
+  if cloth.binding.clamps.size > most_clamps or wrinkles.size > most_wrinkles { return none }
+  if not wrinkles.all(wrinkle => wrinkle.is_near_the_cloth()) { return none }
+  folds = cloth.binding.bundle.folds
+  for count in 0..=folds.size {
+    so_far = panels.after(folds[..count])
+    if so_far.size > most_panels { return none }
+    if count < folds.size and not panels.are_crossed_by(so_far, folds[count].crease) { return none }
+  }
+
+  stack = Stack.of(cloth.binding.bundle)
+  layers = thickness.of(stack.panels, cloth.binding.weave.across)
+  Piece { held: add_up(cloth.dye.cells), cloth, stack, owner: :person, layers, wrinkles }
 }
 
 // Returns false, and does nothing, if the fold can't be made.

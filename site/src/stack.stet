@@ -7,7 +7,7 @@ import ./pose { Pose }
 import ./rules/bundle { Bundle, Way }
 
 // Nobody could handle a bundle of more flat pieces than this.
-const most_panels = 96
+pub const most_panels = 96
 
 pub const toward_viewer = vec2(-0.6, -0.8)
 
@@ -72,6 +72,10 @@ pub fn Stack.top_face(self, pose: Pose) -> Pose {
 
 // A line that a fold has pressed into the cloth, where it is on the opened cloth.
 pub data Wrinkle { from: Vec2, to: Vec2 }
+
+pub fn Wrinkle.is_near_the_cloth(self) -> Bool {
+  (@from - 0.5).length() < 1 and (@to - 0.5).length() < 1
+}
 
 pub fn Wrinkle.is_same_as(self, other: Wrinkle) -> Bool {
   gap = min(

@@ -37,6 +37,18 @@ pub type Bundle { pub readonly folds: List<Fold> = [] }
 
 pub fn Bundle.flat() -> Bundle { Bundle {} }
 
+// Makes again the folds that were kept from an earlier visit, if they can be made.
+pub fn Bundle.restored(folds: [Fold]) -> Bundle? {
+  claim if result is some(bundle) { bundle.folds == folds }
+
+  var bundle = Bundle.flat()
+  for fold in folds {
+    if not (fold.crease.is_sound() and bundle.fold(fold.crease, fold.way())) { return none }
+  }
+
+  if bundle.folds == folds { bundle } else { none }
+}
+
 // After the first `count` folds, no layer is as much as half of this from height 0.
 fn span(folds: [Fold], count: Int) -> Int {
   if count == 0 { 1 } else { 3 * folds[count - 1].hinge.abs() }

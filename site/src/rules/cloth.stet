@@ -14,7 +14,7 @@ pub type Cloth {
   pub readonly binding: Binding,
   pub readonly dye: Dye,
   paths: Paths = Paths {},
-  sweeps_backward: Bool = false,
+  pub readonly sweeps_backward: Bool = false,
 }
   claim @dye.cells.size == @binding.weave.cell_count()
   claim @paths.suit(@binding) and @paths.are_whole(@binding, @paths.surveyed)
@@ -28,6 +28,22 @@ pub fn Cloth.new(weave: Weave) -> Cloth {
     binding: Binding { weave, bundle: Bundle.flat(), clamps: [] },
     dye: Dye(weave.cell_count()),
   }
+}
+
+// A cloth that was kept from an earlier visit, or none if its parts don't belong together.
+pub fn Cloth.restored(take binding: Binding, take dye: Dye, sweeps_backward: Bool) -> Cloth? {
+  claim if result is some(cloth) {
+    identical(cloth.binding, old binding)
+      and identical(cloth.dye, old dye)
+      and cloth.sweeps_backward == sweeps_backward
+  }
+
+  if dye.cells.size != binding.weave.cell_count() { return none }
+  if not binding.clamps.all(it => it.center.is_in_reach() and it.reach.is_in_reach()) {
+    return none
+  }
+
+  Cloth { binding, dye, sweeps_backward }
 }
 
 // Takes the clamps off, and makes a fold if the bundle can take another.

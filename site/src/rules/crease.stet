@@ -3,6 +3,10 @@
 // A true mirror image seldom has whole coordinates, and rounding it would leave a point slightly
 // out of place once it had been folded and unfolded. So the mirror here is made of shears, whose
 // roundings cancel exactly on the way back, at any angle.
+import bytes { Bytes }
+
+// No fold or drag reaches this far from the cloth, and sums on anything farther might overflow.
+const farthest = 1 << 26
 
 // A slope of 45 degrees. Slopes are fractions of this.
 const diagonal = 16_384
@@ -12,6 +16,7 @@ pub data Point { x: Int, y: Int }
 // The line y = offset + x * slope, with x and y swapped if it's steep. `flap` is the side that a
 // fold lifts, and `skew` is how far a mirror image slides along x for each step that it rises.
 pub type Crease { is_steep: Bool, slope: Slope, skew: Slope, offset: Int, flap: Side }
+pub Crease is Bytes
 
 type Slope = Int where -diagonal <= it <= diagonal
 
@@ -28,8 +33,21 @@ pub fn Crease.through(from: Point, to: Point) -> Crease? {
   (start, end) = (from.swapped_if(is_steep), to.swapped_if(is_steep))
   slope = (end.y - start.y) * diagonal / (end.x - start.x)
   flap = if (end.x > start.x) != is_steep { Side.beyond } else { Side.before }
-  skew = 2 * slope * diagonal * diagonal / (diagonal * diagonal + slope * slope)
+  skew = skew_for(slope)
   Crease { is_steep, slope, skew, offset: start.y - start.x * slope / diagonal, flap }
+}
+
+fn skew_for(slope: Int) -> Int {
+  2 * slope * diagonal * diagonal / (diagonal * diagonal + slope * slope)
+}
+
+// Whether a crease that has been read back is a true mirror, somewhere near the cloth.
+pub fn Crease.is_sound(self) -> Bool {
+  @skew == skew_for(@slope) and -farthest <= @offset <= farthest
+}
+
+pub fn Point.is_in_reach(self) -> Bool {
+  -farthest <= @x <= farthest and -farthest <= @y <= farthest
 }
 
 fn Point.swapped_if(self, is_swapped: Bool) -> Point {

@@ -30,3 +30,9 @@ test "an image is within 8 units of the true one, at any angle" (
   expect (F64(image.x - xs[2]) - away * dy).abs() <= 8.0
   expect (F64(image.y - ys[2]) + away * dx).abs() <= 8.0
 }
+
+test "a crease is sound until its skew is changed" (x: i16, y: i16) {
+  crease = Crease.through(Point { x: 9, y: 4000 }, Point { x, y }) else return
+  expect crease.is_sound()
+  expect not Crease { ..crease, skew: if crease.skew == 0 { 1 } else { 0 } }.is_sound()
+}

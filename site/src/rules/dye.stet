@@ -53,6 +53,27 @@ pub fn Dye.new(cell_count: Size) -> Dye {
   Dye { cells: List.filled(cell_count, Cell {}), vat: cell_count * supply_per_cell, rinse: 0 }
 }
 
+// Dye that was kept from an earlier visit, or none if it breaks the rules.
+pub fn Dye.restored(take cells: List<Cell>, vat: Size, rinse: Size) -> Dye? {
+  spec kept = old cells
+  claim if result is some(dye) { dye.cells == kept and dye.vat == vat and dye.rinse == rinse }
+  claim (result is not none)
+    == (kept.size > 0
+      and kept.size * supply_per_cell - vat == kept.sum(cell => cell.total()) + rinse
+      and every cell in kept { cell.is_within_limits() })
+
+  var missing = cells.size * supply_per_cell - vat - rinse
+  for cell in cells {
+    missing -= cell.wet + cell.green + cell.blue + cell.loose
+    if missing < 0 or cell.wet > supply_per_cell / vat_volume or cell.green > capacity {
+      return none
+    }
+  }
+
+  if cells.is_empty() or missing != 0 { return none }
+  Dye { cells, vat, rinse }
+}
+
 // Whether the vat has at least a hundredth of its dye left.
 pub spec fn Dye.has_dye_to_give(self) -> Bool { 100 * @vat >= @cells.size * supply_per_cell }
 

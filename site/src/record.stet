@@ -1,0 +1,68 @@
+// A piece as the browser keeps it. A record may hold anything, so it becomes a piece only by way of
+// the rules.
+import bytes { Bytes }
+import ./piece { Piece }
+import ./rules/bundle { Bundle, Fold }
+import ./rules/clamp { Clamp }
+import ./rules/cloth { Cloth }
+import ./rules/dye { Cell, Dye }
+import ./rules/paths { Binding }
+import ./rules/weave { Weave }
+import ./stack { Wrinkle }
+
+// Each kind of dye has its own list, since lists of plain numbers are the quickest to write.
+pub data Record {
+  weave: Weave,
+  folds: List<Fold>,
+  clamps: List<Clamp>,
+  wrinkles: List<Wrinkle>,
+  wet: List<Size>,
+  green: List<Size>,
+  blue: List<Size>,
+  loose: List<Size>,
+  vat: Size,
+  rinse: Size,
+  sweeps_backward: Bool,
+}
+
+pub Record is Bytes
+
+pub fn Record.of(piece: Piece) -> Record {
+  (binding, dye) = (piece.cloth.binding, piece.cloth.dye)
+  Record {
+    weave: binding.weave,
+    folds: binding.bundle.folds,
+    clamps: binding.clamps,
+    wrinkles: piece.wrinkles,
+    wet: dye.cells.map(cell => cell.wet),
+    green: dye.cells.map(cell => cell.green),
+    blue: dye.cells.map(cell => cell.blue),
+    loose: dye.cells.map(cell => cell.loose),
+    vat: dye.vat,
+    rinse: dye.rinse,
+    sweeps_backward: piece.cloth.sweeps_backward,
+  }
+}
+
+pub fn Record.to_piece(self) -> Piece? {
+  count = @wet.size
+  if @green.size != count or @blue.size != count or @loose.size != count { return none }
+  cells = List.filled_by(count, k => Cell {
+    wet: @wet[k],
+    green: @green[k],
+    blue: @blue[k],
+    loose: @loose[k],
+  })
+
+  dye = try Dye.restored(cells, @vat, @rinse)
+  binding = Binding { weave: @weave, bundle: try Bundle.restored(@folds), clamps: @clamps }
+  Piece.restored(try Cloth.restored(binding, dye, @sweeps_backward), @wrinkles)
+}
+
+// A piece that comes back from its record's bytes is exactly as it was, cell for cell.
+pub proof fn comes_back_as_it_was(piece: Piece) {
+  claim if bytes.try_decode<Record>(bytes.encode(Record.of(piece))) is some(record)
+      and record.to_piece() is some(back) {
+    back.cloth.dye == piece.cloth.dye and back.cloth.binding == piece.cloth.binding
+  }
+}

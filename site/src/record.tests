@@ -1,0 +1,107 @@
+import shading { vec2 }
+import ./plane { Line }
+import ./recipes
+import ./report { Ledger }
+import ./rules/crease { Crease, Point }
+import ./rules/dye { capacity }
+import ./steps { Step }
+import ./test_folds { Move, corners_to_the_middle }
+
+// It has every kind of dye in it, and some in the rinse.
+fn worked_on(moves: [Move]) -> Piece {
+  var piece = Piece(Weave { across: 8, seed: 5 })
+  for move in moves { _ = piece.fold(move.line(piece.stack), move.way) }
+  block = recipes.block(:stick, piece.stack.outline.middle(), vec2(0.2, 0.1))
+  for step in [block, recipes.dip_all(0.5), recipes.rinse(), recipes.dip_all(0.25), Step.air(0.1)] {
+    step.rush(edit piece)
+  }
+
+  piece
+}
+
+test "a piece comes back as it was after any folds, and goes on as it would have" (
+  moves: List<Move>,
+) {
+  var piece = worked_on(moves)
+  record = bytes.try_decode<Record>(bytes.encode(Record.of(piece))) else panic("unreadable")
+  var back = record.to_piece() else panic("refused")
+  expect back.cloth.dye == piece.cloth.dye and back.cloth.binding == piece.cloth.binding
+  expect back.stack == piece.stack and back.wrinkles == piece.wrinkles
+  expect back.layers == piece.layers and Ledger.of(back) == Ledger.of(piece)
+
+  recipes.dip_all(0.2).rush(edit piece)
+
+  // A cloth as coarse as this finds its paths and moves its dye in the same step.
+  recipes.dip_all(0.19).rush(edit back)
+  expect back.cloth.dye == piece.cloth.dye
+}
+
+fn sound() -> Record {
+  Record.of(worked_on([Move { corner: 0, outward: 0, degrees: 20, way: :up }]))
+}
+
+fn is_refused(damage: fn(edit Record)) -> Bool {
+  var record = sound()
+  damage(edit record)
+  record.to_piece() is none
+}
+
+test "a record is refused if its dye doesn't add up" {
+  expect not is_refused((edit _) => {})
+  expect is_refused((edit it) => it.blue[3] += 1)
+  expect is_refused((edit it) => it.vat -= 1) and is_refused((edit it) => it.rinse += 1)
+  expect is_refused((edit it) => it.loose.fill(1 << 56))
+}
+
+test "so it is if it adds up, but a cell has more than it can hold" {
+  expect is_refused((edit it) => {
+    it.green[0] += capacity + 1
+    it.vat -= capacity + 1
+  })
+
+  expect is_refused((edit it) => {
+    it.wet[0] += capacity
+    it.vat -= capacity
+  })
+}
+
+test "so it is if cells are missing, or its blocks or wrinkles couldn't be" {
+  expect is_refused((edit it) => it.green.truncate(63))
+  expect is_refused((edit it) => it.weave.across = 9)
+  expect not is_refused((edit it) => it.clamps = List.filled(12, it.clamps[0]))
+  expect is_refused((edit it) => it.clamps = List.filled(13, it.clamps[0]))
+  expect is_refused((edit it) => it.clamps[0].reach.x = 1 << 40)
+  expect is_refused((edit it) => it.clamps[0].center.y = Int.min_value())
+  expect is_refused((edit it) => it.wrinkles = List.filled(201, it.wrinkles[0]))
+  expect is_refused((edit it) => it.wrinkles[0].to.x = F32(-1).sqrt())
+}
+
+fn folds_along(lines: [Line]) -> List<Fold> {
+  var bundle = Bundle.flat()
+  for line in lines { _ = bundle.fold(line.to_crease(), :up) }
+  bundle.folds
+}
+
+fn left_of(x: F32) -> Line { Line { at: vec2(x, 0), toward_flap: vec2(-1, 0) } }
+
+test "so it is if its folds couldn't have been made" {
+  sixteen = folds_along(List.filled_by(16, k => left_of(F32(k + 1) / 32)))
+  expect not is_refused((edit it) => it.folds = sixteen)
+  expect is_refused((edit it) => it.folds = sixteen + [sixteen[15]])
+  expect is_refused((edit it) => it.folds = folds_along(corners_to_the_middle(4)))
+  expect is_refused((edit it) => it.folds = folds_along([left_of(3)]))
+  expect is_refused((edit it) => it.folds[0].hinge = 2)
+
+  far = Int.max_value()
+  crease = Crease.through(Point { x: 0, y: -far }, Point { x: 1, y: -far }) else panic("no line")
+  expect is_refused((edit it) => it.folds[0].crease = crease)
+}
+
+test "the largest and farthest block that's accepted overflows nothing" {
+  var record = sound()
+  far = Point { x: 1 << 26, y: 1 << 26 }
+  record.clamps = [Clamp { shape: :petal, center: far, reach: far }]
+  var piece = record.to_piece() else panic("refused")
+  recipes.dip_all(0.1).rush(edit piece)
+  expect piece.taken() > 0
+}
