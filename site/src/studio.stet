@@ -4,6 +4,7 @@ import shading { Vec2, mix, vec2 }
 import ./bench { Bench }
 import ./dyer { Dyer }
 import ./gesture { Gesture, Tool, is_on_bundle }
+import ./kept { Kept }
 import ./layout { Layout, cloth_size }
 import ./orders { Order }
 import ./piece { Piece }
@@ -21,7 +22,7 @@ pub const step_seconds: F32 = 1.0 / dye_rate
 pub type Job = order(Order) | new_cloth | recipe(Recipe) | take_down(id: u32)
 
 // `peek` is how clearly the board shows the inside of a bundle that's away from it, from 0.0 to
-// 1.0.
+// 1.0. `is_touched` says that a person has pressed the cloth or asked for something on this visit.
 pub type Studio {
   pub readonly layout: Layout,
   pub readonly bench: Bench,
@@ -29,6 +30,7 @@ pub type Studio {
   pub readonly dyer: Dyer = Dyer([:air(2.5)]),
   pub readonly water: Water = Water(),
   pub readonly is_showing_recipes: Bool = true,
+  pub readonly is_touched: Bool = false,
   pub readonly time: F32 = 0,
   pub readonly peek: F32 = 0,
   pub is_peek_wanted: Bool = true,
@@ -42,21 +44,32 @@ pub type Studio {
   rng: Rng,
 }
 
-// The last of the samples lies on the board, and the rest hang on the line.
-pub fn Studio.new(take samples: List<Piece>, across: Across, aspect: F32, seed: u32) -> Studio {
-  layout = Layout(aspect)
-  if samples.is_empty() { samples.push(Piece(Weave { across, seed })) }
-  for number, edit piece in samples { piece.id = u32(number + 1) }
-  last_id = u32(samples.size)
-  bench = Bench(samples.pop() else never, layout)
-  Studio {
+// A person's pieces go back where they were. If that leaves the board free, it has the last of the
+// samples and the dyer begins. The other samples hang on any spare pegs.
+pub fn Studio.new(
+  take samples: List<Piece>,
+  across: Across,
+  aspect: F32,
+  seed: u32,
+  take kept: Kept = Kept {},
+) -> Studio {
+  Kept { line, board, .. } = take kept
+  on_board = board else samples.pop() else Piece(Weave { across, seed })
+  var pieces = line + samples + [on_board]
+  for number, edit piece in pieces { piece.id = u32(number + 1) }
+  (layout, last_id) = (Layout(aspect), u32(pieces.size))
+  bench = Bench(pieces.pop() else never, layout)
+  var studio = Studio {
     layout,
     bench,
-    washing: Washing(samples, layout),
+    washing: Washing(pieces, layout),
     last_id,
     across,
     rng: random.new(seed),
   }
+
+  if studio.bench.piece.owner is :person { studio.stop_dyer() }
+  studio
 }
 
 // A bundle that's being carried moves with the tubs, so that it stays at the same depth.
@@ -80,11 +93,13 @@ pub fn Studio.ask(edit self, job: Job) {
 
   @interrupt_recipe()
   @jobs.push(job)
+  @is_touched = true
 }
 
 pub fn Studio.show_recipes(edit self) {
   @stop_dyer()
   @is_showing_recipes = true
+  @is_touched = true
 }
 
 // Orders wait their turn, but nobody should have to wait for a whole recipe.
@@ -110,6 +125,7 @@ pub fn Studio.press(edit self, place: Vec2, tool: Tool) {
   if is_on_bundle(place, @bench) {
     @stop_dyer()
     @gesture = Gesture.begin(tool, place, edit @bench)
+    @is_touched = true
   } else if @washing.id_at(place) is some(id) {
     @ask(:take_down(id))
   }

@@ -1,0 +1,148 @@
+import shading { vec2 }
+import ./gesture { Tool }
+import ./kept { Kept }
+import ./orders { Order }
+import ./recipes { Recipe }
+import ./samples
+import ./studio { Job }
+
+// A tab, and the file that its browser has.
+data Visit { studio: Studio, keeper: Keeper, file: List<u8>, saves: Int = 0 }
+
+const four_samples: List<Recipe> = [:hemp_leaf, :mountain_paths, :moons, :rose_window]
+
+fn sample(number: Int) -> Piece { samples.dye(four_samples[number], 6, u32(number)) }
+
+fn visit(file: [u8] = [0]) -> Visit {
+  found = Kept.read(file)
+  expect not found.is_damaged
+  studio = Studio(List.filled_by(4, sample), 20, 1.9, u32(file.size), kept: found)
+  Visit { keeper: Keeper(studio), studio, file }
+}
+
+fn Visit.wait(edit self, seconds: Int) {
+  for _ in 0..seconds * 60 { @studio.step() }
+  if @keeper.file_to_save(@studio) is some(file) { (@file, @saves) = (file, @saves + 1) }
+}
+
+fn Visit.ask(edit self, jobs: [Job], seconds: Int) {
+  for job in jobs { @studio.ask(job) }
+  @wait(seconds)
+}
+
+fn Visit.line(self) -> List<Record> { @studio.washing.hung.map(it => Record.of(it.piece)) }
+
+fn Visit.board(self) -> Record { Record.of(@studio.bench.piece) }
+
+fn first_samples(count: Size) -> List<Record> { List.filled_by(count, k => Record.of(sample(k))) }
+
+test "a piece that was in the vat comes back on the board, still green, and the dyer rests" {
+  var first = visit()
+  first.ask(
+    [:new_cloth, :order(:fold(:squares)), :order(:clamp(:disc)), :order(:dip_all), :order(:unfold)],
+    11,
+  )
+  expect first.studio.bench.immersion(first.studio.layout) is not none
+
+  var second = visit(file: first.file)
+  expect second.board() == first.board() and second.studio.bench.is_at_rest(second.studio.layout)
+  expect second.line() == first_samples(4)
+  second.wait(20)
+  piece = second.studio.bench.piece
+  expect piece.layers == 16 and piece.clamps().size == 1 and piece.held.green > 0
+
+  // The air has changed it, but the person hasn't.
+  expect second.board() != first.board() and second.saves == 0
+}
+
+test "a person's pieces come back first on the line, and samples have the spare pegs" {
+  count = each(1..=5)
+  var first = visit(), mine = List<Record>()
+  for _ in 0..count {
+    first.ask([:new_cloth, :order(:dip_corner), :new_cloth], 15)
+    mine.insert(0, first.line()[0])
+  }
+
+  first.studio.show_recipes()
+  first.wait(120)
+  var second = visit(file: first.file)
+  expect second.line() == (mine + first_samples(3))[..4] and second.board() == Record.of(sample(3))
+  second.wait(5)
+  expect second.studio.recipe_in_hand == Recipe.snow_flowers
+}
+
+test "an overdyed sample and its untouched twin both hang, and each comes down when it's pressed" {
+  var first = visit()
+  first.ask(
+    [:take_down(first.studio.washing.hung[0].piece.id), :order(:dip_corner), :new_cloth],
+    15,
+  )
+  var second = visit(file: first.file)
+  line = second.line()
+  expect line == [first.line()[0]] + first_samples(3)
+  expect line[0].weave == line[1].weave and line[0].vat < line[1].vat
+
+  peg = each(0, 1)
+  pressed = copy second.studio.washing.hung[peg].piece.cloth.dye
+  second.studio.press(second.studio.washing.hung[peg].at + vec2(0, 9), :dip)
+  second.wait(1)
+  expect second.studio.bench.piece.cloth.dye == pressed
+}
+
+test "an undipped cloth is kept until another comes to the board" {
+  var first = visit()
+  first.ask([:new_cloth, :order(:fold(:star))], 6)
+  expect Kept.read(first.file).board?.layers == 12
+  first.ask([:new_cloth], 1)
+  expect Kept.read(first.file) is Kept { line: [], board: none, is_damaged: false }
+}
+
+test "a block that's being moved isn't lost" {
+  var first = visit()
+  first.ask([:order(:clamp(:disc))], 2)
+  clamps = copy first.board().clamps
+  first.studio.press(vec2(48, 51), :clamp(:disc))
+  first.studio.drag(vec2(60, 60))
+  first.wait(1)
+  expect first.board().clamps.is_empty() and visit(file: first.file).board().clamps == clamps
+}
+
+test "nothing is saved unless the person's pieces have changed" {
+  var first = visit()
+  first.ask([:recipe(:moons)], 40)
+  expect first.saves == 0
+
+  // Green stays inside a bundle, long after it has stopped moving.
+  first.ask([:order(:fold(:squares)), :order(:dip_all)], 120)
+  first.wait(10)
+  expect first.saves == 1
+}
+
+type Input = press(u8, u8, Tool) | drag(u8, u8) | release | ask(Job) | show | wait(u8)
+
+test "whatever a person does, a reload brings back their pieces and no others" (
+  inputs: List<Input>,
+) {
+  var tab = visit()
+  for input in inputs {
+    match input {
+      :press(x, y, tool) => tab.studio.press(vec2(F32(x *% 37), F32(y *% 59)) * 0.5, tool)
+      :drag(x, y) => tab.studio.drag(vec2(F32(x *% 37), F32(y *% 59)) * 0.6)
+      :release => tab.studio.release()
+      :ask(job) => tab.studio.ask(job)
+      :show => tab.studio.show_recipes()
+      :wait(seconds) => tab.wait(seconds % 12)
+    }
+
+    tab.wait(1)
+    found = Kept.read(tab.file)
+    mine = tab.studio.washing.hung.filter(it => it.is_persons()).map(it => Record.of(it.piece))
+    expect not found.is_damaged and found.line.map(it => Record.of(it)) == mine
+
+    // A reload cancels any drag.
+    var left = copy tab.studio
+    left.cancel_gesture()
+    expect found.board.map(it => Record.of(it))
+      == (if left.bench.piece.owner is :person { Record.of(left.bench.piece) } else { none })
+  }
+}
