@@ -18,6 +18,7 @@ canvas.pressed { cursor: grabbing; }
 .peg { position: absolute; aspect-ratio: 1; translate: -50% 0; pointer-events: none; }
 .peg:focus-visible { outline: 3px solid #111a2e; outline-offset: 3px; }
 .notice { left: 50%; top: 50%; margin: 0; font: italic 1.4rem var(--font-heading); color: #dfe7f5; }
+.trouble { position: absolute; left: 0; top: 0; margin: 0; padding: 0 0.7em; border-radius: 0 0 0.5em; font-size: 0.9rem; color: #f3e7cf; background: #2b1c12; pointer-events: none; }
 
 /* The desk keeps one height whichever tool is chosen, so that the picture doesn't jump. */
 footer { display: grid; grid-template-columns: minmax(0, 1fr); gap: 0.5rem; padding: 0.6rem 1rem; color: #dfe7f5; background: #111a2e; }
@@ -60,7 +61,7 @@ footer { display: grid; grid-template-columns: minmax(0, 1fr); gap: 0.5rem; padd
 @media (max-width: 760px) {
   footer { padding: 0.4rem 0.6rem; }
   .choices { order: 0; }
-  .tag { font-size: 0.75rem; }
+  .tag, .trouble { font-size: 0.75rem; }
   .finishing, .tools .finishing button { flex: 1; }
   .notes { flex-wrap: wrap; justify-content: space-between; font-size: 0.8rem; gap: 0; }
   .notes [role=status] { flex-basis: 100%; height: 2lh; white-space: normal; }

@@ -3,6 +3,7 @@ import browser
 import shading { Vec2, vec2 }
 import ./controls { Tools }
 import ./report { Label, Ledger, Peg, Report }
+import ./saving
 import ./session
 
 view Page() {
@@ -55,6 +56,7 @@ view Picture(labels: [Label], pegs: [Peg]) {
         on.click={session.send(:ask(:take_down(peg.id)))}
       ></button>
     }
+    if saving.trouble is some(trouble) { <p class="trouble" role="alert">{trouble.words}</p> }
     if session.has_gpu == false {
       <p class="notice">"This page needs WebGPU."</p>
     } else if session.latest is none {

@@ -1,7 +1,6 @@
 import shading { vec2 }
 import ./gesture { Tool }
 import ./kept { Kept }
-import ./orders { Order }
 import ./recipes { Recipe }
 import ./samples
 import ./studio { Job }

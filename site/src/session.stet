@@ -9,11 +9,16 @@ import shading { Vec2 }
 import worker
 import ./draw/scene { Scene }
 import ./gesture { Tool }
+import ./keeper { Keeper }
 import ./piece { Piece }
 import ./report { Report }
 import ./rules/weave { finest }
 import ./samples
+import ./saving
 import ./studio { Job, Studio, step_seconds }
+
+// What's kept may be five seconds behind, and the disk needs some of those.
+const milliseconds_between_saves = 2000
 
 // A pointer's place runs from (0, 0) to (1, 1) across the picture.
 pub type Input =
@@ -65,10 +70,19 @@ task play {
 
   // The samples take seconds to dye, so they wait until the page has loaded and had a frame.
   var last_frame = await Window.next_frame(), unspent = step_seconds / 4
-  var studio = Studio(await dye_samples(), finest, aspect_of(canvas), u32(Random.below(1 << 31)))
+  (pieces, kept) = await all(() => await dye_samples(), () => await saving.load())
+  var studio = Studio(pieces, finest, aspect_of(canvas), u32(Random.below(1 << 31)), kept: kept)
+  var keeper = Keeper(studio), last_save = last_frame, last_piece = studio.bench.piece.id
   var scene = Scene(), scene_gpu = 0
   loop {
-    now = await Window.next_frame()
+    frame = await next_frame_or_hiding()
+    is_new_piece = replace(edit last_piece, studio.bench.piece.id) != studio.bench.piece.id
+    if frame is none or is_new_piece or last_frame - last_save >= milliseconds_between_saves {
+      if keeper.file_to_save(studio) is some(file) { saving.save(file) }
+      last_save = last_frame
+    }
+
+    now = frame else continue
     elapsed = F32(now - replace(edit last_frame, now)) / 1000
     if @has_gpu != true { continue }
     if replace(edit scene_gpu, @gpus_found) != @gpus_found { scene = Scene() }
@@ -87,6 +101,17 @@ task play {
     scene.draw(canvas, studio)
     @latest = Report.of(studio)
   }
+}
+
+// A hidden tab has no frames, so this also wakes, with none, when the tab is hidden or shown.
+fn next_frame_or_hiding() -> F64? {
+  await race(
+    () => some(await Window.next_frame()),
+    () => {
+      await Window.wait_for(["visibilitychange"])
+      none
+    },
+  )
 }
 
 fn aspect_of(canvas: HTMLCanvasElement) -> F32 {
