@@ -554,7 +554,7 @@ test "a damaged piece is left out, the page says so, and a new one is kept" {
   var forged = Record.of(Kept.read(file).board else panic("nothing was kept"))
   forged.blue[0] += 1
   sealed = Entry.on_board(forged).sealed()
-  damaged = if each(true, false) { kept.file_of([sealed[..]]) } else { copy file[..file.size / 2] }
+  damaged = if each(true, false) { kept.beginning(1) + sealed } else { copy file[..file.size / 2] }
   tab.store_file("pieces", damaged)
   reload(tab)
   expect bundle(tab) == "1 layer, 0 clamps"

@@ -21,7 +21,9 @@ fn visit(file: [u8] = [0]) -> Visit {
 
 fn Visit.wait(edit self, seconds: Int) {
   for _ in 0..seconds * 60 { @studio.step() }
-  if @keeper.file_to_save(@studio) is some(file) { (@file, @saves) = (file, @saves + 1) }
+  snapshots = @keeper.pieces_to_save(@studio) else return
+  @file = kept.beginning(snapshots.size) + snapshots.flat_map(it => it.entry.value.sealed())
+  @saves += 1
 }
 
 fn Visit.ask(edit self, jobs: [Job], seconds: Int) {

@@ -21,11 +21,8 @@ pub fn Entry.sealed(self) -> List<u8> {
   sealed
 }
 
-pub fn file_of(sealed_entries: [[u8]]) -> List<u8> {
-  var file: List<u8> = [u8(sealed_entries.size)]
-  for entry in sealed_entries { file.extend(entry) }
-  file
-}
+// What comes before the sealed entries.
+pub fn beginning(count: Size) -> List<u8> { [u8(count)] }
 
 // `is_damaged` says that something in the file had to be left out.
 pub data Kept { line: List<Piece> = [], board: Piece? = none, is_damaged: Bool = false }

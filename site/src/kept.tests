@@ -9,8 +9,7 @@ fn dipped(seed: u32, airing: F32 = 8) -> Record {
 }
 
 fn written(entries: [Entry]) -> List<u8> {
-  sealed = entries.map(entry => entry.sealed())
-  file_of(sealed.map(it => it[..]))
+  beginning(entries.size) + entries.flat_map(entry => entry.sealed())
 }
 
 fn three() -> List<Entry> {

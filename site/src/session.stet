@@ -78,7 +78,7 @@ task play {
     frame = await next_frame_or_hiding()
     is_new_piece = replace(edit last_piece, studio.bench.piece.id) != studio.bench.piece.id
     if frame is none or is_new_piece or last_frame - last_save >= milliseconds_between_saves {
-      if keeper.file_to_save(studio) is some(file) { saving.save(file) }
+      if keeper.pieces_to_save(studio) is some(snapshots) { saving.save(snapshots) }
       last_save = last_frame
     }
 
