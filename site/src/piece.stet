@@ -62,6 +62,8 @@ pub fn Piece.restored(take cloth: Cloth, wrinkles: [Wrinkle]) -> Piece? {
   if not wrinkles.all(wrinkle => wrinkle.is_near_the_cloth()) { return none }
   folds = cloth.binding.bundle.folds
   for count in 0..=folds.size {
+    invariant every fewer in 0..count { panels.after(folds[..fewer]).size <= 96 }
+
     so_far = panels.after(folds[..count])
     if so_far.size > most_panels { return none }
     if count < folds.size and not panels.are_crossed_by(so_far, folds[count].crease) { return none }

@@ -29,15 +29,26 @@ pub Record is Bytes
 
 pub fn Record.of(piece: Piece) -> Record {
   (binding, dye) = (piece.cloth.binding, piece.cloth.dye)
+
+  // This runs in the middle of a dip, so it goes through the cells only once.
+  zeros = List.filled(dye.cells.size, Size(0))
+  var wet = zeros, green = zeros, blue = zeros, loose = zeros
+  for k, cell in dye.cells {
+    wet[k] = cell.wet
+    green[k] = cell.green
+    blue[k] = cell.blue
+    loose[k] = cell.loose
+  }
+
   Record {
     weave: binding.weave,
     folds: binding.bundle.folds,
     clamps: binding.clamps,
     wrinkles: piece.wrinkles,
-    wet: dye.cells.map(cell => cell.wet),
-    green: dye.cells.map(cell => cell.green),
-    blue: dye.cells.map(cell => cell.blue),
-    loose: dye.cells.map(cell => cell.loose),
+    wet,
+    green,
+    blue,
+    loose,
     vat: dye.vat,
     rinse: dye.rinse,
     sweeps_backward: piece.cloth.sweeps_backward,
