@@ -49,7 +49,7 @@ footer { display: grid; grid-template-columns: minmax(0, 1fr); gap: 0.5rem; padd
 }
 
 /* Buttons are larger under a finger. */
-@media (max-width: 1200px), (max-width: 1400px) and (pointer: coarse) {
+@media (max-width: 1235px), (max-width: 1400px) and (pointer: coarse) {
   .tools { flex-wrap: wrap; justify-content: space-between; gap: 0.35rem; }
   .choices { flex-basis: 100%; order: 1; }
 }
@@ -67,10 +67,17 @@ footer { display: grid; grid-template-columns: minmax(0, 1fr); gap: 0.5rem; padd
   .notes [role=status] { flex-basis: 100%; height: 2lh; white-space: normal; }
 }
 
-@media (max-width: 660px) {
+@media (max-width: 715px) {
   .choices { align-content: start; min-height: 5.25rem; }
 }
 
-@media (max-width: 720px) and (pointer: coarse) {
-  .choices { min-height: 6.125rem; }
+@media (max-width: 795px) and (pointer: coarse) {
+  .choices { align-content: start; min-height: 6.125rem; }
+}
+
+/* The Fold tools have to fit in two rows. */
+@media (max-width: 420px) {
+  .choices { column-gap: 0.25rem; }
+  .choices > button { padding-inline: 0.35rem; font-size: 14px; }
+  .choices > label { margin-left: 0; font-size: 14px; }
 }

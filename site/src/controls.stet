@@ -96,6 +96,7 @@ view Foldings() {
   for folding in Folding.all {
     <button on.click={order(:fold(folding))}>{folding.label}</button>
   }
+  <button on.click={order(:open_last_fold)}>"Open last fold"</button>
   <label><input type="checkbox" role="switch" checked={edit @is_tucking}/>"Tuck under"</label>
 }
 

@@ -49,6 +49,7 @@ fn begin(step: Step, edit bench: Bench) {
     :fold(line, way) => bench.begin_fold(line, way)
     :clamp(clamp) => bench.add_clamp(clamp)
     :dip(dip) => bench.pick_up(grip_for(dip, bench.piece.stack.outline))
+    :open_last_fold => bench.begin_unfold()
     :unfold | :air(_) => {}
   }
 }
@@ -56,7 +57,7 @@ fn begin(step: Step, edit bench: Bench) {
 // Returns whether the step is over.
 fn carry_on(step: Step, edit bench: Bench, layout: Layout, elapsed: F32, seconds: F32) -> Bool {
   match step {
-    :fold(_, _) => bench.swing is none
+    :fold(_, _) | :open_last_fold => bench.swing is none
     :clamp(_) => elapsed >= clamping_seconds
     :air(duration) => elapsed >= duration
     :unfold => {

@@ -5,7 +5,7 @@ import ./recipes
 import ./rules/clamp { Shape }
 import ./steps { Step }
 
-pub type Order = fold(Folding) | clamp(Shape) | dip_corner | dip_edge | dip_all | unfold | rinse
+pub type Order = fold(Folding) | clamp(Shape) | dip_corner | dip_edge | dip_all | unfold | open_last_fold | rinse
 
 // `turn` counts the orders so far, so that dips in a row go round the corners.
 pub fn Order.steps(self, outline: Outline, turn: Int) -> List<Step> {
@@ -21,6 +21,7 @@ pub fn Order.steps(self, outline: Outline, turn: Int) -> List<Step> {
     :dip_edge => [recipes.dip_edge(outline, turn, 0.2, 4)]
     :dip_all => [recipes.dip_all(5)]
     :unfold => [:unfold]
+    :open_last_fold => [:open_last_fold]
     :rinse => [recipes.rinse()]
   }
 }

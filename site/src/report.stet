@@ -91,7 +91,7 @@ fn dyers_work(studio: Studio) -> Str? {
     :clamp(_) => "Clamping on blocks, which keep the dye out."
     :dip(dip) => cloths_work(studio)
       else (if dip.tub is :vat { "Carrying it to the vat." } else { "Carrying it to the rinse." })
-    :unfold => "Unfolding."
+    :unfold | :open_last_fold => "Unfolding."
     :air(_) => cloths_work(studio)
       else (if studio.bench.piece.taken() == 0 { "A white cloth." } else { "Finished." })
   }

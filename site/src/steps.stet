@@ -29,7 +29,7 @@ pub fn Dip.waterline(self, outline: Outline) -> Line {
   Line { at: middle + @down * (lowest + (highest - lowest) * @depth), toward_flap: @down }
 }
 
-pub type Step = fold(Line, Way) | clamp(Clamp) | dip(Dip) | unfold | air(seconds: F32)
+pub type Step = fold(Line, Way) | clamp(Clamp) | dip(Dip) | unfold | open_last_fold | air(seconds: F32)
 
 // Does a step all at once, with nobody watching.
 pub fn Step.rush(self, edit piece: Piece) {
@@ -41,6 +41,7 @@ pub fn Step.rush(self, edit piece: Piece) {
       piece.remove_clamps()
       while not piece.stack.is_flat() { piece.unfold() }
     }
+    :open_last_fold => piece.unfold()
     :air(seconds) => leave(edit piece, :air, seconds)
   }
 }

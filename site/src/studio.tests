@@ -51,6 +51,21 @@ test "a long run of orders is done to the end" {
   expect studio.bench.piece.taken() > 0 and studio.bench.piece.stack.is_flat()
 }
 
+test "Open last fold opens only that fold, takes the blocks off, and gives no dye back" {
+  var studio = with_white_cloth()
+  for order in [Order.fold(:pleats), :open_last_fold, :open_last_fold, :clamp(:disc), :dip_all] {
+    studio.ask(:order(order))
+  }
+
+  studio.wait(25)
+  taken = studio.bench.piece.taken()
+  expect studio.bench.piece.layers == 6 and studio.bench.piece.clamps().size == 1 and taken > 0
+  studio.ask(:order(:open_last_fold))
+  studio.wait(5)
+  piece = studio.bench.piece
+  expect piece.layers == 5 and piece.clamps().is_empty() and piece.taken() == taken
+}
+
 test "a dyed piece is opened and aired before it's hung up, and a white one isn't kept" {
   var studio = with_white_cloth()
   for job in [Job.new_cloth, Job.order(:fold(:fan)), Job.order(:dip_edge), Job.new_cloth] {
