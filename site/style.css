@@ -55,7 +55,8 @@ footer { display: grid; grid-template-columns: minmax(0, 1fr); gap: 0.5rem; padd
 }
 
 @media (max-width: 1000px) {
-  .bundle { display: none; }
+  .notes { flex-wrap: wrap; justify-content: space-between; gap: 0 1.2rem; }
+  .notes [role=status] { flex-basis: 100%; }
 }
 
 @media (max-width: 760px) {
@@ -63,8 +64,11 @@ footer { display: grid; grid-template-columns: minmax(0, 1fr); gap: 0.5rem; padd
   .choices { order: 0; }
   .tag, .trouble { font-size: 0.75rem; }
   .finishing, .tools .finishing button { flex: 1; }
-  .notes { flex-wrap: wrap; justify-content: space-between; font-size: 0.8rem; gap: 0; }
-  .notes [role=status] { flex-basis: 100%; height: 2lh; white-space: normal; }
+  .notes { column-gap: 0.5rem; font-size: 0.8rem; }
+  .notes [role=status] { flex-basis: 0; height: 2lh; white-space: normal; }
+  .notes .bundle { width: 9.5ch; text-align: right; white-space: normal; }
+  .bundle span { display: inline-block; }
+  .ledger { flex-basis: 100%; }
 }
 
 @media (max-width: 715px) {

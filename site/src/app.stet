@@ -76,7 +76,8 @@ view Desk(report: Report) {
       <h1>"Folded Cloth, Indigo Vat"</h1>
       <p role="status">{report.activity else controls.hint(report)}</p>
       <p class="bundle">
-        "{report.layers.with_noun("layer", "layers")}, {report.clamps.with_noun("clamp", "clamps")}"
+        "{report.layers.with_noun("layer", "layers")}, "
+        <span>{report.clamps.with_noun("clamp", "clamps")}</span>
       </p>
       <Sum ledger={report.ledger}/>
     </div>

@@ -320,7 +320,14 @@ test "on a phone the tubs are below the board, and every tool fits" {
   }
 }
 
-test "at any width, every button of every tool is in view, and the picture doesn't jump" {
+fn is_in_view(tab: BrowserTab, target: Str, width: Int, height: Int) -> Bool {
+  box = tab.bounding_box(target)
+  tab.is_visible(target)
+    and 0 <= box.x < box.x + box.width <= F64(width)
+    and 0 <= box.y < box.y + box.height <= F64(height)
+}
+
+test "at any width, every button and the count of layers are in view, and the picture doesn't jump" {
   set_time_limit(4m)
   tab = begin_visit(has_touch: each(false, true))
   for width in 360..=1440 by 40 {
@@ -331,6 +338,8 @@ test "at any width, every button of every tool is in view, and the picture doesn
       expect not tab.overflows_horizontally(css(".choices"))
       expect tab.bounding_box(css("canvas")).height == height
     }
+
+    expect is_in_view(tab, css(".bundle"), width, 640)
   }
 }
 
