@@ -153,8 +153,7 @@ pub fn Piece.step(edit self, bath: Bath) {
 
   // Air does nothing more to a dry, blue cloth.
   if bath is :air and @cloth.is_ready() and @is_dry() { return }
-  @cloth.step(bath)
-  if not @cloth.is_ready() { return }
+  if not @cloth.step(bath) { return }
   @held = add_up(@cloth.dye.cells)
   @revision += 1
 }

@@ -89,10 +89,13 @@ pub fn Cloth.set_clamps(edit self, take clamps: List<Clamp>) {
 pub fn Cloth.is_ready(self) -> Bool { @paths.surveyed == @dye.cells.size }
 
 // Lets a moment pass, with the cloth in a bath or in the air. No dye moves until the cloth is
-// ready, so the first steps after a change are spent on that.
-pub fn Cloth.step(edit self, bath: Bath) {
+// ready, so the first steps after a change are spent on that. Returns whether any dye moved.
+pub fn Cloth.step(edit self, bath: Bath) -> Bool {
   claim identical(@binding, old @binding)
   claim @is_ready() or identical(@dye, old @dye)
+
+  // A moment in which no dye moves leaves no mark, so a plan loses nothing by leaving it out.
+  claim result or (identical(@dye, old @dye) and @sweeps_backward == old @sweeps_backward)
 
   // So the wait does end, and is at most 55 steps for the finest cloth.
   claim @is_ready() or @paths.surveyed >= old @paths.surveyed + 1200
@@ -135,8 +138,8 @@ pub fn Cloth.step(edit self, bath: Bath) {
   }
 
   @paths.survey(@binding, cells_surveyed_each_step)
-  if not @is_ready() { return }
-  @dye.expose(@paths.openings, bath)
+  if not @is_ready() { return false }
+  has_met_the_bath = @dye.expose(@paths.openings, bath)
 
   // Without these steps, the claim about regions takes over a minute to prove.
   proof regions_keep_their_totals((old @dye).cells, @dye.cells)
@@ -152,9 +155,10 @@ pub fn Cloth.step(edit self, bath: Bath) {
     }
   }
 
-  @dye.seep(@paths.links, @sweeps_backward)
-  @dye.take_up()
-  @sweeps_backward = not @sweeps_backward
+  has_seeped = @dye.seep(@paths.links, @sweeps_backward)
+  has_moved = @dye.take_up() or has_seeped or has_met_the_bath
+  if has_moved { @sweeps_backward = not @sweeps_backward }
+  has_moved
 }
 
 spec fn Cloth.is_clear_of(self, bath: Bath, region: Set<Int>) -> Bool {

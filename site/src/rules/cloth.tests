@@ -8,7 +8,7 @@ fn line(x1: Int, y1: Int, x2: Int, y2: Int) -> Crease {
 fn below(y: Int) -> Crease { line(0, y, 1, y) }
 
 fn Cloth.wait(edit self, bath: Bath, steps: Int) {
-  for _ in 0..steps { @step(bath) }
+  for _ in 0..steps { _ = @step(bath) }
 }
 
 fn Cloth.dye_at(self, column: Int, row: Int) -> Int {
@@ -47,8 +47,8 @@ test "the vat doesn't reach a crease that other layers are folded around" {
   // Halving it four times wraps seven layers around the crease between columns 207 and 208.
   var cloth = plain(256)
   for x in [8192, 12_288, 14_336, 15_360] { expect cloth.fold(line(x, 0, x, 1), :up) }
-  while not cloth.is_ready() { cloth.step(:air) }
-  cloth.step(:vat(below(0)))
+  while not cloth.is_ready() { _ = cloth.step(:air) }
+  _ = cloth.step(:vat(below(0)))
   expect cloth.dye_at(240, 128) > 0 and cloth.dye_at(207, 128) + cloth.dye_at(208, 128) == 0
 }
 
@@ -138,7 +138,7 @@ test "the dye adds up whatever the dyer does" (moves: List<Move>) {
 test "on the page's own cloth, dye soaks into every layer along the threads and across them" {
   var cloth = plain(256)
   for x in [8192, 12_288] { expect cloth.fold(line(x, 0, x, 1), :up) }
-  while not cloth.is_ready() { cloth.step(:air) }
+  while not cloth.is_ready() { _ = cloth.step(:air) }
   expect cloth.paths.links.all(link => link.ease > 0)
   expect cloth.paths.openings.all(opening => opening.ease > 0)
 
@@ -197,4 +197,19 @@ test "a vat weakens as it's used, and can be used up without the sums going wron
 
   expect gains[0] > gains[1] > gains[2] > gains[199] == 0
   expect cloth.dye_at(0, 0) == dye.supply_per_cell - cloth.dye.vat
+}
+
+test "a step says whether it moved any dye, right up to when a wet bundle has settled" {
+  var cloth = plain(16), moving = 0
+  for x in [8192, 12_288] { expect cloth.fold(line(x, 0, x, 1), :up) }
+  expect not cloth.step(:air) and not cloth.step(:rinse(below(0)))
+  cloth.wait(:vat(below(width / 2)), 900)
+  for _ in 0..6000 {
+    before = copy cloth.dye
+    has_moved = cloth.step(:air)
+    expect has_moved == (cloth.dye != before)
+    if has_moved { moving += 1 }
+  }
+
+  expect 60 < moving < 6000 and cloth.dye.cells.any(cell => cell.green > 0)
 }

@@ -96,8 +96,10 @@ pub proof fn regions_keep_their_totals(before: [Cell], after: [Cell]) {
 
 // ## The outside of the bundle
 
-// Lets the vat, the rinse or the air act on each opening for one step.
-pub fn Dye.expose(edit self, openings: [Opening], bath: Bath) {
+// Lets the vat, the rinse or the air act on each opening for one step. This, `seep` and `take_up`
+// each return whether any dye moved.
+pub fn Dye.expose(edit self, openings: [Opening], bath: Bath) -> Bool {
+  claim result or identical(self, old self)
   claim @cells.size == old @cells.size
   claim every k in 0..@cells.size { @cells[k].blue >= (old @cells)[k].blue }
   claim (bath is :vat(_) or @vat == old @vat) and (bath is :rinse(_) or @rinse == old @rinse)
@@ -129,6 +131,7 @@ pub fn Dye.expose(edit self, openings: [Opening], bath: Bath) {
   // The vat is never stronger than when it was fresh, nor so weak that a draw rounds to nothing.
   prove strength <= supply_per_cell / vat_volume and (if @has_dye_to_give() { strength >= 8 })
 
+  var has_moved = false
   for done, opening in openings {
     // The vat only gives.
     invariant @vat <= old @vat
@@ -144,6 +147,7 @@ pub fn Dye.expose(edit self, openings: [Opening], bath: Bath) {
     }
 
     edit cell = @cells[opening.cell]
+    before = copy cell
     match bath {
       :vat(waterline) if waterline.lifts(opening.at) => {
         drawn = min(cell.draw(strength, opening.ease), @vat)
@@ -154,7 +158,11 @@ pub fn Dye.expose(edit self, openings: [Opening], bath: Bath) {
       :vat(_) | :rinse(_) => cell.air(steps_to_dry_over_a_tub)
       :air => cell.air(steps_to_dry)
     }
+
+    if cell != before { has_moved = true }
   }
+
+  has_moved
 }
 
 spec fn Dye.is_drawn_on_by(self, openings: [Opening], bath: Bath) -> Bool {
@@ -205,7 +213,8 @@ fn Cell.air(edit self, drying_steps: Size) {
 
 // Evens out the liquid across each link in turn. Liquid runs ahead in the direction of the sweep,
 // so callers alternate it.
-pub fn Dye.seep(edit self, links: [Link], is_backward: Bool) {
+pub fn Dye.seep(edit self, links: [Link], is_backward: Bool) -> Bool {
+  claim result or identical(self, old self)
   claim @cells.size == old @cells.size and @vat == old @vat and @rinse == old @rinse
   claim every k in 0..@cells.size { @cells[k].blue == (old @cells)[k].blue }
   claim every k in 0..@cells.size {
@@ -218,13 +227,17 @@ pub fn Dye.seep(edit self, links: [Link], is_backward: Bool) {
     }
   }
 
+  var has_moved = false
   for k in 0..links.size {
     link = links[if is_backward { links.size - 1 - k } else { k }]
-    even_out(edit @cells, link)
+    if even_out(edit @cells, link) { has_moved = true }
   }
+
+  has_moved
 }
 
-fn even_out(edit cells: List<Cell>, link: Link) {
+fn even_out(edit cells: List<Cell>, link: Link) -> Bool {
+  claim result or identical(cells, old cells)
   claim cells.sum(cell => cell.total()) == (old cells).sum(cell => cell.total())
   claim cells.size == old cells.size
 
@@ -251,13 +264,14 @@ fn even_out(edit cells: List<Cell>, link: Link) {
   }
 
   (from, to) = (cells[link.from].wet, cells[link.to].wet)
-  if from <= clinging and to <= clinging { return }
+  if from <= clinging and to <= clinging { return false }
   flow = (max(from, clinging) - max(to, clinging)) * link.ease / whole_ease
   cells[link.from].wet -= flow
   spec halfway = cells
   cells[link.to].wet += flow
   proof one_cell_differs(old cells, halfway, link.from)
   proof one_cell_differs(halfway, cells, link.to)
+  flow != 0
 }
 
 proof fn one_cell_differs(before: [Cell], after: [Cell], at: Int) {
@@ -271,18 +285,23 @@ proof fn one_cell_differs(before: [Cell], after: [Cell], at: Int) {
 
 // The fibers take up dye from the liquid in them, more slowly as they fill. This is what weakens
 // the liquid as it travels.
-pub fn Dye.take_up(edit self) {
+pub fn Dye.take_up(edit self) -> Bool {
+  claim result or identical(self, old self)
   claim @cells.size == old @cells.size and @vat == old @vat and @rinse == old @rinse
   claim every k in 0..@cells.size {
     (cell, before) = (@cells[k], (old @cells)[k])
     cell.total() == before.total() and cell.blue == before.blue
   }
 
+  var has_moved = false
   for edit cell in @cells {
     if cell.wet == 0 { continue }
     room = max(capacity - cell.green, 0)
     taken = min((cell.wet / 90 + 4) * room / capacity, cell.wet)
     cell.wet -= taken
     cell.green += taken
+    if taken > 0 { has_moved = true }
   }
+
+  has_moved
 }
