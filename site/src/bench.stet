@@ -50,7 +50,7 @@ pub fn Bench.begin_fold(edit self, line: Line, way: Way) {
 
 // The cloth stays folded, as far as the dye knows, until the flap has swung all the way open.
 pub fn Bench.begin_unfold(edit self) {
-  @piece.remove_clamps()
+  @piece.remove_clamps(for_a_flap: not @piece.stack.is_flat())
   if not @piece.stack.is_flat() { @swing = Swing { openness: 0, is_opening: true } }
 }
 

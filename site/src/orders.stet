@@ -1,15 +1,17 @@
 // What a person can ask the dyer to do with one button.
 import ./foldings { Folding }
-import ./outline { Outline }
 import ./recipes
 import ./rules/clamp { Shape }
+import ./stack { Stack }
 import ./steps { Step }
 
 pub type Order = fold(Folding) | clamp(Shape) | dip_corner | dip_edge | dip_all | unfold | open_last_fold | rinse
 
 // `turn` counts the orders so far, so that dips in a row go round the corners.
-pub fn Order.steps(self, outline: Outline, turn: Int) -> List<Step> {
+pub fn Order.steps(self, stack: Stack, turn: Int) -> List<Step> {
+  outline = stack.outline
   match self {
+    :fold(folding) if stack.is_flat() => recipes.fold(folding)
     :fold(folding) => [Step.unfold] + recipes.fold(folding)
     :clamp(shape) => {
       middle = outline.middle()

@@ -1,6 +1,7 @@
 // The piece of cloth that's being worked on, with all that the page shows of it kept up to date.
 import shading { Vec2 }
 import ./panels
+import ./plan { Plan }
 import ./plane { Line, to_point }
 import ./rules/bundle { Way }
 import ./rules/clamp { Clamp }
@@ -28,6 +29,7 @@ pub type Piece {
   pub readonly wrinkles: List<Wrinkle> = [],
   pub readonly held: Cell = Cell {},
   pub readonly revision: Int = 0,
+  pub readonly plan: Plan = Plan(),
 }
   claim is_sum_of(@held, @cloth.dye.cells)
   // The bundle that's drawn is the one that's dyed.
@@ -71,7 +73,15 @@ pub fn Piece.restored(take cloth: Cloth, wrinkles: [Wrinkle]) -> Piece? {
 
   stack = Stack.of(cloth.binding.bundle)
   layers = thickness.of(stack.panels, cloth.binding.weave.across)
-  Piece { held: add_up(cloth.dye.cells), cloth, stack, owner: :person, layers, wrinkles }
+  Piece {
+    held: add_up(cloth.dye.cells),
+    cloth,
+    stack,
+    owner: :person,
+    layers,
+    wrinkles,
+    plan: Plan.missing(),
+  }
 }
 
 // Returns false, and does nothing, if the fold can't be made.
@@ -85,9 +95,12 @@ pub fn Piece.fold(edit self, line: Line, way: Way) -> Bool {
       and folds[before.size].way() == way
   }
 
-  if @stack.folded(line, way) is none or not @cloth.fold(line.to_crease(), way) { return false }
+  if @stack.folded(line, way) is none { return false }
+  @remove_clamps(for_a_flap: true)
+  _ = @cloth.fold(line.to_crease(), way)
   @stack = Stack.of(@cloth.binding.bundle)
   @layers = thickness.of(@stack.panels, @cloth.binding.weave.across)
+  @plan.note_fold(line.to_crease(), way, @layers)
   for wrinkle in @stack.newest_wrinkles() {
     if not @wrinkles.any(other => other.is_same_as(wrinkle)) { @wrinkles.push(wrinkle) }
   }
@@ -102,7 +115,8 @@ pub fn Piece.unfold(edit self) {
   claim identical(@cloth.dye, old @cloth.dye) and @cloth.binding.clamps.is_empty()
   claim @stack.bundle.folds == before[..max(before.size - 1, 0)]
 
-  _ = @cloth.unfold()
+  @remove_clamps(for_a_flap: not @stack.is_flat())
+  if @cloth.unfold() is not none { @plan.note_opening() }
   @stack = Stack.of(@cloth.binding.bundle)
   @layers = thickness.of(@stack.panels, @cloth.binding.weave.across)
 }
@@ -123,7 +137,19 @@ pub fn Piece.add_clamp(edit self, clamp: Clamp) {
   claim identical(@cloth.dye, old @cloth.dye) and identical(@stack, old @stack)
   claim @cloth.binding.clamps == (if before.size < 12 { before[..] } else { before[1..] }) + [clamp]
 
-  @cloth.set_clamps(@clamps()[max(@clamps().size + 1 - most_clamps, 0)..] + [clamp])
+  if @clamps().size == most_clamps { @remove_clamp(0) }
+  @cloth.set_clamps(@clamps() + [clamp])
+  @plan.note_clamp(clamp)
+}
+
+pub fn Piece.remove_clamp(edit self, number: Size, for_a_flap: Bool = false) {
+  require number < @clamps().size
+  spec before = (old @cloth).binding.clamps
+  claim identical(@cloth.dye, old @cloth.dye) and identical(@stack, old @stack)
+  claim @cloth.binding.clamps == before[..number] + before[number + 1..]
+
+  @plan.note_unclamp(number, @clamps().size, for_a_flap)
+  @cloth.set_clamps(@clamps()[..number] + @clamps()[number + 1..])
 }
 
 // Takes off the top clamp at a point of the bundle, and returns it.
@@ -132,14 +158,18 @@ pub fn Piece.remove_clamp_at(edit self, at: Vec2) -> Clamp? {
 
   number = try @clamps().find_last_where(clamp => clamp.covers(to_point(at)))
   removed = copy @clamps()[number]
-  @cloth.set_clamps(@clamps()[..number] + @clamps()[number + 1..])
+  @remove_clamp(number)
   removed
 }
 
-pub fn Piece.remove_clamps(edit self) {
+// `for_a_flap` says that they're only in the way of a fold that's to be made or opened.
+pub fn Piece.remove_clamps(edit self, for_a_flap: Bool = false) {
   claim identical(@cloth.dye, old @cloth.dye) and identical(@stack, old @stack)
   claim @cloth.binding.clamps.is_empty()
 
+  while not @clamps().is_empty() { @remove_clamp(0, for_a_flap: for_a_flap) }
+
+  // This frees the paths, even if there were no clamps.
   @cloth.set_clamps([])
 }
 
@@ -151,12 +181,26 @@ pub fn Piece.step(edit self, bath: Bath) {
     @cloth.dye.cells[k].blue >= (old @cloth).dye.cells[k].blue
   }
 
+  if bath is :air { @lift_out() }
+
   // Air does nothing more to a dry, blue cloth.
   if bath is :air and @cloth.is_ready() and @is_dry() { return }
-  if not @cloth.step(bath) { return }
+  green = @held.wet + @held.green
+  has_moved = @cloth.step(bath)
+  if not @cloth.is_ready() { return }
+  match bath {
+    :air => if has_moved { @plan.note_air() }
+    :vat(waterline) => @plan.note_liquid(:vat, waterline, @stack.outline, green)
+    :rinse(waterline) => @plan.note_liquid(:rinse, waterline, @stack.outline, green)
+  }
+
+  if not has_moved { return }
   @held = add_up(@cloth.dye.cells)
   @revision += 1
 }
+
+// Ends a dip or a rinse, for whoever goes on to the next with no air between.
+pub fn Piece.lift_out(edit self) { @plan.note_lifting() }
 
 pub fn Piece.is_dry(self) -> Bool {
   claim result == every cell in @cloth.dye.cells { cell.wet == 0 and cell.green == 0 }

@@ -38,8 +38,8 @@ pub fn Step.rush(self, edit piece: Piece) {
     :clamp(clamp) => piece.add_clamp(clamp)
     :dip(dip) => leave(edit piece, dip.tub.bath(dip.waterline(piece.stack.outline)), dip.seconds)
     :unfold => {
-      piece.remove_clamps()
       while not piece.stack.is_flat() { piece.unfold() }
+      piece.remove_clamps()
     }
     :open_last_fold => piece.unfold()
     :air(seconds) => leave(edit piece, :air, seconds)
@@ -49,4 +49,5 @@ pub fn Step.rush(self, edit piece: Piece) {
 fn leave(edit piece: Piece, bath: Bath, seconds: F32) {
   while not piece.cloth.is_ready() { piece.step(bath) }
   for _ in 0..(seconds * dye_rate).to_int_clamped() { piece.step(bath) }
+  piece.lift_out()
 }

@@ -166,7 +166,7 @@ fn Studio.begin_next_job(edit self) {
   _ = @jobs.remove(0)
   match job {
     :order(order) => {
-      @dyer = Dyer(order.steps(@bench.piece.stack.outline, @orders_done))
+      @dyer = Dyer(order.steps(@bench.piece.stack, @orders_done))
       @bench.worker = :person
       @orders_done += 1
     }
