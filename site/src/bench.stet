@@ -7,6 +7,7 @@ import ./plane { Line, easing }
 import ./pose { Pose }
 import ./rules/bundle { Way }
 import ./rules/clamp { Clamp }
+import ./rules/crease { Crease }
 import ./steps { Tub }
 
 const folding_seconds: F32 = 0.55
@@ -48,6 +49,10 @@ pub fn Bench.begin_fold(edit self, line: Line, way: Way) {
   if @fold(line, way) { @swing = Swing { openness: 1, is_opening: false } }
 }
 
+pub fn Bench.begin_fold_along(edit self, crease: Crease, way: Way) {
+  if @piece.fold_along(crease, way) { @swing = Swing { openness: 1, is_opening: false } }
+}
+
 // The cloth stays folded, as far as the dye knows, until the flap has swung all the way open.
 pub fn Bench.begin_unfold(edit self) {
   @piece.remove_clamps(for_a_flap: not @piece.stack.is_flat())
@@ -72,12 +77,17 @@ pub fn Bench.immersion(self, layout: Layout) -> (Tub, Line)? {
 }
 
 pub fn Bench.step(edit self, layout: Layout, seconds: F32) {
-  @move_flap(seconds)
-  @move_bundle(layout, seconds)
+  @move(layout, seconds)
   if @swing is not none { return }
   bath = if @immersion(layout) is some((tub, waterline)) { tub.bath(waterline) } else { :air }
   if bath is not :air { @piece.note_work_by(@worker) }
   @piece.step(bath)
+}
+
+// Lets time pass for the bundle, but not for its dye.
+pub fn Bench.move(edit self, layout: Layout, seconds: F32) {
+  @move_flap(seconds)
+  @move_bundle(layout, seconds)
 }
 
 fn Bench.move_flap(edit self, seconds: F32) {

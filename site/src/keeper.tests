@@ -4,6 +4,7 @@ import ./kept { Kept }
 import ./recipes { Recipe }
 import ./samples
 import ./studio { Job }
+import ./test_wishes { Wish }
 
 // A tab, and the file that its browser has.
 data Visit { studio: Studio, keeper: Keeper, file: List<u8>, saves: Int = 0 }
@@ -119,7 +120,7 @@ test "nothing is saved unless the person's pieces have changed" {
   expect first.saves == 1
 }
 
-type Input = press(u8, u8, Tool) | drag(u8, u8) | release | ask(Job) | show | wait(u8)
+type Input = press(u8, u8, Tool) | drag(u8, u8) | release | ask(Wish) | show | wait(u8)
 
 test "whatever a person does, a reload brings back their pieces and no others" (
   inputs: List<Input>,
@@ -130,7 +131,7 @@ test "whatever a person does, a reload brings back their pieces and no others" (
       :press(x, y, tool) => tab.studio.press(vec2(F32(x *% 37), F32(y *% 59)) * 0.5, tool)
       :drag(x, y) => tab.studio.drag(vec2(F32(x *% 37), F32(y *% 59)) * 0.6)
       :release => tab.studio.release()
-      :ask(job) => tab.studio.ask(job)
+      :ask(wish) => wish.ask(edit tab.studio)
       :show => tab.studio.show_recipes()
       :wait(seconds) => tab.wait(seconds % 12)
     }

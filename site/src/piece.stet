@@ -6,6 +6,7 @@ import ./plane { Line, to_point }
 import ./rules/bundle { Way }
 import ./rules/clamp { Clamp }
 import ./rules/cloth { Cloth }
+import ./rules/crease { Crease }
 import ./rules/dye { Bath, Cell, supply_per_cell }
 import ./rules/weave { Weave }
 import ./stack { Stack, Wrinkle, most_panels }
@@ -95,12 +96,16 @@ pub fn Piece.fold(edit self, line: Line, way: Way) -> Bool {
       and folds[before.size].way() == way
   }
 
-  if @stack.folded(line, way) is none { return false }
+  not @stack.is_missed_by(line) and @fold_along(line.to_crease(), way)
+}
+
+pub fn Piece.fold_along(edit self, crease: Crease, way: Way) -> Bool {
+  if @stack.folded_along(crease, way) is none { return false }
   @remove_clamps(for_a_flap: true)
-  _ = @cloth.fold(line.to_crease(), way)
+  _ = @cloth.fold(crease, way)
   @stack = Stack.of(@cloth.binding.bundle)
   @layers = thickness.of(@stack.panels, @cloth.binding.weave.across)
-  @plan.note_fold(line.to_crease(), way, @layers)
+  @plan.note_fold(crease, way, @layers)
   for wrinkle in @stack.newest_wrinkles() {
     if not @wrinkles.any(other => other.is_same_as(wrinkle)) { @wrinkles.push(wrinkle) }
   }

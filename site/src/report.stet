@@ -81,6 +81,11 @@ fn activity(studio: Studio) -> Text? {
     return "The bundle won't take that fold."
   }
 
+  if studio.remake is some(remake) {
+    (reached, count) = remake.progress()
+    return "Making it again: step {reached} of {count}."
+  }
+
   doing = try (dyers_work(studio) else cloths_work(studio))
   if studio.recipe_in_hand is some(recipe) { "{recipe.title}. {doing}" } else { doing }
 }

@@ -5,6 +5,7 @@ import ./panels { Panel }
 import ./plane { Line, to_vec }
 import ./pose { Pose }
 import ./rules/bundle { Bundle, Way }
+import ./rules/crease { Crease }
 
 // Nobody could handle a bundle of more flat pieces than this.
 pub const most_panels = 96
@@ -45,13 +46,19 @@ pub fn Stack.can_fold_again(self) -> Bool {
 pub fn Stack.folded(self, line: Line, way: Way) -> Stack? {
   claim if result is some(stack) { stack.panels.size <= 96 }
 
+  if @is_missed_by(line) { none } else { @folded_along(line.to_crease(), way) }
+}
+
+pub fn Stack.folded_along(self, crease: Crease, way: Way) -> Stack? {
+  claim if result is some(stack) { stack.panels.size <= 96 }
+
   var next = @bundle
-  if @is_missed_by(line) or not next.fold(line.to_crease(), way) { return none }
+  if not (panels.are_crossed_by(@panels, crease) and next.fold(crease, way)) { return none }
   stack = Stack.of(next)
   if stack.panels.size <= most_panels { stack } else { none }
 }
 
-fn Stack.is_missed_by(self, line: Line) -> Bool {
+pub fn Stack.is_missed_by(self, line: Line) -> Bool {
   min(@outline.reach(line.at, line.toward_flap), @outline.reach(line.at, -line.toward_flap)) < 0.01
 }
 

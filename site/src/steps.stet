@@ -5,6 +5,7 @@ import ./piece { Piece }
 import ./plane { Line }
 import ./rules/bundle { Way }
 import ./rules/clamp { Clamp }
+import ./rules/crease { Crease }
 import ./rules/dye { Bath }
 
 // The dye moves in this many steps a second.
@@ -12,10 +13,12 @@ pub const dye_rate = 60
 
 pub type Tub = vat | rinse
 
-pub fn Tub.bath(self, waterline: Line) -> Bath {
+pub fn Tub.bath(self, waterline: Line) -> Bath { @bath_at(waterline.to_crease()) }
+
+pub fn Tub.bath_at(self, waterline: Crease) -> Bath {
   match self {
-    :vat => :vat(waterline.to_crease())
-    :rinse => :rinse(waterline.to_crease())
+    :vat => :vat(waterline)
+    :rinse => :rinse(waterline)
   }
 }
 

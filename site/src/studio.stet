@@ -11,6 +11,7 @@ import ./piece { Piece }
 import ./plane { easing }
 import ./pose { Pose }
 import ./recipes { Recipe }
+import ./remake { Remake }
 import ./rules/weave { Across, Weave }
 import ./steps { dye_rate }
 import ./washing { Hung, Washing }
@@ -19,7 +20,7 @@ import ./water { Water }
 pub const step_seconds: F32 = 1.0 / dye_rate
 
 // What the dyer turns to once the steps in hand are done.
-pub type Job = order(Order) | new_cloth | recipe(Recipe) | take_down(id: u32)
+pub type Job = order(Order) | new_cloth | recipe(Recipe) | take_down(id: u32) | remake(Remake)
 
 // `peek` is how clearly the board shows the inside of a bundle that's away from it, from 0.0 to
 // 1.0. `is_touched` says that a person has pressed the cloth or asked for something on this visit.
@@ -36,6 +37,7 @@ pub type Studio {
   pub is_peek_wanted: Bool = true,
   pub readonly gesture: Gesture? = none,
   pub readonly recipe_in_hand: Recipe? = none,
+  pub readonly remake: Remake? = none,
   next_recipe: Recipe = :snow_flowers,
   jobs: List<Job> = [],
   orders_done: Int = 0,
@@ -96,6 +98,11 @@ pub fn Studio.ask(edit self, job: Job) {
   @is_touched = true
 }
 
+// The plan is copied now, so it doesn't matter what happens to its piece while this waits.
+pub fn Studio.make_again(edit self, last_step: Size? = none) {
+  if Remake.of(@bench.piece, last_step) is some(remake) { @ask(:remake(remake)) }
+}
+
 pub fn Studio.show_recipes(edit self) {
   @stop_dyer()
   @is_showing_recipes = true
@@ -116,6 +123,7 @@ fn Studio.is_making_a_recipe(self) -> Bool { @is_showing_recipes or @recipe_in_h
 pub fn Studio.stop_dyer(edit self) {
   @cancel_gesture()
   (@dyer, @jobs, @recipe_in_hand, @is_showing_recipes) = (Dyer([]), [], none, false)
+  @remake = none
   @bench.let_go()
 }
 
@@ -148,9 +156,15 @@ pub fn Studio.cancel_gesture(edit self) {
 pub fn Studio.step(edit self) {
   @time += step_seconds
   are_hands_free = @gesture is none and @bench.hand is none and @bench.swing is none
-  if are_hands_free and @dyer.steps.is_empty() { @begin_next_job() }
-  @dyer.work(edit @bench, @layout, step_seconds)
-  @bench.step(@layout, step_seconds)
+  if are_hands_free and @dyer.steps.is_empty() and @remake is none { @begin_next_job() }
+  if edit @remake is some(remake) {
+    @bench.move(@layout, step_seconds)
+    if remake.work(edit @bench, @layout) { @remake = none }
+  } else {
+    @dyer.work(edit @bench, @layout, step_seconds)
+    @bench.step(@layout, step_seconds)
+  }
+
   @washing.step(@layout, step_seconds)
   @water.step(@bench, @layout, step_seconds)
 
@@ -161,19 +175,22 @@ pub fn Studio.step(edit self) {
 fn Studio.begin_next_job(edit self) {
   @recipe_in_hand = none
   if @jobs.is_empty() and @is_showing_recipes { @jobs.push(:recipe(@next_recipe)) }
-  job = copy (@jobs.first() else return)
-  if job is not :order(_) and not @finish_piece() { return }
-  _ = @jobs.remove(0)
-  match job {
+  if @jobs.is_empty() or (@jobs[0] is not :order(_) and not @finish_piece()) { return }
+  match @jobs.remove(0) {
     :order(order) => {
       @dyer = Dyer(order.steps(@bench.piece.stack, @orders_done))
       @bench.worker = :person
       @orders_done += 1
     }
-    :new_cloth => @lay_white_cloth()
+    :new_cloth => @lay_white_cloth(@new_weave())
     :take_down(id) => if @washing.take_down(id) is some(hung) { @replace_piece(hung) }
+    :remake(remake) => {
+      @lay_white_cloth(remake.weave)
+      @bench.piece.note_work_by(:person)
+      @remake = remake
+    }
     :recipe(recipe) => {
-      @lay_white_cloth()
+      @lay_white_cloth(@new_weave())
       @dyer = Dyer([:air(0.8)] + recipe.steps(edit @rng) + [:air(4)])
       (@recipe_in_hand, @next_recipe) = (recipe, Recipe.all[(Int(recipe) + 1) % Recipe.all.size])
     }
@@ -193,8 +210,10 @@ fn Studio.finish_piece(edit self) -> Bool {
   @bench.piece.is_dry()
 }
 
-fn Studio.lay_white_cloth(edit self) {
-  var piece = Piece(Weave { across: @across, seed: u32.wrap(@rng.next()) })
+fn Studio.new_weave(edit self) -> Weave { Weave { across: @across, seed: u32.wrap(@rng.next()) } }
+
+fn Studio.lay_white_cloth(edit self, weave: Weave) {
+  var piece = Piece(weave)
   @last_id += 1
   piece.id = @last_id
   left_edge = @layout.camera.top_left.x

@@ -1,5 +1,6 @@
 import ./rules/dye { Cell }
 import ./samples
+import ./test_wishes { Wish }
 
 fn Studio.wait(edit self, seconds: Int) {
   for _ in 0..seconds * dye_rate { @step() }
@@ -266,7 +267,7 @@ type Input =
   | drag(u8, u8)
   | release
   | cancel
-  | ask(Job)
+  | ask(Wish)
   | show
   | resize(Bool)
   | wait
@@ -284,7 +285,7 @@ test "whatever a person does, the cloth can still be opened, unclamped and laid 
       :drag(x, y) => studio.drag(place(x, y))
       :release => studio.release()
       :cancel => studio.cancel_gesture()
-      :ask(job) => studio.ask(job)
+      :ask(wish) => wish.ask(edit studio)
       :show => studio.show_recipes()
       :resize(is_wide) => studio.resize(if is_wide { 2.4 } else { 0.5 })
       :wait => studio.wait(2)

@@ -1,0 +1,166 @@
+import shading { vec2 }
+import ./gesture { Tool }
+import ./orders { Order }
+import ./recipes { Recipe }
+import ./report { Ledger, Report }
+import ./samples
+import ./studio { Studio }
+import ./test_wishes { Wish }
+
+// Finding this cloth's contacts takes two moments, so that there's a wait to get wrong.
+fn with_white_cloth(across: Int = 36) -> Studio {
+  var studio = Studio([], across, 1.9, 1)
+  studio.stop_dyer()
+  studio
+}
+
+fn Studio.wait(edit self, seconds: Int) {
+  for _ in 0..seconds * 60 { @step() }
+}
+
+fn Studio.order(edit self, orders: [Order], seconds: Int) {
+  for order in orders { @ask(:order(order)) }
+  @wait(seconds)
+}
+
+// Runs until the moment that a remake that has been asked for ends.
+fn Studio.see_it_through(edit self) {
+  id = @bench.piece.id
+  while @bench.piece.id == id or @remake is not none { @step() }
+}
+
+fn expect_the_same(made: Piece, first: Piece) {
+  expect made.cloth.binding == first.cloth.binding and made.cloth.dye == first.cloth.dye
+  expect Ledger.of(made) == Ledger.of(first) and made.plan.acts == first.plan.acts
+  expect made.id != first.id and made.owner is :person
+}
+
+fn Studio.expect_to_repeat(edit self) {
+  first = copy @bench.piece
+  @make_again()
+  @see_it_through()
+  expect_the_same(@bench.piece, first)
+}
+
+fn with_sixteen_discs() -> Studio {
+  var studio = with_white_cloth()
+  studio.order([:fold(:squares), :clamp(:disc), :dip_all, :unfold], 30)
+  studio.order([:rinse], 8)
+  studio
+}
+
+test "a piece that's made again is the same in every cell, and the first hangs as it was" {
+  var studio = with_sixteen_discs()
+  first = copy studio.bench.piece
+  studio.expect_to_repeat()
+  expect studio.washing.hung is [hung] and hung.piece.cloth.dye == first.cloth.dye
+  expect studio.washing.hung[0].piece.plan.acts == first.plan.acts and first.cloth.dye.rinse > 0
+}
+
+test "so is a sample that's taken down, and a piece from a recipe" {
+  recipe = each(Recipe.all)
+  var studio = Studio([samples.dye(recipe, 40, 3), samples.dye(:moons, 8, 1)], 12, 1.9, 1)
+  studio.ask(:take_down(1))
+  studio.wait(1)
+  expect studio.bench.piece.cloth.binding.weave == Weave { across: 40, seed: 3 }
+  studio.expect_to_repeat()
+  studio.ask(:recipe(recipe))
+  studio.wait(90)
+  expect studio.bench.piece.owner is :dyer
+  studio.expect_to_repeat()
+}
+
+test "a green bundle comes out folded, clamped and as green as it was at the press" {
+  var studio = with_white_cloth()
+  studio.order([:fold(:fan), :clamp(:ring), :dip_all], each(8, 12, 14))
+  expect studio.bench.piece.held.green > 0
+  studio.expect_to_repeat()
+  expect studio.washing.hung is [hung] and hung.piece.is_dry() and hung.piece.stack.is_flat()
+}
+
+test "it waits for earlier orders without taking them in, and later orders wait for it" {
+  var studio = with_white_cloth()
+  studio.order([:dip_corner], 15)
+  first = copy studio.bench.piece
+  studio.ask(:order(:dip_all))
+  studio.make_again()
+  studio.ask(:order(:fold(:pleats)))
+  studio.see_it_through()
+  expect_the_same(studio.bench.piece, first)
+  expect studio.washing.hung[0].piece.taken() > first.taken()
+  studio.wait(6)
+  expect studio.bench.piece.layers == 8
+}
+
+test "Make it to here on the disc leaves a white bundle, and says which step it has reached" {
+  var studio = with_sixteen_discs(), said = List<Text>()
+  studio.make_again(last_step: 6)
+  for _ in 0..10 * 60 {
+    studio.step()
+    if Report.of(studio).activity is some(words) and said.last() != words { said.push(words) }
+  }
+
+  piece = studio.bench.piece
+  expect piece.layers == 16 and piece.clamps().size == 1 and piece.taken() == 0
+  expect step_ends(piece.plan.acts).size == 7 and piece.owner is :person
+  expect said == List.filled_by(7, k => "Making it again: step {k + 1} of 7.")
+}
+
+fn Piece.moments_in_liquid(self) -> List<Int> {
+  @plan.acts.filter_map(act => if act is :stay(stay) { stay.waterlines.size } else { none })
+}
+
+test "a remake that's stopped in the dip has a shorter dip and no rinse, and can be made again" {
+  var studio = with_sixteen_discs()
+  expect studio.bench.piece.moments_in_liquid() is [(300..), _]
+  studio.make_again()
+  while studio.bench.piece.moments_in_liquid() != [100] { studio.step() }
+  if each(true, false) { studio.stop_dyer() } else { studio.press(studio.layout.board, :fold(:up)) }
+  studio.release()
+  studio.wait(60)
+  expect studio.bench.piece.moments_in_liquid() == [100]
+  studio.expect_to_repeat()
+}
+
+test "a plan that has stopped can be made only as far as one of its steps" {
+  var piece = Piece(Weave { across: 2, seed: 1 })
+  for _ in 0..201 { recipes.dip_all(0.05).rush(edit piece) }
+  expect Remake.of(piece, none) is none and Remake.of(piece, 200) is none
+  var studio = Studio([piece], 2, 1.9, 1)
+  studio.make_again(last_step: 199)
+  studio.see_it_through()
+  expect studio.bench.piece.plan.acts == piece.plan.acts
+}
+
+type Input = drag(Tool, [u8; 4], moments: u8) | release | cancel | stop | ask(Wish) | wait(u8)
+
+fn on_the_board(x: u8, y: u8) -> shading.Vec2 { vec2(F32(x *% 37), F32(y *% 59)) * 0.3 + 10 }
+
+test "whatever a person has done to a piece, making it again gives exactly that piece" (
+  inputs: List<Input>,
+  is_fine: Bool,
+) {
+  set_time_limit(4m)
+  var studio = with_white_cloth(across: if is_fine { 35 } else { 6 })
+
+  // The dye is still moving when the person begins.
+  studio.order([:dip_edge], 4)
+  for input in inputs {
+    match input {
+      :drag(tool, [x, y, to_x, to_y], moments) => {
+        studio.release()
+        studio.press(studio.bench.pose.at.mix(on_the_board(x, y), 0.7), tool)
+        studio.drag(on_the_board(to_x, to_y) + vec2(if tool is :dip { 100 } else { 0 }, 0))
+        for _ in 0..moments *% 101 { studio.step() }
+      }
+      :release => studio.release()
+      :cancel => studio.cancel_gesture()
+      :stop => studio.stop_dyer()
+      :ask(wish) => wish.ask(edit studio)
+      :wait(moments) => for _ in 0..moments *% 101 { studio.step() }
+    }
+  }
+
+  studio.stop_dyer()
+  studio.expect_to_repeat()
+}

@@ -1,0 +1,24 @@
+// What a person can ask of the studio, for other tests to use. A job can hold a plan, and a generated
+// one would hold a plan that no piece ever had.
+import ./orders { Order }
+import ./recipes { Recipe }
+import ./studio { Studio }
+
+pub type Wish =
+  | order(Order)
+  | new_cloth
+  | recipe(Recipe)
+  | take_down(id: u32)
+  | make_again
+  | make_to(step: u8)
+
+pub fn Wish.ask(self, edit studio: Studio) {
+  match self {
+    :order(order) => studio.ask(:order(order))
+    :new_cloth => studio.ask(:new_cloth)
+    :recipe(recipe) => studio.ask(:recipe(recipe))
+    :take_down(id) => studio.ask(:take_down(id))
+    :make_again => studio.make_again()
+    :make_to(step) => studio.make_again(last_step: step)
+  }
+}
