@@ -63,6 +63,12 @@ fn board_entry(studio: Studio) -> Entry? {
   var record = Record.of(studio.bench.piece)
 
   // A block that's being moved is kept where it was, as it would be if the drag were canceled.
-  if studio.gesture is some(:moving(_, clamp, _)) { record.clamps.push(clamp) }
+  if studio.gesture is some(:moving(_, clamp, _)) {
+    var plan = copy studio.bench.piece.plan
+    plan.note_clamp(clamp)
+    record.clamps.push(clamp)
+    (record.acts, record.standing) = (plan.acts, plan.standing)
+  }
+
   :on_board(record)
 }

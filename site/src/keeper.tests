@@ -1,6 +1,7 @@
 import shading { vec2 }
 import ./gesture { Tool }
 import ./kept { Kept }
+import ./plan { Act }
 import ./recipes { Recipe }
 import ./samples
 import ./studio { Job }
@@ -107,6 +108,7 @@ test "a block that's being moved isn't lost" {
   first.studio.drag(vec2(60, 60))
   first.wait(1)
   expect first.board().clamps.is_empty() and visit(file: first.file).board().clamps == clamps
+  expect visit(file: first.file).board().acts.last() == Act.clamp(clamps[0])
 }
 
 test "nothing is saved unless the person's pieces have changed" {
@@ -118,6 +120,60 @@ test "nothing is saved unless the person's pieces have changed" {
   first.ask([:order(:fold(:squares)), :order(:dip_all)], 120)
   first.wait(10)
   expect first.saves == 1
+}
+
+test "a piece that's worked by hand, with a reload in mid-dip, is made again in every cell" {
+  var first = visit()
+  first.ask([:new_cloth], 2)
+  for (tool, from, to) in [
+    (Tool.fold(:up), vec2(9, 51), vec2(60, 55)),
+    (Tool.fold(:down), vec2(48, 14), vec2(52, 70)),
+    (Tool.clamp(:stick), vec2(48, 51), vec2(60, 60)),
+  ] {
+    first.studio.press(from, tool)
+    first.studio.drag(to)
+    first.studio.release()
+    first.wait(1)
+  }
+
+  first.studio.press(vec2(35, 38), :dip)
+  for k in 0..8 {
+    first.studio.drag(if k % 2 == 0 { vec2(112, 42) } else { vec2(130, 48) })
+    for _ in 0..30 { first.studio.step() }
+  }
+
+  first.wait(0)
+  expect first.board().acts is [:fold(_, :up, _), :fold(_, :down, _), :clamp(_), :stay(stay)]
+    and Set.of(stay.waterlines).size > 100
+
+  var second = visit(file: first.file)
+  second.ask([:order(:open_last_fold), :order(:dip_edge), :order(:unfold)], 30)
+  made = second.board()
+  second.studio.make_again()
+  second.wait(60)
+  expect second.line()[0] == made and second.board() == made and made.blue.sum() > 0
+}
+
+// The page wrote this before there were plans.
+const before_plans: [u8] = embed "golden/before_plans.bin"
+
+test "pieces from before there were plans come back without one, and can be dyed and kept" {
+  var first = visit(file: before_plans)
+  expect first.line().map(it => it.blue.sum()) == [387_654, 3_232_291, 184_225, 385_995]
+  bundle = first.board()
+  expect bundle.green.sum() == 39_393 and bundle.folds.size == 6 and bundle.clamps.size == 1
+  expect (first.line() + [bundle]).all(it => it.standing is :missing)
+
+  first.studio.make_again()
+  first.ask([:order(:dip_all)], 15)
+  var second = visit(file: first.file)
+  expect second.line() == first.line() and second.board() == first.board()
+  expect second.board() is Record { acts: [], standing: :missing, .. }
+  expect second.board().vat < bundle.vat
+
+  second.ask([:new_cloth, :order(:dip_corner)], 40)
+  third = visit(file: second.file).board()
+  expect third is Record { acts: [:stay(_), :air(_)], standing: :whole, .. }
 }
 
 type Input = press(u8, u8, Tool) | drag(u8, u8) | release | ask(Wish) | show | wait(u8)

@@ -14,7 +14,7 @@ import ./thickness
 
 // The oldest wrinkles have relaxed by the time that there are more than this.
 const most_wrinkles = 200
-const most_clamps = 12
+pub const most_clamps = 12
 
 pub type Who = dyer | person
 
@@ -54,7 +54,7 @@ pub fn Piece.new(weave: Weave) -> Piece {
 }
 
 // A piece of the person's that was kept from an earlier visit, or none if it passes a limit.
-pub fn Piece.restored(take cloth: Cloth, wrinkles: [Wrinkle]) -> Piece? {
+pub fn Piece.restored(take cloth: Cloth, wrinkles: [Wrinkle], take plan: Plan) -> Piece? {
   claim if result is some(piece) {
     identical(piece.cloth, old cloth)
       and identical(piece.wrinkles[..], wrinkles)
@@ -81,7 +81,7 @@ pub fn Piece.restored(take cloth: Cloth, wrinkles: [Wrinkle]) -> Piece? {
     owner: :person,
     layers,
     wrinkles,
-    plan: Plan.missing(),
+    plan,
   }
 }
 

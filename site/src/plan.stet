@@ -7,6 +7,9 @@ import ./plane { Line }
 import ./rules/bundle { Way }
 import ./rules/clamp { Clamp }
 import ./rules/crease { Crease }
+import ./rules/dye { supply_per_cell }
+import ./rules/paths { Binding }
+import ./stage { Stage }
 import ./steps { Tub, dye_rate }
 
 const most_steps = 200
@@ -41,7 +44,31 @@ pub type Plan {
 
 pub fn Plan.new() -> Plan { Plan {} }
 
-pub fn Plan.missing() -> Plan { Plan { standing: :missing } }
+// A plan that was kept from an earlier visit, with a piece that's now bound like this. It's missing
+// unless it could have been that piece's.
+pub fn Plan.restored(take acts: List<Act>, standing: Standing, binding: Binding) -> Plan {
+  missing = Plan { standing: :missing }
+  moments_in_tubs = acts.sum(moments_in_a_tub)
+  supply = binding.weave.cell_count() * supply_per_cell
+  if standing is :missing
+      or step_ends(acts).size > most_steps
+      or moments_in_tubs > most_moments_in_tubs
+      or acts.any(act => act is :stay(stay) and stay.green > supply) {
+    return missing
+  }
+
+  end = Stage.flat().after(acts) else return missing
+  is_reached = end.stack.bundle == binding.bundle and end.clamps == binding.clamps
+  if is_reached or standing is :stopped {
+    Plan { acts, standing, moments_in_tubs }
+  } else {
+    missing
+  }
+}
+
+fn moments_in_a_tub(act: Act) -> Int {
+  if act is :stay(stay) { stay.waterlines.size } else { 0 }
+}
 
 // ## The steps that a person reads
 

@@ -2,6 +2,7 @@
 // the rules.
 import bytes { Bytes }
 import ./piece { Piece }
+import ./plan { Act, Plan, Standing }
 import ./rules/bundle { Bundle, Fold }
 import ./rules/clamp { Clamp }
 import ./rules/cloth { Cloth }
@@ -10,7 +11,8 @@ import ./rules/paths { Binding }
 import ./rules/weave { Weave }
 import ./stack { Wrinkle }
 
-// Each kind of dye has its own list, since lists of plain numbers are the quickest to write.
+// Each kind of dye has its own list, since lists of plain numbers are the quickest to write. A
+// record from before there were plans has neither of the last two fields.
 pub data Record {
   weave: Weave,
   folds: List<Fold>,
@@ -23,6 +25,8 @@ pub data Record {
   vat: Size,
   rinse: Size,
   sweeps_backward: Bool,
+  acts: List<Act> = [],
+  standing: Standing = :missing,
 }
 
 pub Record is Bytes
@@ -52,6 +56,8 @@ pub fn Record.of(piece: Piece) -> Record {
     vat: dye.vat,
     rinse: dye.rinse,
     sweeps_backward: piece.cloth.sweeps_backward,
+    acts: piece.plan.acts,
+    standing: piece.plan.standing,
   }
 }
 
@@ -67,7 +73,8 @@ pub fn Record.to_piece(self) -> Piece? {
 
   dye = try Dye.restored(cells, @vat, @rinse)
   binding = Binding { weave: @weave, bundle: try Bundle.restored(@folds), clamps: @clamps }
-  Piece.restored(try Cloth.restored(binding, dye, @sweeps_backward), @wrinkles)
+  plan = Plan.restored(@acts, @standing, binding)
+  Piece.restored(try Cloth.restored(binding, dye, @sweeps_backward), @wrinkles, plan)
 }
 
 // A piece that comes back from its record's bytes is exactly as it was, cell for cell.

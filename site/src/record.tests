@@ -1,4 +1,5 @@
 import shading { vec2 }
+import ./plan { Stay }
 import ./plane { Line }
 import ./recipes
 import ./report { Ledger }
@@ -28,6 +29,7 @@ test "a piece comes back as it was after any folds, and goes on as it would have
   expect back.cloth.dye == piece.cloth.dye and back.cloth.binding == piece.cloth.binding
   expect back.stack == piece.stack and back.wrinkles == piece.wrinkles
   expect back.layers == piece.layers and Ledger.of(back) == Ledger.of(piece)
+  expect back.plan.acts == piece.plan.acts and back.plan.standing is :whole
 
   recipes.dip_all(0.2).rush(edit piece)
 
@@ -104,4 +106,47 @@ test "the largest and farthest block that's accepted overflows nothing" {
   var piece = record.to_piece() else panic("refused")
   recipes.dip_all(0.1).rush(edit piece)
   expect piece.taken() > 0
+}
+
+// The sound record's acts are a fold, a block, three stays and an airing.
+fn loses_its_plan(damage: fn(edit List<Act>), standing: Standing = :stopped) -> Bool {
+  var record = Record { ..sound(), standing }
+  damage(edit record.acts)
+  piece = record.to_piece() else panic("refused")
+  piece.plan.standing is :missing and piece.plan.acts.is_empty()
+}
+
+test "a piece comes back without a whole plan that leads to other folds or blocks" {
+  expect not loses_its_plan((edit _) => {}, standing: :whole)
+  for at in [0, 1] {
+    expect loses_its_plan((edit it) => _ = it.remove(at), standing: :whole)
+    expect not loses_its_plan((edit it) => _ = it.remove(at))
+  }
+}
+
+test "so it does if its plan couldn't be followed, or passes a limit" {
+  [fold, :clamp(block), :stay(stay), ..] = sound().acts else panic("other acts")
+  far = Crease.through(Point { x: 0, y: 1 << 40 }, Point { x: 1, y: 1 << 40 }) else panic("no line")
+  for acts in [
+    List.filled(1, Act.open),
+    [fold, fold],
+    [:clamp(block), fold],
+    [fold, :clamp(block), :open],
+    [:fold(far, :up, 2)],
+    [:unclamp(0, false)],
+    List.filled(13, Act.clamp(block)),
+    [:clamp(Clamp { ..block, reach: Point { x: 1 << 40, y: 0 } })],
+    [:stay(Stay { ..stay, waterlines: [] })],
+    [:stay(Stay { ..stay, waterlines: [stay.deepest, far] })],
+    [:stay(Stay { ..stay, green: 1 << 56 })],
+    [:stay(Stay { ..stay, waterlines: List.filled(36_001, stay.deepest) })],
+    [:air(0)],
+    [:air(1 << 56)],
+    List.filled(201, Act.stay(stay)),
+  ] {
+    expect loses_its_plan((edit it) => it = acts)
+  }
+
+  longest = Stay { ..stay, waterlines: List.filled(180, stay.deepest) }
+  expect not loses_its_plan((edit it) => it = List.filled(200, Act.stay(longest)))
 }
