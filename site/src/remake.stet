@@ -1,9 +1,10 @@
 // Follows a plan on a new cloth, a moment at a time. The bundle stays on the board, where it's
 // given the same waterlines as before, and gets no air but the plan's.
 import ./bench { Bench }
+import ./changes { Change, varied }
 import ./layout { Layout }
 import ./piece { Piece }
-import ./plan { Act, step_ends }
+import ./plan { Act, Stay, step_ends }
 import ./rules/weave { Weave }
 
 // It has its own copy of the acts. `done` of them are over, and `moments` of the next.
@@ -16,11 +17,15 @@ pub type Remake {
 }
 
 // All of a piece's plan, which has to be whole, or its steps as far as `last_step`, counted from 0.
-pub fn Remake.of(piece: Piece, last_step: Size?) -> Remake? {
+pub fn Remake.of(piece: Piece, last_step: Size?, changes: Map<Size, Change> = Map()) -> Remake? {
   (acts, ends) = (piece.plan.acts, step_ends(piece.plan.acts))
   if last_step is none and piece.plan.standing is not :whole { return none }
   end = if last_step is some(step) { try ends.get(step) } else { acts.size }
-  Remake { weave: piece.cloth.binding.weave, acts: acts[..end], ends: ends.filter(it => it <= end) }
+  Remake {
+    weave: piece.cloth.binding.weave,
+    acts: varied(acts[..end], changes),
+    ends: ends.filter(it => it <= end),
+  }
 }
 
 // The number of the step that's been reached, from 1, and how many there are.
@@ -45,6 +50,7 @@ fn carry_on(act: Act, edit bench: Bench, edit moments: Size) -> Bool {
     :open => bench.begin_unfold()
     :clamp(clamp) => bench.piece.add_clamp(clamp)
     :unclamp(number, for_a_flap) => bench.piece.remove_clamp(number, for_a_flap: for_a_flap)
+    :air(0) | :stay(Stay { waterlines: [], .. }) => {}
     :stay(stay) => {
       bench.piece.step(stay.tub.bath_at(stay.waterlines[moments]))
       if bench.piece.cloth.is_ready() { moments += 1 }
@@ -52,9 +58,13 @@ fn carry_on(act: Act, edit bench: Bench, edit moments: Size) -> Bool {
       bench.piece.lift_out()
     }
     :air(length) => {
+      revision = bench.piece.revision
       bench.piece.step(:air)
-      if bench.piece.cloth.is_ready() { moments += 1 }
-      return moments == length
+      if not bench.piece.cloth.is_ready() { return false }
+      moments += 1
+
+      // A changed plan may ask for more air than the dye has a use for.
+      return moments == length or bench.piece.revision == revision
     }
   }
 

@@ -1,9 +1,12 @@
 import shading { vec2 }
+import ./changes { Entry }
+import ./figures { Figures, Tenths }
 import ./gesture { Tool }
 import ./orders { Order }
 import ./recipes { Recipe }
 import ./report { Ledger, Report }
 import ./samples
+import ./stage { Stage }
 import ./studio { Studio }
 import ./test_wishes { Wish }
 
@@ -42,8 +45,8 @@ fn Studio.expect_to_repeat(edit self) {
   expect_the_same(@bench.piece, first)
 }
 
-fn with_sixteen_discs() -> Studio {
-  var studio = with_white_cloth()
+fn with_sixteen_discs(across: Int = 36) -> Studio {
+  var studio = with_white_cloth(across: across)
   studio.order([:fold(:squares), :clamp(:disc), :dip_all, :unfold], 30)
   studio.order([:rinse], 8)
   studio
@@ -130,6 +133,60 @@ test "a plan that has stopped can be made only as far as one of its steps" {
   studio.make_again(last_step: 199)
   studio.see_it_through()
   expect studio.bench.piece.plan.acts == piece.plan.acts
+}
+
+// Makes the piece again, with an entry beside each of its dips and rinses.
+fn Studio.vary(edit self, entries: [Entry]) {
+  acts = @bench.piece.plan.acts
+  var changes = Map<Size, Change>()
+  for k, act in acts {
+    if act is not :stay(_) { continue }
+    stage = Stage.flat().after(acts[..k]) else panic("no stage")
+    figures = Figures.of(act, stage.stack.outline) else panic("no figures")
+    change = entries[changes.size].read(figures) catch _ { panic("refused") }
+    changes[k] = change
+  }
+
+  @make_again(changes: changes)
+  @see_it_through()
+}
+
+test "a longer dip and no rinse, or a shallow dip, go only into the new piece" {
+  set_time_limit(4m)
+  var studio = with_sixteen_discs(across: 256)
+  first = copy studio.bench.piece
+  expect 1130 < Ledger.of(first).taken < 1170
+
+  studio.vary([Entry { seconds: "15" }, Entry { seconds: "0" }])
+  longer = studio.bench.piece
+  expect Ledger.of(longer) is Ledger { taken: 2040..=2080, rinse: 0, .. }
+  expect longer.moments_in_liquid() == [900]
+  for k in 0..16 {
+    middle = (k / 4 * 64 + 32) * 256 + k % 4 * 64 + 32
+    expect longer.cloth.dye.cells[middle].blue == 0
+    expect longer.cloth.dye.cells[middle - 28 * 257].blue > 0
+  }
+
+  studio.ask(:take_down(first.id))
+  while studio.bench.piece.id != first.id { studio.step() }
+  expect studio.bench.piece.cloth.dye == first.cloth.dye
+  expect studio.bench.piece.plan.acts == first.plan.acts
+
+  studio.vary([Entry { seconds: "5", depth: "5" }, Entry {}])
+  expect 415 < Ledger.of(studio.bench.piece).taken < 445
+}
+
+test "an airing can be left out, cut short, or made longer for as long as the dye changes" {
+  var studio = with_white_cloth()
+  studio.order([:dip_all], 20)
+  [_, :air(aired)] = copy studio.bench.piece.plan.acts else panic("other acts")
+  (tenths, moments) = each((0, 0), (15, 90), (1200, aired))
+  seconds = Tenths.units(tenths)
+  studio.make_again(changes: Map.of([1], at => (Size(at), Change { seconds })))
+  start = studio.time
+  studio.see_it_through()
+  expect studio.bench.piece.plan.acts[1..] == (if moments == 0 { [] } else { [Act.air(moments)] })
+  expect studio.time - start < 20
 }
 
 type Input = drag(Tool, [u8; 4], moments: u8) | release | cancel | stop | ask(Wish) | wait(u8)

@@ -2,6 +2,7 @@
 import random { Rng }
 import shading { Vec2, mix, vec2 }
 import ./bench { Bench }
+import ./changes { Change }
 import ./dyer { Dyer }
 import ./gesture { Gesture, Tool, is_on_bundle }
 import ./kept { Kept }
@@ -99,8 +100,8 @@ pub fn Studio.ask(edit self, job: Job) {
 }
 
 // The plan is copied now, so it doesn't matter what happens to its piece while this waits.
-pub fn Studio.make_again(edit self, last_step: Size? = none) {
-  if Remake.of(@bench.piece, last_step) is some(remake) { @ask(:remake(remake)) }
+pub fn Studio.make_again(edit self, last_step: Size? = none, changes: Map<Size, Change> = Map()) {
+  if Remake.of(@bench.piece, last_step, changes: changes) is some(remake) { @ask(:remake(remake)) }
 }
 
 pub fn Studio.show_recipes(edit self) {
