@@ -31,6 +31,11 @@ pub fn count_if_folded(panels: [Panel], crease: Crease) -> Size {
   folded(panels, Fold { crease, hinge: 0 }).size
 }
 
+// The parts of the panels that a fold along a crease would lift.
+pub fn flaps(panels: [Panel], crease: Crease) -> List<List<Point>> {
+  panels.filter_map(panel => part(panel.corners, crease, 1))
+}
+
 fn folded(panels: [Panel], fold: Fold) -> List<Panel> {
   // No panel is lost, since it would then be neither drawn nor counted.
   claim every k in 0..panels.size {
