@@ -40,7 +40,7 @@ spec fn is_weight_of(figure: Int, amount: Int, dye: Dye) -> Bool {
   (figure * full_vat - amount * 50_000).abs() < full_vat
 }
 
-fn milligrams(amount: Int, supply: Int) -> Int { amount * milligrams_in_vat / supply }
+pub fn milligrams(amount: Int, supply: Int) -> Int { amount * milligrams_in_vat / supply }
 
 // `at` runs from (0, 0) to (1, 1) across the picture.
 pub data Label { key text: Text, at: Vec2 }
