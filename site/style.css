@@ -23,6 +23,7 @@ canvas.pressed { cursor: grabbing; }
 /* The desk keeps one height whichever tool is chosen, so that the picture doesn't jump. */
 footer { display: grid; grid-template-columns: minmax(0, 1fr); gap: 0.5rem; padding: 0.6rem 1rem; color: #dfe7f5; background: #111a2e; }
 .tools, .notes { display: flex; align-items: center; gap: 0.5rem 1.2rem; }
+.tools { column-gap: 0.8rem; }
 .tools button, .tools label { flex: none; white-space: nowrap; }
 .tools [role=tablist] { flex: none; }
 .choices { display: flex; flex: 1; flex-wrap: wrap; align-items: center; gap: 0.35rem; min-width: 0; margin: 0; padding: 2px; }
@@ -34,6 +35,27 @@ footer { display: grid; grid-template-columns: minmax(0, 1fr); gap: 0.5rem; padd
 .invitation { margin-left: 0.6rem; white-space: nowrap; color: #9eadc8; }
 .choices label { margin-left: 0.6rem; }
 .finishing { display: flex; gap: 0.35rem; }
+
+.choices:has(.plan) { min-height: 0; }
+.plan { flex-basis: 100%; height: clamp(9rem, 28dvh, 24rem); overflow-y: auto; overscroll-behavior: contain; font-size: 14px; background: #18233d; }
+.plan ol { margin: 0; padding: 0; list-style: none; }
+.plan li { display: grid; grid-template-columns: 3.75rem minmax(0, 1fr) auto; align-items: center; gap: 0.35rem 0.6rem; margin: 0; padding: 0.35rem 0.5rem; border-bottom: 1px solid #111a2e; }
+.plan svg { width: 100%; border-radius: 4px; }
+.plan p { margin: 0; font-variant-numeric: tabular-nums; }
+.plan .remark { padding: 0.6rem; color: #f3e7cf; }
+.plan button { font-size: inherit; }
+.plan .to-here { grid-area: 1 / 3; width: 4.5rem; height: auto; padding-block: 0.2rem; line-height: 1.25; white-space: normal; }
+.changes { display: flex; flex-wrap: wrap; grid-column: 1 / -1; align-items: center; gap: 0.35rem 0.5rem; color: #9eadc8; }
+.plan .changes label { display: flex; align-items: center; gap: 0.25rem; margin: 0; font-size: inherit; }
+.changes input { width: 3.6rem; padding-inline: 0.4rem; }
+.changes [role=alert] { flex-basis: 100%; color: #ffb4a6; }
+
+/* In a wide window the steps stand above the desk, and the picture makes room beside them. */
+@media (min-width: 640px) and (orientation: landscape) {
+  footer { position: relative; }
+  main:has(.plan) .picture { margin-right: 24rem; }
+  .plan { position: absolute; right: 0; bottom: 100%; width: 24rem; height: calc(100dvh - 100%); }
+}
 
 .notes h1 { margin: 0; font-size: 1.05rem; font-style: italic; font-weight: normal; white-space: nowrap; color: #f3e7cf; }
 .notes p { margin: 0; white-space: nowrap; font-variant-numeric: tabular-nums; }
@@ -49,7 +71,7 @@ footer { display: grid; grid-template-columns: minmax(0, 1fr); gap: 0.5rem; padd
 }
 
 /* Buttons are larger under a finger. */
-@media (max-width: 1235px), (max-width: 1400px) and (pointer: coarse) {
+@media (max-width: 1275px), (max-width: 1400px) and (pointer: coarse) {
   .tools { flex-wrap: wrap; justify-content: space-between; gap: 0.35rem; }
   .choices { flex-basis: 100%; order: 1; }
 }

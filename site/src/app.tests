@@ -4,8 +4,12 @@ import shading { vec2 }
 import test_tabs { BrowserTab, TestColor, becomes_true, css, open_blank_tab, role, wait }
 import ./kept { Entry, Kept }
 import ./layout { Layout }
+import ./piece { Piece }
 import ./pose { Pose }
+import ./recipes
 import ./record { Record }
+import ./rules/weave { Weave }
+import ./steps { Step }
 import ./test_folds { corners_to_the_middle, stack_after }
 
 with test_tabs
@@ -340,6 +344,10 @@ test "at any width, every button and the count of layers are in view, and the pi
     }
 
     expect is_in_view(tab, css(".bundle"), width, 640)
+    tab.click("Plan")
+    expect is_in_view(tab, css(".plan"), width, 640)
+    expect not tab.bounding_box(css(".plan")).overlaps(tab.bounding_box(css("canvas")))
+    tab.click("Watch")
   }
 }
 
@@ -575,4 +583,185 @@ test "a damaged piece is left out, the page says so, and a new one is kept" {
   reload(tab)
   expect ledger(tab).0 == taken and trouble(tab) == []
   expect status(tab).starts_with("The dyer is resting.")
+}
+
+// ## Plans
+
+const before_plans: [u8] = embed "golden/before_plans.bin"
+
+fn listed(tab: BrowserTab) -> List<Text> { tab.texts(css(".plan .words")) }
+
+const sixteen_discs: List<Text> = [
+  "1. Fold over a flap of 20.0 cm, leaving 2 layers.",
+  "2. Fold under a flap of 20.0 cm, leaving 3 layers.",
+  "3. Fold over a flap of 20.0 cm, leaving 4 layers.",
+  "4. Fold under a flap of 20.0 cm, leaving 8 layers.",
+  "5. Fold over a flap of 20.0 cm, leaving 12 layers.",
+  "6. Fold under a flap of 20.0 cm, leaving 16 layers.",
+  "7. Clamp a disc that fits a 15.0 cm circle.",
+  "8. Dip all of it for 5.6 s.",
+  "9. Open 6 folds.",
+  "10. Air it for 4.5 s.",
+  "11. Rinse all of it for 3.2 s. It began with 0 mg green.",
+]
+
+test "on a phone, a plan can be read and changed, and the cloth is seen while it's made again" {
+  set_time_limit(8m)
+  tab = begin_visit(width: 390, height: 700, has_touch: true)
+  for label in ["New cloth", "Fold", "Squares", "Clamp", "Clamp the middle"] { tab.tap(label) }
+  wait(6s)
+  expect bundle(tab) == "16 layers, 1 clamp" and is_in_view(tab, css(".bundle"), 390, 700)
+  for label in ["Dip", "Dip it all", "Unfold", "Plan"] { tab.tap(label) }
+  wait(19s)
+  tab.tap("Rinse")
+  wait(6s)
+  expect listed(tab) == sixteen_discs and tab.count(css(".plan svg")) == 11
+
+  list = tab.bounding_box(css(".plan"))
+  expect not tab.overflows_horizontally(css(".plan")) and is_in_view(tab, css(".plan"), 390, 700)
+  for number in 1..=11 {
+    row = css(".plan li:nth-child({number})")
+    tab.scroll_by(css(".plan"), 0, tab.bounding_box(row).y - list.y)
+    box = tab.bounding_box(row)
+    expect list.y - 1 <= box.y and box.y + box.height <= list.y + list.height + 1
+  }
+
+  tab.type("Seconds for step 8", "5")
+  tab.type("Depth for step 8, in cm", "5")
+  tab.tap("Make it to here, step 8")
+  expect becomes_true(20s, () => status(tab) == "Making it again: step 8 of 8.")
+  wait(3s)
+  look(tab)
+  expect tab.bounding_box(css("canvas")).height > 250 and is_in_view(tab, css("canvas"), 390, 700)
+  expect seen(tab, 48, 62) == :block and seen(tab, 35, 72) == :green
+  expect seen(tab, 35, 30) == :white_cloth
+  pass(tab, 3s)
+  expect listed(tab)[..8] == sixteen_discs[..7] + ["8. Dip it 5.0 cm deep for 5.0 s."]
+  expect 415 < ledger(tab).0 < 445
+}
+
+// Goes on to a control as a person would, with nothing but the Tab key.
+fn tab_to(tab: BrowserTab, target: Str, key: Str = "tab") {
+  for _ in 0..40 {
+    if tab.is_focused(target) { return }
+    tab.press(key)
+  }
+
+  panic("the keyboard can't reach {target}")
+}
+
+fn reach_and_press(tab: BrowserTab, target: Str, key: Str = "tab") {
+  tab_to(tab, target, key: key)
+  tab.press("enter")
+}
+
+test "a keyboard can change a plan, make it again, and stop it partway through the dip" {
+  set_time_limit(8m)
+  tab = open_dye_house()
+  reach_and_press(tab, "New cloth")
+  for (tool, button) in [
+    ("Watch", "Squares"), ("Fold", "Clamp the middle"), ("Clamp", "Dip it all"),
+  ] {
+    tab_to(tab, tool, key: "shift+tab")
+    tab.press("right")
+    reach_and_press(tab, button)
+  }
+
+  tab_to(tab, "Dip", key: "shift+tab")
+  tab.press("right")
+  wait(14s)
+  expect listed(tab)[..8] == sixteen_discs[..8]
+  tab_to(tab, "Seconds for step 8")
+  for key in ["1", "5"] { tab.press(key) }
+  reach_and_press(tab, "Make it again", key: "shift+tab")
+  expect becomes_true(30s, () => status(tab).starts_with("Making it again: step 8 of"))
+  wait(8s)
+  tab.press("escape")
+  wait(500ms)
+  expect listed(tab)[7].starts_with("8. Dip all of it for 7.") and listed(tab).size == 8
+  expect status(tab).starts_with("These are this piece's steps.")
+
+  reach_and_press(tab, "Make it to here, step 7")
+  expect becomes_true(30s, () => ledger(tab).0 == 0 and listed(tab).size == 7)
+  wait(1s)
+  expect bundle(tab) == "16 layers, 1 clamp" and listed(tab) == sixteen_discs[..7]
+}
+
+test "a bad entry is refused with its reason, and changes are forgotten when another piece comes" {
+  set_time_limit(4m)
+  tab = open_dye_house()
+  tab.click("Plan")
+  wait(200ms)
+  (sample, dip) = (listed(tab), "Seconds for step 9")
+  expect sample[8] == "9. Dip all of it for 6.0 s."
+  for typed in ["-1", "121", "abc"] {
+    tab.type(dip, typed)
+    expect tab.texts(role(:alert)) == ["Seconds have to be a number from 0 to 120."]
+  }
+
+  tab.click("Make it again")
+  wait(4s)
+  expect listed(tab) == sample and tab.is_focused(dip)
+
+  tab.type(dip, "15")
+  tab.type("Depth for step 9, in cm", "0")
+  expect tab.texts(role(:alert))
+    == ["A depth has to be a number from 0.1 to 16.6 cm, which is all of it."]
+  tab.click("All of it, step 9")
+  for tool in ["Watch", "Plan"] { tab.click(tool) }
+  expect tab.texts(role(:alert)) == [] and tab.value(dip) == "15" and listed(tab) == sample
+
+  for _ in 0..2 {
+    press_button(tab, "Take down piece 1")
+    wait(300ms)
+  }
+
+  expect listed(tab) == sample and tab.value(dip) == ""
+}
+
+test "the tab says that an older piece has no plan, and the next cloth's plan survives a reload" {
+  set_time_limit(4m)
+  tab = open_dye_house()
+  tab.store_file("pieces", before_plans)
+  reload(tab)
+  tab.click("Plan")
+  wait(200ms)
+  expect trouble(tab) == [] and tab.count(css(".peg")) == 4 and bundle(tab) == "16 layers, 1 clamp"
+  expect tab.has_text(css(".plan"), "This piece has no plan")
+    and not tab.is_visible("Make it again")
+
+  for label in ["New cloth", "Fold", "Pleats", "Open last fold", "Open last fold"] {
+    tab.click(label)
+  }
+
+  wait(18s)
+  reload(tab)
+  tab.click("Plan")
+  wait(200ms)
+  expect bundle(tab) == "6 layers, 0 clamps" and tab.is_visible("Make it again")
+  expect listed(tab).size == 5
+    and listed(tab)[4] == "5. Fold over a flap of 10.0 cm, leaving 6 layers."
+}
+
+test "a piece that's past its 200th step goes on taking dye, and its plan says that it has stopped" {
+  set_time_limit(4m)
+  var piece = Piece(Weave { across: 4, seed: 1 })
+  for _ in 0..100 {
+    for step in [recipes.dip_edge(piece.stack.outline, 0, 0.2, 0.1), Step.air(3)] {
+      step.rush(edit piece)
+    }
+  }
+
+  tab = open_dye_house()
+  tab.store_file("pieces", kept.beginning(1) + Entry.on_board(Record.of(piece)).sealed())
+  reload(tab)
+  tab.click("Plan")
+  wait(200ms)
+  (full, taken) = (listed(tab), ledger(tab).0)
+  expect full.size == 200 and tab.is_visible("Make it again")
+
+  for label in ["Dip", "Dip it all", "Plan"] { tab.click(label) }
+  wait(9s)
+  expect ledger(tab).0 > taken and listed(tab) == full and not tab.is_visible("Make it again")
+  expect tab.has_text(css(".plan"), "This plan has stopped") and tab.count(css(".to-here")) == 200
 }

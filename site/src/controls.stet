@@ -4,6 +4,7 @@ import widgets/tabs
 import ./foldings { Folding }
 import ./gesture { Tool }
 import ./orders { Order }
+import ./planning { PlanTools }
 import ./recipes { Recipe }
 import ./report { Report }
 import ./rules/clamp { Shape }
@@ -14,6 +15,7 @@ table Mode | label: Str | hint: Str {
   fold     | "Fold"     | "Drag a corner or an edge to fold it. Tuck under sends it below, and Shift swaps."
   clamp    | "Clamp"    | "Press the cloth to clamp it, and drag for size. Tap a block to take it off."
   dip      | "Dip"      | "Drag the cloth into a tub, and hold it there. It hangs from where you grip it."
+  plan     | "Plan"     | "These are this piece's steps. Change any seconds or depths, and make it again."
 }
 
 var mode = Mode.watch
@@ -24,7 +26,7 @@ var is_tucking = false
 
 pub fn tool(is_shifted: Bool) -> Tool {
   match @mode {
-    :watch | :fold => :fold(if is_shifted != @is_tucking { :down } else { :up })
+    :watch | :fold | :plan => :fold(if is_shifted != @is_tucking { :down } else { :up })
     :clamp => :clamp(@shape)
     :dip => :dip
   }
@@ -33,15 +35,25 @@ pub fn tool(is_shifted: Bool) -> Tool {
 pub fn hint(report: Report) -> Str {
   if @mode is :fold and not report.can_fold {
     "The bundle won't take another fold."
+  } else if @mode is :plan and planning.standing is :stopped {
+    "This plan has stopped, but it can be made as far as any of its steps."
+  } else if @mode is :plan and planning.standing is :missing {
+    "This piece has no plan."
   } else {
     @mode.hint
   }
 }
 
-// Whoever picks up a tool is taking over from the dyer.
+pub fn is_plan_shown() -> Bool { @mode is :plan }
+
+// Whoever picks up a tool is taking over from the dyer, but a plan can be read as it's carried out.
 fn choose(chosen: Mode) {
   @mode = chosen
-  if chosen is not :watch { session.send(:interrupt_recipe) }
+  match chosen {
+    :watch => {}
+    :plan => session.send(:stay_on_this_piece)
+    :fold | :clamp | :dip => session.send(:interrupt_recipe)
+  }
 }
 
 fn order(it: Order) { session.send(:ask(:order(it))) }
@@ -63,6 +75,7 @@ pub view Tools(report: Report) {
         :fold => <Foldings/>
         :clamp => <Shapes/>
         :dip => <Dips/>
+        :plan => <PlanTools/>
       }
     </tabs.Panel>
     <div class="finishing">

@@ -16,7 +16,8 @@ fn to_seconds(moments: Size) -> Tenths { Tenths.units((moments * 10 + dye_rate /
 
 pub type Level = centimeters(Tenths) | all_of_it
 
-// What can be changed in a step. A stay has its greatest depth, and the bundle's height that way up.
+// What can be changed in a step. A stay has its greatest depth, and the bundle's height that way
+// up.
 pub data Figures { seconds: Tenths, depth: (Level, Tenths)? = none }
 
 pub fn Figures.of(act: Act, outline: Outline) -> Figures? {
@@ -24,7 +25,12 @@ pub fn Figures.of(act: Act, outline: Outline) -> Figures? {
     :air(moments) => Figures { seconds: to_seconds(moments) }
     :stay(stay) => {
       depth = Depth.of(stay.deepest, outline)
-      level: Level = if depth.is_all() { :all_of_it } else { :centimeters(to_centimeters(depth.under)) }
+      level: Level = if depth.is_all() {
+        :all_of_it
+      } else {
+        :centimeters(to_centimeters(depth.under))
+      }
+
       Figures {
         seconds: to_seconds(stay.waterlines.size),
         depth: (level, to_centimeters(depth.tall)),

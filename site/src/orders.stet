@@ -5,7 +5,15 @@ import ./rules/clamp { Shape }
 import ./stack { Stack }
 import ./steps { Step }
 
-pub type Order = fold(Folding) | clamp(Shape) | dip_corner | dip_edge | dip_all | unfold | open_last_fold | rinse
+pub type Order =
+  | fold(Folding)
+  | clamp(Shape)
+  | dip_corner
+  | dip_edge
+  | dip_all
+  | unfold
+  | open_last_fold
+  | rinse
 
 // `turn` counts the orders so far, so that dips in a row go round the corners.
 pub fn Order.steps(self, stack: Stack, turn: Int) -> List<Step> {

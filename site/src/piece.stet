@@ -74,15 +74,7 @@ pub fn Piece.restored(take cloth: Cloth, wrinkles: [Wrinkle], take plan: Plan) -
 
   stack = Stack.of(cloth.binding.bundle)
   layers = thickness.of(stack.panels, cloth.binding.weave.across)
-  Piece {
-    held: add_up(cloth.dye.cells),
-    cloth,
-    stack,
-    owner: :person,
-    layers,
-    wrinkles,
-    plan,
-  }
+  Piece { held: add_up(cloth.dye.cells), cloth, stack, owner: :person, layers, wrinkles, plan }
 }
 
 // Returns false, and does nothing, if the fold can't be made.

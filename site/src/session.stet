@@ -7,10 +7,14 @@ import gpu
 import graphics
 import shading { Vec2 }
 import worker
+import ./changes { Change }
+import ./controls
 import ./draw/scene { Scene }
 import ./gesture { Tool }
 import ./keeper { Keeper }
+import ./listing { Listing }
 import ./piece { Piece }
+import ./planning
 import ./report { Report }
 import ./rules/weave { finest }
 import ./samples
@@ -27,7 +31,9 @@ pub type Input =
   | release
   | cancel
   | ask(Job)
+  | make_again(last_step: Size?, changes: Map<Size, Change>)
   | show_recipes
+  | stay_on_this_piece
   | interrupt_recipe
   | stop_dyer
   | peek(Bool)
@@ -73,7 +79,7 @@ task play {
   (pieces, kept) = await all(() => await dye_samples(), () => await saving.load())
   var studio = Studio(pieces, finest, aspect_of(canvas), u32(Random.below(1 << 31)), kept: kept)
   var keeper = Keeper(studio), last_save = last_frame, last_piece = studio.bench.piece.id
-  var scene = Scene(), scene_gpu = 0
+  var scene = Scene(), scene_gpu = 0, listing = Listing()
   loop {
     frame = await next_frame_or_hiding()
     is_new_piece = replace(edit last_piece, studio.bench.piece.id) != studio.bench.piece.id
@@ -100,6 +106,7 @@ task play {
 
     scene.draw(canvas, studio)
     @latest = Report.of(studio)
+    planning.follow(studio.bench.piece, edit listing, controls.is_plan_shown())
   }
 }
 
@@ -137,7 +144,9 @@ fn apply(input: Input, edit studio: Studio) {
     :release => studio.release()
     :cancel => studio.cancel_gesture()
     :ask(job) => studio.ask(job)
+    :make_again(last_step, changes) => studio.make_again(last_step: last_step, changes: changes)
     :show_recipes => studio.show_recipes()
+    :stay_on_this_piece => studio.stay_on_this_piece()
     :interrupt_recipe => studio.interrupt_recipe()
     :stop_dyer => studio.stop_dyer()
     :peek(is_wanted) => studio.is_peek_wanted = is_wanted

@@ -52,7 +52,7 @@ pub fn Stack.folded(self, line: Line, way: Way) -> Stack? {
 pub fn Stack.folded_along(self, crease: Crease, way: Way) -> Stack? {
   claim if result is some(stack) { stack.panels.size <= 96 }
 
-  var next = @bundle
+  var next = copy @bundle
   if not (panels.are_crossed_by(@panels, crease) and next.fold(crease, way)) { return none }
   stack = Stack.of(next)
   if stack.panels.size <= most_panels { stack } else { none }

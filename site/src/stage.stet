@@ -42,7 +42,8 @@ fn Stage.go_through(edit self, act: Act) -> Bool {
       if number >= @clamps.size { return false }
       _ = @clamps.remove(number)
     }
-    :stay(stay) => return stay.waterlines.has(stay.deepest) and stay.waterlines.all(it => it.is_sound())
+    :stay(stay) =>
+      return stay.waterlines.has(stay.deepest) and stay.waterlines.all(it => it.is_sound())
     :air(moments) => return 0 < moments < longest_airing
   }
 

@@ -32,7 +32,13 @@ pub fn Dip.waterline(self, outline: Outline) -> Line {
   Line { at: middle + @down * (lowest + (highest - lowest) * @depth), toward_flap: @down }
 }
 
-pub type Step = fold(Line, Way) | clamp(Clamp) | dip(Dip) | unfold | open_last_fold | air(seconds: F32)
+pub type Step =
+  | fold(Line, Way)
+  | clamp(Clamp)
+  | dip(Dip)
+  | unfold
+  | open_last_fold
+  | air(seconds: F32)
 
 // Does a step all at once, with nobody watching.
 pub fn Step.rush(self, edit piece: Piece) {

@@ -110,6 +110,12 @@ pub fn Studio.show_recipes(edit self) {
   @is_touched = true
 }
 
+// The dyer finishes any recipe that's in hand, and doesn't go on to the next.
+pub fn Studio.stay_on_this_piece(edit self) {
+  if @is_showing_recipes and @recipe_in_hand is none { @stop_dyer() }
+  @is_showing_recipes = false
+}
+
 // Orders wait their turn, but nobody should have to wait for a whole recipe.
 pub fn Studio.interrupt_recipe(edit self) {
   claim not @is_showing_recipes and @recipe_in_hand is none

@@ -99,6 +99,15 @@ test "a recipe that hasn't begun is called off too, when a person takes over" {
   expect studio.bench.piece.taken() > 0 and studio.bench.piece.stack.panels.size == 8
 }
 
+test "for someone who reads the plan, the dyer finishes the recipe in hand and begins no other" {
+  var studio = Studio([samples.dye(:moons, 8, 1)], 8, 1.9, 1)
+  (seconds, id) = each((1, 1), (8, 2))
+  studio.wait(seconds)
+  studio.stay_on_this_piece()
+  studio.wait(120)
+  expect studio.bench.piece.id == id and studio.bench.piece.cloth.dye.rinse > 0
+}
+
 test "turning a phone in the middle of a dip doesn't dunk the rest of the cloth" {
   var studio = with_white_cloth()
   studio.resize(0.6)

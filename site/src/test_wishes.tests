@@ -1,5 +1,5 @@
-// What a person can ask of the studio, for other tests to use. A job can hold a plan, and a generated
-// one would hold a plan that no piece ever had.
+// What a person can ask of the studio, for other tests to use. A job can hold a plan, and a
+// generated one would hold a plan that no piece ever had.
 import ./orders { Order }
 import ./recipes { Recipe }
 import ./studio { Studio }
