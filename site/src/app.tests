@@ -9,6 +9,7 @@ import ./pose { Pose }
 import ./recipes
 import ./record { Record }
 import ./rules/weave { Weave }
+import ./sheet { color_in, tags_in }
 import ./steps { Step }
 import ./test_folds { corners_to_the_middle, stack_after }
 
@@ -764,4 +765,35 @@ test "a piece that's past its 200th step goes on taking dye, and its plan says t
   wait(9s)
   expect ledger(tab).0 > taken and listed(tab) == full and not tab.is_visible("Make it again")
   expect tab.has_text(css(".plan"), "This plan has stopped") and tab.count(css(".to-here")) == 200
+}
+
+test "a folded piece's sheet has the corner that Unfold then shows, and saving it changes nothing" {
+  set_time_limit(4m)
+  tab = open_with_white_cloth()
+  for label in ["Dip", "Dip a corner"] { tab.click(label) }
+  wait(13s)
+  for label in ["Fold", "Squares", "Plan"] { tab.click(label) }
+  wait(6s)
+  before = (listed(tab), ledger(tab), bundle(tab))
+  expect before.0[0] == "1. Dip it 37.3 cm deep for 4.4 s." and before.0.size == 8
+
+  // A change that's been typed is only for the next piece.
+  tab.type("Seconds for step 1", "99")
+  tab.click("Save sheet")
+  wait(1s)
+  expect (listed(tab), ledger(tab), bundle(tab)) == before
+  [file] = tab.downloads() else panic("one file should be saved")
+  sheet = file.text()
+  expect file.name == "indigo-plan.html" and tags_in(sheet, "svg").size == 8
+  expect sheet.contains(tab.texts(css(".ledger"))[0])
+  for words in before.0 { expect sheet.replace("</b>", "").contains(words) }
+
+  for label in ["Watch", "Unfold"] { tab.click(label) }
+  wait(5s)
+  look(tab)
+  for (column, row) in [(16, 16), (240, 16), (16, 240), (240, 240)] {
+    (x, y) = (8 + F64(column) * 80 / 256, 11 + F64(row) * 80 / 256)
+    expect seen(tab, x, y) == (if column + row == 32 { Stuff.blue } else { Stuff.white_cloth })
+    expect (color_in(sheet, column, row).2 - color(tab, x, y).b).abs() < 25
+  }
 }

@@ -40,6 +40,7 @@ pub view PlanTools() {
   if @standing is :whole {
     <button on.click={make_again(none)}>"Make it again"</button>
   }
+  <button on.click={session.send(:save_sheet)}>"Save sheet"</button>
   <section class="plan" aria-label="Steps" tabindex="0">
     if remark_on(@standing) is some(remark) {
       <p class="remark">{remark}</p>

@@ -19,6 +19,7 @@ import ./report { Report }
 import ./rules/weave { finest }
 import ./samples
 import ./saving
+import ./sheet { sheet_for }
 import ./studio { Job, Studio, step_seconds }
 
 // What's kept may be five seconds behind, and the disk needs some of those.
@@ -32,6 +33,7 @@ pub type Input =
   | cancel
   | ask(Job)
   | make_again(last_step: Size?, changes: Map<Size, Change>)
+  | save_sheet
   | show_recipes
   | stay_on_this_piece
   | interrupt_recipe
@@ -145,6 +147,10 @@ fn apply(input: Input, edit studio: Studio) {
     :cancel => studio.cancel_gesture()
     :ask(job) => studio.ask(job)
     :make_again(last_step, changes) => studio.make_again(last_step: last_step, changes: changes)
+    :save_sheet => {
+      sheet = sheet_for(studio.bench.piece)
+      Files.download(Files.from_bytes("indigo-plan.html", "text/html", sheet.text()))
+    }
     :show_recipes => studio.show_recipes()
     :stay_on_this_piece => studio.stay_on_this_piece()
     :interrupt_recipe => studio.interrupt_recipe()

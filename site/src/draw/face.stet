@@ -3,7 +3,7 @@ import gpu
 import graphics { Fragment, Frame, Sampler, Texture }
 import math { pi, tau }
 import shading {
-  Camera2d, Quad, Rgb, Rgba, Vec2, cos, exp, gray, mix, noise, rgb, sin, smoothstep, vec2,
+  Camera2d, Quad, Rgb, Rgba, Vec2, cos, exp, gray, mix, noise, rgb, rgba, sin, smoothstep, vec2,
 }
 import ../plane { distance_to_segment }
 import ../rules/cloth { Cloth }
@@ -78,6 +78,12 @@ fn softened(amounts: Texture, uv: Vec2) -> Rgba {
 pub fn distant_color(amounts: Texture, uv: Vec2) -> Rgb {
   roots = amounts.sample(uv)
   tint(roots * roots * deepest)
+}
+
+// A cell's own color, for a picture that's made without the GPU.
+pub fn color_of(cell: Cell) -> Rgb {
+  amounts = rgba(F32(cell.blue), F32(cell.green), F32(cell.wet), F32(cell.loose))
+  tint(amounts / F32(capacity))
 }
 
 // Each kind of dye absorbs its own share of red, green and blue light. `amounts` are in the order

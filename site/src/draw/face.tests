@@ -1,5 +1,3 @@
-import shading { rgba }
-
 // The color that a cell is drawn in, once its dye has been through the texture.
 fn shown(cell: Cell) -> Rgb {
   [r, g, b, a] = [0, 8, 16, 24].map(shift => F32((pack(cell) >> shift) & 255) / 255) else never
