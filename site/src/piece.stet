@@ -36,6 +36,7 @@ pub type Piece {
   // The bundle that's drawn is the one that's dyed.
   claim identical(@stack.bundle, @cloth.binding.bundle)
   claim @cloth.binding.clamps.size <= 12
+  claim @plan.suits(@cloth.binding)
   // It has no more than 96 panels, and won't have as it's unfolded.
   claim every count in 0..=@stack.bundle.folds.size {
     panels.after(@stack.bundle.folds[..count]).size <= 96
@@ -55,6 +56,7 @@ pub fn Piece.new(weave: Weave) -> Piece {
 
 // A piece of the person's that was kept from an earlier visit, or none if it passes a limit.
 pub fn Piece.restored(take cloth: Cloth, wrinkles: [Wrinkle], take plan: Plan) -> Piece? {
+  proved require plan.suits(cloth.binding)
   claim if result is some(piece) {
     identical(piece.cloth, old cloth)
       and identical(piece.wrinkles[..], wrinkles)
@@ -92,6 +94,8 @@ pub fn Piece.fold(edit self, line: Line, way: Way) -> Bool {
 }
 
 pub fn Piece.fold_along(edit self, crease: Crease, way: Way) -> Bool {
+  claim identical(@cloth.dye, old @cloth.dye) and @plan.dyes_as(old @plan)
+
   if @stack.folded_along(crease, way) is none { return false }
   @remove_clamps(for_a_flap: true)
   _ = @cloth.fold(crease, way)
@@ -111,6 +115,7 @@ pub fn Piece.unfold(edit self) {
   spec before = (old @stack).bundle.folds
   claim identical(@cloth.dye, old @cloth.dye) and @cloth.binding.clamps.is_empty()
   claim @stack.bundle.folds == before[..max(before.size - 1, 0)]
+  claim @plan.dyes_as(old @plan)
 
   @remove_clamps(for_a_flap: not @stack.is_flat())
   if @cloth.unfold() is not none { @plan.note_opening() }
@@ -133,6 +138,7 @@ pub fn Piece.add_clamp(edit self, clamp: Clamp) {
   spec before = (old @cloth).binding.clamps
   claim identical(@cloth.dye, old @cloth.dye) and identical(@stack, old @stack)
   claim @cloth.binding.clamps == (if before.size < 12 { before[..] } else { before[1..] }) + [clamp]
+  claim @plan.dyes_as(old @plan)
 
   if @clamps().size == most_clamps { @remove_clamp(0) }
   @cloth.set_clamps(@clamps() + [clamp])
@@ -144,9 +150,11 @@ pub fn Piece.remove_clamp(edit self, number: Size, for_a_flap: Bool = false) {
   spec before = (old @cloth).binding.clamps
   claim identical(@cloth.dye, old @cloth.dye) and identical(@stack, old @stack)
   claim @cloth.binding.clamps == before[..number] + before[number + 1..]
+  claim @plan.dyes_as(old @plan)
 
-  @plan.note_unclamp(number, @clamps().size, for_a_flap)
+  count = @clamps().size
   @cloth.set_clamps(@clamps()[..number] + @clamps()[number + 1..])
+  @plan.note_unclamp(number, count, for_a_flap)
 }
 
 // Takes off the top clamp at a point of the bundle, and returns it.
@@ -162,7 +170,7 @@ pub fn Piece.remove_clamp_at(edit self, at: Vec2) -> Clamp? {
 // `for_a_flap` says that they're only in the way of a fold that's to be made or opened.
 pub fn Piece.remove_clamps(edit self, for_a_flap: Bool = false) {
   claim identical(@cloth.dye, old @cloth.dye) and identical(@stack, old @stack)
-  claim @cloth.binding.clamps.is_empty()
+  claim @cloth.binding.clamps.is_empty() and @plan.dyes_as(old @plan)
 
   while not @clamps().is_empty() { @remove_clamp(0, for_a_flap: for_a_flap) }
 
@@ -177,6 +185,13 @@ pub fn Piece.step(edit self, bath: Bath) {
   claim every k in 0..@cloth.dye.cells.size {
     @cloth.dye.cells[k].blue >= (old @cloth).dye.cells[k].blue
   }
+
+  // A whole plan leaves out no moment that changed the cloth's dye.
+  claim @plan.standing is not :whole
+    or @plan.has_gained(bath, old @plan)
+    or (@plan.acts == old @plan.acts
+      and identical(@cloth.dye, old @cloth.dye)
+      and @cloth.sweeps_backward == old @cloth.sweeps_backward)
 
   if bath is :air { @lift_out() }
 

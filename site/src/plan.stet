@@ -4,10 +4,10 @@
 // Time is counted in moments, which are the steps that the dye takes.
 import ./outline { Outline }
 import ./plane { Line }
-import ./rules/bundle { Way }
+import ./rules/bundle { Bundle, Way }
 import ./rules/clamp { Clamp }
 import ./rules/crease { Crease }
-import ./rules/dye { supply_per_cell }
+import ./rules/dye { Bath, supply_per_cell }
 import ./rules/paths { Binding }
 import ./stage { Stage }
 import ./steps { Tub, dye_rate }
@@ -38,36 +38,102 @@ pub type Plan {
   pub readonly acts: List<Act> = [],
   pub readonly standing: Standing = :whole,
   pub readonly revision: Int = 0,
-  moments_in_tubs: Int = 0,
   is_in_liquid: Bool = false,
 }
+  claim @acts.sum(moments_in_a_tub) <= 10 * 60 * 60
 
 pub fn Plan.new() -> Plan { Plan {} }
 
 // A plan that was kept from an earlier visit, with a piece that's now bound like this. It's missing
 // unless it could have been that piece's.
 pub fn Plan.restored(take acts: List<Act>, standing: Standing, binding: Binding) -> Plan {
+  claim result.suits(binding)
+  claim result.standing is :missing or (result.acts == old acts and result.standing == standing)
+
   missing = Plan { standing: :missing }
-  moments_in_tubs = acts.sum(moments_in_a_tub)
   supply = binding.weave.cell_count() * supply_per_cell
   if standing is :missing
       or step_ends(acts).size > most_steps
-      or moments_in_tubs > most_moments_in_tubs
+      or acts.sum(moments_in_a_tub) > most_moments_in_tubs
       or acts.any(act => act is :stay(stay) and stay.green > supply) {
     return missing
   }
 
   end = Stage.flat().after(acts) else return missing
   is_reached = end.stack.bundle == binding.bundle and end.clamps == binding.clamps
-  if is_reached or standing is :stopped {
-    Plan { acts, standing, moments_in_tubs }
-  } else {
-    missing
-  }
+  if is_reached or standing is :stopped { Plan { acts, standing } } else { missing }
 }
 
 fn moments_in_a_tub(act: Act) -> Int {
   if act is :stay(stay) { stay.waterlines.size } else { 0 }
+}
+
+// ## What the claims mean
+
+// The folds and the blocks that a bundle has.
+pub spec data Bound { folds: [(Crease, Way)] = [], clamps: [Clamp] = [] }
+
+pub spec fn Bound.of(bundle: Bundle, clamps: [Clamp]) -> Bound {
+  Bound { folds: bundle.folds.map(fold => (fold.crease, fold.way())), clamps }
+}
+
+pub spec fn Bound.then(self, act: Act) -> Bound {
+  match act {
+    :fold(crease, way, _) => Bound { ..self, folds: @folds + [(crease, way)] }
+    :open => Bound { ..self, folds: @folds[..max(@folds.size - 1, 0)] }
+    :clamp(clamp) => Bound { ..self, clamps: @clamps + [clamp] }
+    :unclamp(number, _) if number < @clamps.size => Bound {
+      ..self,
+      clamps: @clamps[..number] + @clamps[number + 1..],
+    }
+    else => self
+  }
+}
+
+pub spec fn Bound.after(self, acts: [Act]) -> Bound {
+  decreases acts.size
+
+  if acts.is_empty() { self } else { @after(acts[..acts.size - 1]).then(acts[acts.size - 1]) }
+}
+
+spec fn end_of(acts: [Act]) -> Bound { Bound {}.after(acts) }
+
+// Whether a plan, if it's whole, leads from a flat cloth to just these folds and blocks.
+pub spec fn Plan.suits(self, binding: Binding) -> Bool {
+  @standing is not :whole or end_of(@acts) == Bound.of(binding.bundle, binding.clamps)
+}
+
+// Whether a plan has the same stays and airings as before, with the same acts ahead of each.
+pub spec fn Plan.dyes_as(self, before: Plan) -> Bool {
+  (every k in 0..before.acts.size {
+    if before.acts[k] is :stay(_) | :air(_) {
+      k < @acts.size and @acts[..k + 1] == before.acts[..k + 1]
+    }
+  })
+    and (every k in 0..@acts.size {
+      if @acts[k] is :stay(_) | :air(_) { k < before.acts.size and before.acts[k] == @acts[k] }
+    })
+}
+
+// Whether a plan is as it was before, but for one more moment in a bath.
+pub spec fn Plan.has_gained(self, bath: Bath, before: Plan) -> Bool {
+  last = @acts.last() else return false
+  earlier = @acts[..@acts.size - 1]
+  is_new = earlier == before.acts
+  goes_on = before.acts.size == @acts.size and earlier == before.acts[..earlier.size]
+  match (last, before.acts.last()) {
+    (:air(moments), previous) => bath is :air
+      and ((is_new and moments == 1)
+        or (goes_on and previous is some(:air(had)) and moments == had + 1))
+    (:stay(stay), previous) => stay.waterlines.last() is some(waterline)
+      and bath == stay.tub.bath_at(waterline)
+      and ((is_new and stay.waterlines == [waterline])
+        or (goes_on
+          and previous is some(:stay(had))
+          and had.tub == stay.tub
+          and stay.waterlines == had.waterlines + [waterline]))
+    else => false
+  }
 }
 
 // ## The steps that a person reads
@@ -112,21 +178,39 @@ pub fn Plan.note_clamp(edit self, clamp: Clamp) {
   if @standing is :whole { @add(:clamp(clamp)) }
 }
 
-// One of the `count` blocks comes off. Those that have kept no dye out yet are the last of them.
+// One of the `count` blocks comes off.
 pub fn Plan.note_unclamp(edit self, number: Size, count: Size, for_a_flap: Bool) {
   if @standing is not :whole { return }
-  var newer = count - 1 - number
-  for k in reverse @lasting()..@acts.size {
-    if @acts[k] is not :clamp(_) { continue }
-    if newer == 0 { return @strike_out(k) }
-    newer -= 1
+  at = idle_clamping(@acts, number, count) else return @add(:unclamp(number, for_a_flap))
+  @strike_out(at)
+}
+
+// Where the acts put on one of the `count` blocks that they end with, unless dye has moved since.
+fn idle_clamping(acts: [Act], number: Size, count: Int) -> Size? {
+  decreases acts.size
+  claim if result is some(at) {
+    at < acts.size and every k in at..acts.size { acts[k] is :clamp(_) | :unclamp(_, _) }
   }
 
-  @add(:unclamp(number, for_a_flap))
+  claim if result is some(at) and number < count and count == end_of(acts).clamps.size {
+    end_of(acts[..at] + acts[at + 1..]) == end_of(acts).then(:unclamp(number, false))
+  }
+
+  last = try acts.last()
+  earlier = acts[..acts.size - 1]
+  match last {
+    :clamp(_) if number == count - 1 => earlier.size
+    :clamp(_) => idle_clamping(earlier, number, count - 1)
+    :unclamp(older, _) if older <= number => idle_clamping(earlier, number + 1, count + 1)
+    else => none
+  }
 }
 
 // A moment in which the air has changed the dye.
 pub fn Plan.note_air(edit self) {
+  claim @standing is not :whole or @has_gained(:air, old self)
+  claim @standing is not :whole or (old @standing is :whole and end_of(@acts) == end_of(old @acts))
+
   if @standing is not :whole { return }
   some(:air(moments)) = @acts.last() else return @add(:air(1))
   longer = Act.air(moments + 1)
@@ -136,8 +220,15 @@ pub fn Plan.note_air(edit self) {
 
 // A moment in a tub.
 pub fn Plan.note_liquid(edit self, tub: Tub, waterline: Crease, outline: Outline, green: Size) {
-  if @moments_in_tubs == most_moments_in_tubs and @standing is :whole { @standing = :stopped }
+  claim @standing is not :whole or @has_gained(tub.bath_at(waterline), old self)
+  claim @standing is not :whole or (old @standing is :whole and end_of(@acts) == end_of(old @acts))
+
   if @standing is not :whole { return }
+  if @acts.sum(moments_in_a_tub) == most_moments_in_tubs {
+    @standing = :stopped
+    return
+  }
+
   if @is_in_liquid and edit @acts.last() is some(:stay(stay)) and stay.tub == tub {
     stay.waterlines.push(waterline)
     if Depth.of(waterline, outline).is_past(Depth.of(stay.deepest, outline)) {
@@ -149,7 +240,6 @@ pub fn Plan.note_liquid(edit self, tub: Tub, waterline: Crease, outline: Outline
     @add(:stay(Stay { tub, waterlines: [waterline], deepest: waterline, green }))
   }
 
-  if @standing is :whole { @moments_in_tubs += 1 }
   @is_in_liquid = true
 }
 
@@ -157,6 +247,8 @@ pub fn Plan.note_liquid(edit self, tub: Tub, waterline: Crease, outline: Outline
 pub fn Plan.note_lifting(edit self) { @is_in_liquid = false }
 
 fn Plan.add(edit self, take act: Act) {
+  proved require @acts.sum(moments_in_a_tub) + moments_in_a_tub(act) <= most_moments_in_tubs
+
   @acts.push(act)
   @revision += 1
   if step_ends(@acts).size <= most_steps { return }

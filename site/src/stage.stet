@@ -1,6 +1,6 @@
 // How a bundle is folded and clamped at some point in a plan, worked out with no dye.
 import ./piece { most_clamps }
-import ./plan { Act }
+import ./plan { Act, Bound }
 import ./rules/bundle { Bundle }
 import ./rules/clamp { Clamp }
 import ./stack { Stack }
@@ -12,10 +12,16 @@ pub type Stage { pub readonly stack: Stack, pub readonly clamps: List<Clamp> = [
 
 pub fn Stage.flat() -> Stage { Stage { stack: Stack.of(Bundle.flat()) } }
 
+spec fn Stage.bound(self) -> Bound { Bound.of(@stack.bundle, @clamps) }
+
 // Where some acts lead from here, or none if they couldn't have been done.
 pub fn Stage.after(self, acts: [Act]) -> Stage? {
+  claim if result is some(stage) { stage.bound() == @bound().after(acts) }
+
   var stage = self
-  for act in acts {
+  for done, act in acts {
+    invariant stage.bound() == @bound().after(acts[..done])
+
     if not stage.go_through(act) { return none }
   }
 
@@ -23,6 +29,8 @@ pub fn Stage.after(self, acts: [Act]) -> Stage? {
 }
 
 fn Stage.go_through(edit self, act: Act) -> Bool {
+  claim if result { @bound() == (old self).bound().then(act) }
+
   match act {
     :fold(crease, way, _) => {
       if not (@clamps.is_empty() and crease.is_sound()) { return false }
