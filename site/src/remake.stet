@@ -18,6 +18,16 @@ pub type Remake {
 
 // All of a piece's plan, which has to be whole, or its steps as far as `last_step`, counted from 0.
 pub fn Remake.of(piece: Piece, last_step: Size?, changes: Map<Size, Change> = Map()) -> Remake? {
+  claim if last_step is none { (result is none) == (piece.plan.standing is not :whole) }
+  claim if result is some(remake) {
+    remake.weave == piece.cloth.binding.weave
+      and (if last_step is none { remake.acts.size == piece.plan.acts.size })
+      and every k in 0..remake.acts.size {
+        remake.acts[k] == piece.plan.acts[k]
+          or (changes.has(k) and piece.plan.acts[k] is :stay(_) | :air(_))
+      }
+  }
+
   (acts, ends) = (piece.plan.acts, step_ends(piece.plan.acts))
   if last_step is none and piece.plan.standing is not :whole { return none }
   end = if last_step is some(step) { try ends.get(step) } else { acts.size }

@@ -101,6 +101,10 @@ pub fn Studio.ask(edit self, job: Job) {
 
 // The plan is copied now, so it doesn't matter what happens to its piece while this waits.
 pub fn Studio.make_again(edit self, last_step: Size? = none, changes: Map<Size, Change> = Map()) {
+  // Whatever the changes, they alter no piece that's already there. Only a drag may be called off.
+  claim identical(@washing, old @washing)
+  claim old @gesture is not none or identical(@bench.piece, old @bench.piece)
+
   if Remake.of(@bench.piece, last_step, changes: changes) is some(remake) { @ask(:remake(remake)) }
 }
 
@@ -128,6 +132,8 @@ pub fn Studio.interrupt_recipe(edit self) {
 fn Studio.is_making_a_recipe(self) -> Bool { @is_showing_recipes or @recipe_in_hand is not none }
 
 pub fn Studio.stop_dyer(edit self) {
+  claim @remake is none and @jobs.is_empty()
+
   @cancel_gesture()
   (@dyer, @jobs, @recipe_in_hand, @is_showing_recipes) = (Dyer([]), [], none, false)
   @remake = none
