@@ -147,19 +147,23 @@ pub fn Dye.expose(edit self, openings: [Opening], bath: Bath) -> Bool {
     }
 
     edit cell = @cells[opening.cell]
-    before = copy cell
-    match bath {
+    has_changed = match bath {
       :vat(waterline) if waterline.lifts(opening.at) => {
         drawn = min(cell.draw(strength, opening.ease), @vat)
         cell.wet += drawn
         @vat -= drawn
+        drawn > 0
       }
-      :rinse(waterline) if waterline.lifts(opening.at) => @rinse += cell.wash()
+      :rinse(waterline) if waterline.lifts(opening.at) => {
+        washed = cell.wash()
+        @rinse += washed
+        washed > 0
+      }
       :vat(_) | :rinse(_) => cell.air(steps_to_dry_over_a_tub)
       :air => cell.air(steps_to_dry)
     }
 
-    if cell != before { has_moved = true }
+    if has_changed { has_moved = true }
   }
 
   has_moved
@@ -198,7 +202,8 @@ fn Cell.wash(edit self) -> Size {
   wet + loose + green
 }
 
-fn Cell.air(edit self, drying_steps: Size) {
+// Returns whether it had anything to turn blue.
+fn Cell.air(edit self, drying_steps: Size) -> Bool {
   claim @total() == (old self).total() and @blue >= old @blue
   claim @wet <= old @wet and @green <= old @green
 
@@ -207,6 +212,7 @@ fn Cell.air(edit self, drying_steps: Size) {
   @blue += fixed
   @wet -= dried
   @loose += dried
+  fixed > 0 or dried > 0
 }
 
 // ## The inside
