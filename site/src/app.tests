@@ -599,7 +599,7 @@ const sixteen_discs: List<Text> = [
   "4. Fold under a flap of 20.0 cm, leaving 8 layers.",
   "5. Fold over a flap of 20.0 cm, leaving 12 layers.",
   "6. Fold under a flap of 20.0 cm, leaving 16 layers.",
-  "7. Clamp a disc that fits a 15.0 cm circle.",
+  "7. Clamp a disc that fits a circle 15.0 cm wide.",
   "8. Dip all of it for 5.6 s.",
   "9. Open 6 folds.",
   "10. Air it for 4.5 s.",

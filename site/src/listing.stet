@@ -75,7 +75,7 @@ fn words_for(act: Act, before: Stage, after: Stage, supply: Int) -> Text {
     }
     (:clamp(clamp), _) => {
       width = to_centimeters(2 * to_vec(clamp.reach).length())
-      "Clamp a {clamp.shape.name} that fits a {width} cm circle."
+      "Clamp a {clamp.shape.name} that fits a circle {width} cm wide."
     }
     (:unclamp(_, _), _) =>
       "Take off {(before.clamps.size - after.clamps.size).with_noun("block", "blocks")}."

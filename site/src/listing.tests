@@ -34,7 +34,7 @@ test "sixteen discs are six folds, a disc, a dip, an opening and a rinse, with a
   studio.order([:rinse], 8)
   expect studio.steps()[..6] == folds("20.0", [2, 3, 4, 8, 12, 16])
   expect studio.steps()[6..] == [
-    "Clamp a disc that fits a 15.0 cm circle.",
+    "Clamp a disc that fits a circle 15.0 cm wide.",
     "Dip all of it for 5.6 s.",
     "Open 6 folds.",
     "Air it for 4.5 s.",
@@ -68,7 +68,7 @@ test "folds that are opened and a block that's moved aren't listed, until there'
     studio.release()
   }
 
-  white = folds("10.0", [2, 3, 4, 5, 6]) + ["Clamp a disc that fits a 22.5 cm circle."]
+  white = folds("10.0", [2, 3, 4, 5, 6]) + ["Clamp a disc that fits a circle 22.5 cm wide."]
   expect studio.steps() == white and to_vec(studio.bench.piece.clamps()[0].center).y > 0.75
   studio.order([:dip_all, :open_last_fold], 15)
   expect studio.steps().filter(words => not words.starts_with("Air"))

@@ -109,6 +109,17 @@ test "Make it to here on the disc leaves a white bundle, and says which step it 
   expect said == List.filled_by(7, k => "Making it again: step {k + 1} of 7.")
 }
 
+test "a plan with no steps makes a white cloth with the same threads" {
+  var studio = with_white_cloth()
+  first = copy studio.bench.piece
+  studio.make_again()
+  studio.step()
+  expect Report.of(studio).activity == "Making it again."
+  studio.wait(2)
+  expect_the_same(studio.bench.piece, first)
+  expect studio.remake is none
+}
+
 fn Piece.moments_in_liquid(self) -> List<Int> {
   @plan.acts.filter_map(act => if act is :stay(stay) { stay.waterlines.size } else { none })
 }
