@@ -19,9 +19,7 @@ pub fn Stage.after(self, acts: [Act]) -> Stage? {
   claim if result is some(stage) { stage.bound() == @bound().after(acts) }
 
   var stage = self
-  for done, act in acts {
-    invariant stage.bound() == @bound().after(acts[..done])
-
+  for act in acts {
     if not stage.go_through(act) { return none }
   }
 
