@@ -83,7 +83,11 @@ fn activity(studio: Studio) -> Text? {
 
   if studio.remake is some(remake) {
     (reached, count) = remake.progress()
-    return if count == 0 { "Making it again." } else { "Making it again: step {reached} of {count}." }
+    return if count == 0 {
+      "Making it again."
+    } else {
+      "Making it again: step {reached} of {count}."
+    }
   }
 
   doing = try (dyers_work(studio) else cloths_work(studio))
