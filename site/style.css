@@ -27,7 +27,7 @@ footer { display: grid; grid-template-columns: minmax(0, 1fr); gap: 0.5rem; padd
 .tools button, .tools label { flex: none; white-space: nowrap; }
 .tools [role=tablist] { flex: none; }
 .choices { display: flex; flex: 1; flex-wrap: wrap; align-items: center; gap: 0.35rem; min-width: 0; margin: 0; padding: 2px; }
-.choices button { padding-inline: 0.6rem; }
+.choices button, .finishing button { padding-inline: 0.6rem; }
 .tools :is(button:not(.primary, [role=tab]), select) { background-color: #223052; }
 .tools button:not(.primary, [role=tab], :disabled):hover { background-color: #2e406b; }
 .tools .choices button[aria-pressed=true]:enabled { color: #111a2e; background-color: #dfe7f5; }
@@ -71,7 +71,7 @@ footer { display: grid; grid-template-columns: minmax(0, 1fr); gap: 0.5rem; padd
 }
 
 /* Buttons are larger under a finger. */
-@media (max-width: 1275px), (max-width: 1400px) and (pointer: coarse) {
+@media (max-width: 1350px), (max-width: 1480px) and (pointer: coarse) {
   .tools { flex-wrap: wrap; justify-content: space-between; gap: 0.35rem; }
   .choices { flex-basis: 100%; order: 1; }
 }
@@ -101,9 +101,13 @@ footer { display: grid; grid-template-columns: minmax(0, 1fr); gap: 0.5rem; padd
   .choices { align-content: start; min-height: 6.125rem; }
 }
 
-/* The Fold tools have to fit in two rows. */
+/* The Fold tools have to fit in two rows, and the finishing buttons in one. */
 @media (max-width: 420px) {
   .choices { column-gap: 0.25rem; }
-  .choices > button { padding-inline: 0.35rem; font-size: 14px; }
+  .choices > button, .finishing button { padding-inline: 0.35rem; font-size: 14px; }
   .choices > label { margin-left: 0; font-size: 14px; }
+}
+
+@media (max-width: 350px) {
+  .finishing svg { display: none; }
 }

@@ -83,6 +83,7 @@ pub view Tools(report: Report) {
         <Icon name={icons.unfold_horizontal}/>
         if report.is_flat and report.clamps > 0 { "Unclamp" } else { "Unfold" }
       </button>
+      <button on.click={order(:air)}><Icon name={icons.wind}/>"Air it"</button>
       <button on.click={order(:rinse)}><Icon name={icons.droplets}/>"Rinse"</button>
       <button class="primary" on.click={session.send(:ask(:new_cloth))}>
         <Icon name={icons.plus}/>"New cloth"

@@ -15,6 +15,13 @@ const hovering_seconds: F32 = 1.5
 // A dip's time starts after this much longer, when the bundle has been lowered.
 const lowering_seconds: F32 = 0.6
 
+// A quick airing adds this many moments to each one that passes anyway.
+const extra_moments_of_air = 3
+
+// Dye can creep about inside a bundle for minutes, but a quick airing has only three seconds, and
+// its frames are slow. This is more than any flat cloth needs.
+const longest_airing_seconds: F32 = 2
+
 // `elapsed` is how long the first step has been going on, once it has begun.
 pub type Dyer { pub readonly steps: List<Step> = [], elapsed: F32? = none }
 
@@ -35,12 +42,12 @@ pub fn Dyer.work(edit self, edit bench: Bench, layout: Layout, seconds: F32) {
   }
 }
 
-// One dip follows another without a trip back to the board.
+// One dip follows another without a trip back to the board, and a dry cloth needs none to be aired.
 fn can_begin(step: Step, bench: Bench, layout: Layout) -> Bool {
   if step is :dip(_) {
     bench.hand is none and bench.swing is none
   } else {
-    bench.is_at_rest(layout)
+    bench.is_at_rest(layout) or (step is :air_quickly and bench.piece.is_dry())
   }
 }
 
@@ -50,7 +57,7 @@ fn begin(step: Step, edit bench: Bench) {
     :clamp(clamp) => bench.add_clamp(clamp)
     :dip(dip) => bench.pick_up(grip_for(dip, bench.piece.stack.outline))
     :open_last_fold => bench.begin_unfold()
-    :unfold | :air(_) => {}
+    :unfold | :air(_) | :air_quickly => {}
   }
 }
 
@@ -60,6 +67,7 @@ fn carry_on(step: Step, edit bench: Bench, layout: Layout, elapsed: F32, seconds
     :fold(_, _) | :open_last_fold => bench.swing is none
     :clamp(_) => elapsed >= clamping_seconds
     :air(duration) => elapsed >= duration
+    :air_quickly => bench.piece.air_for(extra_moments_of_air) or elapsed >= longest_airing_seconds
     :unfold => {
       if bench.swing is none { bench.begin_unfold() }
       bench.swing is none

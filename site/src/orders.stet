@@ -13,6 +13,7 @@ pub type Order =
   | dip_all
   | unfold
   | open_last_fold
+  | air
   | rinse
 
 // `turn` counts the orders so far, so that dips in a row go round the corners.
@@ -32,6 +33,7 @@ pub fn Order.steps(self, stack: Stack, turn: Int) -> List<Step> {
     :dip_all => [recipes.dip_all(5)]
     :unfold => [:unfold]
     :open_last_fold => [:open_last_fold]
+    :air => [:air_quickly]
     :rinse => [recipes.rinse()]
   }
 }

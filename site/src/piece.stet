@@ -211,6 +211,18 @@ pub fn Piece.step(edit self, bath: Bath) {
   @revision += 1
 }
 
+// Lets some moments pass in the air, all at once. Returns whether the air has nothing more to do,
+// which may leave green that's buried or clamped.
+pub fn Piece.air_for(edit self, moments: Size) -> Bool {
+  for _ in 0..moments {
+    revision = @revision
+    @step(:air)
+    if @is_dry() or (@cloth.is_ready() and @revision == revision) { return true }
+  }
+
+  false
+}
+
 // Ends a dip or a rinse, for whoever goes on to the next with no air between.
 pub fn Piece.lift_out(edit self) { @plan.note_lifting() }
 

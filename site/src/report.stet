@@ -103,6 +103,7 @@ fn dyers_work(studio: Studio) -> Str? {
     :unfold | :open_last_fold => "Unfolding."
     :air(_) => cloths_work(studio)
       else (if studio.bench.piece.taken() == 0 { "A white cloth." } else { "Finished." })
+    :air_quickly => "Airing the cloth."
   }
 }
 

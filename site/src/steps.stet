@@ -39,6 +39,7 @@ pub type Step =
   | unfold
   | open_last_fold
   | air(seconds: F32)
+  | air_quickly
 
 // Does a step all at once, with nobody watching.
 pub fn Step.rush(self, edit piece: Piece) {
@@ -52,6 +53,7 @@ pub fn Step.rush(self, edit piece: Piece) {
     }
     :open_last_fold => piece.unfold()
     :air(seconds) => leave(edit piece, :air, seconds)
+    :air_quickly => while not piece.air_for(dye_rate) {}
   }
 }
 

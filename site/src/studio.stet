@@ -193,7 +193,9 @@ fn Studio.begin_next_job(edit self) {
     :order(order) => {
       @dyer = Dyer(order.steps(@bench.piece.stack, @orders_done))
       @bench.worker = :person
-      @orders_done += 1
+
+      // An airing stands in for waiting, so it doesn't make the next dip skip a corner.
+      if order is not :air { @orders_done += 1 }
     }
     :new_cloth => @lay_white_cloth(@new_weave())
     :take_down(id) => if @washing.take_down(id) is some(hung) { @replace_piece(hung) }
