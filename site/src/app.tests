@@ -341,6 +341,7 @@ test "at any width, every button and the count of layers are in view, and the pi
     for tool in ["Fold", "Clamp", "Dip", "Watch"] {
       tab.click(tool)
       expect not tab.overflows_horizontally(css(".choices"))
+      expect not tab.overflows_horizontally(css("footer"))
       expect tab.bounding_box(css("canvas")).height == height
     }
 
@@ -656,10 +657,7 @@ fn reach_and_press(tab: BrowserTab, target: Str, key: Str = "tab") {
   tab.press("enter")
 }
 
-test "a keyboard can change a plan, make it again, and stop it partway through the dip" {
-  set_time_limit(8m)
-  tab = open_dye_house()
-  reach_and_press(tab, "New cloth")
+fn clamp_and_dip_by_keyboard(tab: BrowserTab) {
   for (tool, button) in [
     ("Watch", "Squares"), ("Fold", "Clamp the middle"), ("Clamp", "Dip it all"),
   ] {
@@ -667,7 +665,13 @@ test "a keyboard can change a plan, make it again, and stop it partway through t
     tab.press("right")
     reach_and_press(tab, button)
   }
+}
 
+test "a keyboard can change a plan, make it again, and stop it partway through the dip" {
+  set_time_limit(8m)
+  tab = open_dye_house()
+  reach_and_press(tab, "New cloth")
+  clamp_and_dip_by_keyboard(tab)
   tab_to(tab, "Dip", key: "shift+tab")
   tab.press("right")
   wait(14s)
@@ -796,4 +800,87 @@ test "a folded piece's sheet has the corner that Unfold then shows, and saving i
     expect seen(tab, x, y) == (if column + row == 32 { Stuff.blue } else { Stuff.white_cloth })
     expect (color_in(sheet, column, row).2 - color(tab, x, y).b).abs() < 25
   }
+}
+
+// ## Air it
+
+// Each cloth has its own threads, so these milligrams are to within 2%.
+fn expect_ledger(tab: BrowserTab, taken: Int, blue: Int, rinsed: Int) {
+  read = ledger(tab)
+  expect read.1 == 0
+  for (figure, wanted) in [(read.0, taken), (read.2, blue), (read.3, rinsed)] {
+    expect (figure - wanted).abs() * 50 <= wanted
+  }
+}
+
+test "on a phone, Air it is in view with every tool, and taps line up a whole job" {
+  set_time_limit(8m)
+  tab = begin_visit(width: 390, height: 700, has_touch: true)
+  tab.tap("New cloth")
+  wait(1500ms)
+  finishing: List<Text> = ["Unfold", "Air it", "Rinse", "New cloth"]
+  expect tab.texts(css(".finishing button")) == finishing
+  for tool in ["Watch", "Fold", "Clamp", "Dip", "Plan"] {
+    tab.tap(tool)
+    expect finishing.all(label => is_in_view(tab, label, 390, 700))
+    expect not tab.overflows_horizontally(css("html"))
+    expect not tab.overflows_horizontally(css("footer"))
+  }
+
+  for label in ["Fold", "Squares", "Clamp", "Clamp the middle", "Dip", "Dip it all"] {
+    tab.tap(label)
+  }
+
+  // Unfold can't be pressed until the first fold has been made.
+  wait(200ms)
+  for label in ["Unfold", "Air it", "Rinse", "Plan"] { tab.tap(label) }
+  wait(25s)
+  expect_ledger(tab, 1153, 826, 327)
+  expect listed(tab) == sixteen_discs
+}
+
+test "a keyboard can line up the same job" {
+  set_time_limit(8m)
+  tab = open_dye_house()
+  reach_and_press(tab, "New cloth")
+  wait(1500ms)
+  clamp_and_dip_by_keyboard(tab)
+  wait(200ms)
+  for label in ["Unfold", "Air it", "Rinse"] { reach_and_press(tab, label) }
+  tab_to(tab, "Dip", key: "shift+tab")
+  tab.press("right")
+  wait(25s)
+  expect_ledger(tab, 1153, 826, 327)
+  expect listed(tab) == sixteen_discs
+}
+
+test "the page says that it's airing, and within three seconds a green corner is blue" {
+  set_time_limit(4m)
+  tab = open_with_white_cloth()
+  for label in ["Dip", "Dip a corner", "Air it"] { tab.click(label) }
+  expect becomes_true(10s, () => status(tab) == "Airing the cloth.")
+  expect ledger(tab).1 > 500
+  expect becomes_true(3s, () => status(tab) != "Airing the cloth.")
+  expect_ledger(tab, 960, 960, 0)
+  look(tab)
+  expect seen(tab, 13, 16) == :blue and seen(tab, 83, 86) == :white_cloth
+
+  pass(tab, 70ms)
+  for label in ["Plan", "Save sheet"] { tab.click(label) }
+  wait(1s)
+  expect listed(tab) == ["1. Dip it 37.3 cm deep for 4.4 s.", "2. Air it for 4.5 s."]
+  expect tab.downloads() is [sheet] and sheet.text().contains("Air it for 4.5 s.")
+}
+
+test "Escape stops an airing and the rinse behind it, and the cloth goes on turning blue" {
+  set_time_limit(4m)
+  tab = open_with_white_cloth()
+  for label in ["Dip", "Dip it all", "Air it", "Rinse", "Plan"] { tab.click(label) }
+  expect becomes_true(12s, () => status(tab) == "Airing the cloth.")
+  tab.press("escape")
+  wait(2500ms)
+  expect status(tab) == "The air is turning green to blue." and ledger(tab).1 > 100
+  wait(6s)
+  expect_ledger(tab, 4180, 4180, 0)
+  expect listed(tab)[1..] == ["2. Air it for 4.6 s."]
 }
