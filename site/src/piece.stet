@@ -214,6 +214,17 @@ pub fn Piece.step(edit self, bath: Bath) {
 // Lets some moments pass in the air, all at once. Returns whether the air has nothing more to do,
 // which may leave green that's buried or clamped.
 pub fn Piece.air_for(edit self, moments: Size) -> Bool {
+  claim @is_only_aired_since(old self)
+
+  // However long it lasts, it turns nothing blue that's buried or clamped.
+  claim every k in 0..@cloth.dye.cells.size {
+    @cloth.dye.cells[k].blue == (old @cloth).dye.cells[k].blue or @cloth.binding.is_exposed(k)
+  }
+
+  // A white or a blue cloth is left as it is, and isn't waited for.
+  claim if (old self).is_dry() { result and identical(self, old self) }
+
+  if @is_dry() { return true }
   for _ in 0..moments {
     revision = @revision
     @step(:air)
@@ -221,6 +232,14 @@ pub fn Piece.air_for(edit self, moments: Size) -> Bool {
   }
 
   false
+}
+
+// Whether a piece has the same vat, rinse, folds, blocks and owner as before.
+pub spec fn Piece.is_only_aired_since(self, before: Piece) -> Bool {
+  @cloth.dye.vat == before.cloth.dye.vat
+    and @cloth.dye.rinse == before.cloth.dye.rinse
+    and identical(@cloth.binding, before.cloth.binding)
+    and @owner == before.owner
 }
 
 // Ends a dip or a rinse, for whoever goes on to the next with no air between.

@@ -167,9 +167,24 @@ pub fn Studio.cancel_gesture(edit self) {
 // ## Moving on
 
 pub fn Studio.step(edit self) {
+  // Air it meets neither tub, picks nothing up, and leaves every order behind it waiting.
+  spec begins = (old self).is_about_to_air()
+  spec airs = begins or (old self).is_airing_quickly()
+  claim if airs {
+    @bench.piece.is_only_aired_since(old @bench.piece)
+      and @jobs == (old @jobs)[(if begins { 1 } else { 0 })..]
+      and (@dyer.steps.is_empty() or @is_airing_quickly())
+  }
+
   @time += step_seconds
   are_hands_free = @gesture is none and @bench.hand is none and @bench.swing is none
   if are_hands_free and @dyer.steps.is_empty() and @remake is none { @begin_next_job() }
+
+  // Without this step, the claim takes half a minute to prove.
+  prove if airs {
+    @is_airing_quickly() and identical(@bench.piece, old @bench.piece)
+  }
+
   if edit @remake is some(remake) {
     @bench.move(@layout, step_seconds)
     if remake.work(edit @bench, @layout) { @remake = none }
@@ -183,6 +198,18 @@ pub fn Studio.step(edit self) {
 
   is_away = @bench.hand is not none and @layout.tub_under(@bench.pose.at) is not none
   @peek = mix(@peek, if is_away and @is_peek_wanted { 1 } else { 0 }, easing(8, step_seconds))
+}
+
+spec fn Studio.is_about_to_air(self) -> Bool {
+  @jobs.first() is some(:order(:air)) and @dyer.steps.is_empty() and @is_undisturbed()
+}
+
+spec fn Studio.is_airing_quickly(self) -> Bool {
+  @dyer.steps == [:air_quickly] and @is_undisturbed()
+}
+
+spec fn Studio.is_undisturbed(self) -> Bool {
+  @gesture is none and @bench.hand is none and @bench.swing is none and @remake is none
 }
 
 fn Studio.begin_next_job(edit self) {
