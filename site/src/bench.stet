@@ -77,6 +77,11 @@ pub fn Bench.immersion(self, layout: Layout) -> (Tub, Line)? {
 }
 
 pub fn Bench.step(edit self, layout: Layout, seconds: F32) {
+  // A bundle that nobody holds or folds gets only air.
+  claim if old @hand is none and old @swing is none {
+    @piece.is_only_aired_since(old @piece) and @hand is none and @swing is none
+  }
+
   @move(layout, seconds)
   if @swing is not none { return }
   bath = if @immersion(layout) is some((tub, waterline)) { tub.bath(waterline) } else { :air }
