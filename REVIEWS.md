@@ -25,3 +25,30 @@ README.md allows each of these, or is silent, but they could cost a user a piece
 - **A second tab erases the first one's pieces, with no notice.** Open two tabs, dye a piece in the first and hang it, and then press Fan in the second and close it. The dyed piece still hangs in the first tab, but it's gone after a reload.
 - **A fifth piece of yours pushes the oldest off for good, with no warning, and a double click can do it.** With three of yours on the line and one on the board, press Make it again twice, 0.14 s apart. The second press repeats the new cloth's empty plan. So the copy is hung too, the oldest piece is lost, and the board ends with a white cloth. One press would have lost nothing.
 - **A press on the line discards an undipped bundle.** Fold and clamp a new cloth, and press a piece on the line to look at it. The bundle and its plan are gone, from the browser's storage too. README.md says this only of New cloth and Make it again.
+
+## 2027-01-09, a second look (dcd86cf)
+
+I found three more bugs, all in how a bundle is handled at the tubs. The code hasn't changed, so the two above still stand.
+
+**What I tried.** The built page in Chromium, on the software GPU, with mouse, touch and key events: stopping the dyer in mid-dip, Escape with no control in focus, a drag that ends off the picture, drags to the rinse, All in turn with orders waiting, all nine recipes left to run, and a saved sheet in its print style. On the studio, with coarse cloth: every pair of dip and rinse buttons, lined up and apart, on a flat cloth and the seven foldings, and 200 dips by hand that were made again with a typed depth and seconds. All 200 came out as typed. I had no real phone or GPU.
+
+### Bugs
+
+1. **Tapping the cloth to stop a dip can dunk the part that was to stay white.**
+   - Input: on a new cloth, press Pleats and Dip a corner. Two seconds after the page says "The dye is soaking in.", tap the part of the bundle that's in the liquid, for 0.1 s and without dragging. Then press Unfold and Air it.
+   - Right: the bundle is lifted out, with a blue band and two thirds of the cloth white, as it is after Escape (565 mg). README.md gives Escape and a press on the cloth as the same way to stop, and a phone has no Escape.
+   - Seen: the bundle turns over in the vat, and its other end goes in. It takes 773 mg, only four small patches stay white, and the plan gains "Dip it 24.2 cm deep for 0.3 s." A touch screen of 390 by 700 px gives the same. After a press of 0.25 s there's no white at all (976 mg), and the plan's one dip reads "Dip all of it for 2.5 s."
+2. **Tapping a recipe to stop it in the vat can cost you a piece for good.**
+   - Input: dye and hang four pieces of your own. Under Watch, press Make it. While the dye is soaking in, tap the middle of the bundle for 0.1 s, without dragging. Press New cloth.
+   - Right: your four still hang, as they do if Escape stops the recipe. You didn't fold, clamp, dip or rinse that piece, so it's the dyer's, and none of the dyer's may push one of yours off (rule 9).
+   - Seen: the half-made recipe counts as yours and takes a peg. Your oldest piece is gone, after a reload too, and nothing warns of it. Rule 9's proof doesn't cover this, since it takes each piece's owner as given.
+3. **Dips that are lined up get extra dips that nobody asked for.**
+   - Input: on a new flat cloth, press Dip an edge twice, without waiting.
+   - Right: two dips of 16.0 cm, as there are if you wait between the presses. Each order is one stay in the liquid.
+   - Seen: there are three, with "2. Dip it 9.4 cm deep for 0.2 s." between the two. On the studio, 16 of the 128 pairs had an extra stay when lined up, and none did when apart. After Snowflake, Dip an edge and Rinse went back into the vat before the rinse, and Rinse and Dip an edge rinsed twice. The dyer's Rose window had an extra dip too. The dye nearly always lands on cloth that's dyed anyway, so the harm is mostly to the plan and the sheet, which tell a person to make that dip.
+
+### For the owner to decide
+
+- **A straight drag to the rinse dips the cloth in the vat on the way,** in a wide window, where the vat stands between the two. Drag a white cloth from just above its middle to the middle of the rinse, without pausing. A drag of 0.5 s takes no dye, one of 1 s takes 290 mg, and one of 1.5 s takes 1,132 mg, 64 cm deep, of which 156 mg stays as blue. The hint doesn't say to go over the top.
+- **All in turn throws away the orders that are waiting,** though the ticket says that those behind Air it are carried out "unless I stop it". Press Dip it all, Air it and Rinse, and then All in turn during the dip. The dip ends after 1.3 s of its 5.6, and the piece is hung unrinsed. Make it, beside that button, waits its turn. README.md names only Escape and a press on the cloth as clearing the orders.
+- **With the Clamp tab open, the tap that stops the dyer also puts a block on.** Stopping Air it that way left a disc of 36.2 cm on the cloth and in its plan, and 59 mg still green.
