@@ -1,8 +1,10 @@
 // Stopping the dyer with a press on the cloth.
-import shading { Vec2, vec2 }
+import shading { Vec2, direction, vec2 }
+import ./foldings { Folding }
 import ./gesture { Tool }
 import ./listing { cards_for }
 import ./orders { Order }
+import ./recipes { Recipe }
 import ./report { Ledger, Report }
 import ./studio { Studio }
 
@@ -96,4 +98,70 @@ test "a recipe that's tapped in the vat takes nobody's peg, but one that's dragg
   expect mine.size == 4 and studio.bench.piece.taken() == 0
   expect studio.washing.hung.map(it => it.piece.id)
     == (if is_dragged { [recipe] + mine[..3] } else { mine })
+}
+
+type Work = recipe(Recipe) | orders(Folding?, Order, Order) | remake(Folding?)
+
+// Returns when the dye first reaches the cloth, since there's most to go wrong from then on.
+fn Studio.begin(edit self, work: Work) {
+  match work {
+    :recipe(recipe) => @ask(:recipe(recipe))
+    :orders(folding, second, third) => {
+      if folding is some(chosen) { @order([:fold(chosen)]) }
+      @order([:clamp(:disc), :dip_corner, second, third])
+    }
+    :remake(folding) => {
+      @begin(:orders(folding, :air, :dip_all))
+      @wait(20 * 60)
+      @make_again()
+      while @remake is none { @step() }
+    }
+  }
+
+  while @bench.piece.taken() == 0 { @step() }
+}
+
+// It lands anywhere on the bundle, lasts up to two seconds, and slips by up to 3 cm.
+data Tap { tool: Tool, corner: u8, outward: u8, moments: u8, slip: u8 }
+
+fn Studio.make(edit self, tap: Tap) {
+  outline = @bench.piece.stack.outline
+  point = outline.middle().mix(outline.corner(tap.corner), F32(tap.outward *% 101) / 255)
+  place = @bench.pose.to_room(point)
+  @press(place, tap.tool)
+  @drag(place + direction(F32(tap.slip)) * F32(tap.slip % 4))
+  @wait(tap.moments *% 37 / 2)
+  @release()
+}
+
+fn Studio.catch_up_with(edit self, other: Studio) {
+  while @time < other.time { @step() }
+}
+
+test "whatever the dyer is doing, taps leave the piece, its plan and its owner as Escape would" (
+  work: Work,
+  moments: u16,
+  taps: [Tap; 2],
+  between: u8,
+  is_wide: Bool,
+) {
+  set_time_limit(4m)
+  var tapped = with_white_cloth(8, aspect: if is_wide { 1.9 } else { 0.7 })
+  tapped.begin(work)
+  tapped.wait(Int(moments) * 53 % 900)
+
+  // If the work is over, the tap has a waiting order to stop.
+  if tapped.dyer.steps.is_empty() and tapped.remake is none { tapped.order([:rinse]) }
+  var escaped = copy tapped
+  escaped.stop_dyer()
+  tapped.make(taps[0])
+  tapped.wait(between *% 7 % 60)
+  is_off_the_board = (tapped.bench.pose.at - tapped.layout.board).length() > 44
+  if tapped.bench.hand is not none or is_off_the_board { tapped.make(taps[1]) }
+  tapped.wait(120)
+  escaped.catch_up_with(tapped)
+  (piece, wanted) = (tapped.bench.piece, escaped.bench.piece)
+  expect piece.owner == wanted.owner and piece.cloth.binding == wanted.cloth.binding
+  expect piece.cloth.dye == wanted.cloth.dye and piece.plan.acts == wanted.plan.acts
+  expect tapped.bench.pose == escaped.bench.pose
 }

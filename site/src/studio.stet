@@ -164,6 +164,29 @@ pub fn Studio.cancel_gesture(edit self) {
   if @gesture.take() is some(gesture) { gesture.cancel(edit @bench) }
 }
 
+// A tap that stops the dyer leaves the piece, and the way that it's held, just as Escape would.
+pub proof fn a_tap_only_stops(studio: Studio, place: Vec2, tool: Tool) {
+  require is_on_bundle(place, studio.bench) and studio.gesture is none
+  require studio.is_making_a_recipe()
+    or studio.remake is not none
+    or not studio.dyer.steps.is_empty()
+    or not studio.jobs.is_empty()
+  claim identical(studio.tapped(place, tool), Studio { ..studio.escaped(), is_touched: true })
+}
+
+fn Studio.tapped(self, place: Vec2, tool: Tool) -> Studio {
+  var studio = self
+  studio.press(place, tool)
+  studio.release()
+  studio
+}
+
+fn Studio.escaped(self) -> Studio {
+  var studio = self
+  studio.stop_dyer()
+  studio
+}
+
 // ## Moving on
 
 pub fn Studio.step(edit self) {
