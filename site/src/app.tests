@@ -884,3 +884,56 @@ test "Escape stops an airing and the rinse behind it, and the cloth goes on turn
   expect_ledger(tab, 4180, 4180, 0)
   expect listed(tab)[1..] == ["2. Air it for 4.6 s."]
 }
+
+// ## Stopping the dyer
+
+fn finger_at(tab: BrowserTab, x: F64, y: F64) {
+  (column, row) = pixel_of(tab, x, y)
+  tab.finger_down(css("canvas"), column, row)
+}
+
+fn stays(tab: BrowserTab) -> List<Text> {
+  listed(tab).filter(words => words.contains(". Dip") or words.contains(". Rinse"))
+}
+
+// In a tall window, the vat's surface is at 126 and its middle is at 25.5.
+test "on a phone, a finger that stops a dip may slip 10 px, and past that it takes the cloth" {
+  set_time_limit(8m)
+  tab = begin_visit(width: 390, height: 700, has_touch: true)
+  for label in ["New cloth", "Fold", "Pleats", "Dip", "Dip a corner"] { tab.tap(label) }
+  expect becomes_true(20s, () => status(tab) == "The dye is soaking in.")
+  wait(2s)
+  (column, row) = pixel_of(tab, 25.5, 132)
+  slip = each(9.0, 11.0)
+  finger_at(tab, 25.5, 132)
+  tab.finger_move(css("canvas"), column, row + slip)
+  wait(250ms)
+  tab.finger_up()
+  wait(1s)
+  tab.tap("Plan")
+  wait(200ms)
+  if slip < 10 {
+    expect 550 <= ledger(tab).0 <= 580
+    expect stays(tab) is [dip] and dip.starts_with("8. Dip it 26.6 cm deep")
+  } else {
+    expect ledger(tab).0 > 700
+  }
+}
+
+test "the tap that stops Air it puts no block on, and a tap after that does" {
+  set_time_limit(4m)
+  tab = open_with_white_cloth()
+  for label in ["Dip", "Dip it all", "Air it", "Clamp"] { tab.click(label) }
+  expect becomes_true(12s, () => status(tab) == "Airing the cloth.")
+  wait(800ms)
+  expect status(tab) == "Airing the cloth."
+  press_at(tab, 48, 51)
+  tab.pointer_up()
+  wait(6s)
+  expect bundle(tab) == "1 layer, 0 clamps"
+  expect_ledger(tab, 4180, 4180, 0)
+  press_at(tab, 48, 51)
+  tab.pointer_up()
+  wait(200ms)
+  expect bundle(tab) == "1 layer, 1 clamp"
+}

@@ -15,13 +15,15 @@ const folding_seconds: F32 = 0.55
 // The last fold is in motion. Its flap is closed at 0.0, and lies open at 1.0.
 pub data Swing { openness: F32, is_opening: Bool }
 
-// `worker` is whose doing the folds, blocks and dips are, whether by hand or by a button.
+// `worker` is whose doing the folds, blocks and dips are, whether by hand or by a button. A bundle
+// `is_away` from when it's picked up until it's lying on the board again.
 pub type Bench {
   pub piece: Piece,
   pub pose: Pose,
   pub worker: Who = :dyer,
   pub hand: Hand? = none,
   pub readonly swing: Swing? = none,
+  pub readonly is_away: Bool = false,
 }
 
 pub fn Bench.new(take piece: Piece, layout: Layout) -> Bench {
@@ -64,6 +66,7 @@ pub fn Bench.finish_swing(edit self) { @move_flap(folding_seconds * 2) }
 // A bundle that changes hands stays in whichever tub it's in.
 pub fn Bench.pick_up(edit self, grip: Vec2) {
   @hand = Hand(grip, @pose.to_room(grip), @hand?.within)
+  @is_away = true
 }
 
 pub fn Bench.let_go(edit self) {
@@ -93,6 +96,7 @@ pub fn Bench.step(edit self, layout: Layout, seconds: F32) {
 pub fn Bench.move(edit self, layout: Layout, seconds: F32) {
   @move_flap(seconds)
   @move_bundle(layout, seconds)
+  if @is_away and @is_at_rest(layout) { @is_away = false }
 }
 
 fn Bench.move_flap(edit self, seconds: F32) {

@@ -9,7 +9,7 @@ import ./rules/clamp { Clamp, Shape }
 import ./stack { Stack }
 
 // Two places in the room are the same to a finger if they're this close.
-const fingertip: F32 = 4
+pub const fingertip: F32 = 4
 
 pub type Tool = fold(Way) | clamp(Shape) | dip
 
@@ -17,8 +17,10 @@ pub type Tool = fold(Way) | clamp(Shape) | dip
 pub type Preview = no_fold | too_many_panels | folded(Line, Stack)
 
 // A fold or a clamp is only a preview until the release, and a clamp that's being moved is off the
-// cloth till then. Each `from` is the point of the bundle that was pressed.
+// cloth till then. Each `from` is the point of the bundle that was pressed. A press that's only
+// `touching` does nothing until it's dragged more than `slip` from its `place` in the room.
 pub type Gesture =
+  | touching(from: Vec2, tool: Tool, place: Vec2, slip: F32)
   | folding(from: Vec2, way: Way, preview: Preview)
   | placing(from: Vec2, clamp: Clamp)
   | moving(from: Vec2, clamp: Clamp, shift: Vec2?)
@@ -26,6 +28,11 @@ pub type Gesture =
 
 pub fn is_on_bundle(place: Vec2, bench: Bench) -> Bool {
   bench.piece.stack.outline.margin(bench.pose.to_bundle(place)) * bench.pose.scale > -fingertip
+}
+
+// A bundle that was pressed in the air is carried, even if it has landed when the drag begins.
+pub fn Gesture.touch(tool: Tool, place: Vec2, slip: F32, bench: Bench) -> Gesture {
+  :touching(bench.pose.to_bundle(place), if bench.hand is none { tool } else { :dip }, place, slip)
 }
 
 pub fn Gesture.begin(tool: Tool, place: Vec2, edit bench: Bench) -> Gesture {
@@ -58,6 +65,10 @@ fn carry(grip: Vec2, edit bench: Bench) -> Gesture {
 }
 
 pub fn Gesture.drag(edit self, place: Vec2, edit bench: Bench, layout: Layout) {
+  if self is :touching(from, tool, pressed, slip) and (place - pressed).length() > slip {
+    self = Gesture.begin(tool, bench.pose.to_room(from), edit bench)
+  }
+
   to = if @clamp() is none { bench.pose.to_bundle(place) } else { on_top(place, bench) }
   near = fingertip / bench.pose.scale
   self = match self {
@@ -109,6 +120,6 @@ pub fn Gesture.clamp(self) -> Clamp? {
       ..clamp,
       center: to_point(to_vec(clamp.center) + (shift else Vec2.zero())),
     }
-    :folding(_, _, _) | :carrying => none
+    :touching(_, _, _, _) | :folding(_, _, _) | :carrying => none
   }
 }

@@ -25,6 +25,9 @@ import ./studio { Job, Studio, step_seconds }
 // What's kept may be five seconds behind, and the disk needs some of those.
 const milliseconds_between_saves = 2000
 
+// A press that stops the dyer is still a tap if it strays this far, in a picture of any size.
+const slip_pixels: F32 = 10
+
 // A pointer's place runs from (0, 0) to (1, 1) across the picture.
 pub type Input =
   | press(Vec2, Tool)
@@ -97,7 +100,7 @@ task play {
 
     graphics.resize_to_display(canvas)
     studio.resize(aspect_of(canvas))
-    for input in replace(edit @inbox, []) { apply(input, edit studio) }
+    for input in replace(edit @inbox, []) { apply(input, edit studio, canvas) }
 
     // Steps are all the same length. A slow device falls behind, and doesn't try to catch up.
     unspent = min(unspent + elapsed, 4.25 * step_seconds)
@@ -138,10 +141,13 @@ fn dye_samples() -> List<Piece> {
   (small else []) + (large else [])
 }
 
-fn apply(input: Input, edit studio: Studio) {
+fn apply(input: Input, edit studio: Studio, canvas: HTMLCanvasElement) {
   camera = studio.layout.camera
   match input {
-    :press(at, tool) => studio.press(camera.top_left + at * camera.size, tool)
+    :press(at, tool) => {
+      slip = slip_pixels * camera.size.x / F32(max(canvas.client_width, 1))
+      studio.press(camera.top_left + at * camera.size, tool, slip: slip)
+    }
     :drag(at) => studio.drag(camera.top_left + at * camera.size)
     :release => studio.release()
     :cancel => studio.cancel_gesture()

@@ -102,7 +102,7 @@ test "a recipe that's tapped in the vat takes nobody's peg, but one that's dragg
 
 type Work = recipe(Recipe) | orders(Folding?, Order, Order) | remake(Folding?)
 
-// Returns when the dye first reaches the cloth, since there's most to go wrong from then on.
+// Returns when the cloth first meets the liquid, since there's most to go wrong from then on.
 fn Studio.begin(edit self, work: Work) {
   match work {
     :recipe(recipe) => @ask(:recipe(recipe))
@@ -118,7 +118,7 @@ fn Studio.begin(edit self, work: Work) {
     }
   }
 
-  while @bench.piece.taken() == 0 { @step() }
+  while @bench.piece.plan.acts.last() is not some(:stay(_)) { @step() }
 }
 
 // It lands anywhere on the bundle, lasts up to two seconds, and slips by up to 3 cm.
@@ -164,4 +164,38 @@ test "whatever the dyer is doing, taps leave the piece, its plan and its owner a
   expect piece.owner == wanted.owner and piece.cloth.binding == wanted.cloth.binding
   expect piece.cloth.dye == wanted.cloth.dye and piece.plan.acts == wanted.plan.acts
   expect tapped.bench.pose == escaped.bench.pose
+}
+
+test "a press that stops the dyer and becomes a drag folds, clamps or dips as any other would" {
+  (tool, to) = each(
+    (Tool.fold(:down), vec2(70, 51)),
+    (Tool.clamp(:petal), vec2(40, 51)),
+    (Tool.dip, vec2(120, 70)),
+  )
+
+  pieces = [0, 1].map(orders => {
+    var studio = with_white_cloth(8)
+    studio.order(List.filled(orders, Order.rinse))
+    studio.press(vec2(28, 51), tool)
+    studio.drag(to)
+    studio.wait(180)
+    studio.release()
+    studio.bench.piece
+  })
+
+  expect pieces[1].plan.acts == pieces[0].plan.acts and pieces[1].plan.acts.size == 1
+}
+
+test "a bundle that was pressed in the vat follows a late drag, and isn't folded or clamped" {
+  var studio = Studio([], 8, 1.9, 1)
+  studio.wait_for("The dye is soaking in.")
+  studio.wait(60)
+  (place, before) = (studio.low_end(), copy studio.bench.piece.cloth.binding)
+  studio.press(place, each(Tool.fold(:up), Tool.clamp(:disc)))
+  studio.wait(120)
+  expect studio.bench.is_at_rest(studio.layout) and studio.bench.piece.owner is :dyer
+  studio.drag(place + vec2(0, 10))
+  studio.wait(120)
+  studio.release()
+  expect studio.bench.piece.owner is :person and studio.bench.piece.cloth.binding == before
 }

@@ -4,7 +4,7 @@ import shading { Vec2, mix, vec2 }
 import ./bench { Bench }
 import ./changes { Change }
 import ./dyer { Dyer }
-import ./gesture { Gesture, Tool, is_on_bundle }
+import ./gesture { Gesture, Tool, fingertip, is_on_bundle }
 import ./kept { Kept }
 import ./layout { Layout, cloth_size }
 import ./orders { Order }
@@ -131,6 +131,10 @@ pub fn Studio.interrupt_recipe(edit self) {
 
 fn Studio.is_making_a_recipe(self) -> Bool { @is_showing_recipes or @recipe_in_hand is not none }
 
+fn Studio.has_work(self) -> Bool {
+  @is_making_a_recipe() or @remake is not none or not (@dyer.steps.is_empty() and @jobs.is_empty())
+}
+
 pub fn Studio.stop_dyer(edit self) {
   claim @remake is none and @jobs.is_empty()
 
@@ -140,12 +144,19 @@ pub fn Studio.stop_dyer(edit self) {
   @bench.let_go()
 }
 
-// A press on the bundle takes it from the dyer, and one on the line asks for that piece back.
-pub fn Studio.press(edit self, place: Vec2, tool: Tool) {
+// A press on the bundle stops the dyer, and one on the line asks for that piece back. If there was
+// work to stop, or the bundle is off the board, the tool waits for a drag of more than `slip`.
+pub fn Studio.press(edit self, place: Vec2, tool: Tool, slip: F32 = fingertip) {
   @cancel_gesture()
   if is_on_bundle(place, @bench) {
+    needs_a_drag = @has_work() or @bench.is_away
     @stop_dyer()
-    @gesture = Gesture.begin(tool, place, edit @bench)
+    @gesture = if needs_a_drag {
+      Gesture.touch(tool, place, slip, @bench)
+    } else {
+      Gesture.begin(tool, place, edit @bench)
+    }
+
     @is_touched = true
   } else if @washing.id_at(place) is some(id) {
     @ask(:take_down(id))
@@ -165,18 +176,18 @@ pub fn Studio.cancel_gesture(edit self) {
 }
 
 // A tap that stops the dyer leaves the piece, and the way that it's held, just as Escape would.
-pub proof fn a_tap_only_stops(studio: Studio, place: Vec2, tool: Tool) {
+pub proof fn a_tap_only_stops(studio: Studio, place: Vec2, tool: Tool, slip: F32) {
   require is_on_bundle(place, studio.bench) and studio.gesture is none
   require studio.is_making_a_recipe()
     or studio.remake is not none
     or not studio.dyer.steps.is_empty()
     or not studio.jobs.is_empty()
-  claim identical(studio.tapped(place, tool), Studio { ..studio.escaped(), is_touched: true })
+  claim identical(studio.tapped(place, tool, slip), Studio { ..studio.escaped(), is_touched: true })
 }
 
-fn Studio.tapped(self, place: Vec2, tool: Tool) -> Studio {
+fn Studio.tapped(self, place: Vec2, tool: Tool, slip: F32) -> Studio {
   var studio = self
-  studio.press(place, tool)
+  studio.press(place, tool, slip: slip)
   studio.release()
   studio
 }
