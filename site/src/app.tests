@@ -937,3 +937,38 @@ test "the tap that stops Air it puts no block on, and a tap after that does" {
   wait(200ms)
   expect bundle(tab) == "1 layer, 1 clamp"
 }
+
+// ## Lining up Unfold
+
+// Folding waits behind a dip here, so the cloth is still flat when Unfold is tapped.
+test "taps can line up Unfold behind a folding that's waiting, and behind a remake" {
+  set_time_limit(12m)
+  tab = begin_visit(width: 667, height: 331, has_touch: true)
+  tab.tap("New cloth")
+  wait(1500ms)
+  for label in [
+    "Dip", "Dip a corner", "Air it", "Fold", "Squares", "Clamp", "Clamp the middle", "Dip",
+    "Dip it all", "Unfold", "Air it", "Rinse", "Plan",
+  ] {
+    tab.tap(label)
+  }
+
+  wait(34s)
+  expect bundle(tab) == "1 layer, 0 clamps" and listed(tab)[9].starts_with("10. Dip all of it")
+  expect_ledger(tab, 2092, 1363, 729)
+  for label in ["Make it to here, step 10", "Unfold", "Air it", "Rinse"] { tab.tap(label) }
+  wait(36s)
+  expect bundle(tab) == "1 layer, 0 clamps" and tab.is_disabled("Unfold")
+  expect_ledger(tab, 2092, 1320, 772)
+}
+
+test "an Unfold that finds nothing to open does nothing, and the next order goes ahead" {
+  set_time_limit(4m)
+  tab = open_with_white_cloth()
+  expect tab.is_disabled("Unfold")
+  for label in ["Dip", "Dip a corner", "Unfold", "Air it", "Plan"] { tab.click(label) }
+  wait(9s)
+  expect_ledger(tab, 960, 960, 0)
+  expect listed(tab) == ["1. Dip it 37.3 cm deep for 4.4 s.", "2. Air it for 4.5 s."]
+  expect tab.is_disabled("Unfold")
+}
