@@ -831,8 +831,6 @@ test "on a phone, Air it is in view with every tool, and taps line up a whole jo
     tab.tap(label)
   }
 
-  // Unfold can't be pressed until the first fold has been made.
-  wait(200ms)
   for label in ["Unfold", "Air it", "Rinse", "Plan"] { tab.tap(label) }
   wait(25s)
   expect_ledger(tab, 1153, 826, 327)
@@ -845,7 +843,6 @@ test "a keyboard can line up the same job" {
   reach_and_press(tab, "New cloth")
   wait(1500ms)
   clamp_and_dip_by_keyboard(tab)
-  wait(200ms)
   for label in ["Unfold", "Air it", "Rinse"] { reach_and_press(tab, label) }
   tab_to(tab, "Dip", key: "shift+tab")
   tab.press("right")
@@ -971,4 +968,22 @@ test "an Unfold that finds nothing to open does nothing, and the next order goes
   expect_ledger(tab, 960, 960, 0)
   expect listed(tab) == ["1. Dip it 37.3 cm deep for 4.4 s.", "2. Air it for 4.5 s."]
   expect tab.is_disabled("Unfold")
+}
+
+test "straight after any order, even while the page is loading, every button takes a press" {
+  set_time_limit(4m)
+  tab = begin_visit()
+  for (tool, order) in [
+    ("Dip", "Dip a corner"), ("Dip", "Dip an edge"), ("Dip", "Dip it all"), ("Dip", "Rinse"),
+    ("Fold", "Squares"), ("Fold", "Open last fold"), ("Clamp", "Clamp the middle"),
+    ("Plan", "Air it"), ("Plan", "New cloth"), ("Plan", "Make it again"),
+    ("Plan", "Make it to here, step 1"),
+  ] {
+    tab.click(tool)
+    expect tab.is_disabled("Unfold")
+    tab.click(order)
+    expect tab.count(css("button:disabled")) == 0
+    tab.press("escape")
+    wait(300ms)
+  }
 }
