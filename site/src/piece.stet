@@ -133,6 +133,8 @@ pub fn Piece.note_work_by(edit self, who: Who) {
 
 pub fn Piece.clamps(self) -> read List<Clamp> { @cloth.binding.clamps }
 
+pub fn Piece.is_open(self) -> Bool { @stack.is_flat() and @clamps().is_empty() }
+
 // When the clamps run out, the oldest is used again.
 pub fn Piece.add_clamp(edit self, clamp: Clamp) {
   spec before = (old @cloth).binding.clamps

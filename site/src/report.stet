@@ -52,6 +52,7 @@ pub data Peg { id: u32, at: Vec2, width: F32 }
 pub data Report {
   activity: Text? = none,
   is_showing_recipes: Bool = true,
+  has_orders: Bool = false,
   is_flat: Bool = true,
   layers: Int = 1,
   clamps: Int = 0,
@@ -66,6 +67,7 @@ pub fn Report.of(studio: Studio) -> Report {
   Report {
     activity: activity(studio),
     is_showing_recipes: studio.is_showing_recipes,
+    has_orders: studio.has_orders(),
     is_flat: piece.stack.is_flat(),
     layers: piece.layers,
     clamps: piece.clamps().size,

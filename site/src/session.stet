@@ -50,6 +50,13 @@ var inbox: List<Input> = []
 var screen: HTMLCanvasElement? = none
 var gpus_found = 0
 
+// An order counts from its press, though the studio doesn't hear of it until the next frame.
+pub live has_orders = @latest?.has_orders == true or @inbox.any(is_an_order)
+
+fn is_an_order(input: Input) -> Bool {
+  input is :make_again(_, _) or (input is :ask(job) and job is not :recipe(_))
+}
+
 pub fn send(input: Input) {
   // The controls are always live, so whatever they send has to be acted on.
   claim input is :press(_, _) | :drag(_) or identical(@inbox, old @inbox + [input])

@@ -90,6 +90,7 @@ pub fn Studio.resize(edit self, aspect: F32) {
 pub fn Studio.ask(edit self, job: Job) {
   // No request is dropped, and none makes the dyer forget an order that was waiting.
   claim @jobs.last() == job
+  claim job is :recipe(_) or @has_orders()
   claim if not (old self).is_making_a_recipe() {
     @jobs == (old @jobs).filter(it => it is not :recipe(_)) + [job]
   }
@@ -130,6 +131,13 @@ pub fn Studio.interrupt_recipe(edit self) {
 }
 
 fn Studio.is_making_a_recipe(self) -> Bool { @is_showing_recipes or @recipe_in_hand is not none }
+
+// Whether anything that was asked for is in hand or waiting. A recipe isn't an order.
+pub fn Studio.has_orders(self) -> Bool {
+  @remake is not none
+    or @jobs.any(job => job is not :recipe(_))
+    or not (@dyer.steps.is_empty() or @is_making_a_recipe())
+}
 
 fn Studio.has_work(self) -> Bool {
   @is_making_a_recipe() or @remake is not none or not (@dyer.steps.is_empty() and @jobs.is_empty())
@@ -251,6 +259,8 @@ fn Studio.begin_next_job(edit self) {
   if @jobs.is_empty() and @is_showing_recipes { @jobs.push(:recipe(@next_recipe)) }
   if @jobs.is_empty() or (@jobs[0] is not :order(_) and not @finish_piece()) { return }
   match @jobs.remove(0) {
+    // With nothing to open, Unfold isn't waited for, and doesn't make the next dip skip a corner.
+    :order(:unfold) if @bench.piece.is_open() => {}
     :order(order) => {
       @dyer = Dyer(order.steps(@bench.piece.stack, @orders_done))
       @bench.worker = :person
@@ -276,7 +286,7 @@ fn Studio.begin_next_job(edit self) {
 // A dyed piece is opened and aired before it's hung up. Returns whether that has been done.
 fn Studio.finish_piece(edit self) -> Bool {
   if @bench.piece.taken() == 0 { return true }
-  if not @bench.piece.stack.is_flat() or not @bench.piece.clamps().is_empty() {
+  if not @bench.piece.is_open() {
     @dyer = Dyer([:unfold])
     return false
   }

@@ -67,6 +67,42 @@ test "Open last fold opens only that fold, takes the blocks off, and gives no dy
   expect piece.layers == 5 and piece.clamps().is_empty() and piece.taken() == taken
 }
 
+test "an Unfold with nothing to open changes nothing, not even which corner is dipped next" {
+  pieces = [false, true].map(is_unfolded => {
+    var studio = with_white_cloth()
+    studio.ask(:order(:dip_corner))
+    while studio.has_orders() or studio.bench.hand is not none { studio.step() }
+    if is_unfolded { studio.ask(:order(:unfold)) }
+    studio.step()
+    studio.ask(:order(:dip_corner))
+    studio.wait(15)
+    studio.bench.piece
+  })
+
+  expect pieces[1].plan.acts == pieces[0].plan.acts and pieces[1].cloth.dye == pieces[0].cloth.dye
+}
+
+type Wishes = List<Wish> where it.size <= 4
+
+test "the studio says that it has orders until the last fold, block and dip of them is done" (
+  wishes: Wishes,
+) {
+  var studio = Studio([], 6, 1.9, 1)
+  expect not studio.has_orders()
+  for wish in wishes {
+    wish.ask(edit studio)
+    studio.wait(3)
+  }
+
+  studio.interrupt_recipe()
+  while studio.has_orders() or studio.bench.hand is not none { studio.step() }
+  done = copy studio.bench.piece
+  studio.wait(15)
+  piece = studio.bench.piece
+  expect piece.id == done.id and piece.cloth.binding == done.cloth.binding
+  expect piece.taken() == done.taken()
+}
+
 test "a dyed piece is opened and aired before it's hung up, and a white one isn't kept" {
   var studio = with_white_cloth()
   for job in [Job.new_cloth, Job.order(:fold(:fan)), Job.order(:dip_edge), Job.new_cloth] {
