@@ -2,6 +2,7 @@ import shading { vec2 }
 import ./changes { Entry }
 import ./figures { Figures, Tenths }
 import ./gesture { Tool }
+import ./kept { Kept }
 import ./orders { Order }
 import ./recipes { Recipe }
 import ./report { Ledger, Report }
@@ -122,6 +123,17 @@ test "a plan with no steps makes a white cloth with the same threads" {
 
 fn Piece.moments_in_liquid(self) -> List<Int> {
   @plan.acts.filter_map(act => if act is :stay(stay) { stay.waterlines.size } else { none })
+}
+
+// An earlier dyer made these two pieces, and let the first brush the vat between its two dips.
+const extra_dips: [u8] = embed "golden/extra_dips.bin"
+
+test "a kept piece is made again as it was dyed, even with a dip that nobody ordered" {
+  found = Kept.read(extra_dips)
+  piece = if each(true, false) { found.line[0] } else { found.board else panic("no bundle") }
+  expect not found.is_damaged and found.line[0].moments_in_liquid().size == 3
+  var studio = Studio([piece], 8, 1.9, 1)
+  studio.expect_to_repeat()
 }
 
 test "a remake that's stopped in the dip has a shorter dip and no rinse, and can be made again" {
