@@ -1,9 +1,15 @@
 // Dips and rinses that follow one another.
+import shading { vec2 }
+import ./foldings { Folding }
 import ./listing { cards_for }
 import ./orders { Order }
+import ./piece { Piece }
+import ./recipes { Recipe }
 import ./report { Ledger }
+import ./rules/weave { Weave }
 import ./steps { Tub }
 import ./studio { Studio }
+import ./test_folds { Move }
 
 fn with_white_cloth(across: Int, aspect: F32 = 1.9, seed: u32 = 1) -> Studio {
   var studio = Studio([], across, aspect, seed)
@@ -48,4 +54,98 @@ test "the dyer's Rose window has two dips and a rinse" {
   studio.ask(:recipe(:rose_window))
   for _ in 0..60 * 60 { studio.step() }
   expect studio.stays() == [:vat, :vat, :rinse]
+}
+
+test "a recipe has one stay for each of its dips, in that dip's tub" (
+  recipe: Recipe,
+  seed: u32,
+  is_wide: Bool,
+) {
+  var studio = with_white_cloth(2, aspect: if is_wide { 1.9 } else { 0.7 }, seed: seed)
+  studio.ask(:recipe(recipe))
+  studio.step()
+  tubs = studio.dyer.steps.filter_map(step => if step is :dip(dip) { dip.tub } else { none })
+  while studio.recipe_in_hand is not none { studio.step() }
+  expect studio.stays() == tubs
+}
+
+table Button | order: Order | tub: Tub {
+  corner     | :dip_corner  | :vat
+  edge       | :dip_edge    | :vat
+  whole      | :dip_all     | :vat
+  rinse      | :rinse       | :rinse
+}
+
+fn with_bundle(folding: Folding?, moves: [Move], is_wide: Bool) -> Studio {
+  var piece = Piece(Weave { across: 2, seed: 1 })
+  for (line, way) in folding?.folds() else [] { expect piece.fold(line, way) }
+  for move in moves { _ = piece.fold(move.line(piece.stack), move.way) }
+  var studio = Studio([piece], 2, if is_wide { 1.9 } else { 0.7 }, 1)
+  studio.stop_dyer()
+  studio
+}
+
+// This goes by where the bundle is drawn, and not by the bath that it's given.
+fn Studio.hangs_below_the_surface(self) -> Bool {
+  corners = @bench.piece.stack.outline.corners
+  corners.any(corner => @bench.pose.to_room(corner).y > @layout.vat.surface())
+}
+
+test "after any folding, the second of two dips takes the bundle below the surface just once" {
+  folding = Folding.all.get(each(0..=Folding.all.size))
+  (first, second) = (each(Button.all), each(Button.all))
+  var studio = with_bundle(folding, [], each(true, false)), descents = 0
+  for button in [first, second] { studio.ask(:order(button.order)) }
+  while studio.has_orders() or studio.bench.hand is not none {
+    is_between = not studio.stays().is_empty() and not studio.hangs_below_the_surface()
+    studio.step()
+    if is_between and studio.hangs_below_the_surface() { descents += 1 }
+  }
+
+  expect studio.stays() == [first.tub, second.tub] and descents == 1
+}
+
+// What the bundle is in the middle of, when the first button is pressed.
+type Start = at_rest | dipped_by_hand(Tub, corner: u8, moments: u8) | stopped(Button, moments: u8)
+
+// The next press comes up to 17 seconds later, which may be before this one's turn or long after.
+data Press { button: Button, pause: u8, turns_the_phone: Bool }
+type Presses = List<Press> where 1 <= it.size <= 5
+
+test "on any bundle, each dip or rinse is one stay in its own tub, whatever comes before or after" (
+  folding: Folding?,
+  moves: List<Move>,
+  start: Start,
+  presses: Presses,
+  is_wide: Bool,
+) {
+  set_time_limit(2m)
+  var studio = with_bundle(folding, moves, is_wide)
+  match start {
+    :at_rest => {}
+    :dipped_by_hand(tub, corner, moments) => {
+      studio.press(studio.bench.pose.to_room(studio.bench.piece.stack.outline.corner(corner)), :dip)
+      studio.drag(vec2(studio.layout.tank(tub).middle(), studio.layout.vat.rim))
+      for _ in 0..moments *% 101 { studio.step() }
+      studio.release()
+    }
+    :stopped(button, moments) => {
+      studio.ask(:order(button.order))
+      for _ in 0..moments *% 101 { studio.step() }
+      studio.stop_dyer()
+    }
+  }
+
+  var left_alone = copy studio
+  left_alone.carry_out([])
+  for press in presses {
+    studio.ask(:order(press.button.order))
+    for _ in 0..Int(press.pause *% 101) * 4 { studio.step() }
+    if press.turns_the_phone {
+      studio.resize(studio.layout.camera.size.y / studio.layout.camera.size.x)
+    }
+  }
+
+  studio.carry_out([])
+  expect studio.stays() == left_alone.stays() + presses.map(press => press.button.tub)
 }
