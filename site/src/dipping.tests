@@ -149,3 +149,15 @@ test "on any bundle, each dip or rinse is one stay in its own tub, whatever come
   studio.carry_out([])
   expect studio.stays() == left_alone.stays() + presses.map(press => press.button.tub)
 }
+
+test "a thin strip, which is still turning when it's lowered, doesn't lift its own end out" {
+  moves = [
+    Move { corner: 0, outward: 0, degrees: 180, way: :up },
+    Move { corner: 0, outward: 0, degrees: 0, way: :up },
+    Move { corner: 0, outward: 190, degrees: 187, way: :up },
+  ]
+
+  var studio = with_bundle(:pleats, moves, false)
+  studio.carry_out([:dip_edge])
+  expect studio.stays() == [:vat]
+}

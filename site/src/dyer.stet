@@ -97,6 +97,7 @@ fn guide_hand(dip: Dip, edit bench: Bench, layout: Layout, is_lowered: Bool, sec
       tank.rim - 4 - outline.reach(hand.grip, dip.down) * scale
     }
 
+    hand.hold = if is_lowered { :in_liquid } else { :out_of_liquid }
     hand.goal = hand.goal.mix(vec2(tank.middle(), height), easing(4.5, seconds))
   }
 }

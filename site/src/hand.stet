@@ -10,8 +10,14 @@ import ./steps { Tub }
 // A bundle is shown no wider than this while it's carried, so that it fits in either tub.
 const carried_size: F32 = 33
 
-// The gap that's kept between a bundle and the glass.
+// The gap that's kept between a bundle and the glass, or a liquid that it has to stay out of.
 const clearance: F32 = 1.5
+
+// A bundle that has to stay in the liquid comes no nearer than this to leaving it.
+const least_depth: F32 = 0.1
+
+// A swing can take a bundle's end across the surface. The dyer's hand gives way so that it doesn't.
+pub type Hold = loose | out_of_liquid | in_liquid
 
 // `grip` is a point of the bundle, and `goal` is the place in the room that it's being taken to.
 // `within` is the tub whose walls the bundle is between, whether or not it's reached the liquid.
@@ -19,6 +25,7 @@ pub type Hand {
   pub readonly grip: Vec2,
   pub goal: Vec2,
   pub is_letting_go: Bool = false,
+  pub hold: Hold = :loose,
   pub readonly within: Tub? = none,
   spin: F32 = 0,
 }
@@ -32,12 +39,14 @@ pub fn carried_scale(outline: Outline) -> F32 {
 // Moves the bundle toward the goal, by a way that doesn't pass through a tub's wall.
 pub fn Hand.carry(edit self, edit pose: Pose, outline: Outline, layout: Layout, seconds: F32) {
   pose = pose.about(@grip)
+  was_lowest = pose.at.y + extent(pose, outline).1.y
   pose.scale = mix(pose.scale, carried_scale(outline), easing(7, seconds))
   from = pose.at
   pose.at = from.mix(@next_stop(pose, outline, layout), easing(7, seconds))
   @swing(edit pose, outline, (pose.at.x - from.x) / seconds, seconds)
 
   (low, high) = extent(pose, outline)
+  pose.at.y += @give(was_lowest, pose.at.y + high.y, layout.vat.surface())
   if pose.at.y + high.y < layout.vat.rim {
     @within = Tub.all.first_where(tub => {
       tank = layout.tank(tub)
@@ -46,6 +55,15 @@ pub fn Hand.carry(edit self, edit pose: Pose, outline: Outline, layout: Layout, 
   } else if @within is some(tub) {
     pose.at = held_inside(layout.tank(tub), pose.at, low, high)
   }
+}
+
+// How far down the hand has to move to keep its hold, as the bundle's lowest point goes from one
+// height to another.
+fn Hand.give(self, from: F32, to: F32, surface: F32) -> F32 {
+  if @hold is :loose { return 0 }
+  if @hold is :out_of_liquid or @is_letting_go { return min(max(from, surface - clearance) - to, 0) }
+  is_in = @within is not none and from > surface
+  if is_in { max(surface + least_depth - to, 0) } else { 0 }
 }
 
 // Whether the hand has let go, and has the bundle clear of the tubs.
