@@ -987,3 +987,38 @@ test "straight after any order, even while the page is loading, every button tak
     wait(300ms)
   }
 }
+
+// ## Small screens
+
+const tools: List<Text> = ["Watch", "Fold", "Clamp", "Dip", "Plan"]
+
+// The whole room is always fitted into the picture, so its size gives the cloth's.
+fn expect_room_and_ledger(tab: BrowserTab, width: Int, height: Int) {
+  picture = tab.bounding_box(css("canvas"))
+  camera = Layout(F32(picture.width / picture.height)).camera
+  expect picture.width * 80 / F64(camera.size.x) >= 120
+  for part in ["canvas", ".ledger", ".green", ".blue", ".rinsed"] {
+    expect is_in_view(tab, css(part), width, height)
+  }
+
+  for part in ["html", ".tools", ".ledger"] { expect not tab.overflows_horizontally(css(part)) }
+  (buttons, figures) = (tab.bounding_box(css(".tools")), tab.bounding_box(css(".ledger")))
+  expect not (picture.overlaps(buttons) or picture.overlaps(figures) or figures.overlaps(buttons))
+}
+
+test "a small phone shows the room and the ledger with every tool, whichever way it's held" {
+  set_time_limit(4m)
+  tab = begin_visit(has_touch: true)
+  wait(300ms)
+  expect ledger(tab).2 > 1000
+  for (width, height) in [
+    (568, 270), (568, 320), (640, 280), (667, 331), (780, 280), (844, 340), (320, 568),
+  ] {
+    tab.resize(width, height)
+    for tool in tools {
+      tab.tap(tool)
+      wait(70ms)
+      expect_room_and_ledger(tab, width, height)
+    }
+  }
+}
