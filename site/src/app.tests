@@ -8,6 +8,7 @@ import ./piece { Piece }
 import ./pose { Pose }
 import ./recipes
 import ./record { Record }
+import ./rules/dye { supply_per_cell }
 import ./rules/weave { Weave }
 import ./sheet { color_in, tags_in }
 import ./steps { Step }
@@ -1019,6 +1020,37 @@ test "a small phone shows the room and the ledger with every tool, whichever way
       tab.tap(tool)
       wait(70ms)
       expect_room_and_ledger(tab, width, height)
+    }
+  }
+}
+
+// Each figure has as many digits as it can, and a block keeps the green from turning.
+fn open_with_the_longest_ledger(has_touch: Bool) -> BrowserTab {
+  var piece = Piece(Weave { across: 1, seed: 1 })
+  recipes.block(:disc, vec2(0.5, 0.5), vec2(0.3, 0)).rush(edit piece)
+  (wet, most) = (supply_per_cell / 28, supply_per_cell * 2 / 5)
+  var record = Record { ..Record.of(piece), vat: supply_per_cell - wet - 2 * most, rinse: most }
+  (record.wet[0], record.blue[0]) = (wet, most)
+  tab = begin_visit(has_touch: has_touch)
+  tab.store_file("pieces", kept.beginning(1) + Entry.on_board(record).sealed())
+  reload(tab)
+  expect ledger(tab) is (10_000.., 1000.., 10_000.., 10_000..)
+  tab
+}
+
+test "so does every larger window, with the longest ledger that there can be" {
+  set_time_limit(12m)
+  tab = open_with_the_longest_ledger(each(false, true))
+  for width in [320, 360, 421, 501, 568, 639, 640, 716, 761, 1001, 1241, 1481] {
+    for height in [270, 450, 451, 568, 639, 800] {
+      if width < 568 and height < 568 { continue }
+      tab.resize(width, height)
+
+      // Fold has the most buttons, and only Plan lays the page out differently.
+      for tool in ["Fold", "Plan"] {
+        tab.click(tool)
+        expect_room_and_ledger(tab, width, height)
+      }
     }
   }
 }
