@@ -4,6 +4,9 @@
 :root {
   --font-size: 14px;
   --font-heading: Georgia, "Times New Roman", serif;
+
+  /* What stands beside the picture leaves it enough for a cloth that's 120px across. */
+  --side-width: min(24rem, 100vw - 296px);
 }
 
 html, body { margin: 0; height: 100%; overflow: hidden; background: #111a2e; }
@@ -37,7 +40,7 @@ footer { display: grid; grid-template-columns: minmax(0, 1fr); gap: 0.5rem; padd
 .finishing { display: flex; gap: 0.35rem; }
 
 .choices:has(.plan) { min-height: 0; }
-.plan { flex-basis: 100%; height: clamp(9rem, 28dvh, 24rem); overflow-y: auto; overscroll-behavior: contain; font-size: 14px; background: #18233d; }
+.plan { flex-basis: 100%; height: clamp(8rem, min(28dvh, 100dvh - 27rem), 24rem); overflow-y: auto; overscroll-behavior: contain; font-size: 14px; background: #18233d; }
 .plan ol { margin: 0; padding: 0; list-style: none; }
 .plan li { display: grid; grid-template-columns: 3.75rem minmax(0, 1fr) auto; align-items: center; gap: 0.35rem 0.6rem; margin: 0; padding: 0.35rem 0.5rem; border-bottom: 1px solid #111a2e; }
 .plan svg { width: 100%; border-radius: 4px; }
@@ -53,14 +56,15 @@ footer { display: grid; grid-template-columns: minmax(0, 1fr); gap: 0.5rem; padd
 /* In a wide window the steps stand above the desk, and the picture makes room beside them. */
 @media (min-width: 640px) and (orientation: landscape) {
   footer { position: relative; }
-  main:has(.plan) .picture { margin-right: 24rem; }
-  .plan { position: absolute; right: 0; bottom: 100%; width: 24rem; height: calc(100dvh - 100%); }
+  main:has(.plan) .picture { margin-right: var(--side-width); }
+  .plan { position: absolute; right: 0; bottom: 100%; width: var(--side-width); height: calc(100dvh - 100%); }
 }
 
 .notes h1 { margin: 0; font-size: 1.05rem; font-style: italic; font-weight: normal; white-space: nowrap; color: #f3e7cf; }
 .notes p { margin: 0; white-space: nowrap; font-variant-numeric: tabular-nums; }
 .notes [role=status] { flex: 1; min-width: 0; overflow: hidden; text-overflow: ellipsis; }
 .bundle, .ledger { color: #9eadc8; }
+.ledger span { white-space: nowrap; }
 .green { color: #b4d063; }
 .blue { color: #8fb8f5; }
 .rinsed { color: #9fd8d6; }
@@ -101,6 +105,11 @@ footer { display: grid; grid-template-columns: minmax(0, 1fr); gap: 0.5rem; padd
   .choices { align-content: start; min-height: 6.125rem; }
 }
 
+/* The ledger has its second line from the start, so that the picture doesn't jump in a dip. */
+@media (max-width: 500px) {
+  .notes .ledger { min-height: 2lh; white-space: normal; }
+}
+
 /* The Fold tools have to fit in two rows, and the finishing buttons in one. */
 @media (max-width: 420px) {
   .choices { column-gap: 0.25rem; }
@@ -110,4 +119,29 @@ footer { display: grid; grid-template-columns: minmax(0, 1fr); gap: 0.5rem; padd
 
 @media (max-width: 350px) {
   .finishing svg { display: none; }
+}
+
+/* A phone on its side has no height to spare, so the tools stand beside the picture, and scroll. */
+@media (orientation: landscape) and (min-width: 501px) and ((max-height: 450px) or (max-width: 639px)) {
+  main { grid-template-columns: minmax(0, 1fr) clamp(272px, 42%, 24rem); background: #111a2e; }
+  main:has(.plan) .picture { margin-right: 0; }
+  footer { display: contents; }
+  .tag, .trouble { font-size: 0.75rem; }
+
+  .tools { display: grid; grid-area: 1 / 2 / 3; grid-template: auto minmax(0, 1fr) auto / minmax(0, 1fr); align-items: stretch; gap: 0.25rem; padding: 0 0.35rem 0.35rem; }
+  .tools [role=tablist] { gap: 0; }
+  .tools [role=tab], .tools .finishing button { flex: auto; }
+  .tools button { padding-inline: 0.25rem; font-size: 14px; }
+  .choices { order: 0; align-content: start; min-height: 0; overflow-y: auto; }
+  .choices > button { padding-inline: 0.5rem; }
+  .choices select { margin-left: 0; }
+  .plan { position: static; width: auto; height: auto; overflow-y: visible; }
+  .finishing { gap: 0.25rem; }
+  .finishing svg { display: none; }
+
+  .notes { flex-wrap: wrap; gap: 0 0.5rem; padding: 0.25rem 0 0.25rem 0.5rem; font-size: 0.75rem; line-height: 1.25; }
+  .notes [role=status] { flex-basis: 0; height: 3lh; white-space: normal; }
+  .notes .bundle { width: 9.5ch; text-align: right; white-space: normal; }
+  .bundle span { display: inline-block; }
+  .notes .ledger { flex-basis: 100%; min-height: 2lh; white-space: normal; }
 }

@@ -1024,6 +1024,48 @@ test "a small phone shows the room and the ledger with every tool, whichever way
   }
 }
 
+test "on the smallest screens, every button and field can be scrolled into view" {
+  set_time_limit(4m)
+  (width, height) = each((568, 270), (320, 568))
+  tab = begin_visit(width: width, height: height, has_touch: true)
+  for tool in tools.reversed() {
+    tab.tap(tool)
+    wait(300ms)
+    expect [tool[..], "Unfold", "Air it", "Rinse", "New cloth"].all(
+      label => is_in_view(tab, label, width, height)
+    )
+
+    panel = if tool == "Plan" and width < height { ".plan" } else { ".choices" }
+    (window, controls) = (tab.bounding_box(css(panel)), css("{panel} :is(button, input, select)"))
+    expect tab.count(controls) >= 3 and not tab.overflows_horizontally(css(panel))
+    expect is_in_view(tab, css(panel), width, height)
+    for k in 0..tab.count(controls) {
+      tab.scroll_by(css(panel), 0, tab.bounding_boxes(controls)[k].y - window.y)
+      box = tab.bounding_boxes(controls)[k]
+      expect window.y - 1 <= box.y and box.y + box.height <= window.y + window.height + 1
+    }
+  }
+}
+
+test "on a phone that's held sideways, a finger folds a corner over and dips the bundle" {
+  set_time_limit(4m)
+  tab = begin_visit(width: 667, height: 331, has_touch: true)
+  for label in ["New cloth", "Fold"] { tab.tap(label) }
+  wait(1500ms)
+  for (from, to) in [((9.0, 12.0), (48.0, 51.0)), ((86.0, 89.0), (120.0, 60.0))] {
+    finger_at(tab, from.0, from.1)
+    (column, row) = pixel_of(tab, to.0, to.1)
+    tab.finger_move(css("canvas"), column, row)
+    wait(2s)
+    tab.finger_up()
+    wait(1500ms)
+  }
+
+  expect bundle(tab) == "2 layers, 0 clamps" and ledger(tab).0 > 1000
+  look(tab)
+  expect seen(tab, 18, 21) == :wood and seen(tab, 60, 60) is :green | :blue
+}
+
 // Each figure has as many digits as it can, and a block keeps the green from turning.
 fn open_with_the_longest_ledger(has_touch: Bool) -> BrowserTab {
   var piece = Piece(Weave { across: 1, seed: 1 })
