@@ -2,6 +2,8 @@
 import shading { Vec2, direction, vec2 }
 import ./foldings { Folding }
 import ./gesture { Tool }
+import ./keeper { Keeper }
+import ./kept { Kept }
 import ./listing { cards_for }
 import ./orders { Order }
 import ./recipes { Recipe }
@@ -77,13 +79,14 @@ test "the tap that stops an airing puts no block on, but the next one does" {
 }
 
 test "a recipe that's tapped in the vat takes nobody's peg, but one that's dragged deeper does" {
-  var studio = with_white_cloth(8)
-  for _ in 0..4 {
+  set_time_limit(6m)
+  var studio = with_white_cloth(256), keeper = Keeper(studio)
+  for dips in 1..=4 {
     studio.ask(:new_cloth)
-    studio.order([:dip_corner, :air])
+    for _ in 0..dips { studio.order([:dip_corner, :air]) }
   }
 
-  studio.wait(60 * 60)
+  while studio.has_orders() { studio.step() }
   studio.ask(:recipe(:snow_flowers))
   studio.wait_for("The dye is soaking in.")
   studio.wait(60)
@@ -98,6 +101,15 @@ test "a recipe that's tapped in the vat takes nobody's peg, but one that's dragg
   expect mine.size == 4 and studio.bench.piece.taken() == 0
   expect studio.washing.hung.map(it => it.piece.id)
     == (if is_dragged { [recipe] + mine[..3] } else { mine })
+
+  snapshots = keeper.pieces_to_save(studio) else panic("nothing to keep")
+  file = kept.beginning(snapshots.size) + snapshots.flat_map(it => it.entry.value.sealed())
+  back = Kept.read(file).line.map(piece => Ledger.of(piece).taken)
+  expect back.size == 4
+  for k, taken in back[(if is_dragged { 1 } else { 0 })..] {
+    wanted = [3755, 2841, 1904, 960][k]
+    expect (taken - wanted).abs() * 50 <= wanted
+  }
 }
 
 type Work = recipe(Recipe) | orders(Folding?, Order, Order) | remake(Folding?)
