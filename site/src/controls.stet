@@ -79,7 +79,10 @@ pub view Tools(report: Report) {
       }
     </tabs.Panel>
     <div class="finishing">
-      <button disabled={report.is_flat and report.clamps == 0 and not session.has_orders} on.click={order(:unfold)}>
+      <button
+        disabled={report.is_flat and report.clamps == 0 and not session.has_orders}
+        on.click={order(:unfold)}
+      >
         <Icon name={icons.unfold_horizontal}/>
         if report.is_flat and report.clamps > 0 { "Unclamp" } else { "Unfold" }
       </button>

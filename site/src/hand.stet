@@ -61,7 +61,10 @@ pub fn Hand.carry(edit self, edit pose: Pose, outline: Outline, layout: Layout, 
 // height to another.
 fn Hand.give(self, from: F32, to: F32, surface: F32) -> F32 {
   if @hold is :loose { return 0 }
-  if @hold is :out_of_liquid or @is_letting_go { return min(max(from, surface - clearance) - to, 0) }
+  if @hold is :out_of_liquid or @is_letting_go {
+    return min(max(from, surface - clearance) - to, 0)
+  }
+
   is_in = @within is not none and from > surface
   if is_in { max(surface + least_depth - to, 0) } else { 0 }
 }
