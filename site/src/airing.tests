@@ -1,5 +1,4 @@
 // Air it, from the order to the ledger and the plan.
-import ./listing { cards_for }
 import ./orders { Order }
 import ./piece { Piece }
 import ./plan { Plan }
@@ -9,18 +8,8 @@ import ./rules/dye { Cell, Dye, capacity, supply_per_cell }
 import ./rules/weave { Weave }
 import ./samples
 import ./studio { Studio }
+import ./test_studio { line_up, listed, wait, wait_moments, with_white_cloth }
 import ./test_wishes { Wish }
-
-fn with_white_cloth(across: Int = 256) -> Studio {
-  var studio = Studio([], across, 1.9, 1)
-  studio.stop_dyer()
-  studio
-}
-
-fn Studio.order(edit self, orders: [Order], seconds: Int = 0) {
-  for order in orders { @ask(:order(order)) }
-  for _ in 0..seconds * 60 { @step() }
-}
 
 fn Studio.is_airing(self) -> Bool { Report.of(self).activity == "Airing the cloth." }
 
@@ -40,8 +29,6 @@ fn Studio.see_it_aired(edit self) {
   expect not @is_airing()
 }
 
-fn Studio.steps(self) -> List<Text> { cards_for(@bench.piece).map(card => card.words) }
-
 // Each cloth has its own threads, so these milligrams are to within 2%.
 fn Studio.expect_ledger(self, taken: Int, blue: Int, rinse: Int) {
   ledger = Ledger.of(@bench.piece)
@@ -55,10 +42,11 @@ const sixteen_discs: List<Order> = [:fold(:squares), :clamp(:disc), :dip_all, :u
 
 test "sixteen discs keep their blue if Air it comes between Unfold and Rinse" {
   set_time_limit(2m)
-  var studio = with_white_cloth()
-  studio.order(sixteen_discs + [Order.air, Order.rinse], seconds: 30)
+  var studio = with_white_cloth(256)
+  line_up(edit studio, sixteen_discs + [Order.air, Order.rinse])
+  wait(edit studio, 30)
   studio.expect_ledger(1153, 826, 327)
-  expect studio.steps()[8..] == [
+  expect listed(studio)[8..] == [
     "Open 6 folds.",
     "Air it for 4.5 s.",
     "Rinse all of it for 3.2 s. It began with 0 mg green.",
@@ -67,23 +55,24 @@ test "sixteen discs keep their blue if Air it comes between Unfold and Rinse" {
 
 test "without it, the rinse still washes out their green" {
   set_time_limit(2m)
-  var studio = with_white_cloth()
-  studio.order(sixteen_discs + [Order.rinse], seconds: 30)
+  var studio = with_white_cloth(256)
+  line_up(edit studio, sixteen_discs + [Order.rinse])
+  wait(edit studio, 30)
   studio.expect_ledger(1153, 498, 655)
 }
 
 test "a dipped corner is blue within three seconds, and is made again the same in every cell" {
   set_time_limit(2m)
-  var studio = with_white_cloth()
-  studio.order([:dip_corner, :air])
+  var studio = with_white_cloth(256)
+  line_up(edit studio, [:dip_corner, :air])
   studio.wait_for_airing()
   studio.see_it_aired()
   studio.expect_ledger(960, 960, 0)
-  expect studio.steps() == ["Dip it 37.3 cm deep for 4.4 s.", "Air it for 4.5 s."]
+  expect listed(studio) == ["Dip it 37.3 cm deep for 4.4 s.", "Air it for 4.5 s."]
 
   first = copy studio.bench.piece
   studio.make_again()
-  studio.order([], seconds: 15)
+  wait(edit studio, 15)
   made = studio.bench.piece
   expect made.id != first.id and made.cloth.dye == first.cloth.dye
   expect made.plan.acts == first.plan.acts
@@ -91,34 +80,37 @@ test "a dipped corner is blue within three seconds, and is made again the same i
 
 test "two dips come out deeper with an airing after each" {
   set_time_limit(2m)
-  var aired = with_white_cloth(), hurried = with_white_cloth()
-  aired.order([:dip_all, :air, :dip_all, :air, :rinse], seconds: 30)
+  var aired = with_white_cloth(256), hurried = with_white_cloth(256)
+  line_up(edit aired, [:dip_all, :air, :dip_all, :air, :rinse])
+  wait(edit aired, 30)
   aired.expect_ledger(8140, 5191, 2949)
-  expect aired.steps().size == 5
-  hurried.order([:dip_all, :dip_all, :rinse], seconds: 30)
+  expect listed(aired).size == 5
+  line_up(edit hurried, [:dip_all, :dip_all, :rinse])
+  wait(edit hurried, 30)
   hurried.expect_ledger(7594, 3993, 3601)
 }
 
 test "on a white cloth it ends at once, even while that's still on its way to the board" {
-  var studio = with_white_cloth()
+  var studio = with_white_cloth(256)
   studio.ask(:new_cloth)
-  studio.order([:air, :fold(:squares)])
+  line_up(edit studio, [:air, :fold(:squares)])
   for _ in 0..3 {
     studio.step()
     expect not studio.is_airing()
   }
 
   expect Report.of(studio).activity == "Folding the cloth."
-  studio.order([], seconds: 6)
+  wait(edit studio, 6)
   expect studio.bench.piece.taken() == 0
-  expect studio.steps().size == 6 and studio.steps().all(words => words.starts_with("Fold"))
+  expect listed(studio).size == 6 and listed(studio).all(words => words.starts_with("Fold"))
 }
 
 test "a sample that's taken down and aired is as it was, and still the dyer's" {
   sample = samples.dye(:moons, 40, 3)
   var studio = Studio([sample, samples.dye(:tiles, 8, 1)], 8, 1.9, 1)
   studio.ask(:take_down(1))
-  studio.order([:air], seconds: 4)
+  line_up(edit studio, [:air])
+  wait(edit studio, 4)
   piece = studio.bench.piece
   expect piece.cloth.dye == sample.cloth.dye and piece.plan.acts == sample.plan.acts
   expect piece.owner is :dyer
@@ -127,9 +119,9 @@ test "a sample that's taken down and aired is as it was, and still the dyer's" {
 test "it calls off a recipe, and the piece that it turns blue is still the dyer's" {
   var studio = Studio([], 24, 1.9, 1)
   while studio.bench.piece.taken() == 0 { studio.step() }
-  studio.order([:air])
+  line_up(edit studio, [:air])
   studio.wait_for_airing()
-  studio.order([], seconds: 60)
+  wait(edit studio, 60)
   piece = studio.bench.piece
   expect studio.recipe_in_hand is none and not piece.stack.is_flat()
   expect piece.held.blue > 0 and piece.owner is :dyer
@@ -137,15 +129,15 @@ test "it calls off a recipe, and the piece that it turns blue is still the dyer'
 
 test "once it's stopped there's no rinse, and the cloth turns blue at its usual pace" {
   set_time_limit(2m)
-  var studio = with_white_cloth()
-  studio.order([:dip_all, :air, :rinse])
+  var studio = with_white_cloth(256)
+  line_up(edit studio, [:dip_all, :air, :rinse])
   studio.wait_for_airing()
 
   // Escape comes as soon as the page says so, and the press when the airing is under way.
   if each(true, false) {
     studio.stop_dyer()
   } else {
-    studio.order([], seconds: 1)
+    wait(edit studio, 1)
     expect studio.is_airing()
     studio.press(studio.layout.board, :fold(:up))
     studio.release()
@@ -153,11 +145,11 @@ test "once it's stopped there's no rinse, and the cloth turns blue at its usual 
 
   var waited = copy studio.bench.piece
   for _ in 0..60 { waited.step(:air) }
-  studio.order([], seconds: 1)
+  wait(edit studio, 1)
   expect studio.bench.piece.cloth.dye == waited.cloth.dye and not waited.is_dry()
-  studio.order([], seconds: 10)
+  wait(edit studio, 10)
   studio.expect_ledger(4180, 4180, 0)
-  expect studio.steps()[1..] == ["Air it for 4.6 s."]
+  expect listed(studio)[1..] == ["Air it for 4.6 s."]
 }
 
 test "the greenest cloth that there can be is blue in time, though its contacts aren't yet found" {
@@ -169,7 +161,7 @@ test "the greenest cloth that there can be is blue in time, though its contacts 
   green = Cloth.restored(cloth.binding, dye, false) else panic("no cloth")
   plan = Plan.restored([], :missing, green.binding)
   var studio = Studio([Piece.restored(green, [], plan) else panic("no piece")], 8, 1.9, 1)
-  studio.order([:air])
+  line_up(edit studio, [:air])
   studio.wait_for_airing()
   studio.see_it_aired()
   expect studio.bench.piece.is_dry()
@@ -182,31 +174,34 @@ test "green that's buried or clamped stays green, and the next order still goes 
     [Order.dip_all, :clamp(:disc)],
   )
 
-  var studio = with_white_cloth(across: 64)
-  studio.order(orders + [Order.air, Order.unfold, Order.air])
+  var studio = with_white_cloth(64)
+  line_up(edit studio, orders + [Order.air, Order.unfold, Order.air])
   studio.wait_for_airing()
   before = copy studio.bench.piece
   studio.see_it_aired()
   expect studio.bench.piece.cloth.binding == before.cloth.binding
   expect 100 < Ledger.of(studio.bench.piece).green < Ledger.of(before).green
-  studio.order([], seconds: 7)
+  wait(edit studio, 7)
   expect studio.bench.piece.stack.is_flat() and studio.bench.piece.is_dry()
 }
 
 test "it ends at once on a bundle whose green the air can't reach" {
-  var studio = with_white_cloth(across: 24)
-  studio.order(sixteen_discs[..3], seconds: 90)
+  var studio = with_white_cloth(24)
+  line_up(edit studio, sixteen_discs[..3])
+  wait(edit studio, 90)
   expect Ledger.of(studio.bench.piece).green > 100
-  studio.order([:air, :unfold])
-  for _ in 0..2 { studio.step() }
+  line_up(edit studio, [:air, :unfold])
+  wait_moments(edit studio, 2)
   expect Report.of(studio).activity == "Unfolding."
 }
 
 test "dips with airings between go round the corners, and dye just as they would with waits" {
-  var aired = with_white_cloth(across: 24), waited = with_white_cloth(across: 24)
+  var aired = with_white_cloth(24), waited = with_white_cloth(24)
   for _ in 0..4 {
-    aired.order([:dip_corner, :air], seconds: 15)
-    waited.order([:dip_corner], seconds: 15)
+    line_up(edit aired, [:dip_corner, :air])
+    wait(edit aired, 15)
+    line_up(edit waited, [:dip_corner])
+    wait(edit waited, 15)
   }
 
   expect aired.bench.piece.cloth.dye == waited.bench.piece.cloth.dye
@@ -221,15 +216,19 @@ test "whatever came before, it only does what waiting would, and the order behin
   is_fine: Bool,
 ) {
   set_time_limit(4m)
-  var studio = with_white_cloth(across: if is_fine { 35 } else { 8 })
+  var studio = with_white_cloth(if is_fine { 35 } else { 8 })
   wish.ask(edit studio)
-  for order in [Order.dip_edge] + orders { studio.order([order], seconds: 4) }
-  for _ in 0..moments { studio.step() }
+  for order in [Order.dip_edge] + orders {
+    line_up(edit studio, [order])
+    wait(edit studio, 4)
+  }
+
+  wait_moments(edit studio, moments)
   studio.stop_dyer()
   while studio.bench.hand is not none or studio.bench.swing is not none { studio.step() }
 
   var waited = copy studio.bench.piece
-  studio.order([:air, :clamp(:stick)])
+  line_up(edit studio, [:air, :clamp(:stick)])
   studio.step()
   studio.see_it_aired()
   piece = studio.bench.piece
@@ -243,6 +242,6 @@ test "whatever came before, it only does what waiting would, and the order behin
   }
 
   expect waited.plan.acts == piece.plan.acts and waited.cloth.dye == piece.cloth.dye
-  studio.order([], seconds: 2)
+  wait(edit studio, 2)
   expect studio.bench.piece.clamps().last()?.shape == :stick
 }

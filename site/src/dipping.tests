@@ -1,7 +1,6 @@
 // Dips and rinses that follow one another.
 import shading { vec2 }
 import ./foldings { Folding }
-import ./listing { cards_for }
 import ./orders { Order }
 import ./piece { Piece }
 import ./recipes { Recipe }
@@ -10,15 +9,10 @@ import ./rules/weave { Weave }
 import ./steps { Tub }
 import ./studio { Studio }
 import ./test_folds { Move }
-
-fn with_white_cloth(across: Int, aspect: F32 = 1.9, seed: u32 = 1) -> Studio {
-  var studio = Studio([], across, aspect, seed)
-  studio.stop_dyer()
-  studio
-}
+import ./test_studio { line_up, listed, wait, wait_moments, with_white_cloth }
 
 fn Studio.carry_out(edit self, orders: [Order]) {
-  for order in orders { @ask(:order(order)) }
+  line_up(edit self, orders)
   while @has_orders() or @bench.is_away { @step() }
 }
 
@@ -28,9 +22,7 @@ fn Studio.stays(self) -> List<Tub> {
 
 // The words for each dip, as far as its seconds.
 fn Studio.dips(self) -> List<Text> {
-  cards_for(@bench.piece)
-    .filter(card => card.words.starts_with("Dip"))
-    .map(card => "{card.words.cut_text(" for ").0}")
+  listed(self).filter(words => words.starts_with("Dip")).map(words => "{words.cut_text(" for ").0}")
 }
 
 test "Dip an edge, twice, is two dips" {
@@ -52,7 +44,7 @@ test "a snowflake's dip and its rinse are one stay each, whichever comes first" 
 test "the dyer's Rose window has two dips and a rinse" {
   var studio = with_white_cloth(8, aspect: F32(each(1.9, 0.7)))
   studio.ask(:recipe(:rose_window))
-  for _ in 0..60 * 60 { studio.step() }
+  wait(edit studio, 60)
   expect studio.stays() == [:vat, :vat, :rinse]
 }
 
@@ -95,7 +87,7 @@ test "after any folding, the second of two dips takes the bundle below the surfa
   folding = Folding.all.get(each(0..=Folding.all.size))
   (first, second) = (each(Button.all), each(Button.all))
   var studio = with_bundle(folding, [], each(true, false)), descents = 0
-  for button in [first, second] { studio.ask(:order(button.order)) }
+  line_up(edit studio, [first.order, second.order])
   while studio.has_orders() or studio.bench.hand is not none {
     is_between = not studio.stays().is_empty() and not studio.hangs_below_the_surface()
     studio.step()
@@ -126,12 +118,12 @@ test "on any bundle, each dip or rinse is one stay in its own tub, whatever come
     :dipped_by_hand(tub, corner, moments) => {
       studio.press(studio.bench.pose.to_room(studio.bench.piece.stack.outline.corner(corner)), :dip)
       studio.drag(vec2(studio.layout.tank(tub).middle(), studio.layout.vat.rim))
-      for _ in 0..moments *% 101 { studio.step() }
+      wait_moments(edit studio, moments *% 101)
       studio.release()
     }
     :stopped(button, moments) => {
-      studio.ask(:order(button.order))
-      for _ in 0..moments *% 101 { studio.step() }
+      line_up(edit studio, [button.order])
+      wait_moments(edit studio, moments *% 101)
       studio.stop_dyer()
     }
   }
@@ -139,8 +131,8 @@ test "on any bundle, each dip or rinse is one stay in its own tub, whatever come
   var left_alone = copy studio
   left_alone.carry_out([])
   for press in presses {
-    studio.ask(:order(press.button.order))
-    for _ in 0..Int(press.pause *% 101) * 4 { studio.step() }
+    line_up(edit studio, [press.button.order])
+    wait_moments(edit studio, Int(press.pause *% 101) * 4)
     if press.turns_the_phone {
       studio.resize(studio.layout.camera.size.y / studio.layout.camera.size.x)
     }

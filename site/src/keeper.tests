@@ -5,6 +5,7 @@ import ./plan { Act }
 import ./recipes { Recipe }
 import ./samples
 import ./studio { Job }
+import ./test_studio { wait, wait_moments }
 import ./test_wishes { Wish }
 
 // A tab, and the file that its browser has.
@@ -22,7 +23,7 @@ fn visit(file: [u8] = [0]) -> Visit {
 }
 
 fn Visit.wait(edit self, seconds: Int) {
-  for _ in 0..seconds * 60 { @studio.step() }
+  wait(edit @studio, seconds)
   snapshots = @keeper.pieces_to_save(@studio) else return
   @file = kept.beginning(snapshots.size) + snapshots.flat_map(it => it.entry.value.sealed())
   @saves += 1
@@ -139,7 +140,7 @@ test "a piece that's worked by hand, with a reload in mid-dip, is made again in 
   first.studio.press(vec2(35, 38), :dip)
   for k in 0..8 {
     first.studio.drag(if k % 2 == 0 { vec2(112, 42) } else { vec2(130, 48) })
-    for _ in 0..30 { first.studio.step() }
+    wait_moments(edit first.studio, 30)
   }
 
   first.wait(0)

@@ -2,21 +2,8 @@ import shading { vec2 }
 import ./gesture { Tool }
 import ./orders { Order }
 import ./report { Ledger }
-import ./studio { Studio }
+import ./test_studio { line_up, listed, wait, with_white_cloth }
 import ./test_wishes { Wish }
-
-fn with_white_cloth(across: Int = 256) -> Studio {
-  var studio = Studio([], across, 1.9, 1)
-  studio.stop_dyer()
-  studio
-}
-
-fn Studio.order(edit self, orders: [Order], seconds: Int) {
-  for order in orders { @ask(:order(order)) }
-  for _ in 0..seconds * 60 { @step() }
-}
-
-fn Studio.steps(self) -> List<Text> { cards_for(@bench.piece).map(card => card.words) }
 
 fn folds(flap: Str, layers: [Int]) -> List<Text> {
   List.filled_by(
@@ -29,11 +16,13 @@ const up_to_the_opening: List<Order> = [:fold(:squares), :clamp(:disc), :dip_all
 
 test "sixteen discs are six folds, a disc, a dip, an opening and a rinse, with an airing between" {
   set_time_limit(2m)
-  var studio = with_white_cloth()
-  studio.order(up_to_the_opening, 30)
-  studio.order([:rinse], 8)
-  expect studio.steps()[..6] == folds("20.0", [2, 3, 4, 8, 12, 16])
-  expect studio.steps()[6..] == [
+  var studio = with_white_cloth(256)
+  line_up(edit studio, up_to_the_opening)
+  wait(edit studio, 30)
+  line_up(edit studio, [:rinse])
+  wait(edit studio, 8)
+  expect listed(studio)[..6] == folds("20.0", [2, 3, 4, 8, 12, 16])
+  expect listed(studio)[6..] == [
     "Clamp a disc that fits a circle 15.0 cm wide.",
     "Dip all of it for 5.6 s.",
     "Open 6 folds.",
@@ -44,47 +33,56 @@ test "sixteen discs are six folds, a disc, a dip, an opening and a rinse, with a
 
 test "a rinse that comes straight after the opening begins with the green that the ledger had" {
   set_time_limit(2m)
-  var studio = with_white_cloth(), green = 0
-  studio.order(up_to_the_opening + [Order.rinse], 0)
+  var studio = with_white_cloth(256), green = 0
+  line_up(edit studio, up_to_the_opening + [Order.rinse])
   while studio.bench.immersion(studio.layout) is not some((:rinse, _)) {
     green = Ledger.of(studio.bench.piece).green
     studio.step()
   }
 
-  studio.order([], 1)
+  wait(edit studio, 1)
   expect 430 < green < 470
-  expect studio.steps().last() is some(words) and words.ends_with("It began with {green} mg green.")
+  expect listed(studio).last() is some(words) and words.ends_with("It began with {green} mg green.")
 }
 
 test "folds that are opened and a block that's moved aren't listed, until there's been a dip" {
   set_time_limit(2m)
-  var studio = with_white_cloth()
-  studio.order([:fold(:pleats), :open_last_fold, :open_last_fold, :clamp(:disc)], 9)
+  var studio = with_white_cloth(256)
+  line_up(edit studio, [:fold(:pleats), :open_last_fold, :open_last_fold, :clamp(:disc)])
+  wait(edit studio, 9)
   for k in 0..3 {
     from = studio.layout.board + vec2(0, F32(k) * 8)
     studio.press(from, :clamp(:ring))
     studio.drag(from + vec2(0, 8))
-    studio.order([], 1)
+    wait(edit studio, 1)
     studio.release()
   }
 
   white = folds("10.0", [2, 3, 4, 5, 6]) + ["Clamp a disc that fits a circle 22.5 cm wide."]
-  expect studio.steps() == white and to_vec(studio.bench.piece.clamps()[0].center).y > 0.75
-  studio.order([:dip_all, :open_last_fold], 15)
-  expect studio.steps().filter(words => not words.starts_with("Air"))
+  expect listed(studio) == white and to_vec(studio.bench.piece.clamps()[0].center).y > 0.75
+  line_up(edit studio, [:dip_all, :open_last_fold])
+  wait(edit studio, 15)
+  expect listed(studio).filter(words => not words.starts_with("Air"))
     == white + ["Dip all of it for 5.7 s.", "Open 1 fold."]
 }
 
 test "a corner's dip gives its depth, and blocks come off a flat cloth as a step only by Unclamp" {
   set_time_limit(2m)
-  var studio = with_white_cloth()
-  studio.order([:dip_corner], 8)
-  expect studio.steps()[0] == "Dip it 37.3 cm deep for 4.4 s."
-  studio.order([:clamp(:ring), :clamp(:stick)], 12)
+  var studio = with_white_cloth(256)
+  line_up(edit studio, [:dip_corner])
+  wait(edit studio, 8)
+  expect listed(studio)[0] == "Dip it 37.3 cm deep for 4.4 s."
+  line_up(edit studio, [:clamp(:ring), :clamp(:stick)])
+  wait(edit studio, 12)
   is_unclamped = each(true, false)
-  if is_unclamped { studio.order([:unfold], 1) }
-  studio.order([:fold(:fan)], 4)
-  expect studio.steps().filter(words => words.starts_with("Take"))
+  if is_unclamped {
+    line_up(edit studio, [:unfold])
+    wait(edit studio, 1)
+  }
+
+  line_up(edit studio, [:fold(:fan)])
+  wait(edit studio, 4)
+  expect listed(studio).filter(words => words.starts_with("Take"))
     == (if is_unclamped { ["Take off 2 blocks."] } else { [] })
 }
 
@@ -93,8 +91,9 @@ type Input = drag(Tool, [u8; 4]) | stop | ask(Wish) | wait(u8)
 test "a listing that's kept up to date is the same as one that's made afresh" (
   inputs: List<Input>,
 ) {
-  var studio = with_white_cloth(across: 5), listing = Listing()
-  studio.order([:fold(:fan), :dip_edge], 6)
+  var studio = with_white_cloth(5), listing = Listing()
+  line_up(edit studio, [:fold(:fan), :dip_edge])
+  wait(edit studio, 6)
   for input in inputs {
     match input {
       :drag(tool, [x, y, to_x, to_y]) => {

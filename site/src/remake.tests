@@ -9,23 +9,11 @@ import ./report { Ledger, Report }
 import ./samples
 import ./stage { Stage }
 import ./studio { Studio }
+import ./test_studio { line_up, wait, wait_moments, with_white_cloth }
 import ./test_wishes { Wish }
 
-// Finding this cloth's contacts takes two moments, so that there's a wait to get wrong.
-fn with_white_cloth(across: Int = 36) -> Studio {
-  var studio = Studio([], across, 1.9, 1)
-  studio.stop_dyer()
-  studio
-}
-
-fn Studio.wait(edit self, seconds: Int) {
-  for _ in 0..seconds * 60 { @step() }
-}
-
-fn Studio.order(edit self, orders: [Order], seconds: Int) {
-  for order in orders { @ask(:order(order)) }
-  @wait(seconds)
-}
+// Finding the contacts of a cloth this wide takes two moments, so there's a wait to get wrong.
+const coarse = 36
 
 // Runs until the moment that a remake that has been asked for ends.
 fn Studio.see_it_through(edit self) {
@@ -46,10 +34,12 @@ fn Studio.expect_to_repeat(edit self) {
   expect_the_same(@bench.piece, first)
 }
 
-fn with_sixteen_discs(across: Int = 36) -> Studio {
-  var studio = with_white_cloth(across: across)
-  studio.order([:fold(:squares), :clamp(:disc), :dip_all, :unfold], 30)
-  studio.order([:rinse], 8)
+fn with_sixteen_discs(across: Int = coarse) -> Studio {
+  var studio = with_white_cloth(across)
+  line_up(edit studio, [:fold(:squares), :clamp(:disc), :dip_all, :unfold])
+  wait(edit studio, 30)
+  line_up(edit studio, [:rinse])
+  wait(edit studio, 8)
   studio
 }
 
@@ -65,34 +55,36 @@ test "so is a sample that's taken down, and a piece from a recipe" {
   recipe = each(Recipe.all)
   var studio = Studio([samples.dye(recipe, 40, 3), samples.dye(:moons, 8, 1)], 12, 1.9, 1)
   studio.ask(:take_down(1))
-  studio.wait(1)
+  wait(edit studio, 1)
   expect studio.bench.piece.cloth.binding.weave == Weave { across: 40, seed: 3 }
   studio.expect_to_repeat()
   studio.ask(:recipe(recipe))
-  studio.wait(90)
+  wait(edit studio, 90)
   expect studio.bench.piece.owner is :dyer
   studio.expect_to_repeat()
 }
 
 test "a green bundle comes out folded, clamped and as green as it was at the press" {
-  var studio = with_white_cloth()
-  studio.order([:fold(:fan), :clamp(:ring), :dip_all], each(8, 12, 14))
+  var studio = with_white_cloth(coarse)
+  line_up(edit studio, [:fold(:fan), :clamp(:ring), :dip_all])
+  wait(edit studio, each(8, 12, 14))
   expect studio.bench.piece.held.green > 0
   studio.expect_to_repeat()
   expect studio.washing.hung is [hung] and hung.piece.is_dry() and hung.piece.stack.is_flat()
 }
 
 test "it waits for earlier orders without taking them in, and later orders wait for it" {
-  var studio = with_white_cloth()
-  studio.order([:dip_corner], 15)
+  var studio = with_white_cloth(coarse)
+  line_up(edit studio, [:dip_corner])
+  wait(edit studio, 15)
   first = copy studio.bench.piece
-  studio.ask(:order(:dip_all))
+  line_up(edit studio, [:dip_all])
   studio.make_again()
-  studio.ask(:order(:fold(:pleats)))
+  line_up(edit studio, [:fold(:pleats)])
   studio.see_it_through()
   expect_the_same(studio.bench.piece, first)
   expect studio.washing.hung[0].piece.taken() > first.taken()
-  studio.wait(6)
+  wait(edit studio, 6)
   expect studio.bench.piece.layers == 8
 }
 
@@ -111,12 +103,12 @@ test "Make it to here on the disc leaves a white bundle, and says which step it 
 }
 
 test "a plan with no steps makes a white cloth with the same threads" {
-  var studio = with_white_cloth()
+  var studio = with_white_cloth(coarse)
   first = copy studio.bench.piece
   studio.make_again()
   studio.step()
   expect Report.of(studio).activity == "Making it again."
-  studio.wait(2)
+  wait(edit studio, 2)
   expect_the_same(studio.bench.piece, first)
   expect studio.remake is none
 }
@@ -143,7 +135,7 @@ test "a remake that's stopped in the dip has a shorter dip and no rinse, and can
   while studio.bench.piece.moments_in_liquid() != [100] { studio.step() }
   if each(true, false) { studio.stop_dyer() } else { studio.press(studio.layout.board, :fold(:up)) }
   studio.release()
-  studio.wait(60)
+  wait(edit studio, 60)
   expect studio.bench.piece.moments_in_liquid() == [100]
   studio.expect_to_repeat()
 }
@@ -200,8 +192,9 @@ test "a longer dip and no rinse, or a shallow dip, go only into the new piece" {
 }
 
 test "an airing can be left out, cut short, or made longer for as long as the dye changes" {
-  var studio = with_white_cloth()
-  studio.order([:dip_all], 20)
+  var studio = with_white_cloth(coarse)
+  line_up(edit studio, [:dip_all])
+  wait(edit studio, 20)
   [_, :air(aired)] = copy studio.bench.piece.plan.acts else panic("other acts")
   (tenths, moments) = each((0, 0), (15, 90), (1200, aired))
   seconds = Tenths.units(tenths)
@@ -221,23 +214,24 @@ test "whatever a person has done to a piece, making it again gives exactly that 
   is_fine: Bool,
 ) {
   set_time_limit(4m)
-  var studio = with_white_cloth(across: if is_fine { 35 } else { 6 })
+  var studio = with_white_cloth(if is_fine { 35 } else { 6 })
 
   // The dye is still moving when the person begins.
-  studio.order([:dip_edge], 4)
+  line_up(edit studio, [:dip_edge])
+  wait(edit studio, 4)
   for input in inputs {
     match input {
       :drag(tool, [x, y, to_x, to_y], moments) => {
         studio.release()
         studio.press(studio.bench.pose.at.mix(on_the_board(x, y), 0.7), tool)
         studio.drag(on_the_board(to_x, to_y) + vec2(if tool is :dip { 100 } else { 0 }, 0))
-        for _ in 0..moments *% 101 { studio.step() }
+        wait_moments(edit studio, moments *% 101)
       }
       :release => studio.release()
       :cancel => studio.cancel_gesture()
       :stop => studio.stop_dyer()
       :ask(wish) => wish.ask(edit studio)
-      :wait(moments) => for _ in 0..moments *% 101 { studio.step() }
+      :wait(moments) => wait_moments(edit studio, moments *% 101)
     }
   }
 

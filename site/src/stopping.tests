@@ -4,26 +4,11 @@ import ./foldings { Folding }
 import ./gesture { Tool }
 import ./keeper { Keeper }
 import ./kept { Kept }
-import ./listing { cards_for }
 import ./orders { Order }
 import ./recipes { Recipe }
 import ./report { Ledger, Report }
 import ./studio { Studio }
-
-fn with_white_cloth(across: Int, aspect: F32 = 1.9) -> Studio {
-  var studio = Studio([], across, aspect, 1)
-  studio.stop_dyer()
-  studio
-}
-
-// There are sixty moments in a second.
-fn Studio.wait(edit self, moments: Int) {
-  for _ in 0..moments { @step() }
-}
-
-fn Studio.order(edit self, orders: [Order]) {
-  for order in orders { @ask(:order(order)) }
-}
+import ./test_studio { line_up, listed, wait, wait_moments, with_white_cloth }
 
 fn Studio.wait_for(edit self, words: Str) {
   while not (Report.of(self).activity is some(said) and said.ends_with(words)) { @step() }
@@ -32,7 +17,7 @@ fn Studio.wait_for(edit self, words: Str) {
 fn Studio.tap(edit self, place: Vec2, tool: Tool, moments: Int = 6) {
   @press(place, tool)
   expect @gesture is not none
-  @wait(moments)
+  wait_moments(edit self, moments)
   @release()
 }
 
@@ -48,28 +33,28 @@ test "a tap on the wet end of a dip leaves one blue band, and so does a second a
   (moments, is_repeated, aspect) =
     each((6, false, 1.9), (15, false, 0.8), (60, false, 1.9), (6, true, 0.8))
   var studio = with_white_cloth(256, aspect: F32(aspect))
-  studio.order([:fold(:pleats), :dip_corner])
+  line_up(edit studio, [:fold(:pleats), :dip_corner])
   studio.wait_for("The dye is soaking in.")
-  studio.wait(120)
+  wait(edit studio, 2)
   studio.tap(studio.low_end(), :dip, moments: moments)
   if is_repeated {
-    studio.wait(12)
+    wait_moments(edit studio, 12)
     studio.tap(studio.low_end(), :dip)
   }
 
-  studio.wait(90)
-  studio.order([:unfold, :air])
-  studio.wait(8 * 60)
+  wait_moments(edit studio, 90)
+  line_up(edit studio, [:unfold, :air])
+  wait(edit studio, 8)
   piece = studio.bench.piece
   expect Ledger.of(piece) is Ledger { taken: 550..=580, green: 0, .. }
   expect piece.cloth.dye.cells.count(cell => cell.blue < 1000) * 100 / (256 * 256) is 62..=68
-  dips = cards_for(piece).map(card => card.words).filter(words => words.starts_with("Dip"))
+  dips = listed(studio).filter(words => words.starts_with("Dip"))
   expect dips is [dip] and dip.starts_with("Dip it 26.6 cm deep")
 }
 
 test "the tap that stops an airing puts no block on, but the next one does" {
   var studio = with_white_cloth(24)
-  studio.order([:dip_all, :air])
+  line_up(edit studio, [:dip_all, :air])
   studio.wait_for("Airing the cloth.")
   while not studio.bench.is_at_rest(studio.layout) { studio.step() }
   for blocks in [0, 1] {
@@ -83,21 +68,21 @@ test "a recipe that's tapped in the vat takes nobody's peg, but one that's dragg
   var studio = with_white_cloth(256), keeper = Keeper(studio)
   for dips in 1..=4 {
     studio.ask(:new_cloth)
-    for _ in 0..dips { studio.order([:dip_corner, :air]) }
+    for _ in 0..dips { line_up(edit studio, [:dip_corner, :air]) }
   }
 
   while studio.has_orders() { studio.step() }
   studio.ask(:recipe(:snow_flowers))
   studio.wait_for("The dye is soaking in.")
-  studio.wait(60)
+  wait(edit studio, 1)
   (mine, recipe) = (studio.washing.hung.map(it => it.piece.id), studio.bench.piece.id)
   (place, is_dragged) = (studio.low_end(), each(false, true))
   studio.press(place, :fold(:up))
   if is_dragged { studio.drag(place + vec2(0, 10)) }
-  studio.wait(6)
+  wait_moments(edit studio, 6)
   studio.release()
   studio.ask(:new_cloth)
-  studio.wait(20 * 60)
+  wait(edit studio, 20)
   expect mine.size == 4 and studio.bench.piece.taken() == 0
   expect studio.washing.hung.map(it => it.piece.id)
     == (if is_dragged { [recipe] + mine[..3] } else { mine })
@@ -119,12 +104,12 @@ fn Studio.begin(edit self, work: Work) {
   match work {
     :recipe(recipe) => @ask(:recipe(recipe))
     :orders(folding, second, third) => {
-      if folding is some(chosen) { @order([:fold(chosen)]) }
-      @order([:clamp(:disc), :dip_corner, second, third])
+      if folding is some(chosen) { line_up(edit self, [:fold(chosen)]) }
+      line_up(edit self, [:clamp(:disc), :dip_corner, second, third])
     }
     :remake(folding) => {
       @begin(:orders(folding, :air, :dip_all))
-      @wait(20 * 60)
+      wait(edit self, 20)
       @make_again()
       while @remake is none { @step() }
     }
@@ -142,7 +127,7 @@ fn Studio.make(edit self, tap: Tap) {
   place = @bench.pose.to_room(point)
   @press(place, tap.tool)
   @drag(place + direction(F32(tap.slip)) * F32(tap.slip % 4))
-  @wait(tap.moments *% 37 / 2)
+  wait_moments(edit self, tap.moments *% 37 / 2)
   @release()
 }
 
@@ -160,17 +145,17 @@ test "whatever the dyer is doing, taps leave the piece, its plan and its owner a
   set_time_limit(4m)
   var tapped = with_white_cloth(8, aspect: if is_wide { 1.9 } else { 0.7 })
   tapped.begin(work)
-  tapped.wait(Int(moments) * 53 % 900)
+  wait_moments(edit tapped, Int(moments) * 53 % 900)
 
   // If the work is over, the tap has a waiting order to stop.
-  if tapped.dyer.steps.is_empty() and tapped.remake is none { tapped.order([:rinse]) }
+  if tapped.dyer.steps.is_empty() and tapped.remake is none { line_up(edit tapped, [:rinse]) }
   var escaped = copy tapped
   escaped.stop_dyer()
   tapped.make(taps[0])
-  tapped.wait(between *% 7 % 60)
+  wait_moments(edit tapped, between *% 7 % 60)
   is_off_the_board = (tapped.bench.pose.at - tapped.layout.board).length() > 44
   if tapped.bench.hand is not none or is_off_the_board { tapped.make(taps[1]) }
-  tapped.wait(120)
+  wait(edit tapped, 2)
   escaped.catch_up_with(tapped)
   (piece, wanted) = (tapped.bench.piece, escaped.bench.piece)
   expect piece.owner == wanted.owner and piece.cloth.binding == wanted.cloth.binding
@@ -187,10 +172,10 @@ test "a press that stops the dyer and becomes a drag folds, clamps or dips as an
 
   pieces = [0, 1].map(orders => {
     var studio = with_white_cloth(8)
-    studio.order(List.filled(orders, Order.rinse))
+    line_up(edit studio, List.filled(orders, Order.rinse))
     studio.press(vec2(28, 51), tool)
     studio.drag(to)
-    studio.wait(180)
+    wait(edit studio, 3)
     studio.release()
     studio.bench.piece
   })
@@ -201,13 +186,13 @@ test "a press that stops the dyer and becomes a drag folds, clamps or dips as an
 test "a bundle that was pressed in the vat follows a late drag, and isn't folded or clamped" {
   var studio = Studio([], 8, 1.9, 1)
   studio.wait_for("The dye is soaking in.")
-  studio.wait(60)
+  wait(edit studio, 1)
   (place, before) = (studio.low_end(), copy studio.bench.piece.cloth.binding)
   studio.press(place, each(Tool.fold(:up), Tool.clamp(:disc)))
-  studio.wait(120)
+  wait(edit studio, 2)
   expect studio.bench.is_at_rest(studio.layout) and studio.bench.piece.owner is :dyer
   studio.drag(place + vec2(0, 10))
-  studio.wait(120)
+  wait(edit studio, 2)
   studio.release()
   expect studio.bench.piece.owner is :person and studio.bench.piece.cloth.binding == before
 }

@@ -1,21 +1,12 @@
 import ./rules/dye { Cell }
 import ./samples
+import ./test_studio { line_up, wait, wait_moments, with_white_cloth }
 import ./test_wishes { Wish }
-
-fn Studio.wait(edit self, seconds: Int) {
-  for _ in 0..seconds * dye_rate { @step() }
-}
-
-fn with_white_cloth() -> Studio {
-  var studio = Studio([], 24, 1.9, 1)
-  studio.stop_dyer()
-  studio
-}
 
 test "left alone, the dyer makes every recipe in turn and keeps the newest on the line" {
   var studio = Studio([samples.dye(:moons, 16, 1)], 16, 1.9, 1), made = List<Recipe>()
   for _ in 0..520 {
-    studio.wait(1)
+    wait(edit studio, 1)
     if studio.recipe_in_hand is some(recipe) and made.last() != recipe { made.push(recipe) }
   }
 
@@ -30,52 +21,43 @@ test "left alone, the dyer makes every recipe in turn and keeps the newest on th
 }
 
 test "orders are done one after another, and then the dyer waits" {
-  var studio = with_white_cloth()
-  for order in [Order.fold(:squares), Order.clamp(:disc), Order.dip_all] {
-    studio.ask(:order(order))
-  }
-
-  studio.wait(30)
+  var studio = with_white_cloth(24)
+  line_up(edit studio, [:fold(:squares), :clamp(:disc), :dip_all])
+  wait(edit studio, 30)
   piece = studio.bench.piece
   expect piece.stack.panels.size == 16 and piece.clamps().size == 1 and piece.held.blue > 0
   expect studio.bench.is_at_rest(studio.layout) and studio.dyer.steps.is_empty()
 }
 
 test "a long run of orders is done to the end" {
-  var studio = with_white_cloth()
+  var studio = with_white_cloth(24)
   corners = List.filled(4, Order.dip_corner)
-  for order in [Order.fold(:squares), Order.clamp(:disc)] + corners + [Order.unfold] {
-    studio.ask(:order(order))
-  }
-
-  studio.wait(60)
+  line_up(edit studio, [Order.fold(:squares), Order.clamp(:disc)] + corners + [Order.unfold])
+  wait(edit studio, 60)
   expect studio.bench.piece.taken() > 0 and studio.bench.piece.stack.is_flat()
 }
 
 test "Open last fold opens only that fold, takes the blocks off, and gives no dye back" {
-  var studio = with_white_cloth()
-  for order in [Order.fold(:pleats), :open_last_fold, :open_last_fold, :clamp(:disc), :dip_all] {
-    studio.ask(:order(order))
-  }
-
-  studio.wait(25)
+  var studio = with_white_cloth(24)
+  line_up(edit studio, [:fold(:pleats), :open_last_fold, :open_last_fold, :clamp(:disc), :dip_all])
+  wait(edit studio, 25)
   taken = studio.bench.piece.taken()
   expect studio.bench.piece.layers == 6 and studio.bench.piece.clamps().size == 1 and taken > 0
-  studio.ask(:order(:open_last_fold))
-  studio.wait(5)
+  line_up(edit studio, [:open_last_fold])
+  wait(edit studio, 5)
   piece = studio.bench.piece
   expect piece.layers == 5 and piece.clamps().is_empty() and piece.taken() == taken
 }
 
 test "an Unfold with nothing to open changes nothing, not even which corner is dipped next" {
   pieces = [false, true].map(is_unfolded => {
-    var studio = with_white_cloth()
-    studio.ask(:order(:dip_corner))
+    var studio = with_white_cloth(24)
+    line_up(edit studio, [:dip_corner])
     while studio.has_orders() or studio.bench.hand is not none { studio.step() }
-    if is_unfolded { studio.ask(:order(:unfold)) }
+    if is_unfolded { line_up(edit studio, [:unfold]) }
     studio.step()
-    studio.ask(:order(:dip_corner))
-    studio.wait(15)
+    line_up(edit studio, [:dip_corner])
+    wait(edit studio, 15)
     studio.bench.piece
   })
 
@@ -91,25 +73,25 @@ test "the studio says that it has orders until the last fold, block and dip of t
   expect not studio.has_orders()
   for wish in wishes {
     wish.ask(edit studio)
-    studio.wait(3)
+    wait(edit studio, 3)
   }
 
   studio.interrupt_recipe()
   while studio.has_orders() or studio.bench.hand is not none { studio.step() }
   done = copy studio.bench.piece
-  studio.wait(15)
+  wait(edit studio, 15)
   piece = studio.bench.piece
   expect piece.id == done.id and piece.cloth.binding == done.cloth.binding
   expect piece.taken() == done.taken()
 }
 
 test "a dyed piece is opened and aired before it's hung up, and a white one isn't kept" {
-  var studio = with_white_cloth()
+  var studio = with_white_cloth(24)
   for job in [Job.new_cloth, Job.order(:fold(:fan)), Job.order(:dip_edge), Job.new_cloth] {
     studio.ask(job)
   }
 
-  studio.wait(25)
+  wait(edit studio, 25)
   [hung] = studio.washing.hung else panic("one piece should be hanging")
   expect hung.piece.stack.is_flat() and hung.piece.held.green == 0 and hung.piece.held.blue > 0
   expect hung.is_pegged() and studio.bench.piece.taken() == 0
@@ -118,19 +100,19 @@ test "a dyed piece is opened and aired before it's hung up, and a white one isn'
 test "an order stops a recipe, even in the middle of a dip" {
   var studio = Studio([], 24, 1.9, 1)
   while studio.bench.immersion(studio.layout) is none { studio.step() }
-  studio.ask(:order(:unfold))
-  studio.wait(20)
+  line_up(edit studio, [:unfold])
+  wait(edit studio, 20)
   expect not studio.is_showing_recipes and studio.washing.hung.is_empty()
   expect studio.bench.piece.stack.is_flat() and studio.bench.is_at_rest(studio.layout)
 }
 
 test "a recipe that hasn't begun is called off too, when a person takes over" {
-  var studio = with_white_cloth()
-  studio.ask(:order(:dip_all))
+  var studio = with_white_cloth(24)
+  line_up(edit studio, [:dip_all])
   studio.ask(:recipe(:moons))
-  studio.wait(1)
-  studio.ask(:order(:fold(:pleats)))
-  studio.wait(20)
+  wait(edit studio, 1)
+  line_up(edit studio, [:fold(:pleats)])
+  wait(edit studio, 20)
   expect studio.recipe_in_hand is none and studio.washing.hung.is_empty()
   expect studio.bench.piece.taken() > 0 and studio.bench.piece.stack.panels.size == 8
 }
@@ -138,19 +120,19 @@ test "a recipe that hasn't begun is called off too, when a person takes over" {
 test "for someone who reads the plan, the dyer finishes the recipe in hand and begins no other" {
   var studio = Studio([samples.dye(:moons, 8, 1)], 8, 1.9, 1)
   (seconds, id) = each((1, 1), (8, 2))
-  studio.wait(seconds)
+  wait(edit studio, seconds)
   studio.stay_on_this_piece()
-  studio.wait(120)
+  wait(edit studio, 120)
   expect studio.bench.piece.id == id and studio.bench.piece.cloth.dye.rinse > 0
 }
 
 test "turning a phone in the middle of a dip doesn't dunk the rest of the cloth" {
-  var studio = with_white_cloth()
+  var studio = with_white_cloth(24)
   studio.resize(0.6)
-  studio.ask(:order(:dip_corner))
-  studio.wait(4)
+  line_up(edit studio, [:dip_corner])
+  wait(edit studio, 4)
   studio.resize(1.9)
-  studio.wait(4)
+  wait(edit studio, 4)
   cells = studio.bench.piece.cloth.dye.cells
   expect cells[0].blue > 0 and cells[24 * 24 - 1] == Cell {}
 }
@@ -164,7 +146,7 @@ test "a piece that's pressed on the line changes places with the one on the boar
   )
   studio.press(vec2(131, 20), :dip)
   studio.release()
-  studio.wait(3)
+  wait(edit studio, 3)
   expect studio.bench.piece.id == 2 and studio.bench.is_at_rest(studio.layout)
   expect studio.washing.hung.map(it => it.piece.id) == [3, 1]
 }
@@ -174,15 +156,15 @@ fn with_a_sample() -> Studio { Studio([samples.dye(:moons, 8, 1)], 8, 1.9, 1) }
 fn Studio.drag_for(edit self, seconds: Int, tool: Tool, from: Vec2, to: Vec2) {
   @press(from, tool)
   @drag(to)
-  @wait(seconds)
+  wait(edit self, seconds)
   @release()
 }
 
 test "a sample is the person's once a button has folded, clamped, dipped or rinsed it" {
   order = each(Order.fold(:fan), Order.clamp(:ring), Order.dip_corner, Order.rinse, Order.unfold)
   var studio = with_a_sample()
-  studio.ask(:order(order))
-  studio.wait(4)
+  line_up(edit studio, [order])
+  wait(edit studio, 4)
   expect (studio.bench.piece.owner is :person) == (order is not :unfold)
 }
 
@@ -203,35 +185,35 @@ test "a piece that's only tapped, carried about, or called back from the vat sta
   var studio = with_a_sample()
   studio.drag_for(1, :fold(:up), vec2(30, 51), vec2(30, 51))
   studio.drag_for(3, :dip, vec2(30, 51), vec2(120, 5))
-  studio.wait(2)
+  wait(edit studio, 2)
   studio.press(vec2(30, 51), :clamp(:disc))
   studio.cancel_gesture()
-  studio.ask(:order(:dip_all))
-  studio.wait(1)
+  line_up(edit studio, [:dip_all])
+  wait(edit studio, 1)
   studio.stop_dyer()
-  studio.wait(3)
+  wait(edit studio, 3)
   expect studio.bench.piece.owner is :dyer
 }
 
 test "a recipe that's stopped in the vat stays the dyer's, until the person dips it" {
   var studio = Studio([], 8, 1.9, 1)
-  studio.ask(:order(:dip_all))
+  line_up(edit studio, [:dip_all])
   studio.ask(:recipe(:moons))
   while studio.recipe_in_hand is none or studio.bench.piece.taken() == 0 { studio.step() }
-  studio.ask(:order(:unfold))
-  studio.wait(8)
+  line_up(edit studio, [:unfold])
+  wait(edit studio, 8)
   expect studio.bench.piece.owner is :dyer
-  studio.ask(:order(:dip_edge))
-  studio.wait(4)
+  line_up(edit studio, [:dip_edge])
+  wait(edit studio, 4)
   expect studio.bench.piece.owner is :person
 }
 
 // Dyes the white cloth on the board, hangs it up, and returns its id.
 fn Studio.dye_and_hang(edit self) -> u32 {
   id = @bench.piece.id
-  @ask(:order(:dip_corner))
+  line_up(edit self, [:dip_corner])
   @ask(:new_cloth)
-  @wait(15)
+  wait(edit self, 15)
   id
 }
 
@@ -242,7 +224,7 @@ test "a person's piece is still on the line after six recipes, behind the dyer's
   mine = studio.dye_and_hang()
   studio.show_recipes()
   while made.size < 6 {
-    studio.wait(1)
+    wait(edit studio, 1)
     if studio.line()[0] != (made.last() else mine) { made.push(studio.line()[0]) }
   }
 
@@ -253,17 +235,17 @@ test "a line that's full of the person's pieces turns the dyer's away, but takes
   var studio = Studio([], 8, 1.9, 1)
   [a, b, c, d] = List.filled_by(4, _ => studio.dye_and_hang()) else panic("four pieces")
   studio.ask(:recipe(:moons))
-  studio.wait(60)
+  wait(edit studio, 60)
   expect studio.bench.piece.held.blue > 0
   studio.ask(:new_cloth)
-  studio.wait(2)
+  wait(edit studio, 2)
   expect studio.line() == [d, c, b, a]
   e = studio.dye_and_hang()
   expect studio.line() == [e, d, c, b]
 
   // A piece that has left doesn't return to a peg that's freed.
   studio.ask(:take_down(c))
-  studio.wait(2)
+  wait(edit studio, 2)
   expect studio.line() == [e, d, b]
 }
 
@@ -271,7 +253,7 @@ test "a piece that was asked for still comes down, if it loses its peg while the
   var studio = Studio([], 8, 1.9, 1)
   ids = List.filled_by(4, _ => studio.dye_and_hang())
   for job in [Job.order(:dip_all), Job.new_cloth, Job.take_down(ids[0])] { studio.ask(job) }
-  studio.wait(20)
+  wait(edit studio, 20)
   expect studio.bench.piece.id == ids[0]
 }
 
@@ -280,7 +262,7 @@ test "of two pieces with the same threads, the one that's pressed comes down" {
   peg = each(0, 1)
   var studio = Studio(pieces, 8, 1.9, 1)
   studio.press(studio.washing.hung[peg].at + vec2(0, 9), :dip)
-  studio.wait(1)
+  wait(edit studio, 1)
   expect studio.bench.piece.cloth.dye == pieces[peg].cloth.dye
 }
 
@@ -296,11 +278,11 @@ test "no change in the window's shape changes what a dip does" (
   studio.press(studio.layout.board - 30, :dip)
   vat = studio.layout.vat
   studio.drag(vec2(vat.left + F32(hold[0] *% 37) / 3, vat.rim - F32(hold[1] *% 59) / 8))
-  for _ in 0..steps { studio.step() }
+  wait_moments(edit studio, steps)
   var resized = copy studio
   resized.resize(F32(shapes[1]) / 10)
-  studio.wait(2)
-  resized.wait(2)
+  wait(edit studio, 2)
+  wait(edit resized, 2)
 
   // Rounding may put a cell under the surface a step sooner or later.
   (taken, expected) = (resized.bench.piece.taken(), studio.bench.piece.taken())
@@ -333,15 +315,15 @@ test "whatever a person does, the cloth can still be opened, unclamped and laid 
       :ask(wish) => wish.ask(edit studio)
       :show => studio.show_recipes()
       :resize(is_wide) => studio.resize(if is_wide { 2.4 } else { 0.5 })
-      :wait => studio.wait(2)
+      :wait => wait(edit studio, 2)
     }
 
     studio.step()
   }
 
   studio.stop_dyer()
-  studio.ask(:order(:unfold))
-  studio.wait(14)
+  line_up(edit studio, [:unfold])
+  wait(edit studio, 14)
   expect studio.bench.piece.stack.is_flat() and studio.bench.is_at_rest(studio.layout)
   expect studio.bench.piece.clamps().is_empty()
 }
