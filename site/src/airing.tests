@@ -8,6 +8,7 @@ import ./rules/dye { Cell, Dye, capacity, supply_per_cell }
 import ./rules/weave { Weave }
 import ./samples
 import ./studio { Studio }
+import ./test_numbers { expect_about }
 import ./test_studio { line_up, listed, wait, wait_moments, with_white_cloth }
 import ./test_wishes { Wish }
 
@@ -29,13 +30,12 @@ fn Studio.see_it_aired(edit self) {
   expect not @is_airing()
 }
 
-// Each cloth has its own threads, so these milligrams are to within 2%.
 fn Studio.expect_ledger(self, taken: Int, blue: Int, rinse: Int) {
   ledger = Ledger.of(@bench.piece)
   expect ledger.green == 0
-  for (read, wanted) in [(ledger.taken, taken), (ledger.blue, blue), (ledger.rinse, rinse)] {
-    expect (read - wanted).abs() * 50 <= wanted
-  }
+  expect_about(ledger.taken, taken)
+  expect_about(ledger.blue, blue)
+  expect_about(ledger.rinse, rinse)
 }
 
 const sixteen_discs: List<Order> = [:fold(:squares), :clamp(:disc), :dip_all, :unfold]

@@ -2,7 +2,7 @@
 // room's units, in which the opened cloth runs from (8, 11) to (88, 91).
 import shading { vec2 }
 import test_tabs { BrowserTab, TestColor, becomes_true, css, open_blank_tab, role, wait }
-import ./kept { Entry, Kept }
+import ./kept { Kept }
 import ./layout { Layout }
 import ./piece { Piece }
 import ./pose { Pose }
@@ -12,7 +12,9 @@ import ./rules/dye { supply_per_cell }
 import ./rules/weave { Weave }
 import ./sheet { color_in, tags_in }
 import ./steps { Step }
+import ./test_files { before_plans, file_with }
 import ./test_folds { corners_to_the_middle, stack_after }
+import ./test_numbers { expect_about }
 
 with test_tabs
 
@@ -573,8 +575,7 @@ test "a damaged piece is left out, the page says so, and a new one is kept" {
   file = kept_file(tab)
   var forged = Record.of(Kept.read(file).board else panic("nothing was kept"))
   forged.blue[0] += 1
-  sealed = Entry.on_board(forged).sealed()
-  damaged = if each(true, false) { kept.beginning(1) + sealed } else { copy file[..file.size / 2] }
+  damaged = if each(true, false) { file_with([:on_board(forged)]) } else { copy file[..file.size / 2] }
   tab.store_file("pieces", damaged)
   reload(tab)
   expect bundle(tab) == "1 layer, 0 clamps"
@@ -589,8 +590,6 @@ test "a damaged piece is left out, the page says so, and a new one is kept" {
 }
 
 // ## Plans
-
-const before_plans: [u8] = embed "golden/before_plans.bin"
 
 fn listed(tab: BrowserTab) -> List<Text> { tab.texts(css(".plan .words")) }
 
@@ -759,7 +758,7 @@ test "a piece that's past its 200th step goes on taking dye, and its plan says t
   }
 
   tab = open_dye_house()
-  tab.store_file("pieces", kept.beginning(1) + Entry.on_board(Record.of(piece)).sealed())
+  tab.store_file("pieces", file_with([:on_board(Record.of(piece))]))
   reload(tab)
   tab.click("Plan")
   wait(200ms)
@@ -805,13 +804,12 @@ test "a folded piece's sheet has the corner that Unfold then shows, and saving i
 
 // ## Air it
 
-// Each cloth has its own threads, so these milligrams are to within 2%.
 fn expect_ledger(tab: BrowserTab, taken: Int, blue: Int, rinsed: Int) {
   read = ledger(tab)
   expect read.1 == 0
-  for (figure, wanted) in [(read.0, taken), (read.2, blue), (read.3, rinsed)] {
-    expect (figure - wanted).abs() * 50 <= wanted
-  }
+  expect_about(read.0, taken)
+  expect_about(read.2, blue)
+  expect_about(read.3, rinsed)
 }
 
 test "on a phone, Air it is in view with every tool, and taps line up a whole job" {
@@ -1074,7 +1072,7 @@ fn open_with_the_longest_ledger(has_touch: Bool) -> BrowserTab {
   var record = Record { ..Record.of(piece), vat: supply_per_cell - wet - 2 * most, rinse: most }
   (record.wet[0], record.blue[0]) = (wet, most)
   tab = begin_visit(has_touch: has_touch)
-  tab.store_file("pieces", kept.beginning(1) + Entry.on_board(record).sealed())
+  tab.store_file("pieces", file_with([:on_board(record)]))
   reload(tab)
   expect ledger(tab) is (10_000.., 1000.., 10_000.., 10_000..)
   tab

@@ -4,6 +4,7 @@ import ./outline { bounds_of }
 import ./plane { to_vec }
 import ./recipes
 import ./rules/weave { Weave }
+import ./test_numbers { scatter }
 
 const room = Layout(1.9)
 
@@ -109,7 +110,8 @@ test "a carried bundle is in a bath just where it's seen to be in the liquid" (
   var bench = Bench(piece, layout)
   bench.pick_up(bench.piece.stack.outline.corner(corner))
   for tug in tugs {
-    across_view = vec2(F32(tug.x *% 157), F32(255 - tug.y *% 59)) / 255
+    (x, y) = (scatter(tug.x, stride: 157), 255 - scatter(tug.y, stride: 59))
+    across_view = vec2(F32(x), F32(y)) / 255
     bench.take_to(layout.camera.top_left + layout.camera.size * across_view)
     for _ in 0..tug.steps {
       bench.step(layout, 1.0 / 60)

@@ -9,6 +9,7 @@ import ./rules/weave { Weave }
 import ./steps { Tub }
 import ./studio { Studio }
 import ./test_folds { Move }
+import ./test_numbers { expect_about, scatter }
 import ./test_studio { line_up, listed, wait, wait_moments, with_white_cloth }
 
 fn Studio.carry_out(edit self, orders: [Order]) {
@@ -30,7 +31,7 @@ test "Dip an edge, twice, is two dips" {
   var studio = with_white_cloth(256, aspect: F32(each(1.9, 0.7)))
   studio.carry_out([:dip_edge, :dip_edge])
   expect studio.dips() == ["Dip it 16.0 cm deep", "Dip it 16.0 cm deep"]
-  expect (Ledger.of(studio.bench.piece).taken - 1776).abs() * 50 <= 1776
+  expect_about(Ledger.of(studio.bench.piece).taken, 1776)
 }
 
 test "a snowflake's dip and its rinse are one stay each, whichever comes first" {
@@ -118,12 +119,12 @@ test "on any bundle, each dip or rinse is one stay in its own tub, whatever come
     :dipped_by_hand(tub, corner, moments) => {
       studio.press(studio.bench.pose.to_room(studio.bench.piece.stack.outline.corner(corner)), :dip)
       studio.drag(vec2(studio.layout.tank(tub).middle(), studio.layout.vat.rim))
-      wait_moments(edit studio, moments *% 101)
+      wait_moments(edit studio, scatter(moments))
       studio.release()
     }
     :stopped(button, moments) => {
       line_up(edit studio, [button.order])
-      wait_moments(edit studio, moments *% 101)
+      wait_moments(edit studio, scatter(moments))
       studio.stop_dyer()
     }
   }
@@ -132,7 +133,7 @@ test "on any bundle, each dip or rinse is one stay in its own tub, whatever come
   left_alone.carry_out([])
   for press in presses {
     line_up(edit studio, [press.button.order])
-    wait_moments(edit studio, Int(press.pause *% 101) * 4)
+    wait_moments(edit studio, Int(scatter(press.pause)) * 4)
     if press.turns_the_phone {
       studio.resize(studio.layout.camera.size.y / studio.layout.camera.size.x)
     }

@@ -5,6 +5,8 @@ import ./plan { Act }
 import ./recipes { Recipe }
 import ./samples
 import ./studio { Job }
+import ./test_files { before_plans, file_saved_from }
+import ./test_numbers { scatter_place }
 import ./test_studio { wait, wait_moments }
 import ./test_wishes { Wish }
 
@@ -25,7 +27,7 @@ fn visit(file: [u8] = [0]) -> Visit {
 fn Visit.wait(edit self, seconds: Int) {
   wait(edit @studio, seconds)
   snapshots = @keeper.pieces_to_save(@studio) else return
-  @file = kept.beginning(snapshots.size) + snapshots.flat_map(it => it.entry.value.sealed())
+  @file = file_saved_from(snapshots)
   @saves += 1
 }
 
@@ -155,9 +157,6 @@ test "a piece that's worked by hand, with a reload in mid-dip, is made again in 
   expect second.line()[0] == made and second.board() == made and made.blue.sum() > 0
 }
 
-// The page wrote this before there were plans.
-const before_plans: [u8] = embed "golden/before_plans.bin"
-
 test "pieces from before there were plans come back without one, and can be dyed and kept" {
   var first = visit(file: before_plans)
   expect first.line().map(it => it.blue.sum()) == [387_654, 3_232_291, 184_225, 385_995]
@@ -185,8 +184,8 @@ test "whatever a person does, a reload brings back their pieces and no others" (
   var tab = visit()
   for input in inputs {
     match input {
-      :press(x, y, tool) => tab.studio.press(vec2(F32(x *% 37), F32(y *% 59)) * 0.5, tool)
-      :drag(x, y) => tab.studio.drag(vec2(F32(x *% 37), F32(y *% 59)) * 0.6)
+      :press(x, y, tool) => tab.studio.press(scatter_place(x, y) * 0.5, tool)
+      :drag(x, y) => tab.studio.drag(scatter_place(x, y) * 0.6)
       :release => tab.studio.release()
       :ask(wish) => wish.ask(edit tab.studio)
       :show => tab.studio.show_recipes()

@@ -2,6 +2,7 @@ import shading { vec2 }
 import ./gesture { Tool }
 import ./orders { Order }
 import ./report { Ledger }
+import ./test_numbers { scatter, scatter_place }
 import ./test_studio { line_up, listed, wait, with_white_cloth }
 import ./test_wishes { Wish }
 
@@ -98,12 +99,12 @@ test "a listing that's kept up to date is the same as one that's made afresh" (
     match input {
       :drag(tool, [x, y, to_x, to_y]) => {
         studio.press(studio.bench.pose.at + vec2(F32(x % 31), F32(y % 31)) - 15, tool)
-        studio.drag(vec2(F32(to_x *% 37), F32(to_y *% 59)) * 0.35)
+        studio.drag(scatter_place(to_x, to_y) * 0.35)
         studio.release()
       }
       :stop => studio.stop_dyer()
       :ask(wish) => wish.ask(edit studio)
-      :wait(moments) => for k in 0..moments *% 101 {
+      :wait(moments) => for k in 0..scatter(moments) {
         studio.step()
         if k % 50 == 0 { _ = listing.catch_up(studio.bench.piece) }
       }

@@ -9,6 +9,7 @@ import ./report { Ledger, Report }
 import ./samples
 import ./stage { Stage }
 import ./studio { Studio }
+import ./test_numbers { scatter, scatter_place }
 import ./test_studio { line_up, wait, wait_moments, with_white_cloth }
 import ./test_wishes { Wish }
 
@@ -207,7 +208,7 @@ test "an airing can be left out, cut short, or made longer for as long as the dy
 
 type Input = drag(Tool, [u8; 4], moments: u8) | release | cancel | stop | ask(Wish) | wait(u8)
 
-fn on_the_board(x: u8, y: u8) -> shading.Vec2 { vec2(F32(x *% 37), F32(y *% 59)) * 0.3 + 10 }
+fn on_the_board(x: u8, y: u8) -> shading.Vec2 { scatter_place(x, y) * 0.3 + 10 }
 
 test "whatever a person has done to a piece, making it again gives exactly that piece" (
   inputs: List<Input>,
@@ -225,13 +226,13 @@ test "whatever a person has done to a piece, making it again gives exactly that 
         studio.release()
         studio.press(studio.bench.pose.at.mix(on_the_board(x, y), 0.7), tool)
         studio.drag(on_the_board(to_x, to_y) + vec2(if tool is :dip { 100 } else { 0 }, 0))
-        wait_moments(edit studio, moments *% 101)
+        wait_moments(edit studio, scatter(moments))
       }
       :release => studio.release()
       :cancel => studio.cancel_gesture()
       :stop => studio.stop_dyer()
       :ask(wish) => wish.ask(edit studio)
-      :wait(moments) => wait_moments(edit studio, moments *% 101)
+      :wait(moments) => wait_moments(edit studio, scatter(moments))
     }
   }
 

@@ -8,6 +8,8 @@ import ./orders { Order }
 import ./recipes { Recipe }
 import ./report { Ledger, Report }
 import ./studio { Studio }
+import ./test_files { file_saved_from }
+import ./test_numbers { expect_about, scatter }
 import ./test_studio { line_up, listed, wait, wait_moments, with_white_cloth }
 
 fn Studio.wait_for(edit self, words: Str) {
@@ -88,12 +90,10 @@ test "a recipe that's tapped in the vat takes nobody's peg, but one that's dragg
     == (if is_dragged { [recipe] + mine[..3] } else { mine })
 
   snapshots = keeper.pieces_to_save(studio) else panic("nothing to keep")
-  file = kept.beginning(snapshots.size) + snapshots.flat_map(it => it.entry.value.sealed())
-  back = Kept.read(file).line.map(piece => Ledger.of(piece).taken)
+  back = Kept.read(file_saved_from(snapshots)).line.map(piece => Ledger.of(piece).taken)
   expect back.size == 4
   for k, taken in back[(if is_dragged { 1 } else { 0 })..] {
-    wanted = [3755, 2841, 1904, 960][k]
-    expect (taken - wanted).abs() * 50 <= wanted
+    expect_about(taken, [3755, 2841, 1904, 960][k])
   }
 }
 
@@ -123,11 +123,11 @@ data Tap { tool: Tool, corner: u8, outward: u8, moments: u8, slip: u8 }
 
 fn Studio.make(edit self, tap: Tap) {
   outline = @bench.piece.stack.outline
-  point = outline.middle().mix(outline.corner(tap.corner), F32(tap.outward *% 101) / 255)
+  point = outline.middle().mix(outline.corner(tap.corner), F32(scatter(tap.outward)) / 255)
   place = @bench.pose.to_room(point)
   @press(place, tap.tool)
   @drag(place + direction(F32(tap.slip)) * F32(tap.slip % 4))
-  wait_moments(edit self, tap.moments *% 37 / 2)
+  wait_moments(edit self, scatter(tap.moments, stride: 37) / 2)
   @release()
 }
 
@@ -145,6 +145,8 @@ test "whatever the dyer is doing, taps leave the piece, its plan and its owner a
   set_time_limit(4m)
   var tapped = with_white_cloth(8, aspect: if is_wide { 1.9 } else { 0.7 })
   tapped.begin(work)
+
+  // As with `scatter`, this spreads small numbers over the whole fifteen seconds.
   wait_moments(edit tapped, Int(moments) * 53 % 900)
 
   // If the work is over, the tap has a waiting order to stop.
@@ -152,7 +154,7 @@ test "whatever the dyer is doing, taps leave the piece, its plan and its owner a
   var escaped = copy tapped
   escaped.stop_dyer()
   tapped.make(taps[0])
-  wait_moments(edit tapped, between *% 7 % 60)
+  wait_moments(edit tapped, scatter(between, stride: 7) % 60)
   is_off_the_board = (tapped.bench.pose.at - tapped.layout.board).length() > 44
   if tapped.bench.hand is not none or is_off_the_board { tapped.make(taps[1]) }
   wait(edit tapped, 2)

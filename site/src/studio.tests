@@ -1,5 +1,6 @@
 import ./rules/dye { Cell }
 import ./samples
+import ./test_numbers { scatter_place }
 import ./test_studio { line_up, wait, wait_moments, with_white_cloth }
 import ./test_wishes { Wish }
 
@@ -277,7 +278,7 @@ test "no change in the window's shape changes what a dip does" (
   var studio = Studio([], 8, F32(shapes[0]) / 10, 1)
   studio.press(studio.layout.board - 30, :dip)
   vat = studio.layout.vat
-  studio.drag(vec2(vat.left + F32(hold[0] *% 37) / 3, vat.rim - F32(hold[1] *% 59) / 8))
+  studio.drag(vec2(vat.left, vat.rim) + scatter_place(hold[0], hold[1]) / vec2(3, -8))
   wait_moments(edit studio, steps)
   var resized = copy studio
   resized.resize(F32(shapes[1]) / 10)
@@ -300,7 +301,7 @@ type Input =
   | wait
 
 // The pointer mostly stays near the board, where there's most to go wrong.
-fn place(x: u8, y: u8) -> Vec2 { vec2(F32(x *% 37) * 0.6, F32(y *% 59) * 0.45) }
+fn place(x: u8, y: u8) -> Vec2 { scatter_place(x, y) * vec2(0.6, 0.45) }
 
 test "whatever a person does, the cloth can still be opened, unclamped and laid on the board" (
   inputs: List<Input>,
