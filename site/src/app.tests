@@ -1,9 +1,13 @@
-// These open the page in a browser, and look at the picture and the words. Places are given in the
-// room's units, in which the opened cloth runs from (8, 11) to (88, 91).
+// These open the page in a browser, and look at the picture and the words.
 import shading { vec2 }
-import test_tabs { BrowserTab, TestColor, becomes_true, css, open_blank_tab, role, wait }
+import test_tabs { BrowserTab, becomes_true, css, role, wait }
 import ./kept { Kept }
 import ./layout { Layout }
+import ./page/test_page {
+  Stuff, begin_visit, bundle, color, expect_ledger, finger_at, finger_to, is_in_view, ledger,
+  listed, look, move_to, open_dye_house, open_with_white_cloth, pass, pixel_of, press_at,
+  press_button, reload, seen, sixteen_discs, status, trouble,
+}
 import ./piece { Piece }
 import ./pose { Pose }
 import ./recipes
@@ -14,96 +18,8 @@ import ./sheet { color_in, tags_in }
 import ./steps { Step }
 import ./test_files { before_plans, file_with }
 import ./test_folds { corners_to_the_middle, stack_after }
-import ./test_numbers { expect_about }
 
 with test_tabs
-
-// Returns before the first frame, while the vat is still warming.
-fn begin_visit(width: Int = 780, height: Int = 372, has_touch: Bool = false) -> BrowserTab {
-  tab = open_blank_tab()
-  if has_touch { tab.add_touch_screen() }
-  tab.add_gpu()
-  tab.resize(width, height)
-  tab.set_frame_rate(15)
-  tab.set_gpu_drawing(false)
-  tab.visit("/")
-  tab
-}
-
-fn open_dye_house(width: Int = 780, height: Int = 372) -> BrowserTab {
-  tab = begin_visit(width: width, height: height)
-  wait(300ms)
-  tab
-}
-
-fn open_with_white_cloth() -> BrowserTab {
-  tab = open_dye_house()
-  tab.click("New cloth")
-  wait(1500ms)
-  tab
-}
-
-// Drawing is slow without a real GPU, so it's on only for this.
-fn look(tab: BrowserTab) {
-  tab.set_gpu_drawing(true)
-  wait(70ms)
-}
-
-fn pass(tab: BrowserTab, time: Duration) {
-  tab.set_gpu_drawing(false)
-  wait(time)
-}
-
-// The room is 190 by 100 in a wide window and 96 by 168 in a tall one, and is fitted in the middle.
-fn pixel_of(tab: BrowserTab, x: F64, y: F64) -> (F64, F64) {
-  box = tab.bounding_box(css("canvas"))
-  (width, height) = if box.width > box.height { (190.0, 100.0) } else { (96.0, 168.0) }
-  scale = min(box.width / width, box.height / height)
-  (box.width / 2 + (x - width / 2) * scale, box.height / 2 + (y - height / 2) * scale)
-}
-
-fn color(tab: BrowserTab, x: F64, y: F64) -> TestColor {
-  (column, row) = pixel_of(tab, x, y)
-  tab.color_at(css("canvas"), column, row)
-}
-
-fn move_to(tab: BrowserTab, x: F64, y: F64) {
-  (column, row) = pixel_of(tab, x, y)
-  tab.point_at(css("canvas"), column, row)
-}
-
-fn press_at(tab: BrowserTab, x: F64, y: F64) {
-  move_to(tab, x, y)
-  tab.pointer_down()
-}
-
-type Stuff = white_cloth | blue | green | water | block | wall | wood
-
-fn seen(tab: BrowserTab, x: F64, y: F64) -> Stuff {
-  TestColor { r, g, b, .. } = color(tab, x, y)
-  if b > r + 25 {
-    return if g > b - 12 { :water } else { :blue }
-  }
-
-  if g > r + 4 and g > b + 20 { return :green }
-  if b > 170 and r < b + 25 { return :white_cloth }
-  if r < 165 { return :wood }
-  if r > b + 90 { :block } else { :wall }
-}
-
-fn status(tab: BrowserTab) -> Text { tab.texts(role(:status)).join("") }
-
-fn bundle(tab: BrowserTab) -> Text { tab.texts(css(".bundle")).join("") }
-
-// The milligrams that are taken, green, blue and rinsed. Every reading also checks the sum.
-fn ledger(tab: BrowserTab) -> (Int, Int, Int, Int) {
-  text = tab.texts(css(".ledger")).join("").replace(",", "")
-  words = text.split(' ').list()
-  [taken, green, blue, rinsed] = words.filter_map(word => word.to_int()) else panic("no ledger")
-  expect text == "{taken} mg from the vat = {green} green + {blue} blue + {rinsed} rinsed"
-  expect taken == green + blue + rinsed
-  (taken, green, blue, rinsed)
-}
 
 test "the page opens on a finished piece, a washing line and two tubs" {
   set_time_limit(4m)
@@ -283,11 +199,6 @@ test "a piece comes down from the line, and is still there after the GPU is lost
   expect ledger(tab) == before and before.2 > 0 and not tab.is_visible("This page needs WebGPU.")
 }
 
-fn press_button(tab: BrowserTab, label: Str) {
-  tab.focus(label)
-  tab.press("enter")
-}
-
 test "a keyboard can unclamp a flat cloth, stop the dyer and take a piece from the line" {
   set_time_limit(4m)
   tab = open_dye_house(width: 1010)
@@ -326,13 +237,6 @@ test "on a phone the tubs are below the board, and every tool fits" {
     expect not tab.overflows_horizontally(css("footer"))
     expect tab.bounding_box(css("canvas")).height == height
   }
-}
-
-fn is_in_view(tab: BrowserTab, target: Str, width: Int, height: Int) -> Bool {
-  box = tab.bounding_box(target)
-  tab.is_visible(target)
-    and 0 <= box.x < box.x + box.width <= F64(width)
-    and 0 <= box.y < box.y + box.height <= F64(height)
 }
 
 test "at any width, every button and the count of layers are in view, and the picture doesn't jump" {
@@ -384,7 +288,6 @@ test "each block leaves white the shape that it was drawn as" {
   for (x, y) in free { expect seen(tab, x, y) == :green }
 }
 
-// In a tall window, the opened cloth runs from (8, 33) to (88, 113).
 test "on a phone, Tuck under sends a dragged flap below, and Shift gives the opposite" {
   set_time_limit(4m)
   tab = begin_visit(width: 390, height: 700, has_touch: true)
@@ -408,9 +311,8 @@ test "on a phone, Tuck under sends a dragged flap below, and Shift gives the opp
       tab.pointer_up()
       tab.key_up("shift")
     } else {
-      (from, to) = (pixel_of(tab, 9, 73), pixel_of(tab, 88, 73))
-      tab.finger_down(css("canvas"), from.0, from.1)
-      tab.finger_move(css("canvas"), to.0, to.1)
+      finger_at(tab, 9, 73)
+      finger_to(tab, 88, 73)
       tab.finger_up()
     }
 
@@ -461,13 +363,6 @@ test "rounds of corners read 2, 4 and 8 layers, and the page says why the fourth
 }
 
 // ## Keeping a person's pieces
-
-fn reload(tab: BrowserTab) {
-  tab.reload()
-  expect becomes_true(5s, () => tab.is_visible("Indigo vat"))
-}
-
-fn trouble(tab: BrowserTab) -> List<Text> { tab.texts(css(".trouble")) }
 
 fn kept_file(tab: BrowserTab) -> List<u8> { tab.stored_file("pieces")?.body else panic("no file") }
 
@@ -575,7 +470,12 @@ test "a damaged piece is left out, the page says so, and a new one is kept" {
   file = kept_file(tab)
   var forged = Record.of(Kept.read(file).board else panic("nothing was kept"))
   forged.blue[0] += 1
-  damaged = if each(true, false) { file_with([:on_board(forged)]) } else { copy file[..file.size / 2] }
+  damaged = if each(true, false) {
+    file_with([:on_board(forged)])
+  } else {
+    copy file[..file.size / 2]
+  }
+
   tab.store_file("pieces", damaged)
   reload(tab)
   expect bundle(tab) == "1 layer, 0 clamps"
@@ -590,22 +490,6 @@ test "a damaged piece is left out, the page says so, and a new one is kept" {
 }
 
 // ## Plans
-
-fn listed(tab: BrowserTab) -> List<Text> { tab.texts(css(".plan .words")) }
-
-const sixteen_discs: List<Text> = [
-  "1. Fold over a flap of 20.0 cm, leaving 2 layers.",
-  "2. Fold under a flap of 20.0 cm, leaving 3 layers.",
-  "3. Fold over a flap of 20.0 cm, leaving 4 layers.",
-  "4. Fold under a flap of 20.0 cm, leaving 8 layers.",
-  "5. Fold over a flap of 20.0 cm, leaving 12 layers.",
-  "6. Fold under a flap of 20.0 cm, leaving 16 layers.",
-  "7. Clamp a disc that fits a circle 15.0 cm wide.",
-  "8. Dip all of it for 5.6 s.",
-  "9. Open 6 folds.",
-  "10. Air it for 4.5 s.",
-  "11. Rinse all of it for 3.2 s. It began with 0 mg green.",
-]
 
 test "on a phone, a plan can be read and changed, and the cloth is seen while it's made again" {
   set_time_limit(8m)
@@ -804,14 +688,6 @@ test "a folded piece's sheet has the corner that Unfold then shows, and saving i
 
 // ## Air it
 
-fn expect_ledger(tab: BrowserTab, taken: Int, blue: Int, rinsed: Int) {
-  read = ledger(tab)
-  expect read.1 == 0
-  expect_about(read.0, taken)
-  expect_about(read.2, blue)
-  expect_about(read.3, rinsed)
-}
-
 test "on a phone, Air it is in view with every tool, and taps line up a whole job" {
   set_time_limit(8m)
   tab = begin_visit(width: 390, height: 700, has_touch: true)
@@ -882,11 +758,6 @@ test "Escape stops an airing and the rinse behind it, and the cloth goes on turn
 }
 
 // ## Stopping the dyer
-
-fn finger_at(tab: BrowserTab, x: F64, y: F64) {
-  (column, row) = pixel_of(tab, x, y)
-  tab.finger_down(css("canvas"), column, row)
-}
 
 fn stays(tab: BrowserTab) -> List<Text> {
   listed(tab).filter(words => words.contains(". Dip") or words.contains(". Rinse"))
@@ -1052,8 +923,7 @@ test "on a phone that's held sideways, a finger folds a corner over and dips the
   wait(1500ms)
   for (from, to) in [((9.0, 12.0), (48.0, 51.0)), ((86.0, 89.0), (120.0, 60.0))] {
     finger_at(tab, from.0, from.1)
-    (column, row) = pixel_of(tab, to.0, to.1)
-    tab.finger_move(css("canvas"), column, row)
+    finger_to(tab, to.0, to.1)
     wait(2s)
     tab.finger_up()
     wait(1500ms)

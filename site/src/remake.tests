@@ -3,7 +3,6 @@ import ./changes { Entry }
 import ./figures { Figures, Tenths }
 import ./gesture { Tool }
 import ./kept { Kept }
-import ./orders { Order }
 import ./recipes { Recipe }
 import ./report { Ledger, Report }
 import ./samples

@@ -24,4 +24,6 @@ pub fn wait_moments(edit studio: Studio, moments: Int) {
 }
 
 // The words for each step in the plan of the piece on the bench.
-pub fn listed(studio: Studio) -> List<Text> { cards_for(studio.bench.piece).map(card => card.words) }
+pub fn listed(studio: Studio) -> List<Text> {
+  cards_for(studio.bench.piece).map(card => card.words)
+}
