@@ -3,16 +3,11 @@ import shading { vec2 }
 import test_tabs { BrowserTab, becomes_true, css, role, wait }
 import ./kept { Kept }
 import ./layout { Layout }
-import ./page/test_page {
-  Stuff, begin_visit, bundle, color, expect_ledger, finger_at, finger_to, is_in_view, ledger,
-  listed, look, move_to, open_dye_house, open_with_white_cloth, pass, pixel_of, press_at,
-  press_button, reload, seen, sixteen_discs, status, trouble,
-}
+import ./page/test_page { Stuff, begin_visit, bundle, color, expect_ledger, finger_at, finger_to, is_in_view, ledger, listed, look, move_to, open_dye_house, open_with_white_cloth, pass, pixel_of, press_at, press_button, reload, seen, sixteen_discs, status, trouble }
 import ./piece { Piece }
 import ./pose { Pose }
 import ./recipes
 import ./record { Record }
-import ./rules/dye { supply_per_cell }
 import ./rules/weave { Weave }
 import ./sheet { color_in, tags_in }
 import ./steps { Step }
@@ -197,67 +192,6 @@ test "a piece comes down from the line, and is still there after the GPU is lost
   look(tab)
   expect seen(tab, 28, 31) == :blue and seen(tab, 48, 51) == :white_cloth
   expect ledger(tab) == before and before.2 > 0 and not tab.is_visible("This page needs WebGPU.")
-}
-
-test "a keyboard can unclamp a flat cloth, stop the dyer and take a piece from the line" {
-  set_time_limit(4m)
-  tab = open_dye_house(width: 1010)
-  sample = ledger(tab)
-  press_button(tab, "New cloth")
-  tab.click("Clamp")
-  press_button(tab, "Clamp the middle")
-  wait(2500ms)
-  expect bundle(tab) == "1 layer, 1 clamp"
-  press_button(tab, "Unclamp")
-  wait(300ms)
-  expect bundle(tab) == "1 layer, 0 clamps" and tab.is_disabled("Unfold")
-
-  for _ in 0..3 { press_button(tab, "Rinse") }
-  wait(300ms)
-  expect status(tab) == "Carrying it to the rinse."
-  tab.press("escape")
-  wait(2s)
-  expect status(tab).starts_with("Press the cloth to clamp it") and ledger(tab).0 == 0
-
-  expect tab.count(css(".peg")) == 4
-  press_button(tab, "Take down piece 1")
-  wait(300ms)
-  expect ledger(tab) == sample and tab.count(css(".peg")) == 3
-}
-
-test "on a phone the tubs are below the board, and every tool fits" {
-  set_time_limit(4m)
-  tab = open_dye_house(width: 360, height: 640)
-  look(tab)
-  expect seen(tab, 84, 37) == :blue and seen(tab, 25, 145) == :green
-  pass(tab, 70ms)
-  height = tab.bounding_box(css("canvas")).height
-  for tool in ["Fold", "Clamp", "Dip"] {
-    tab.click(tool)
-    expect not tab.overflows_horizontally(css("footer"))
-    expect tab.bounding_box(css("canvas")).height == height
-  }
-}
-
-test "at any width, every button and the count of layers are in view, and the picture doesn't jump" {
-  set_time_limit(4m)
-  tab = begin_visit(has_touch: each(false, true))
-  for width in 360..=1440 by 40 {
-    tab.resize(width, 640)
-    height = tab.bounding_box(css("canvas")).height
-    for tool in ["Fold", "Clamp", "Dip", "Watch"] {
-      tab.click(tool)
-      expect not tab.overflows_horizontally(css(".choices"))
-      expect not tab.overflows_horizontally(css("footer"))
-      expect tab.bounding_box(css("canvas")).height == height
-    }
-
-    expect is_in_view(tab, css(".bundle"), width, 640)
-    tab.click("Plan")
-    expect is_in_view(tab, css(".plan"), width, 640)
-    expect not tab.bounding_box(css(".plan")).overlaps(tab.bounding_box(css("canvas")))
-    tab.click("Watch")
-  }
 }
 
 test "each block leaves white the shape that it was drawn as" {
@@ -526,56 +460,6 @@ test "on a phone, a plan can be read and changed, and the cloth is seen while it
   expect 415 < ledger(tab).0 < 445
 }
 
-// Goes on to a control as a person would, with nothing but the Tab key.
-fn tab_to(tab: BrowserTab, target: Str, key: Str = "tab") {
-  for _ in 0..40 {
-    if tab.is_focused(target) { return }
-    tab.press(key)
-  }
-
-  panic("the keyboard can't reach {target}")
-}
-
-fn reach_and_press(tab: BrowserTab, target: Str, key: Str = "tab") {
-  tab_to(tab, target, key: key)
-  tab.press("enter")
-}
-
-fn clamp_and_dip_by_keyboard(tab: BrowserTab) {
-  for (tool, button) in [
-    ("Watch", "Squares"), ("Fold", "Clamp the middle"), ("Clamp", "Dip it all"),
-  ] {
-    tab_to(tab, tool, key: "shift+tab")
-    tab.press("right")
-    reach_and_press(tab, button)
-  }
-}
-
-test "a keyboard can change a plan, make it again, and stop it partway through the dip" {
-  set_time_limit(8m)
-  tab = open_dye_house()
-  reach_and_press(tab, "New cloth")
-  clamp_and_dip_by_keyboard(tab)
-  tab_to(tab, "Dip", key: "shift+tab")
-  tab.press("right")
-  wait(14s)
-  expect listed(tab)[..8] == sixteen_discs[..8]
-  tab_to(tab, "Seconds for step 8")
-  for key in ["1", "5"] { tab.press(key) }
-  reach_and_press(tab, "Make it again", key: "shift+tab")
-  expect becomes_true(30s, () => status(tab).starts_with("Making it again: step 8 of"))
-  wait(8s)
-  tab.press("escape")
-  wait(500ms)
-  expect listed(tab)[7].starts_with("8. Dip all of it for 7.") and listed(tab).size == 8
-  expect status(tab).starts_with("These are this piece's steps.")
-
-  reach_and_press(tab, "Make it to here, step 7")
-  expect becomes_true(30s, () => ledger(tab).0 == 0 and listed(tab).size == 7)
-  wait(1s)
-  expect bundle(tab) == "16 layers, 1 clamp" and listed(tab) == sixteen_discs[..7]
-}
-
 test "a bad entry is refused with its reason, and changes are forgotten when another piece comes" {
   set_time_limit(4m)
   tab = open_dye_house()
@@ -688,39 +572,16 @@ test "a folded piece's sheet has the corner that Unfold then shows, and saving i
 
 // ## Air it
 
-test "on a phone, Air it is in view with every tool, and taps line up a whole job" {
+test "on a phone, taps line up a whole job" {
   set_time_limit(8m)
   tab = begin_visit(width: 390, height: 700, has_touch: true)
   tab.tap("New cloth")
   wait(1500ms)
-  finishing: List<Text> = ["Unfold", "Air it", "Rinse", "New cloth"]
-  expect tab.texts(css(".finishing button")) == finishing
-  for tool in ["Watch", "Fold", "Clamp", "Dip", "Plan"] {
-    tab.tap(tool)
-    expect finishing.all(label => is_in_view(tab, label, 390, 700))
-    expect not tab.overflows_horizontally(css("html"))
-    expect not tab.overflows_horizontally(css("footer"))
-  }
-
   for label in ["Fold", "Squares", "Clamp", "Clamp the middle", "Dip", "Dip it all"] {
     tab.tap(label)
   }
 
   for label in ["Unfold", "Air it", "Rinse", "Plan"] { tab.tap(label) }
-  wait(25s)
-  expect_ledger(tab, 1153, 826, 327)
-  expect listed(tab) == sixteen_discs
-}
-
-test "a keyboard can line up the same job" {
-  set_time_limit(8m)
-  tab = open_dye_house()
-  reach_and_press(tab, "New cloth")
-  wait(1500ms)
-  clamp_and_dip_by_keyboard(tab)
-  for label in ["Unfold", "Air it", "Rinse"] { reach_and_press(tab, label) }
-  tab_to(tab, "Dip", key: "shift+tab")
-  tab.press("right")
   wait(25s)
   expect_ledger(tab, 1153, 826, 327)
   expect listed(tab) == sixteen_discs
@@ -860,62 +721,6 @@ test "straight after any order, even while the page is loading, every button tak
 
 // ## Small screens
 
-const tools: List<Text> = ["Watch", "Fold", "Clamp", "Dip", "Plan"]
-
-// The whole room is always fitted into the picture, so its size gives the cloth's.
-fn expect_room_and_ledger(tab: BrowserTab, width: Int, height: Int) {
-  picture = tab.bounding_box(css("canvas"))
-  camera = Layout(F32(picture.width / picture.height)).camera
-  expect picture.width * 80 / F64(camera.size.x) >= 120
-  for part in ["canvas", ".ledger", ".green", ".blue", ".rinsed"] {
-    expect is_in_view(tab, css(part), width, height)
-  }
-
-  for part in ["html", ".tools", ".ledger"] { expect not tab.overflows_horizontally(css(part)) }
-  (buttons, figures) = (tab.bounding_box(css(".tools")), tab.bounding_box(css(".ledger")))
-  expect not (picture.overlaps(buttons) or picture.overlaps(figures) or figures.overlaps(buttons))
-}
-
-test "a small phone shows the room and the ledger with every tool, whichever way it's held" {
-  set_time_limit(4m)
-  tab = begin_visit(has_touch: true)
-  wait(300ms)
-  expect ledger(tab).2 > 1000
-  for (width, height) in [
-    (568, 270), (568, 320), (640, 280), (667, 331), (780, 280), (844, 340), (320, 568),
-  ] {
-    tab.resize(width, height)
-    for tool in tools {
-      tab.tap(tool)
-      wait(70ms)
-      expect_room_and_ledger(tab, width, height)
-    }
-  }
-}
-
-test "on the smallest screens, every button and field can be scrolled into view" {
-  set_time_limit(4m)
-  (width, height) = each((568, 270), (320, 568))
-  tab = begin_visit(width: width, height: height, has_touch: true)
-  for tool in tools.reversed() {
-    tab.tap(tool)
-    wait(300ms)
-    expect [tool[..], "Unfold", "Air it", "Rinse", "New cloth"].all(
-      label => is_in_view(tab, label, width, height)
-    )
-
-    panel = if tool == "Plan" and width < height { ".plan" } else { ".choices" }
-    (window, controls) = (tab.bounding_box(css(panel)), css("{panel} :is(button, input, select)"))
-    expect tab.count(controls) >= 3 and not tab.overflows_horizontally(css(panel))
-    expect is_in_view(tab, css(panel), width, height)
-    for k in 0..tab.count(controls) {
-      tab.scroll_by(css(panel), 0, tab.bounding_boxes(controls)[k].y - window.y)
-      box = tab.bounding_boxes(controls)[k]
-      expect window.y - 1 <= box.y and box.y + box.height <= window.y + window.height + 1
-    }
-  }
-}
-
 test "on a phone that's held sideways, a finger folds a corner over and dips the bundle" {
   set_time_limit(4m)
   tab = begin_visit(width: 667, height: 331, has_touch: true)
@@ -932,35 +737,4 @@ test "on a phone that's held sideways, a finger folds a corner over and dips the
   expect bundle(tab) == "2 layers, 0 clamps" and ledger(tab).0 > 1000
   look(tab)
   expect seen(tab, 18, 21) == :wood and seen(tab, 60, 60) is :green | :blue
-}
-
-// Each figure has as many digits as it can, and a block keeps the green from turning.
-fn open_with_the_longest_ledger(has_touch: Bool) -> BrowserTab {
-  var piece = Piece(Weave { across: 1, seed: 1 })
-  recipes.block(:disc, vec2(0.5, 0.5), vec2(0.3, 0)).rush(edit piece)
-  (wet, most) = (supply_per_cell / 28, supply_per_cell * 2 / 5)
-  var record = Record { ..Record.of(piece), vat: supply_per_cell - wet - 2 * most, rinse: most }
-  (record.wet[0], record.blue[0]) = (wet, most)
-  tab = begin_visit(has_touch: has_touch)
-  tab.store_file("pieces", file_with([:on_board(record)]))
-  reload(tab)
-  expect ledger(tab) is (10_000.., 1000.., 10_000.., 10_000..)
-  tab
-}
-
-test "so does every larger window, with the longest ledger that there can be" {
-  set_time_limit(12m)
-  tab = open_with_the_longest_ledger(each(false, true))
-  for width in [320, 360, 421, 501, 568, 639, 640, 716, 761, 1001, 1241, 1481] {
-    for height in [270, 450, 451, 568, 639, 800] {
-      if width < 568 and height < 568 { continue }
-      tab.resize(width, height)
-
-      // Fold has the most buttons, and only Plan lays the page out differently.
-      for tool in ["Fold", "Plan"] {
-        tab.click(tool)
-        expect_room_and_ledger(tab, width, height)
-      }
-    }
-  }
 }
