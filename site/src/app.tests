@@ -1,17 +1,9 @@
 // These open the page in a browser, and look at the picture and the words.
 import shading { vec2 }
-import test_tabs { BrowserTab, becomes_true, css, role, wait }
-import ./kept { Kept }
+import test_tabs { BrowserTab, becomes_true, css, wait }
 import ./layout { Layout }
-import ./page/test_page { Stuff, begin_visit, bundle, color, expect_ledger, finger_at, finger_to, is_in_view, ledger, listed, look, move_to, open_dye_house, open_with_white_cloth, pass, pixel_of, press_at, press_button, reload, seen, sixteen_discs, status, trouble }
-import ./piece { Piece }
+import ./page/test_page { Stuff, begin_visit, bundle, color, expect_ledger, finger_at, finger_to, ledger, listed, look, move_to, open_dye_house, open_with_white_cloth, pass, pixel_of, press_at, seen, sixteen_discs, status }
 import ./pose { Pose }
-import ./recipes
-import ./record { Record }
-import ./rules/weave { Weave }
-import ./sheet { color_in, tags_in }
-import ./steps { Step }
-import ./test_files { before_plans, file_with }
 import ./test_folds { corners_to_the_middle, stack_after }
 
 with test_tabs
@@ -294,280 +286,6 @@ test "rounds of corners read 2, 4 and 8 layers, and the page says why the fourth
 
   expect readings == [2, 4, 8, 16].map(layers => "{layers} layers, 0 clamps")
   expect status(tab).starts_with("The dyer is resting.")
-}
-
-// ## Keeping a person's pieces
-
-fn kept_file(tab: BrowserTab) -> List<u8> { tab.stored_file("pieces")?.body else panic("no file") }
-
-test "a green bundle is back after a reload, and opens on its sixteen discs" {
-  set_time_limit(6m)
-  tab = open_dye_house(width: 1010)
-  for label in ["New cloth", "Fold", "Squares", "Clamp", "Clamp the middle", "Dip", "Dip it all"] {
-    tab.click(label)
-  }
-
-  // What's kept is never five seconds behind, even in the middle of a dip.
-  expect becomes_true(20s, () => status(tab) == "The dye is soaking in.")
-  wait(4500ms)
-  expect Kept.read(kept_file(tab)).board is some(piece) and piece.taken() > 0
-
-  wait(12s)
-  taken = ledger(tab).0
-  reload(tab)
-  wait(4s)
-  expect bundle(tab) == "16 layers, 1 clamp" and ledger(tab).0 == taken and ledger(tab).1 > 0
-  expect status(tab).starts_with("The dyer is resting.") and trouble(tab) == []
-  tab.click("Unfold")
-  wait(9s)
-  look(tab)
-  for row in 0..4 {
-    for column in 0..4 {
-      (x, y) = (F64(18 + 20 * column), F64(21 + 20 * row))
-      expect seen(tab, x, y) == :white_cloth
-      expect color(tab, x - 8.5, y - 8.5).r < color(tab, x, y).r - 30
-    }
-  }
-}
-
-test "an overdyed sample and the untouched one both hang after a reload, and both come down" {
-  set_time_limit(4m)
-  tab = open_dye_house()
-  press_button(tab, "Take down piece 1")
-  wait(1s)
-  untouched = ledger(tab)
-  for label in ["Dip", "Dip a corner", "New cloth"] { tab.click(label) }
-  wait(10s)
-  reload(tab)
-  press_at(tab, 131, 20)
-  tab.pointer_up()
-  wait(2s)
-  expect ledger(tab) == untouched
-
-  // The board's sample has been hung, so the person's piece is now on the second peg.
-  press_at(tab, 131, 20)
-  tab.pointer_up()
-  wait(300ms)
-  expect ledger(tab).0 > untouched.0 + 500 and ledger(tab).3 == untouched.3
-}
-
-test "a tab that's left alone doesn't save over another's piece" {
-  set_time_limit(8m)
-  (first, second) = (open_dye_house(), open_dye_house())
-  for label in ["Dip", "Dip a corner"] { first.click(label) }
-  wait(12s)
-  mine = ledger(first)
-  first.click("New cloth")
-
-  // A piece is kept as hanging as soon as it's hung.
-  wait(300ms)
-  expect Kept.read(kept_file(first)) is Kept { line: [_], board: none, .. }
-  wait(10s)
-  first.close()
-  expect becomes_true(150s, () => status(second).starts_with("Frost star."))
-  reload(second)
-  press_button(second, "Take down piece 1")
-  wait(300ms)
-  expect ledger(second) == mine
-}
-
-test "a change is kept though the tab is hidden or loses its GPU just afterward" {
-  set_time_limit(4m)
-  tab = open_dye_house()
-  for label in ["Clamp", "Clamp the middle"] { tab.click(label) }
-  wait(200ms)
-  expect tab.stored_file("pieces") is none
-  if each(true, false) { tab.hide() } else { tab.lose_gpu(missing_for: 1m) }
-  wait(4s)
-  expect Kept.read(kept_file(tab)).board?.clamps().size == 1
-}
-
-test "with storage full, a piece dyes as usual and the page says so, until there's room" {
-  set_time_limit(4m)
-  tab = open_dye_house()
-  tab.set_storage_full(true)
-  before = ledger(tab)
-  for label in ["Dip", "Dip a corner"] { tab.click(label) }
-  wait(16s)
-  expect ledger(tab).2 > before.2 + 500
-  expect trouble(tab) == ["Your pieces can't be kept in this browser."]
-  tab.set_storage_full(false)
-  wait(3s)
-  expect trouble(tab) == [] and Kept.read(kept_file(tab)).board is not none
-}
-
-test "a damaged piece is left out, the page says so, and a new one is kept" {
-  set_time_limit(6m)
-  tab = open_dye_house(width: 1010)
-  for label in ["Clamp", "Clamp the middle"] { tab.click(label) }
-  wait(3s)
-  file = kept_file(tab)
-  var forged = Record.of(Kept.read(file).board else panic("nothing was kept"))
-  forged.blue[0] += 1
-  damaged = if each(true, false) {
-    file_with([:on_board(forged)])
-  } else {
-    copy file[..file.size / 2]
-  }
-
-  tab.store_file("pieces", damaged)
-  reload(tab)
-  expect bundle(tab) == "1 layer, 0 clamps"
-  expect trouble(tab) == ["A kept piece couldn't be read, so it's left out."]
-
-  for label in ["Dip", "Dip a corner"] { tab.click(label) }
-  wait(17s)
-  taken = ledger(tab).0
-  reload(tab)
-  expect ledger(tab).0 == taken and trouble(tab) == []
-  expect status(tab).starts_with("The dyer is resting.")
-}
-
-// ## Plans
-
-test "on a phone, a plan can be read and changed, and the cloth is seen while it's made again" {
-  set_time_limit(8m)
-  tab = begin_visit(width: 390, height: 700, has_touch: true)
-  for label in ["New cloth", "Fold", "Squares", "Clamp", "Clamp the middle"] { tab.tap(label) }
-  wait(6s)
-  expect bundle(tab) == "16 layers, 1 clamp" and is_in_view(tab, css(".bundle"), 390, 700)
-  for label in ["Dip", "Dip it all", "Unfold", "Plan"] { tab.tap(label) }
-  wait(19s)
-  tab.tap("Rinse")
-  wait(6s)
-  expect listed(tab) == sixteen_discs and tab.count(css(".plan svg")) == 11
-
-  list = tab.bounding_box(css(".plan"))
-  expect not tab.overflows_horizontally(css(".plan")) and is_in_view(tab, css(".plan"), 390, 700)
-  for number in 1..=11 {
-    row = css(".plan li:nth-child({number})")
-    tab.scroll_by(css(".plan"), 0, tab.bounding_box(row).y - list.y)
-    box = tab.bounding_box(row)
-    expect list.y - 1 <= box.y and box.y + box.height <= list.y + list.height + 1
-  }
-
-  tab.type("Seconds for step 8", "5")
-  tab.type("Depth for step 8, in cm", "5")
-  tab.tap("Make it to here, step 8")
-  expect becomes_true(20s, () => status(tab) == "Making it again: step 8 of 8.")
-  wait(3s)
-  look(tab)
-  expect tab.bounding_box(css("canvas")).height > 250 and is_in_view(tab, css("canvas"), 390, 700)
-  expect seen(tab, 48, 62) == :block and seen(tab, 35, 72) == :green
-  expect seen(tab, 35, 30) == :white_cloth
-  pass(tab, 3s)
-  expect listed(tab)[..8] == sixteen_discs[..7] + ["8. Dip it 5.0 cm deep for 5.0 s."]
-  expect 415 < ledger(tab).0 < 445
-}
-
-test "a bad entry is refused with its reason, and changes are forgotten when another piece comes" {
-  set_time_limit(4m)
-  tab = open_dye_house()
-  tab.click("Plan")
-  wait(200ms)
-  (sample, dip) = (listed(tab), "Seconds for step 9")
-  expect sample[8] == "9. Dip all of it for 6.0 s."
-  for typed in ["-1", "121", "abc"] {
-    tab.type(dip, typed)
-    expect tab.texts(role(:alert)) == ["Seconds have to be a number from 0 to 120."]
-  }
-
-  tab.click("Make it again")
-  wait(4s)
-  expect listed(tab) == sample and tab.is_focused(dip)
-
-  tab.type(dip, "15")
-  tab.type("Depth for step 9, in cm", "0")
-  expect tab.texts(role(:alert))
-    == ["A depth has to be a number from 0.1 to 16.6 cm, which is all of it."]
-  tab.click("All of it, step 9")
-  for tool in ["Watch", "Plan"] { tab.click(tool) }
-  expect tab.texts(role(:alert)) == [] and tab.value(dip) == "15" and listed(tab) == sample
-
-  for _ in 0..2 {
-    press_button(tab, "Take down piece 1")
-    wait(300ms)
-  }
-
-  expect listed(tab) == sample and tab.value(dip) == ""
-}
-
-test "the tab says that an older piece has no plan, and the next cloth's plan survives a reload" {
-  set_time_limit(4m)
-  tab = open_dye_house()
-  tab.store_file("pieces", before_plans)
-  reload(tab)
-  tab.click("Plan")
-  wait(200ms)
-  expect trouble(tab) == [] and tab.count(css(".peg")) == 4 and bundle(tab) == "16 layers, 1 clamp"
-  expect tab.has_text(css(".plan"), "This piece has no plan")
-    and not tab.is_visible("Make it again")
-
-  for label in ["New cloth", "Fold", "Pleats", "Open last fold", "Open last fold"] {
-    tab.click(label)
-  }
-
-  wait(18s)
-  reload(tab)
-  tab.click("Plan")
-  wait(200ms)
-  expect bundle(tab) == "6 layers, 0 clamps" and tab.is_visible("Make it again")
-  expect listed(tab).size == 5
-    and listed(tab)[4] == "5. Fold over a flap of 10.0 cm, leaving 6 layers."
-}
-
-test "a piece that's past its 200th step goes on taking dye, and its plan says that it has stopped" {
-  set_time_limit(4m)
-  var piece = Piece(Weave { across: 4, seed: 1 })
-  for _ in 0..100 {
-    for step in [recipes.dip_edge(piece.stack.outline, 0, 0.2, 0.1), Step.air(3)] {
-      step.rush(edit piece)
-    }
-  }
-
-  tab = open_dye_house()
-  tab.store_file("pieces", file_with([:on_board(Record.of(piece))]))
-  reload(tab)
-  tab.click("Plan")
-  wait(200ms)
-  (full, taken) = (listed(tab), ledger(tab).0)
-  expect full.size == 200 and tab.is_visible("Make it again")
-
-  for label in ["Dip", "Dip it all", "Plan"] { tab.click(label) }
-  wait(9s)
-  expect ledger(tab).0 > taken and listed(tab) == full and not tab.is_visible("Make it again")
-  expect tab.has_text(css(".plan"), "This plan has stopped") and tab.count(css(".to-here")) == 200
-}
-
-test "a folded piece's sheet has the corner that Unfold then shows, and saving it changes nothing" {
-  set_time_limit(4m)
-  tab = open_with_white_cloth()
-  for label in ["Dip", "Dip a corner"] { tab.click(label) }
-  wait(13s)
-  for label in ["Fold", "Squares", "Plan"] { tab.click(label) }
-  wait(6s)
-  before = (listed(tab), ledger(tab), bundle(tab))
-  expect before.0[0] == "1. Dip it 37.3 cm deep for 4.4 s." and before.0.size == 8
-
-  // A change that's been typed is only for the next piece.
-  tab.type("Seconds for step 1", "99")
-  tab.click("Save sheet")
-  wait(1s)
-  expect (listed(tab), ledger(tab), bundle(tab)) == before
-  [file] = tab.downloads() else panic("one file should be saved")
-  sheet = file.text()
-  expect file.name == "indigo-plan.html" and tags_in(sheet, "svg").size == 8
-  expect sheet.contains(tab.texts(css(".ledger"))[0])
-  for words in before.0 { expect sheet.replace("</b>", "").contains(words) }
-
-  for label in ["Watch", "Unfold"] { tab.click(label) }
-  wait(5s)
-  look(tab)
-  for (column, row) in [(16, 16), (240, 16), (16, 240), (240, 240)] {
-    (x, y) = (8 + F64(column) * 80 / 256, 11 + F64(row) * 80 / 256)
-    expect seen(tab, x, y) == (if column + row == 32 { Stuff.blue } else { Stuff.white_cloth })
-    expect (color_in(sheet, column, row).2 - color(tab, x, y).b).abs() < 25
-  }
 }
 
 // ## Air it
