@@ -1,5 +1,5 @@
 // A person's pieces, from one visit to the next.
-import test_tabs { BrowserTab, becomes_true, wait }
+import test_tabs { BrowserTab, becomes_true, css, wait }
 import ../kept { Kept }
 import ../record { Record }
 import ../test_files { file_with }
@@ -63,6 +63,18 @@ test "an overdyed sample and the untouched one both hang after a reload, and bot
   expect ledger(tab).0 > untouched.0 + 500 and ledger(tab).3 == untouched.3
 }
 
+test "taking a piece down discards an undipped bundle, from the browser too" {
+  set_time_limit(4m)
+  tab = open_dye_house()
+  for label in ["New cloth", "Fold", "Squares", "Clamp", "Clamp the middle"] { tab.click(label) }
+  expect becomes_true(10s, () => bundle(tab) == "16 layers, 1 clamp")
+  expect tab.count(css(".peg")) == 4 and Kept.read(kept_file(tab)).board is not none
+  press_button(tab, "Take down piece 1")
+  wait(5s)
+  expect tab.count(css(".peg")) == 3 and bundle(tab) == "1 layer, 0 clamps"
+  expect Kept.read(kept_file(tab)) is Kept { line: [], board: none, is_damaged: false }
+}
+
 test "a tab that's left alone doesn't save over another's piece" {
   set_time_limit(8m)
   (first, second) = (open_dye_house(), open_dye_house())
@@ -81,6 +93,28 @@ test "a tab that's left alone doesn't save over another's piece" {
   press_button(second, "Take down piece 1")
   wait(300ms)
   expect ledger(second) == mine
+}
+
+test "of two tabs that are both used, the last to save replaces the other's pieces" {
+  set_time_limit(8m)
+  (first, second) = (open_dye_house(), open_dye_house())
+  for tab in [first, second] { tab.click("New cloth") }
+  for label in ["Dip", "Dip a corner", "New cloth"] { first.click(label) }
+  wait(14s)
+  expect Kept.read(kept_file(first)) is Kept { line: [_], board: none, .. }
+
+  for label in ["Fold", "Fan"] { second.click(label) }
+  expect becomes_true(5s, () => bundle(second) == "16 layers, 0 clamps")
+  wait(5s)
+  second.close()
+  reload(first)
+  expect bundle(first) == "16 layers, 0 clamps" and ledger(first) == (0, 0, 0, 0)
+  expect Kept.read(kept_file(first)).line.is_empty()
+
+  // The first peg, which would be that piece's, has a sample that was rinsed.
+  press_button(first, "Take down piece 1")
+  wait(300ms)
+  expect ledger(first).3 > 0
 }
 
 test "a change is kept though the tab is hidden or loses its GPU just afterward" {

@@ -1,8 +1,8 @@
 // Orders that are given by the buttons.
 import test_tabs { BrowserTab, becomes_true, css, wait }
 import ./test_page {
-  begin_visit, bundle, expect_ledger, finger_at, ledger, listed, look, open_with_white_cloth, pass,
-  pixel_of, press_at, seen, sixteen_discs, status,
+  Stuff, begin_visit, bundle, expect_ledger, finger_at, ledger, listed, look, open_dye_house,
+  open_with_white_cloth, pass, pixel_of, press_at, press_button, seen, sixteen_discs, status,
 }
 
 with test_tabs
@@ -73,6 +73,32 @@ test "straight after any order, even while the page is loading, every button tak
     tab.press("escape")
     wait(300ms)
   }
+}
+
+// The opened cloth's top left, top right, bottom right and bottom left.
+fn corners(tab: BrowserTab) -> List<Stuff> {
+  look(tab)
+  found = [seen(tab, 13, 16), seen(tab, 83, 16), seen(tab, 83, 86), seen(tab, 13, 86)]
+  pass(tab, 70ms)
+  found
+}
+
+test "Open last fold moves the next dip on a corner, and Air it and New cloth don't" {
+  set_time_limit(6m)
+  tab = open_dye_house()
+  for label in [
+    "New cloth", "Dip", "Dip a corner", "Fold", "Open last fold", "Dip", "Dip a corner", "Air it",
+  ] {
+    tab.click(label)
+  }
+
+  wait(19s)
+  expect corners(tab) == [:blue, :white_cloth, :blue, :white_cloth]
+  expect_ledger(tab, 1901, 1901, 0)
+  for label in ["New cloth", "Dip a corner", "Air it"] { tab.click(label) }
+  wait(11s)
+  expect corners(tab) == [:white_cloth, :white_cloth, :white_cloth, :blue]
+  expect_ledger(tab, 958, 958, 0)
 }
 
 // ## Air it
@@ -154,4 +180,37 @@ test "on a phone, a finger that stops a dip may slip 10 px, and past that it tak
   } else {
     expect ledger(tab).0 > 700
   }
+}
+
+// ## Recipes
+
+test "All in turn clears the orders in mid-dip, and the piece is aired and hung as it is" {
+  set_time_limit(6m)
+  tab = open_dye_house()
+  for label in ["New cloth", "Dip", "Dip it all", "Air it", "Rinse", "Watch"] { tab.click(label) }
+  expect becomes_true(10s, () => status(tab) == "The dye is soaking in.")
+  wait(2s)
+  tab.click("All in turn")
+  expect becomes_true(15s, () => status(tab).starts_with("Snow flowers."))
+  press_button(tab, "Take down piece 1")
+  tab.click("Plan")
+  wait(1s)
+  expect ledger(tab) is (1000.., 0, 1000.., 0)
+  expect listed(tab) is [dip, airing]
+    and dip.starts_with("1. Dip all of it for 2.")
+    and airing.starts_with("2. Air it for")
+}
+
+test "a chosen recipe isn't an order, and All in turn goes on from it" {
+  set_time_limit(8m)
+  tab = open_dye_house()
+  tab.type("Pattern", "Hemp leaf")
+  tab.click("Make it")
+  expect becomes_true(5s, () => status(tab) == "Hemp leaf. A white cloth.")
+  expect tab.is_disabled("Unfold")
+  expect becomes_true(60s, () => not status(tab).starts_with("Hemp leaf."))
+  wait(2s)
+  expect status(tab).starts_with("The dyer is resting.")
+  tab.click("All in turn")
+  expect becomes_true(2s, () => status(tab) == "Mountain paths. A white cloth.")
 }

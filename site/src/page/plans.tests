@@ -8,8 +8,9 @@ import ../sheet { color_in, tags_in }
 import ../steps { Step }
 import ../test_files { before_plans, file_with }
 import ./test_page {
-  Stuff, begin_visit, bundle, color, is_in_view, ledger, listed, look, open_dye_house,
-  open_with_white_cloth, pass, press_button, reload, seen, sixteen_discs, status, trouble,
+  Stuff, begin_visit, bundle, color, expect_ledger, is_in_view, ledger, listed, look,
+  open_dye_house, open_with_white_cloth, pass, press_button, reload, seen, sixteen_discs, status,
+  trouble,
 }
 
 with test_tabs
@@ -47,6 +48,39 @@ test "on a phone, a plan can be read and changed, and the cloth is seen while it
   pass(tab, 3s)
   expect listed(tab)[..8] == sixteen_discs[..7] + ["8. Dip it 5.0 cm deep for 5.0 s."]
   expect 415 < ledger(tab).0 < 445
+}
+
+test "a second folding opens the first, which leaves nothing in the plan" {
+  set_time_limit(4m)
+  tab = open_dye_house()
+  for label in ["New cloth", "Fold", "Squares", "Pleats", "Plan"] { tab.click(label) }
+  wait(16s)
+  expect bundle(tab) == "8 layers, 0 clamps"
+  expect listed(tab) == List.filled_by(7, k => {
+    side = if k % 2 == 0 { "over" } else { "under" }
+    "{k + 1}. Fold {side} a flap of 10.0 cm, leaving {k + 2} layers."
+  })
+}
+
+test "a ring and a stick are listed with their sizes, and Unclamp takes both off in one step" {
+  set_time_limit(4m)
+  tab = open_dye_house()
+  for label in [
+    "New cloth", "Clamp", "Ring", "Clamp the middle", "Stick", "Clamp the middle", "Plan",
+  ] {
+    tab.click(label)
+  }
+
+  expect becomes_true(5s, () => bundle(tab) == "1 layer, 2 clamps")
+  expect listed(tab) == [
+    "1. Clamp a ring that fits a circle 60.0 cm wide.",
+    "2. Clamp a stick that fits a circle 96.0 cm wide.",
+  ]
+
+  for label in ["Dip", "Dip it all", "Unclamp", "Air it", "Plan"] { tab.click(label) }
+  wait(13s)
+  expect bundle(tab) == "1 layer, 0 clamps" and listed(tab)[3] == "4. Take off 2 blocks."
+  expect_ledger(tab, 2573, 2573, 0)
 }
 
 test "a bad entry is refused with its reason, and changes are forgotten when another piece comes" {
