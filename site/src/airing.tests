@@ -1,8 +1,9 @@
 // Air it, from the order to the ledger and the plan.
+import ./ledger { Ledger }
 import ./orders { Order }
 import ./piece { Piece }
 import ./plan { Plan }
-import ./report { Ledger, Report }
+import ./report { Report }
 import ./rules/cloth { Cloth }
 import ./rules/dye { Cell, Dye, capacity, supply_per_cell }
 import ./rules/weave { Weave }

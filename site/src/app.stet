@@ -2,7 +2,8 @@
 import browser
 import shading { Vec2, vec2 }
 import ./controls { Tools }
-import ./report { Label, Ledger, Peg, Report }
+import ./ledger { Ledger }
+import ./report { Label, Peg, Report }
 import ./saving
 import ./session
 

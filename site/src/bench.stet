@@ -8,7 +8,7 @@ import ./pose { Pose }
 import ./rules/bundle { Way }
 import ./rules/clamp { Clamp }
 import ./rules/crease { Crease }
-import ./steps { Tub }
+import ./tub { Tub }
 
 const folding_seconds: F32 = 0.55
 

@@ -1,12 +1,13 @@
 // What a person may change in a plan before it's made again, and how that's read from what they
 // type.
+import ./dip { Dip, full_depth }
 import ./figures { Figures, Level, Tenths, to_widths }
 import ./outline { Outline }
 import ./plan { Act, Depth, Stay }
 import ./plane { Line }
 import ./rules/crease { Crease }
+import ./rules/dye { dye_rate }
 import ./stage { Stage }
-import ./steps { Dip, dye_rate }
 
 pub type Seconds = Tenths where 0 <= it <= 120
 
@@ -91,7 +92,7 @@ fn held_still(stay: Stay, change: Change, earlier: [Act]) -> Stay {
 
 fn moved_to(level: Level, waterline: Crease, outline: Outline) -> Crease {
   depth = match level {
-    :all_of_it => 1.05
+    :all_of_it => full_depth
     :centimeters(deep) => to_widths(deep) / Depth.of(waterline, outline).tall
   }
 

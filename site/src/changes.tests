@@ -1,7 +1,7 @@
 import shading { vec2 }
 import ./piece { Piece }
 import ./rules/weave { Weave }
-import ./steps { Tub }
+import ./tub { Tub }
 
 const corner = Figures { seconds: 4.4, depth: (:centimeters(37.3), 113.1) }
 const sunk = Figures { seconds: 150, depth: (:all_of_it, 20) }

@@ -1,16 +1,16 @@
 // Dips and rinses that follow one another.
 import shading { vec2 }
 import ./foldings { Folding }
+import ./ledger { Ledger }
 import ./orders { Order }
 import ./piece { Piece }
 import ./recipes { Recipe }
-import ./report { Ledger }
 import ./rules/weave { Weave }
-import ./steps { Tub }
 import ./studio { Studio }
 import ./test_folds { Move }
 import ./test_numbers { expect_about, scatter }
 import ./test_studio { line_up, listed, wait, wait_moments, with_white_cloth }
+import ./tub { Tub }
 
 fn Studio.carry_out(edit self, orders: [Order]) {
   line_up(edit self, orders)

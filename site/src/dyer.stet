@@ -2,10 +2,11 @@
 // use.
 import shading { Vec2, vec2 }
 import ./bench { Bench }
+import ./dip { Dip }
 import ./layout { Layout }
 import ./outline { Outline }
 import ./plane { easing }
-import ./steps { Dip, Step }
+import ./steps { Step }
 
 const clamping_seconds: F32 = 0.6
 

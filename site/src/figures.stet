@@ -2,7 +2,7 @@
 import ./layout { cloth_size }
 import ./outline { Outline }
 import ./plan { Act, Depth }
-import ./steps { dye_rate }
+import ./rules/dye { dye_rate }
 
 pub type Tenths = Decimal(1)
 

@@ -5,7 +5,7 @@ import ./layout { Layout, Tank, cloth_size }
 import ./outline { Outline, bounds_of }
 import ./plane { Line, easing }
 import ./pose { Pose }
-import ./steps { Tub }
+import ./tub { Tub }
 
 // A bundle is shown no wider than this while it's carried, so that it fits in either tub.
 const carried_size: F32 = 33

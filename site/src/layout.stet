@@ -1,6 +1,6 @@
 // Where things stand in the dye house. A unit is about a centimeter, and y runs down.
 import shading { Camera2d, Vec2, vec2 }
-import ./steps { Tub }
+import ./tub { Tub }
 
 pub const board_size: F32 = 88
 

@@ -1,9 +1,9 @@
 // A piece's plan as a person reads it, with a card for each step.
 import ./figures { Figures, to_centimeters }
+import ./ledger { milligrams }
 import ./piece { Piece }
 import ./plan { Act, Standing, step_ends }
 import ./plane { Line, to_vec }
-import ./report { milligrams }
 import ./sketch { Mark, sketch }
 import ./stage { Stage }
 

@@ -1,7 +1,7 @@
 import shading { vec2 }
 import ./gesture { Tool }
+import ./ledger { Ledger }
 import ./orders { Order }
-import ./report { Ledger }
 import ./test_numbers { scatter, scatter_place }
 import ./test_studio { line_up, listed, wait, with_white_cloth }
 import ./test_wishes { Wish }

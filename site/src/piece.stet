@@ -4,7 +4,7 @@ import ./panels
 import ./plan { Plan }
 import ./plane { Line, to_point }
 import ./rules/bundle { Way }
-import ./rules/clamp { Clamp }
+import ./rules/clamp { Clamp, most_clamps }
 import ./rules/cloth { Cloth }
 import ./rules/crease { Crease }
 import ./rules/dye { Bath, Cell, supply_per_cell }
@@ -14,7 +14,6 @@ import ./thickness
 
 // The oldest wrinkles have relaxed by the time that there are more than this.
 const most_wrinkles = 200
-pub const most_clamps = 12
 
 pub type Who = dyer | person
 

@@ -7,10 +7,10 @@ import ./plane { Line }
 import ./rules/bundle { Bundle, Way }
 import ./rules/clamp { Clamp }
 import ./rules/crease { Crease }
-import ./rules/dye { Bath, supply_per_cell }
+import ./rules/dye { Bath, dye_rate, supply_per_cell }
 import ./rules/paths { Binding }
 import ./stage { Stage }
-import ./steps { Tub, dye_rate }
+import ./tub { Tub }
 
 const most_steps = 200
 const most_moments_in_tubs = 10 * 60 * dye_rate

@@ -1,9 +1,10 @@
 import shading { vec2 }
+import ./dip { Dip }
 import ./piece { Piece }
 import ./plane { to_point }
 import ./recipes
 import ./rules/weave { Weave }
-import ./steps { Dip, Step }
+import ./steps { Step }
 
 fn small() -> Piece { Piece(Weave { across: 4, seed: 1 }) }
 

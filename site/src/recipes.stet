@@ -2,11 +2,12 @@
 import math { pi }
 import random { Rng }
 import shading { Vec2, direction, mix, vec2 }
+import ./dip { Dip, full_depth }
 import ./foldings { Folding }
 import ./outline { Outline }
 import ./plane { to_point }
 import ./rules/clamp { Clamp, Shape }
-import ./steps { Dip, Step }
+import ./steps { Step }
 
 pub table Recipe | title: Str {
   snow_flowers   | "Snow flowers"
@@ -38,7 +39,7 @@ pub fn Recipe.steps(self, edit rng: Rng) -> List<Step> {
 }
 
 pub fn rinse() -> Step {
-  :dip(Dip { tub: :rinse, down: vec2(0.6, 0.8), depth: 1.05, seconds: 2.5 })
+  :dip(Dip { tub: :rinse, down: vec2(0.6, 0.8), depth: full_depth, seconds: 2.5 })
 }
 
 pub fn fold(folding: Folding) -> List<Step> {
@@ -54,7 +55,7 @@ pub fn dip_edge(outline: Outline, edge: Int, depth: F32, seconds: F32) -> Step {
   :dip(Dip { down: outline.out_of_edge(edge), depth, seconds })
 }
 
-pub fn dip_all(seconds: F32) -> Step { :dip(Dip { down: vec2(0, 1), depth: 1.05, seconds }) }
+pub fn dip_all(seconds: F32) -> Step { :dip(Dip { down: vec2(0, 1), depth: full_depth, seconds }) }
 
 pub fn block(shape: Shape, center: Vec2, reach: Vec2) -> Step {
   :clamp(Clamp { shape, center: to_point(center), reach: to_point(reach) })

@@ -1,8 +1,8 @@
 import shading { vec2 }
+import ./ledger { Ledger }
 import ./plan { Stay }
 import ./plane { Line }
 import ./recipes
-import ./report { Ledger }
 import ./rules/crease { Crease, Point }
 import ./rules/dye { capacity }
 import ./steps { Step }

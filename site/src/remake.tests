@@ -3,8 +3,9 @@ import ./changes { Entry }
 import ./figures { Figures, Tenths }
 import ./gesture { Tool }
 import ./kept { Kept }
+import ./ledger { Ledger }
 import ./recipes { Recipe }
-import ./report { Ledger, Report }
+import ./report { Report }
 import ./samples
 import ./stage { Stage }
 import ./studio { Studio }

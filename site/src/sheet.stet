@@ -2,10 +2,10 @@
 import codec
 import markup
 import ./draw/face
+import ./ledger { Ledger }
 import ./listing { Card, cards_for, remark_on }
 import ./piece { Piece }
 import ./png
-import ./report { Ledger }
 import ./sketch { Mark, sketch_size }
 
 const style: Html = embed "sheet.html"

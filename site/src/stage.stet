@@ -1,8 +1,7 @@
 // How a bundle is folded and clamped at some point in a plan, worked out with no dye.
-import ./piece { most_clamps }
 import ./plan { Act, Bound }
 import ./rules/bundle { Bundle }
-import ./rules/clamp { Clamp }
+import ./rules/clamp { Clamp, most_clamps }
 import ./stack { Stack }
 
 // Dye settles in minutes, so an airing of years has been forged.

@@ -1,36 +1,10 @@
 // The things that a dyer does to a cloth.
-import shading { Vec2 }
-import ./outline { Outline }
+import ./dip { Dip }
 import ./piece { Piece }
 import ./plane { Line }
 import ./rules/bundle { Way }
 import ./rules/clamp { Clamp }
-import ./rules/crease { Crease }
-import ./rules/dye { Bath }
-
-// The dye moves in this many steps a second.
-pub const dye_rate = 60
-
-pub type Tub = vat | rinse
-
-pub fn Tub.bath(self, waterline: Line) -> Bath { @bath_at(waterline.to_crease()) }
-
-pub fn Tub.bath_at(self, waterline: Crease) -> Bath {
-  match self {
-    :vat => :vat(waterline)
-    :rinse => :rinse(waterline)
-  }
-}
-
-// `down` is the direction in the bundle that goes in first, and `depth` is how much of the bundle
-// goes under, where 1.0 is all of it.
-pub data Dip { tub: Tub = :vat, down: Vec2, depth: F32, seconds: F32 }
-
-pub fn Dip.waterline(self, outline: Outline) -> Line {
-  middle = outline.middle()
-  (lowest, highest) = (outline.reach(middle, @down), -outline.reach(middle, -@down))
-  Line { at: middle + @down * (lowest + (highest - lowest) * @depth), toward_flap: @down }
-}
+import ./rules/dye { Bath, dye_rate }
 
 pub type Step =
   | fold(Line, Way)

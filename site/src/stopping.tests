@@ -4,9 +4,10 @@ import ./foldings { Folding }
 import ./gesture { Tool }
 import ./keeper { Keeper }
 import ./kept { Kept }
+import ./ledger { Ledger }
 import ./orders { Order }
 import ./recipes { Recipe }
-import ./report { Ledger, Report }
+import ./report { Report }
 import ./studio { Studio }
 import ./test_files { file_saved_from }
 import ./test_numbers { expect_about, scatter }

@@ -13,8 +13,8 @@ import ./plane { easing }
 import ./pose { Pose }
 import ./recipes { Recipe }
 import ./remake { Remake }
+import ./rules/dye { dye_rate }
 import ./rules/weave { Across, Weave }
-import ./steps { dye_rate }
 import ./washing { Hung, Washing }
 import ./water { Water }
 

@@ -4,7 +4,7 @@ import shading { Vec2, mix, vec2 }
 import ./bench { Bench }
 import ./layout { Layout, Tank }
 import ./plane { easing }
-import ./steps { Tub }
+import ./tub { Tub }
 
 pub const ripple_count = 48
 const gravity: F32 = 140

@@ -7,7 +7,7 @@ import shading {
   smoothstep, vec2, white,
 }
 import ../layout { Layout, Tank }
-import ../steps { Tub }
+import ../tub { Tub }
 import ../water { Water, ripple_count }
 import ./room { coverage, distance_to_box, over, wood_grain }
 

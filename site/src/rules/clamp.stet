@@ -2,6 +2,9 @@
 // layer between them, so that no liquid gets in.
 import ./crease { Point }
 
+// The dye house has only this many pairs of blocks.
+pub const most_clamps = 12
+
 // Outlines are measured in thousandths of a clamp's radius.
 const unit = 1000
 

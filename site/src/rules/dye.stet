@@ -3,6 +3,9 @@ import ./crease { Crease, Point }
 import ./paths { Link, Opening }
 import ./weave { Ease, whole_ease }
 
+// The dye moves in this many steps a second.
+pub const dye_rate = 60
+
 // A fresh vat holds this much for each cell of the cloth.
 pub const supply_per_cell = 1_000_000
 
