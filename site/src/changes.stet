@@ -1,9 +1,10 @@
 // What a person may change in a plan before it's made again, and how that's read from what they
 // type.
+import ./acts { Act, Stay }
 import ./dip { Dip, full_depth }
 import ./figures { Figures, Level, Tenths, to_widths }
 import ./outline { Outline }
-import ./plan { Act, Depth, Stay }
+import ./plan { Depth }
 import ./plane { Line }
 import ./rules/crease { Crease }
 import ./rules/dye { dye_rate }

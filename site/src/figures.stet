@@ -1,7 +1,8 @@
 // The measures that a plan is read in: centimeters and seconds, each to one decimal.
+import ./acts { Act }
 import ./layout { cloth_size }
 import ./outline { Outline }
-import ./plan { Act, Depth }
+import ./plan { Depth }
 import ./rules/dye { dye_rate }
 
 pub type Tenths = Decimal(1)

@@ -1,7 +1,7 @@
 import shading { vec2 }
+import ./acts { Act }
 import ./gesture { Tool }
 import ./kept { Kept }
-import ./plan { Act }
 import ./recipes { Recipe }
 import ./samples
 import ./studio { Job }

@@ -1,8 +1,9 @@
 // A piece's plan as a person reads it, with a card for each step.
+import ./acts { Act }
 import ./figures { Figures, to_centimeters }
 import ./ledger { milligrams }
 import ./piece { Piece }
-import ./plan { Act, Standing, step_ends }
+import ./plan { Standing, step_ends }
 import ./plane { Line, to_vec }
 import ./sketch { Mark, sketch }
 import ./stage { Stage }

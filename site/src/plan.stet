@@ -1,10 +1,9 @@
 // What has been done to a piece, in enough detail to do it again and get the same dye in every
 // cell.
-//
-// Time is counted in moments, which are the steps that the dye takes.
+import ./acts { Act, Bound, Stay }
 import ./outline { Outline }
 import ./plane { Line }
-import ./rules/bundle { Bundle, Way }
+import ./rules/bundle { Way }
 import ./rules/clamp { Clamp }
 import ./rules/crease { Crease }
 import ./rules/dye { Bath, dye_rate, supply_per_cell }
@@ -14,20 +13,6 @@ import ./tub { Tub }
 
 const most_steps = 200
 const most_moments_in_tubs = 10 * 60 * dye_rate
-
-// One stay in the liquid, with the waterline at each moment. `green` is the dye that was still
-// green when it began.
-pub data Stay { tub: Tub, waterlines: List<Crease>, deepest: Crease, green: Size }
-
-// A fold or an opening finds the blocks already off, since they come off first, `for_a_flap`.
-// `number` is a block's place among those that are on, and `layers` is the thickness afterward.
-pub type Act =
-  | fold(crease: Crease, way: Way, layers: Int)
-  | open
-  | clamp(Clamp)
-  | unclamp(number: Size, for_a_flap: Bool)
-  | stay(Stay)
-  | air(moments: Size)
 
 // Only a `whole` plan goes on being written. A piece from before there were plans has a `missing`
 // one.
@@ -69,32 +54,6 @@ fn moments_in_a_tub(act: Act) -> Int {
 }
 
 // ## What the claims mean
-
-// The folds and the blocks that a bundle has.
-pub spec data Bound { folds: [(Crease, Way)] = [], clamps: [Clamp] = [] }
-
-pub spec fn Bound.of(bundle: Bundle, clamps: [Clamp]) -> Bound {
-  Bound { folds: bundle.folds.map(fold => (fold.crease, fold.way())), clamps }
-}
-
-pub spec fn Bound.then(self, act: Act) -> Bound {
-  match act {
-    :fold(crease, way, _) => Bound { ..self, folds: @folds + [(crease, way)] }
-    :open => Bound { ..self, folds: @folds[..max(@folds.size - 1, 0)] }
-    :clamp(clamp) => Bound { ..self, clamps: @clamps + [clamp] }
-    :unclamp(number, _) if number < @clamps.size => Bound {
-      ..self,
-      clamps: @clamps[..number] + @clamps[number + 1..],
-    }
-    else => self
-  }
-}
-
-pub spec fn Bound.after(self, acts: [Act]) -> Bound {
-  decreases acts.size
-
-  if acts.is_empty() { self } else { @after(acts[..acts.size - 1]).then(acts[acts.size - 1]) }
-}
 
 spec fn end_of(acts: [Act]) -> Bound { Bound {}.after(acts) }
 

@@ -1,8 +1,9 @@
 // A piece as the browser keeps it. A record may hold anything, so it becomes a piece only by way of
 // the rules.
 import bytes { Bytes }
+import ./acts { Act }
 import ./piece { Piece }
-import ./plan { Act, Plan, Standing }
+import ./plan { Plan, Standing }
 import ./rules/bundle { Bundle, Fold }
 import ./rules/clamp { Clamp }
 import ./rules/cloth { Cloth }

@@ -1,6 +1,6 @@
 import shading { vec2 }
+import ./acts { Stay }
 import ./ledger { Ledger }
-import ./plan { Stay }
 import ./plane { Line }
 import ./recipes
 import ./rules/crease { Crease, Point }

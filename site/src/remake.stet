@@ -1,10 +1,11 @@
 // Follows a plan on a new cloth, a moment at a time. The bundle stays on the board, where it's
 // given the same waterlines as before, and gets no air but the plan's.
+import ./acts { Act, Stay }
 import ./bench { Bench }
 import ./changes { Change, varied }
 import ./layout { Layout }
 import ./piece { Piece }
-import ./plan { Act, Stay, step_ends }
+import ./plan { step_ends }
 import ./rules/weave { Weave }
 
 // It has its own copy of the acts. `done` of them are over, and `moments` of the next.

@@ -2,8 +2,8 @@
 // that the page and the sheet can show the same one.
 import math { tau }
 import shading { Vec2, direction, vec2 }
+import ./acts { Act }
 import ./panels
-import ./plan { Act }
 import ./plane { Line, to_vec }
 import ./rules/clamp { Clamp, Shape }
 import ./stage { Stage }

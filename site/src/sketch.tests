@@ -1,4 +1,4 @@
-import ./plan { Stay }
+import ./acts { Stay }
 import ./plane { to_point }
 import ./rules/bundle { Way }
 

@@ -1,5 +1,5 @@
 // How a bundle is folded and clamped at some point in a plan, worked out with no dye.
-import ./plan { Act, Bound }
+import ./acts { Act, Bound }
 import ./rules/bundle { Bundle }
 import ./rules/clamp { Clamp, most_clamps }
 import ./stack { Stack }
