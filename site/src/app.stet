@@ -2,6 +2,7 @@
 import browser
 import shading { Vec2, vec2 }
 import ./controls { Tools }
+import ./frames
 import ./ledger { Ledger }
 import ./report { Label, Peg, Report }
 import ./saving
@@ -35,7 +36,7 @@ view Picture(labels: [Label], pegs: [Peg]) {
       role="img"
       aria-label="A cloth on a board, beside a washing line, a vat of indigo and a tub of rinse water"
       class.pressed={@pointer is not none}
-      on.mount={session.draw_on(element)}
+      on.mount={frames.draw_on(element)}
       on.pointerdown={press(event)}
       on.pointermove={if @pointer == event.id { session.send(:drag(place_of(event))) }}
       on.pointerup={lift(event, :release)}

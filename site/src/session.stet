@@ -1,32 +1,13 @@
-// Runs the dye house in the page: it takes in input, steps 60 times a second, and draws each frame.
+// What passes between the page and the studio.
 //
-// The studio is far too large to keep in a var, so it belongs to the task that runs it. Input waits
-// for it in `inbox`, and it answers with a small `report`.
-import browser
+// The studio is far too large to keep in a var, so it belongs to the task in frames.stet. Input
+// waits for it in `inbox`, and it answers with a small report.
 import gpu
-import graphics
 import shading { Vec2 }
-import worker
 import ./changes { Change }
-import ./controls
-import ./draw/scene { Scene }
 import ./gesture { Tool }
-import ./keeper { Keeper }
-import ./listing { Listing }
-import ./piece { Piece }
-import ./planning
 import ./report { Report }
-import ./rules/weave { finest }
-import ./samples
-import ./saving
-import ./sheet { sheet_for }
-import ./studio { Job, Studio, step_seconds }
-
-// What's kept may be five seconds behind, and the disk needs some of those.
-const milliseconds_between_saves = 2000
-
-// A press that stops the dyer is still a tap if it strays this far, in a picture of any size.
-const slip_pixels: F32 = 10
+import ./studio { Job }
 
 // A pointer's place runs from (0, 0) to (1, 1) across the picture.
 pub type Input =
@@ -44,11 +25,10 @@ pub type Input =
   | peek(Bool)
 
 pub var has_gpu: Bool? = none
+pub var gpus_found = 0
 pub var latest: Report? = none
 
 var inbox: List<Input> = []
-var screen: HTMLCanvasElement? = none
-var gpus_found = 0
 
 // An order counts from its press, though the studio doesn't hear of it until the next frame.
 pub live has_orders = @latest?.has_orders == true or @inbox.any(is_an_order)
@@ -66,7 +46,9 @@ pub fn send(input: Input) {
   if has_picture or input is not :press(_, _) | :drag(_) { @inbox.push(input) }
 }
 
-pub fn draw_on(canvas: HTMLCanvasElement) { @screen = canvas }
+pub fn take_inputs() -> List<Input> { replace(edit @inbox, []) }
+
+pub fn publish(take report: Report) { @latest = report }
 
 // A browser may take its GPU away, as after a long sleep, and then have none for a while.
 task find_gpu {
@@ -79,95 +61,5 @@ task find_gpu {
     }
 
     await sleep(2s)
-  }
-}
-
-// The cloth is kept on the CPU, so it only has to wait while there's no GPU to draw it.
-task play {
-  run while @screen is some(canvas)
-
-  // The samples take seconds to dye, so they wait until the page has loaded and had a frame.
-  var last_frame = await Window.next_frame(), unspent = step_seconds / 4
-  (pieces, kept) = await all(() => await dye_samples(), () => await saving.load())
-  var studio = Studio(pieces, finest, aspect_of(canvas), u32(Random.below(1 << 31)), kept: kept)
-  var keeper = Keeper(studio), last_save = last_frame, last_piece = studio.bench.piece.id
-  var scene = Scene(), scene_gpu = 0, listing = Listing()
-  loop {
-    frame = await next_frame_or_hiding()
-    is_new_piece = replace(edit last_piece, studio.bench.piece.id) != studio.bench.piece.id
-    if frame is none or is_new_piece or last_frame - last_save >= milliseconds_between_saves {
-      if keeper.pieces_to_save(studio) is some(snapshots) { saving.save(snapshots) }
-      last_save = last_frame
-    }
-
-    now = frame else continue
-    elapsed = F32(now - replace(edit last_frame, now)) / 1000
-    if @has_gpu != true { continue }
-    if replace(edit scene_gpu, @gpus_found) != @gpus_found { scene = Scene() }
-
-    graphics.resize_to_display(canvas)
-    studio.resize(aspect_of(canvas))
-    for input in replace(edit @inbox, []) { apply(input, edit studio, canvas) }
-
-    // Steps are all the same length. A slow device falls behind, and doesn't try to catch up.
-    unspent = min(unspent + elapsed, 4.25 * step_seconds)
-    while unspent >= step_seconds {
-      studio.step()
-      unspent -= step_seconds
-    }
-
-    scene.draw(canvas, studio)
-    @latest = Report.of(studio)
-    planning.follow(studio.bench.piece, edit listing, controls.is_plan_shown())
-  }
-}
-
-// A hidden tab has no frames, so this also wakes, with none, when the tab is hidden or shown.
-fn next_frame_or_hiding() -> F64? {
-  await race(
-    () => some(await Window.next_frame()),
-    () => {
-      await Window.wait_for(["visibilitychange"])
-      none
-    },
-  )
-}
-
-fn aspect_of(canvas: HTMLCanvasElement) -> F32 {
-  F32(max(canvas.client_width, 1)) / F32(max(canvas.client_height, 1))
-}
-
-// The large sample has a core to itself. If the workers can't start, the page opens without
-// samples.
-fn dye_samples() -> List<Piece> {
-  (small, large) = await all(
-    () => await worker.run(() => samples.for_the_line()),
-    () => await worker.run(() => [samples.for_the_board()]),
-  )
-
-  (small else []) + (large else [])
-}
-
-fn apply(input: Input, edit studio: Studio, canvas: HTMLCanvasElement) {
-  camera = studio.layout.camera
-  match input {
-    :press(at, tool) => {
-      slip = slip_pixels * camera.size.x / F32(max(canvas.client_width, 1))
-      studio.press(camera.top_left + at * camera.size, tool, slip: slip)
-    }
-    :drag(at) => studio.drag(camera.top_left + at * camera.size)
-    :release => studio.release()
-    :cancel => studio.cancel_gesture()
-    :ask(job) => studio.ask(job)
-    :make_again(last_step, changes) => studio.make_again(last_step: last_step, changes: changes)
-    :save_sheet => {
-      sheet = sheet_for(studio.bench.piece)
-      Files.download(Files.from_bytes("indigo-plan.html", "text/html", sheet.text()))
-    }
-    :show_recipes => studio.show_recipes()
-    :stay_on_this_piece => studio.stay_on_this_piece()
-    :interrupt_recipe => studio.interrupt_recipe()
-    :stop_dyer => studio.stop_dyer()
-    :peek(is_wanted) => studio.is_peek_wanted = is_wanted
   }
 }
