@@ -226,7 +226,7 @@ test "whatever came before, it only does what waiting would, and the order behin
 
   wait_moments(edit studio, moments)
   studio.stop_dyer()
-  while studio.bench.hand is not none or studio.bench.swing is not none { studio.step() }
+  while studio.bench.hand is not none or studio.bench.flap is not none { studio.step() }
 
   var waited = copy studio.bench.piece
   line_up(edit studio, [:air, :clamp(:stick)])

@@ -12,8 +12,8 @@ import ./tub { Tub }
 
 const folding_seconds: F32 = 0.55
 
-// The last fold is in motion. Its flap is closed at 0.0, and lies open at 1.0.
-pub data Swing { openness: F32, is_opening: Bool }
+// The last fold's flap, while it's in motion. It's closed at 0.0, and lies open at 1.0.
+pub data Flap { openness: F32, is_opening: Bool }
 
 // `worker` is whose doing the folds, blocks and dips are, whether by hand or by a button. A bundle
 // `is_away` from when it's picked up until it's lying on the board again.
@@ -22,7 +22,7 @@ pub type Bench {
   pub pose: Pose,
   pub worker: Who = :dyer,
   pub hand: Hand? = none,
-  pub readonly swing: Swing? = none,
+  pub readonly flap: Flap? = none,
   pub readonly is_away: Bool = false,
 }
 
@@ -33,7 +33,7 @@ pub fn Bench.new(take piece: Piece, layout: Layout) -> Bench {
 // Whether the bundle is lying on the board, or very nearly, with no flap in the air.
 pub fn Bench.is_at_rest(self, layout: Layout) -> Bool {
   resting = Pose.on_board(layout, @piece.stack.outline)
-  @hand is none and @swing is none and (@pose.to_room(resting.pivot) - resting.at).length() < 4
+  @hand is none and @flap is none and (@pose.to_room(resting.pivot) - resting.at).length() < 4
 }
 
 pub fn Bench.fold(edit self, line: Line, way: Way) -> Bool {
@@ -48,20 +48,20 @@ pub fn Bench.add_clamp(edit self, clamp: Clamp) {
 }
 
 pub fn Bench.begin_fold(edit self, line: Line, way: Way) {
-  if @fold(line, way) { @swing = Swing { openness: 1, is_opening: false } }
+  if @fold(line, way) { @flap = Flap { openness: 1, is_opening: false } }
 }
 
 pub fn Bench.begin_fold_along(edit self, crease: Crease, way: Way) {
-  if @piece.fold_along(crease, way) { @swing = Swing { openness: 1, is_opening: false } }
+  if @piece.fold_along(crease, way) { @flap = Flap { openness: 1, is_opening: false } }
 }
 
 // The cloth stays folded, as far as the dye knows, until the flap has swung all the way open.
 pub fn Bench.begin_unfold(edit self) {
   @piece.remove_clamps(for_a_flap: not @piece.stack.is_flat())
-  if not @piece.stack.is_flat() { @swing = Swing { openness: 0, is_opening: true } }
+  if not @piece.stack.is_flat() { @flap = Flap { openness: 0, is_opening: true } }
 }
 
-pub fn Bench.finish_swing(edit self) { @move_flap(folding_seconds * 2) }
+pub fn Bench.land_flap(edit self) { @move_flap(folding_seconds * 2) }
 
 // A bundle that changes hands stays in whichever tub it's in.
 pub fn Bench.pick_up(edit self, grip: Vec2) {
@@ -70,7 +70,7 @@ pub fn Bench.pick_up(edit self, grip: Vec2) {
 }
 
 pub fn Bench.let_go(edit self) {
-  if edit @hand is some(hand) { hand.is_letting_go = true }
+  if edit @hand is some(hand) { hand.let_go() }
 }
 
 // The tub that the bundle is dipped in, and where its surface crosses the bundle.
@@ -81,12 +81,12 @@ pub fn Bench.immersion(self, layout: Layout) -> (Tub, Line)? {
 
 pub fn Bench.step(edit self, layout: Layout, seconds: F32) {
   // A bundle that nobody holds or folds gets only air.
-  claim if old @hand is none and old @swing is none {
-    @piece.is_only_aired_since(old @piece) and @hand is none and @swing is none
+  claim if old @hand is none and old @flap is none {
+    @piece.is_only_aired_since(old @piece) and @hand is none and @flap is none
   }
 
   @move(layout, seconds)
-  if @swing is not none { return }
+  if @flap is not none { return }
   bath = if @immersion(layout) is some((tub, waterline)) { tub.bath(waterline) } else { :air }
   if bath is not :air { @piece.note_work_by(@worker) }
   @piece.step(bath)
@@ -100,9 +100,9 @@ pub fn Bench.move(edit self, layout: Layout, seconds: F32) {
 }
 
 fn Bench.move_flap(edit self, seconds: F32) {
-  Swing { openness, is_opening } = @swing else return
+  Flap { openness, is_opening } = @flap else return
   moved = openness + (if is_opening { seconds } else { -seconds }) / folding_seconds
-  @swing = if 0 < moved < 1 { Swing { openness: moved, is_opening } } else { none }
+  @flap = if 0 < moved < 1 { Flap { openness: moved, is_opening } } else { none }
   if moved >= 1 { @piece.unfold() }
 }
 
@@ -115,7 +115,7 @@ fn Bench.move_bundle(edit self, layout: Layout, seconds: F32) {
   }
 
   // While a flap is still out, the board has to have room for it.
-  is_open = @swing is some(swing) and (swing.is_opening or swing.openness > 0.6)
-  resting = Pose.on_board(layout, if is_open { stack.outline_before } else { stack.outline })
+  is_flap_out = @flap is some(flap) and (flap.is_opening or flap.openness > 0.6)
+  resting = Pose.on_board(layout, if is_flap_out { stack.outline_before } else { stack.outline })
   @pose = @pose.toward(resting, easing(6, seconds))
 }

@@ -15,8 +15,8 @@ pub type Seconds = Tenths where 0 <= it <= 120
 // Whatever is none stays as it was.
 pub data Change { seconds: Seconds? = none, level: Level? = none }
 
-// What has been typed beside a step.
-pub data Entry { seconds: Text = "", depth: Text = "" }
+// What has been typed beside a step, which may not make sense as a change.
+pub data Draft { seconds: Text = "", depth: Text = "" }
 
 pub type Refusal = seconds | depth(most: Tenths)
 
@@ -28,7 +28,7 @@ pub fn Refusal.reason(self) -> Text {
 }
 
 // The figure that a step already has is no change, so that it's still repeated exactly.
-pub fn Entry.read(self, figures: Figures) -> Change {
+pub fn Draft.read(self, figures: Figures) -> Change {
   Change { seconds: read_seconds(@seconds, figures), level: read_level(@depth, figures) }
 }
 

@@ -7,11 +7,11 @@ const corner = Figures { seconds: 4.4, depth: (:centimeters(37.3), 113.1) }
 const sunk = Figures { seconds: 150, depth: (:all_of_it, 20) }
 
 fn seconds(typed: Str, figures: Figures = corner) -> Seconds? {
-  Entry { seconds: typed }.read(figures).seconds
+  Draft { seconds: typed }.read(figures).seconds
 }
 
 fn level(typed: Str, figures: Figures = corner) -> Level? {
-  Entry { depth: typed }.read(figures).level
+  Draft { depth: typed }.read(figures).level
 }
 
 test "seconds go from 0 to 120, to one decimal" {
@@ -30,14 +30,14 @@ test "a depth goes from 0.1 cm to all of it" {
 }
 
 test "nothing, or the figure that a step has, is no change, but 0 always leaves it out" {
-  expect Entry {}.read(corner) == Change {}
-  expect Entry { seconds: "4.4", depth: "37.3" }.read(corner) == Change {}
-  expect Entry { seconds: "150", depth: each("20", "all") }.read(sunk) == Change {}
+  expect Draft {}.read(corner) == Change {}
+  expect Draft { seconds: "4.4", depth: "37.3" }.read(corner) == Change {}
+  expect Draft { seconds: "150", depth: each("20", "all") }.read(sunk) == Change {}
   expect seconds("0", figures: Figures { seconds: 0 }) == 0
 }
 
-test "no entry makes the reader panic" (entry: Entry) {
-  change = entry.read(corner) catch _ { Change {} }
+test "no draft makes the reader panic" (draft: Draft) {
+  change = draft.read(corner) catch _ { Change {} }
   expect change.level is not some(:centimeters(deep)) or 0.1 <= deep < 113.1
 }
 

@@ -10,7 +10,7 @@ import ./steps { Step }
 
 const clamping_seconds: F32 = 0.6
 
-// A bundle has stopped swinging after this long over a tub.
+// A bundle has stopped swaying after this long over a tub.
 const hovering_seconds: F32 = 1.5
 
 // A dip's time starts after this much longer, when the bundle has been lowered.
@@ -46,9 +46,9 @@ pub fn Dyer.work(edit self, edit bench: Bench, layout: Layout, seconds: F32) {
 // One dip follows another without a trip back to the board, and a dry cloth needs none to be aired.
 fn can_begin(step: Step, bench: Bench, layout: Layout) -> Bool {
   if step is :dip(_) {
-    bench.hand is none and bench.swing is none
+    bench.hand is none and bench.flap is none
   } else {
-    bench.is_at_rest(layout) or (step is :air_quickly and bench.piece.is_dry())
+    bench.is_at_rest(layout) or (step is :air and bench.piece.is_dry())
   }
 }
 
@@ -58,20 +58,20 @@ fn begin(step: Step, edit bench: Bench) {
     :clamp(clamp) => bench.add_clamp(clamp)
     :dip(dip) => bench.pick_up(grip_for(dip, bench.piece.stack.outline))
     :open_last_fold => bench.begin_unfold()
-    :unfold | :air(_) | :air_quickly => {}
+    :unfold | :pause(_) | :air => {}
   }
 }
 
 // Returns whether the step is over.
 fn carry_on(step: Step, edit bench: Bench, layout: Layout, elapsed: F32, seconds: F32) -> Bool {
   match step {
-    :fold(_, _) | :open_last_fold => bench.swing is none
+    :fold(_, _) | :open_last_fold => bench.flap is none
     :clamp(_) => elapsed >= clamping_seconds
-    :air(duration) => elapsed >= duration
-    :air_quickly => bench.piece.air_for(extra_moments_of_air) or elapsed >= longest_airing_seconds
+    :pause(duration) => elapsed >= duration
+    :air => bench.piece.air_for(extra_moments_of_air) or elapsed >= longest_airing_seconds
     :unfold => {
-      if bench.swing is none { bench.begin_unfold() }
-      bench.swing is none
+      if bench.flap is none { bench.begin_unfold() }
+      bench.flap is none
     }
     :dip(dip) => {
       guide_hand(dip, edit bench, layout, elapsed > hovering_seconds, seconds)

@@ -16,7 +16,7 @@ fn performed(steps: [Step], layout: Layout) -> Bench {
   panic("the dyer is stuck")
 }
 
-// The plan is what the rules give with no hand, tub or swinging in the way.
+// The plan is what the rules give with no hand, tub or swaying in the way.
 test "a recipe that's acted out gives nearly the pattern that was planned" {
   recipe = each(Recipe.all)
   aspect = each(1.9, 0.6)
@@ -24,7 +24,7 @@ test "a recipe that's acted out gives nearly the pattern that was planned" {
   steps = recipe.steps(edit rng)
   for step in steps {
     // A bundle gets some air while it hangs over the tub before each dip.
-    if step is :dip(_) { Step.air(hovering_seconds).rush(edit planned) }
+    if step is :dip(_) { Step.pause(hovering_seconds).rush(edit planned) }
     step.rush(edit planned)
   }
 

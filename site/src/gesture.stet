@@ -41,7 +41,7 @@ pub fn Gesture.begin(tool: Tool, place: Vec2, edit bench: Bench) -> Gesture {
 
   // A bundle that's in the air can only be carried.
   if bench.hand is not none { return carry(from, edit bench) }
-  bench.finish_swing()
+  bench.land_flap()
   match tool {
     :fold(way) => :folding(from, way, :no_fold)
     :dip => carry(from, edit bench)

@@ -16,7 +16,7 @@ const clearance: F32 = 1.5
 // A bundle that has to stay in the liquid comes no nearer than this to leaving it.
 const least_depth: F32 = 0.1
 
-// A swing can take a bundle's end across the surface. The dyer's hand gives way so that it doesn't.
+// A bundle's end can sway across the surface. The dyer's hand gives way to keep it on one side.
 pub type Hold = loose | out_of_liquid | in_liquid
 
 // `grip` is a point of the bundle, and `goal` is the place in the room that it's being taken to.
@@ -24,13 +24,19 @@ pub type Hold = loose | out_of_liquid | in_liquid
 pub type Hand {
   pub readonly grip: Vec2,
   pub goal: Vec2,
-  pub is_letting_go: Bool = false,
+  pub readonly is_letting_go: Bool = false,
   pub hold: Hold = :loose,
   pub readonly within: Tub? = none,
   spin: F32 = 0,
 }
 
 pub fn Hand.new(grip: Vec2, goal: Vec2, within: Tub?) -> Hand { Hand { grip, goal, within } }
+
+// A bundle that's been kept in the liquid is now lifted out, and mustn't sway back in.
+pub fn Hand.let_go(edit self) {
+  @is_letting_go = true
+  if @hold is :in_liquid { @hold = :out_of_liquid }
+}
 
 pub fn carried_scale(outline: Outline) -> F32 {
   min(carried_size / outline.diameter(), cloth_size * 2)
@@ -43,11 +49,11 @@ pub fn Hand.carry(edit self, edit pose: Pose, outline: Outline, layout: Layout, 
   pose.scale = mix(pose.scale, carried_scale(outline), easing(7, seconds))
   from = pose.at
   pose.at = from.mix(@next_stop(pose, outline, layout), easing(7, seconds))
-  @swing(edit pose, outline, (pose.at.x - from.x) / seconds, seconds)
+  @sway(edit pose, outline, (pose.at.x - from.x) / seconds, seconds)
 
   (low, high) = extent(pose, outline)
-  pose.at.y += @give(was_lowest, pose.at.y + high.y, layout.vat.surface())
-  if pose.at.y + high.y < layout.vat.rim {
+  pose.at.y += @give(was_lowest, pose.at.y + high.y, layout.surface())
+  if pose.at.y + high.y < layout.rim() {
     @within = Tub.all.first_where(tub => {
       tank = layout.tank(tub)
       tank.left < pose.at.x + low.x and pose.at.x + high.x < tank.right
@@ -60,18 +66,17 @@ pub fn Hand.carry(edit self, edit pose: Pose, outline: Outline, layout: Layout, 
 // How far down the hand has to move to keep its hold, as the bundle's lowest point goes from one
 // height to another.
 fn Hand.give(self, from: F32, to: F32, surface: F32) -> F32 {
-  if @hold is :loose { return 0 }
-  if @hold is :out_of_liquid or @is_letting_go {
-    return min(max(from, surface - clearance) - to, 0)
-  }
-
   is_in = @within is not none and from > surface
-  if is_in { max(surface + least_depth - to, 0) } else { 0 }
+  match @hold {
+    :loose => 0
+    :out_of_liquid => min(max(from, surface - clearance) - to, 0)
+    :in_liquid => if is_in { max(surface + least_depth - to, 0) } else { 0 }
+  }
 }
 
 // Whether the hand has let go, and has the bundle clear of the tubs.
 pub fn Hand.is_done(self, pose: Pose, outline: Outline, layout: Layout) -> Bool {
-  @is_letting_go and (@within is none or pose.at.y + extent(pose, outline).1.y < layout.vat.rim)
+  @is_letting_go and (@within is none or pose.at.y + extent(pose, outline).1.y < layout.rim())
 }
 
 // The corners of the box around a bundle, measured from its pivot.
@@ -83,7 +88,7 @@ fn extent(pose: Pose, outline: Outline) -> (Vec2, Vec2) {
 fn Hand.next_stop(self, pose: Pose, outline: Outline, layout: Layout) -> Vec2 {
   (low, high) = extent(pose, outline)
   wanted = if @is_letting_go { none } else { layout.tub_under(@goal) }
-  over_the_rim = vec2(@goal.x, min(@goal.y, layout.vat.rim - high.y - 2 * clearance))
+  over_the_rim = vec2(@goal.x, min(@goal.y, layout.rim() - high.y - 2 * clearance))
   tub = wanted else return if @within is none { @goal } else { over_the_rim }
   held_inside(layout.tank(tub), if @within == tub { @goal } else { over_the_rim }, low, high)
 }
@@ -94,7 +99,7 @@ fn held_inside(tank: Tank, at: Vec2, low: Vec2, high: Vec2) -> Vec2 {
 }
 
 // The bundle is a pendulum, which trails behind a moving hand, and which a tub calms.
-fn Hand.swing(edit self, edit pose: Pose, outline: Outline, speed: F32, seconds: F32) {
+fn Hand.sway(edit self, edit pose: Pose, outline: Outline, speed: F32, seconds: F32) {
   arm = outline.middle() - @grip
   at_rest = pi / 2 - arm.y.atan2(arm.x) + clamp(speed * 0.004, -0.6, 0.6)
   leverage = min(arm.length() / outline.diameter() * 8, 1)

@@ -45,8 +45,7 @@ fn Kept.add(edit self, body: [u8]) -> Bool {
   match bytes.try_decode<Entry>(body) {
     some(:on_line(record)) if @line.size < most_hung => {
       piece = record.to_piece() else return false
-      is_opened = piece.stack.is_flat() and piece.clamps().is_empty()
-      if not (is_opened and piece.is_dry() and piece.taken() > 0) { return false }
+      if not (piece.is_open() and piece.is_dry() and piece.taken() > 0) { return false }
       @line.push(piece)
       true
     }

@@ -5,7 +5,7 @@ import ./test_files { file_with }
 
 fn dipped(seed: u32, airing: F32 = 8) -> Record {
   var piece = Piece(Weave { across: 3, seed })
-  for step in [recipes.dip_all(0.5), Step.air(airing)] { step.rush(edit piece) }
+  for step in [recipes.dip_all(0.5), Step.pause(airing)] { step.rush(edit piece) }
   Record.of(piece)
 }
 

@@ -45,6 +45,12 @@ pub fn Layout.tank(self, tub: Tub) -> Tank {
   if tub is :vat { @vat } else { @rinse }
 }
 
+// The tubs are equally tall and equally full, so these heights serve for a bundle that's over
+// either of them, or passing between the two.
+pub fn Layout.rim(self) -> F32 { @vat.rim }
+
+pub fn Layout.surface(self) -> F32 { @vat.surface() }
+
 // The tub that a place is in, or straight above. The gap between the two is shared out.
 pub fn Layout.tub_under(self, at: Vec2) -> Tub? {
   if at.x < @vat.left - 2 { return none }
@@ -53,8 +59,7 @@ pub fn Layout.tub_under(self, at: Vec2) -> Tub? {
 
 // Whether a place is off the board, on the way to a tub.
 pub fn Layout.is_by_the_tubs(self, at: Vec2) -> Bool {
-  at.x > @board.x + board_size / 2 + 6
-    or (at.y > @vat.rim + 2 and @vat.rim > @board.y + board_size / 2)
+  at.x > @board.x + board_size / 2 + 6 or (at.y > @rim() + 2 and @rim() > @board.y + board_size / 2)
 }
 
 pub fn Layout.nearest_in_view(self, at: Vec2) -> Vec2 {

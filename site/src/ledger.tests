@@ -4,7 +4,7 @@ import ./steps { Step }
 
 test "the ledger follows the dye from green to blue to the rinse, and always adds up" {
   var piece = Piece(Weave { across: 10, seed: 1 }), ledgers = List<Ledger>()
-  for step in [recipes.dip_all(1), Step.air(6), recipes.rinse()] {
+  for step in [recipes.dip_all(1), Step.pause(6), recipes.rinse()] {
     step.rush(edit piece)
     ledgers.push(Ledger.of(piece))
   }

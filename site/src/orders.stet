@@ -33,7 +33,7 @@ pub fn Order.steps(self, stack: Stack, turn: Int) -> List<Step> {
     :dip_all => [recipes.dip_all(5)]
     :unfold => [:unfold]
     :open_last_fold => [:open_last_fold]
-    :air => [:air_quickly]
+    :air => [:air]
     :rinse => [recipes.rinse()]
   }
 }

@@ -43,7 +43,7 @@ fn Piece.listed(self) -> Text {
 }
 
 test "folds and blocks that come off again before any dye has moved aren't listed" {
-  var piece = after([fold(0.25), :clamp(disc(1)), fold(0.5), :air(3), :open_last_fold])
+  var piece = after([fold(0.25), :clamp(disc(1)), fold(0.5), :pause(3), :open_last_fold])
   piece.do([:clamp(disc(2)), :clamp(disc(3)), :clamp(disc(4))])
   piece.remove_clamp(1)
   expect piece.listed() == "fold on2 on4"
@@ -52,7 +52,7 @@ test "folds and blocks that come off again before any dye has moved aren't liste
 }
 
 test "they are if any has, even for less than a second" {
-  piece = after([dip(), fold(0.25), :clamp(disc(1)), :air(0.1), :unfold])
+  piece = after([dip(), fold(0.25), :clamp(disc(1)), :pause(0.1), :unfold])
   expect piece.listed() == "vat fold on1 open"
 }
 
@@ -78,8 +78,8 @@ test "a thirteenth block strikes out the oldest, or lists it as taken off if it 
 
 test "openings are one step, until a second of airing comes between them" {
   dyed = [fold(0.25), fold(0.5), dip(), Step.open_last_fold]
-  expect after(dyed + [Step.air(0.9), :unfold]).listed() == "fold fold vat open"
-  expect after(dyed + [Step.air(1), :unfold]).listed() == "fold fold vat open air open"
+  expect after(dyed + [Step.pause(0.9), :unfold]).listed() == "fold fold vat open"
+  expect after(dyed + [Step.pause(1), :unfold]).listed() == "fold fold vat open air open"
 }
 
 test "an airing counts only while the dye changes" {
@@ -116,13 +116,13 @@ test "a plan holds 200 steps, and stops at the next while the dyeing goes on" {
 
   // Only an edge goes in, so that the vat stays strong enough for a second's airing.
   for _ in 0..100 {
-    piece.do([recipes.dip_edge(piece.stack.outline, 0, 0.2, 0.1), :air(1)])
+    piece.do([recipes.dip_edge(piece.stack.outline, 0, 0.2, 0.1), :pause(1)])
   }
 
   expect step_ends(piece.plan.acts).size == 200 and piece.plan.standing is :whole
 
   (acts, taken) = (copy piece.plan.acts, piece.taken())
-  piece.do([each(dip(), fold(0.5), Step.clamp(disc(1))), :unfold, dip(), :air(2)])
+  piece.do([each(dip(), fold(0.5), Step.clamp(disc(1))), :unfold, dip(), :pause(2)])
   expect piece.plan.standing is :stopped and piece.plan.acts == acts and piece.taken() > taken
 }
 
@@ -141,7 +141,7 @@ test "a plan holds ten minutes in the two tubs together, and not a moment more" 
     for _ in 0..5 * 60 * 60 { piece.step(tub.bath(line)) }
   }
 
-  piece.do([:air(2)])
+  piece.do([:pause(2)])
   expect piece.plan.standing is :whole and piece.listed() == "rinse vat air"
   piece.step(Tub.vat.bath(line))
   expect piece.plan.standing is :stopped and piece.listed() == "rinse vat air"

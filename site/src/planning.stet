@@ -1,5 +1,5 @@
 // The Plan tab: the steps of the piece that's being worked on, and the buttons that make it again.
-import ./changes { Change, Entry, Refusal }
+import ./changes { Change, Draft, Refusal }
 import ./figures { Figures }
 import ./listing { Card, Listing, remark_on }
 import ./piece { Piece }
@@ -12,22 +12,22 @@ pub var standing = Standing.whole
 var cards: List<Frozen<Card>> = []
 
 // By the place in the plan of the act that they're beside.
-var entries = Map<Size, Entry>()
+var drafts = Map<Size, Draft>()
 
 // This is told of the piece on the bench at every frame.
 pub fn follow(piece: Piece, edit listing: Listing, is_shown: Bool) {
-  if @piece_id != piece.id { (@piece_id, @entries) = (piece.id, Map()) }
+  if @piece_id != piece.id { (@piece_id, @drafts) = (piece.id, Map()) }
   @standing = piece.plan.standing
   if is_shown and listing.catch_up(piece) { @cards = listing.cards }
 }
 
-// Nothing is made from a refused entry, and the focus goes to it.
+// Nothing is made from a refused draft, and the focus goes to it.
 fn make_again(last_step: Size?) {
   var wanted = Map<Size, Change>()
   for step, card in @cards {
     if last_step is some(last) and step > last { break }
-    (some(entry), some(figures)) = (@entries.get(card.act), card.figures) else continue
-    wanted[card.act] = entry.read(figures) catch refusal {
+    (some(draft), some(figures)) = (@drafts.get(card.act), card.figures) else continue
+    wanted[card.act] = draft.read(figures) catch refusal {
       Window.focus("{if refusal is :seconds { "seconds" } else { "depth" }}-{step + 1}")
       return
     }
@@ -87,15 +87,15 @@ view Sketch(marks: [Mark]) {
   </svg>
 }
 
-fn refusal_of(entry: Entry, figures: Figures) -> Refusal? {
-  _ = entry.read(figures) catch refusal { return refusal }
+fn refusal_of(draft: Draft, figures: Figures) -> Refusal? {
+  _ = draft.read(figures) catch refusal { return refusal }
   none
 }
 
 // The fields are empty until they're typed in, since a step's own figures may still be growing.
 view Changes(number: Int, act: Size, figures: Figures) {
-  live entry = @entries.get(act) else Entry {}
-  live refusal = refusal_of(@entry, figures)
+  live draft = @drafts.get(act) else Draft {}
+  live refusal = refusal_of(@draft, figures)
 
   <div class="changes">
     "Change to"
@@ -107,8 +107,8 @@ view Changes(number: Int, act: Size, figures: Figures) {
         aria-label="Seconds for step {number}"
         aria-invalid={@refusal is some(:seconds)}
         placeholder="{figures.seconds}"
-        value={@entry.seconds}
-        on.input={@entries.get_or_insert(act, Entry {}).seconds = value}
+        value={@draft.seconds}
+        on.input={@drafts.get_or_insert(act, Draft {}).seconds = value}
       />
       "s"
     </label>
@@ -121,14 +121,14 @@ view Changes(number: Int, act: Size, figures: Figures) {
           aria-label="Depth for step {number}, in cm"
           aria-invalid={@refusal is some(:depth(_))}
           placeholder={if level is :centimeters(deep) { "{deep}" } else { "all" }}
-          value={@entry.depth}
-          on.input={@entries.get_or_insert(act, Entry {}).depth = value}
+          value={@draft.depth}
+          on.input={@drafts.get_or_insert(act, Draft {}).depth = value}
         />
         "cm"
       </label>
       <button
         aria-label="All of it, step {number}"
-        on.click={@entries.get_or_insert(act, Entry {}).depth = "all"}
+        on.click={@drafts.get_or_insert(act, Draft {}).depth = "all"}
       >
         "All of it"
       </button>

@@ -35,7 +35,7 @@ pub fn Recipe.steps(self, edit rng: Rng) -> List<Step> {
     :moons => moons(edit rng)
   }
 
-  dyeing + [:unfold, :air(6), rinse()]
+  dyeing + [:unfold, :pause(6), rinse()]
 }
 
 pub fn rinse() -> Step {
@@ -170,7 +170,7 @@ fn twice_dipped(edit rng: Rng) -> List<Step> {
     block(:ring, squares.middle(), vec2(between(edit rng, 0.09, 0.115), 0)),
     dip_all(2),
     :unfold,
-    :air(5),
+    :pause(5),
   ]
 
   first + fold(:triangles) + [

@@ -13,7 +13,13 @@ fn worked_on(moves: [Move]) -> Piece {
   var piece = Piece(Weave { across: 8, seed: 5 })
   for move in moves { _ = piece.fold(move.line(piece.stack), move.way) }
   block = recipes.block(:stick, piece.stack.outline.middle(), vec2(0.2, 0.1))
-  for step in [block, recipes.dip_all(0.5), recipes.rinse(), recipes.dip_all(0.25), Step.air(0.1)] {
+  for step in [
+    block,
+    recipes.dip_all(0.5),
+    recipes.rinse(),
+    recipes.dip_all(0.25),
+    Step.pause(0.1),
+  ] {
     step.rush(edit piece)
   }
 

@@ -51,7 +51,7 @@ pub fn Remake.work(edit self, edit bench: Bench, layout: Layout) -> Bool {
     (@done, @moments) = (@done + 1, 0)
   }
 
-  @done == @acts.size and bench.swing is none
+  @done == @acts.size and bench.flap is none
 }
 
 // Returns whether the act is over. A moment that's spent on finding the contacts doesn't count.

@@ -1,5 +1,5 @@
 import shading { vec2 }
-import ./changes { Entry }
+import ./changes { Draft }
 import ./figures { Figures, Tenths }
 import ./gesture { Tool }
 import ./kept { Kept }
@@ -151,15 +151,15 @@ test "a plan that has stopped can be made only as far as one of its steps" {
   expect studio.bench.piece.plan.acts == piece.plan.acts
 }
 
-// Makes the piece again, with an entry beside each of its dips and rinses.
-fn Studio.vary(edit self, entries: [Entry]) {
+// Makes the piece again, with a draft beside each of its dips and rinses.
+fn Studio.vary(edit self, drafts: [Draft]) {
   acts = @bench.piece.plan.acts
   var changes = Map<Size, Change>()
   for k, act in acts {
     if act is not :stay(_) { continue }
     stage = Stage.flat().after(acts[..k]) else panic("no stage")
     figures = Figures.of(act, stage.stack.outline) else panic("no figures")
-    change = entries[changes.size].read(figures) catch _ { panic("refused") }
+    change = drafts[changes.size].read(figures) catch _ { panic("refused") }
     changes[k] = change
   }
 
@@ -173,7 +173,7 @@ test "a longer dip and no rinse, or a shallow dip, go only into the new piece" {
   first = copy studio.bench.piece
   expect 1130 < Ledger.of(first).taken < 1170
 
-  studio.vary([Entry { seconds: "15" }, Entry { seconds: "0" }])
+  studio.vary([Draft { seconds: "15" }, Draft { seconds: "0" }])
   longer = studio.bench.piece
   expect Ledger.of(longer) is Ledger { taken: 2040..=2080, rinse: 0, .. }
   expect longer.moments_in_liquid() == [900]
@@ -188,7 +188,7 @@ test "a longer dip and no rinse, or a shallow dip, go only into the new piece" {
   expect studio.bench.piece.cloth.dye == first.cloth.dye
   expect studio.bench.piece.plan.acts == first.plan.acts
 
-  studio.vary([Entry { seconds: "5", depth: "5" }, Entry {}])
+  studio.vary([Draft { seconds: "5", depth: "5" }, Draft {}])
   expect 415 < Ledger.of(studio.bench.piece).taken < 445
 }
 

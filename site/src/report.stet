@@ -66,9 +66,9 @@ fn dyers_work(studio: Studio) -> Str? {
     :dip(dip) => cloths_work(studio)
       else (if dip.tub is :vat { "Carrying it to the vat." } else { "Carrying it to the rinse." })
     :unfold | :open_last_fold => "Unfolding."
-    :air(_) => cloths_work(studio)
+    :pause(_) => cloths_work(studio)
       else (if studio.bench.piece.taken() == 0 { "A white cloth." } else { "Finished." })
-    :air_quickly => "Airing the cloth."
+    :air => "Airing the cloth."
   }
 }
 
@@ -77,8 +77,7 @@ fn cloths_work(studio: Studio) -> Str? {
   match studio.bench.immersion(studio.layout) {
     some((:vat, _)) => "The dye is soaking in."
     some((:rinse, _)) => "The rinse takes off what hasn't held."
-    none if piece.stack.is_flat() and not piece.is_dry() and piece.clamps().is_empty() =>
-      "The air is turning green to blue."
+    none if piece.is_open() and not piece.is_dry() => "The air is turning green to blue."
     none => none
   }
 }

@@ -7,7 +7,7 @@ import ./steps { Step }
 // The second corner is at the top right.
 fn with_a_blue_corner() -> Piece {
   var piece = Piece(Weave { across: 32, seed: 1 })
-  dyeing = [recipes.dip_corner(piece.stack.outline, 1, 0.33, 4), Step.air(9)]
+  dyeing = [recipes.dip_corner(piece.stack.outline, 1, 0.33, 4), Step.pause(9)]
   for it in dyeing + recipes.fold(:squares) { it.rush(edit piece) }
   piece
 }

@@ -6,14 +6,15 @@ import ./rules/bundle { Way }
 import ./rules/clamp { Clamp }
 import ./rules/dye { Bath, dye_rate }
 
+// A `pause` only lets time pass, while `air` hurries the air along until it has nothing more to do.
 pub type Step =
   | fold(Line, Way)
   | clamp(Clamp)
   | dip(Dip)
   | unfold
   | open_last_fold
-  | air(seconds: F32)
-  | air_quickly
+  | pause(seconds: F32)
+  | air
 
 // Does a step all at once, with nobody watching.
 pub fn Step.rush(self, edit piece: Piece) {
@@ -26,8 +27,8 @@ pub fn Step.rush(self, edit piece: Piece) {
       piece.remove_clamps()
     }
     :open_last_fold => piece.unfold()
-    :air(seconds) => leave(edit piece, :air, seconds)
-    :air_quickly => while not piece.air_for(dye_rate) {}
+    :pause(seconds) => leave(edit piece, :air, seconds)
+    :air => while not piece.air_for(dye_rate) {}
   }
 }
 

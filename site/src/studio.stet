@@ -29,7 +29,7 @@ pub type Studio {
   pub readonly layout: Layout,
   pub readonly bench: Bench,
   pub readonly washing: Washing,
-  pub readonly dyer: Dyer = Dyer([:air(2.5)]),
+  pub readonly dyer: Dyer = Dyer([:pause(2.5)]),
   pub readonly water: Water = Water(),
   pub readonly is_showing_recipes: Bool = true,
   pub readonly is_touched: Bool = false,
@@ -78,7 +78,7 @@ pub fn Studio.new(
 // A bundle that's being carried moves with the tubs, so that it stays at the same depth.
 pub fn Studio.resize(edit self, aspect: F32) {
   before = replace(edit @layout, Layout(aspect))
-  shift = vec2(@layout.vat.left - before.vat.left, @layout.vat.rim - before.vat.rim)
+  shift = vec2(@layout.vat.left - before.vat.left, @layout.rim() - before.rim())
   if edit @bench.hand is some(hand) {
     hand.goal += shift
     @bench.pose.at += shift
@@ -219,7 +219,7 @@ pub fn Studio.step(edit self) {
   }
 
   @time += step_seconds
-  are_hands_free = @gesture is none and @bench.hand is none and @bench.swing is none
+  are_hands_free = @gesture is none and @bench.hand is none and @bench.flap is none
   if are_hands_free and @dyer.steps.is_empty() and @remake is none { @begin_next_job() }
 
   // Without this step, the claim takes half a minute to prove.
@@ -238,20 +238,19 @@ pub fn Studio.step(edit self) {
   @washing.step(@layout, step_seconds)
   @water.step(@bench, @layout, step_seconds)
 
-  is_away = @bench.hand is not none and @layout.tub_under(@bench.pose.at) is not none
-  @peek = mix(@peek, if is_away and @is_peek_wanted { 1 } else { 0 }, easing(8, step_seconds))
+  is_over_a_tub = @bench.hand is not none and @layout.tub_under(@bench.pose.at) is not none
+  is_peeking = is_over_a_tub and @is_peek_wanted
+  @peek = mix(@peek, if is_peeking { 1 } else { 0 }, easing(8, step_seconds))
 }
 
 spec fn Studio.is_about_to_air(self) -> Bool {
   @jobs.first() is some(:order(:air)) and @dyer.steps.is_empty() and @is_undisturbed()
 }
 
-spec fn Studio.is_airing_quickly(self) -> Bool {
-  @dyer.steps == [:air_quickly] and @is_undisturbed()
-}
+spec fn Studio.is_airing_quickly(self) -> Bool { @dyer.steps == [:air] and @is_undisturbed() }
 
 spec fn Studio.is_undisturbed(self) -> Bool {
-  @gesture is none and @bench.hand is none and @bench.swing is none and @remake is none
+  @gesture is none and @bench.hand is none and @bench.flap is none and @remake is none
 }
 
 fn Studio.begin_next_job(edit self) {
@@ -277,7 +276,7 @@ fn Studio.begin_next_job(edit self) {
     }
     :recipe(recipe) => {
       @lay_white_cloth(@new_weave())
-      @dyer = Dyer([:air(0.8)] + recipe.steps(edit @rng) + [:air(4)])
+      @dyer = Dyer([:pause(0.8)] + recipe.steps(edit @rng) + [:pause(4)])
       (@recipe_in_hand, @next_recipe) = (recipe, Recipe.all[(Int(recipe) + 1) % Recipe.all.size])
     }
   }

@@ -38,7 +38,7 @@ test "a block is drawn over just the cloth that it keeps the dye out of" {
   expect_drawn_as_it_clamps(each(Shape.all), center, 5000, each(0, 0.6, 2, 4.5), pose)
 }
 
-test "so it is at any size and angle, past the hem, and on a bundle that's swinging" (
+test "so it is at any size and angle, past the hem, and on a bundle that's swaying" (
   shape: Shape,
   center: [Coordinate; 2],
   radius: Radius,

@@ -83,7 +83,7 @@ fn draw_bundle(edit pass: RenderPass, studio: Studio, picture: Texture, pixel_si
 
   var clamps = copy bench.piece.clamps()
   if studio.gesture?.clamp() is some(in_hand) { clamps.push(in_hand) }
-  layers.draw(edit pass, stack, bench.swing?.openness else 0, bench.pose, picture, pixel_size)
+  layers.draw(edit pass, stack, bench.flap?.openness else 0, bench.pose, picture, pixel_size)
   blocks.draw(edit pass, clamps, stack, bench.pose, pixel_size)
   if bench.hand is some(hand) {
     grip = bench.pose.to_room(hand.grip)

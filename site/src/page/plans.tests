@@ -83,7 +83,7 @@ test "a ring and a stick are listed with their sizes, and Unclamp takes both off
   expect_ledger(tab, 2573, 2573, 0)
 }
 
-test "a bad entry is refused with its reason, and changes are forgotten when another piece comes" {
+test "a bad figure is refused with its reason, and changes are forgotten when another piece comes" {
   set_time_limit(4m)
   tab = open_dye_house()
   tab.click("Plan")
@@ -143,7 +143,7 @@ test "a piece that's past its 200th step goes on taking dye, and its plan says t
   set_time_limit(4m)
   var piece = Piece(Weave { across: 4, seed: 1 })
   for _ in 0..100 {
-    for step in [recipes.dip_edge(piece.stack.outline, 0, 0.2, 0.1), Step.air(3)] {
+    for step in [recipes.dip_edge(piece.stack.outline, 0, 0.2, 0.1), Step.pause(3)] {
       step.rush(edit piece)
     }
   }
