@@ -1,6 +1,5 @@
 // Air it, from the order to the ledger and the plan.
 import ./ledger { Ledger }
-import ./orders { Order }
 import ./piece { Piece }
 import ./plan { Plan }
 import ./report { Report }
@@ -9,6 +8,7 @@ import ./rules/dye { Cell, Dye, capacity, supply_per_cell }
 import ./rules/weave { Weave }
 import ./samples
 import ./studio { Studio }
+import ./techniques { Technique }
 import ./test_numbers { expect_about }
 import ./test_studio { line_up, listed, wait, wait_moments, with_white_cloth }
 import ./test_wishes { Wish }
@@ -39,12 +39,12 @@ fn Studio.expect_ledger(self, taken: Int, blue: Int, rinse: Int) {
   expect_about(ledger.rinse, rinse)
 }
 
-const sixteen_discs: List<Order> = [:fold(:squares), :clamp(:disc), :dip_all, :unfold]
+const sixteen_discs: List<Technique> = [:fold(:squares), :clamp(:disc), :dip_all, :unfold]
 
 test "sixteen discs keep their blue if Air it comes between Unfold and Rinse" {
   set_time_limit(2m)
   var studio = with_white_cloth(256)
-  line_up(edit studio, sixteen_discs + [Order.air, Order.rinse])
+  line_up(edit studio, sixteen_discs + [Technique.air, Technique.rinse])
   wait(edit studio, 30)
   studio.expect_ledger(1153, 826, 327)
   expect listed(studio)[8..] == [
@@ -57,7 +57,7 @@ test "sixteen discs keep their blue if Air it comes between Unfold and Rinse" {
 test "without it, the rinse still washes out their green" {
   set_time_limit(2m)
   var studio = with_white_cloth(256)
-  line_up(edit studio, sixteen_discs + [Order.rinse])
+  line_up(edit studio, sixteen_discs + [Technique.rinse])
   wait(edit studio, 30)
   studio.expect_ledger(1153, 498, 655)
 }
@@ -170,13 +170,13 @@ test "the greenest cloth that there can be is blue in time, though its contacts 
 
 test "green that's buried or clamped stays green, and the next order still goes ahead" {
   set_time_limit(2m)
-  orders: List<Order> = each(
-    [Order.fold(:squares), :dip_all, :dip_all, :dip_all, :dip_all],
-    [Order.dip_all, :clamp(:disc)],
+  techniques: List<Technique> = each(
+    [Technique.fold(:squares), :dip_all, :dip_all, :dip_all, :dip_all],
+    [Technique.dip_all, :clamp(:disc)],
   )
 
   var studio = with_white_cloth(64)
-  line_up(edit studio, orders + [Order.air, Order.unfold, Order.air])
+  line_up(edit studio, techniques + [Technique.air, Technique.unfold, Technique.air])
   studio.wait_for_airing()
   before = copy studio.bench.piece
   studio.see_it_aired()
@@ -211,7 +211,7 @@ test "dips with airings between go round the corners, and dye just as they would
 
 // The model is the same piece, left in the air until its dye has moved as many times.
 test "whatever came before, it only does what waiting would, and the order behind it is done" (
-  orders: List<Order>,
+  techniques: List<Technique>,
   wish: Wish,
   moments: u8,
   is_fine: Bool,
@@ -219,8 +219,8 @@ test "whatever came before, it only does what waiting would, and the order behin
   set_time_limit(4m)
   var studio = with_white_cloth(if is_fine { 35 } else { 8 })
   wish.ask(edit studio)
-  for order in [Order.dip_edge] + orders {
-    line_up(edit studio, [order])
+  for technique in [Technique.dip_edge] + techniques {
+    line_up(edit studio, [technique])
     wait(edit studio, 4)
   }
 

@@ -3,12 +3,12 @@ import icons { Icon }
 import widgets/tabs
 import ./foldings { Folding }
 import ./gesture { Tool }
-import ./orders { Order }
 import ./planning { PlanTools }
 import ./recipes { Recipe }
 import ./report { Report }
 import ./rules/clamp { Shape }
 import ./session
+import ./techniques { Technique }
 
 table Mode | label: Str | hint: Str {
   watch    | "Watch"    | "The dyer is resting. Press a piece on the line to take it down."
@@ -56,7 +56,7 @@ fn choose(chosen: Mode) {
   }
 }
 
-fn order(it: Order) { session.send(:ask(:order(it))) }
+fn order(technique: Technique) { session.send(:ask(:technique(technique))) }
 
 pub view Tools(report: Report) {
   <div class="tools">

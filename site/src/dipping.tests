@@ -2,18 +2,18 @@
 import shading { vec2 }
 import ./foldings { Folding }
 import ./ledger { Ledger }
-import ./orders { Order }
 import ./piece { Piece }
 import ./recipes { Recipe }
 import ./rules/weave { Weave }
 import ./studio { Studio }
+import ./techniques { Technique }
 import ./test_folds { Move }
 import ./test_numbers { expect_about, scatter }
 import ./test_studio { line_up, listed, wait, wait_moments, with_white_cloth }
 import ./tub { Tub }
 
-fn Studio.carry_out(edit self, orders: [Order]) {
-  line_up(edit self, orders)
+fn Studio.carry_out(edit self, techniques: [Technique]) {
+  line_up(edit self, techniques)
   while @has_orders() or @bench.is_away { @step() }
 }
 
@@ -37,8 +37,8 @@ test "Dip an edge, twice, is two dips" {
 test "a snowflake's dip and its rinse are one stay each, whichever comes first" {
   tubs = each([Tub.vat, Tub.rinse], [Tub.rinse, Tub.vat])
   var studio = with_white_cloth(24, aspect: F32(each(1.9, 0.7)))
-  orders = tubs.map(tub => if tub is :vat { Order.dip_edge } else { Order.rinse })
-  studio.carry_out([Order.fold(:snowflake)] + orders)
+  techniques = tubs.map(tub => if tub is :vat { Technique.dip_edge } else { Technique.rinse })
+  studio.carry_out([Technique.fold(:snowflake)] + techniques)
   expect studio.stays() == tubs and studio.dips() == ["Dip it 4.0 cm deep"]
 }
 
@@ -62,11 +62,11 @@ test "a recipe has one stay for each of its dips, in that dip's tub" (
   expect studio.stays() == tubs
 }
 
-table Button | order: Order | tub: Tub {
-  corner     | :dip_corner  | :vat
-  edge       | :dip_edge    | :vat
-  whole      | :dip_all     | :vat
-  rinse      | :rinse       | :rinse
+table Button | technique: Technique | tub: Tub {
+  corner     | :dip_corner          | :vat
+  edge       | :dip_edge            | :vat
+  whole      | :dip_all             | :vat
+  rinse      | :rinse               | :rinse
 }
 
 fn with_bundle(folding: Folding?, moves: [Move], is_wide: Bool) -> Studio {
@@ -88,7 +88,7 @@ test "after any folding, the second of two dips takes the bundle below the surfa
   folding = Folding.all.get(each(0..=Folding.all.size))
   (first, second) = (each(Button.all), each(Button.all))
   var studio = with_bundle(folding, [], each(true, false)), descents = 0
-  line_up(edit studio, [first.order, second.order])
+  line_up(edit studio, [first.technique, second.technique])
   while studio.has_orders() or studio.bench.hand is not none {
     is_between = not studio.stays().is_empty() and not studio.hangs_below_the_surface()
     studio.step()
@@ -123,7 +123,7 @@ test "on any bundle, each dip or rinse is one stay in its own tub, whatever come
       studio.release()
     }
     :stopped(button, moments) => {
-      line_up(edit studio, [button.order])
+      line_up(edit studio, [button.technique])
       wait_moments(edit studio, scatter(moments))
       studio.stop_dyer()
     }
@@ -132,7 +132,7 @@ test "on any bundle, each dip or rinse is one stay in its own tub, whatever come
   var left_alone = copy studio
   left_alone.carry_out([])
   for press in presses {
-    line_up(edit studio, [press.button.order])
+    line_up(edit studio, [press.button.technique])
     wait_moments(edit studio, Int(scatter(press.pause)) * 4)
     if press.turns_the_phone {
       studio.resize(studio.layout.camera.size.y / studio.layout.camera.size.x)

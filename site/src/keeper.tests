@@ -45,7 +45,10 @@ fn first_samples(count: Size) -> List<Record> { List.filled_by(count, k => Recor
 test "a piece that was in the vat comes back on the board, still green, and the dyer rests" {
   var first = visit()
   first.ask(
-    [:new_cloth, :order(:fold(:squares)), :order(:clamp(:disc)), :order(:dip_all), :order(:unfold)],
+    [
+      :new_cloth, :technique(:fold(:squares)), :technique(:clamp(:disc)), :technique(:dip_all),
+      :technique(:unfold),
+    ],
     11,
   )
   expect first.studio.bench.immersion(first.studio.layout) is not none
@@ -65,7 +68,7 @@ test "a person's pieces come back first on the line, and samples have the spare 
   count = each(1..=5)
   var first = visit(), mine = List<Record>()
   for _ in 0..count {
-    first.ask([:new_cloth, :order(:dip_corner), :new_cloth], 15)
+    first.ask([:new_cloth, :technique(:dip_corner), :new_cloth], 15)
     mine.insert(0, first.line()[0])
   }
 
@@ -80,7 +83,7 @@ test "a person's pieces come back first on the line, and samples have the spare 
 test "an overdyed sample and its untouched twin both hang, and each comes down when it's pressed" {
   var first = visit()
   first.ask(
-    [:take_down(first.studio.washing.hung[0].piece.id), :order(:dip_corner), :new_cloth],
+    [:take_down(first.studio.washing.hung[0].piece.id), :technique(:dip_corner), :new_cloth],
     15,
   )
   var second = visit(file: first.file)
@@ -97,7 +100,7 @@ test "an overdyed sample and its untouched twin both hang, and each comes down w
 
 test "an undipped cloth is kept until another comes to the board" {
   var first = visit()
-  first.ask([:new_cloth, :order(:fold(:star))], 6)
+  first.ask([:new_cloth, :technique(:fold(:star))], 6)
   expect Kept.read(first.file).board?.layers == 12
   first.ask([:new_cloth], 1)
   expect Kept.read(first.file) is Kept { line: [], board: none, is_damaged: false }
@@ -105,7 +108,7 @@ test "an undipped cloth is kept until another comes to the board" {
 
 test "a block that's being moved isn't lost" {
   var first = visit()
-  first.ask([:order(:clamp(:disc))], 2)
+  first.ask([:technique(:clamp(:disc))], 2)
   clamps = copy first.board().clamps
   first.studio.press(vec2(48, 51), :clamp(:disc))
   first.studio.drag(vec2(60, 60))
@@ -120,7 +123,7 @@ test "nothing is saved unless the person's pieces have changed" {
   expect first.saves == 0
 
   // Green stays inside a bundle, long after it has stopped moving.
-  first.ask([:order(:fold(:squares)), :order(:dip_all)], 120)
+  first.ask([:technique(:fold(:squares)), :technique(:dip_all)], 120)
   first.wait(10)
   expect first.saves == 1
 }
@@ -150,7 +153,7 @@ test "a piece that's worked by hand, with a reload in mid-dip, is made again in 
     and Set.of(stay.waterlines).size > 100
 
   var second = visit(file: first.file)
-  second.ask([:order(:open_last_fold), :order(:dip_edge), :order(:unfold)], 30)
+  second.ask([:technique(:open_last_fold), :technique(:dip_edge), :technique(:unfold)], 30)
   made = second.board()
   second.studio.make_again()
   second.wait(60)
@@ -165,13 +168,13 @@ test "pieces from before there were plans come back without one, and can be dyed
   expect (first.line() + [bundle]).all(it => it.standing is :missing)
 
   first.studio.make_again()
-  first.ask([:order(:dip_all)], 15)
+  first.ask([:technique(:dip_all)], 15)
   var second = visit(file: first.file)
   expect second.line() == first.line() and second.board() == first.board()
   expect second.board() is Record { acts: [], standing: :missing, .. }
   expect second.board().vat < bundle.vat
 
-  second.ask([:new_cloth, :order(:dip_corner)], 40)
+  second.ask([:new_cloth, :technique(:dip_corner)], 40)
   third = visit(file: second.file).board()
   expect third is Record { acts: [:stay(_), :air(_)], standing: :whole, .. }
 }

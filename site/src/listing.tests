@@ -1,7 +1,7 @@
 import shading { vec2 }
 import ./gesture { Tool }
 import ./ledger { Ledger }
-import ./orders { Order }
+import ./techniques { Technique }
 import ./test_numbers { scatter, scatter_place }
 import ./test_studio { line_up, listed, wait, with_white_cloth }
 import ./test_wishes { Wish }
@@ -13,7 +13,7 @@ fn folds(flap: Str, layers: [Int]) -> List<Text> {
   )
 }
 
-const up_to_the_opening: List<Order> = [:fold(:squares), :clamp(:disc), :dip_all, :unfold]
+const up_to_the_opening: List<Technique> = [:fold(:squares), :clamp(:disc), :dip_all, :unfold]
 
 test "sixteen discs are six folds, a disc, a dip, an opening and a rinse, with an airing between" {
   set_time_limit(2m)
@@ -35,7 +35,7 @@ test "sixteen discs are six folds, a disc, a dip, an opening and a rinse, with a
 test "a rinse that comes straight after the opening begins with the green that the ledger had" {
   set_time_limit(2m)
   var studio = with_white_cloth(256), green = 0
-  line_up(edit studio, up_to_the_opening + [Order.rinse])
+  line_up(edit studio, up_to_the_opening + [Technique.rinse])
   while studio.bench.immersion(studio.layout) is not some((:rinse, _)) {
     green = Ledger.of(studio.bench.piece).green
     studio.step()

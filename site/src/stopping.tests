@@ -5,10 +5,10 @@ import ./gesture { Tool }
 import ./keeper { Keeper }
 import ./kept { Kept }
 import ./ledger { Ledger }
-import ./orders { Order }
 import ./recipes { Recipe }
 import ./report { Report }
 import ./studio { Studio }
+import ./techniques { Technique }
 import ./test_files { file_saved_from }
 import ./test_numbers { expect_about, scatter }
 import ./test_studio { line_up, listed, wait, wait_moments, with_white_cloth }
@@ -98,7 +98,7 @@ test "a recipe that's tapped in the vat takes nobody's peg, but one that's dragg
   }
 }
 
-type Work = recipe(Recipe) | orders(Folding?, Order, Order) | remake(Folding?)
+type Work = recipe(Recipe) | orders(Folding?, Technique, Technique) | remake(Folding?)
 
 // Returns when the cloth first meets the liquid, since there's most to go wrong from then on.
 fn Studio.begin(edit self, work: Work) {
@@ -175,7 +175,7 @@ test "a press that stops the dyer and becomes a drag folds, clamps or dips as an
 
   pieces = [0, 1].map(orders => {
     var studio = with_white_cloth(8)
-    line_up(edit studio, List.filled(orders, Order.rinse))
+    line_up(edit studio, List.filled(orders, Technique.rinse))
     studio.press(vec2(28, 51), tool)
     studio.drag(to)
     wait(edit studio, 3)

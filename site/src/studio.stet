@@ -7,7 +7,6 @@ import ./dyer { Dyer }
 import ./gesture { Gesture, Tool, fingertip, is_on_bundle }
 import ./kept { Kept }
 import ./layout { Layout, cloth_size }
-import ./orders { Order }
 import ./piece { Piece }
 import ./plane { easing }
 import ./pose { Pose }
@@ -15,13 +14,19 @@ import ./recipes { Recipe }
 import ./remake { Remake }
 import ./rules/dye { dye_rate }
 import ./rules/weave { Across, Weave }
+import ./techniques { Technique }
 import ./washing { Hung, Washing }
 import ./water { Water }
 
 pub const step_seconds: F32 = 1.0 / dye_rate
 
 // What the dyer turns to once the steps in hand are done.
-pub type Job = order(Order) | new_cloth | recipe(Recipe) | take_down(id: u32) | remake(Remake)
+pub type Job =
+  | technique(Technique)
+  | new_cloth
+  | recipe(Recipe)
+  | take_down(id: u32)
+  | remake(Remake)
 
 // `peek` is how clearly the board shows the inside of a bundle that's away from it, from 0.0 to
 // 1.0. `is_touched` says that a person has pressed the cloth or asked for something on this visit.
@@ -41,7 +46,7 @@ pub type Studio {
   pub readonly remake: Remake? = none,
   next_recipe: Recipe = :snow_flowers,
   jobs: List<Job> = [],
-  orders_done: Int = 0,
+  next_corner: Int = 0,
   last_id: u32,
   across: Across,
   rng: Rng,
@@ -244,7 +249,7 @@ pub fn Studio.step(edit self) {
 }
 
 spec fn Studio.is_about_to_air(self) -> Bool {
-  @jobs.first() is some(:order(:air)) and @dyer.steps.is_empty() and @is_undisturbed()
+  @jobs.first() is some(:technique(:air)) and @dyer.steps.is_empty() and @is_undisturbed()
 }
 
 spec fn Studio.is_airing_quickly(self) -> Bool { @dyer.steps == [:air] and @is_undisturbed() }
@@ -256,16 +261,12 @@ spec fn Studio.is_undisturbed(self) -> Bool {
 fn Studio.begin_next_job(edit self) {
   @recipe_in_hand = none
   if @jobs.is_empty() and @is_showing_recipes { @jobs.push(:recipe(@next_recipe)) }
-  if @jobs.is_empty() or (@jobs[0] is not :order(_) and not @finish_piece()) { return }
+  if @jobs.is_empty() or (@jobs[0] is not :technique(_) and not @finish_piece()) { return }
   match @jobs.remove(0) {
-    // With nothing to open, Unfold isn't waited for, and doesn't make the next dip skip a corner.
-    :order(:unfold) if @bench.piece.is_open() => {}
-    :order(order) => {
-      @dyer = Dyer(order.steps(@bench.piece.stack, @orders_done))
+    :technique(technique) => {
+      @dyer = Dyer(technique.steps(@bench.piece, @next_corner))
       @bench.worker = :person
-
-      // An airing stands in for waiting, so it doesn't make the next dip skip a corner.
-      if order is not :air { @orders_done += 1 }
+      if technique.moves_on_a_corner(@bench.piece) { @next_corner += 1 }
     }
     :new_cloth => @lay_white_cloth(@new_weave())
     :take_down(id) => if @washing.take_down(id) is some(hung) { @replace_piece(hung) }

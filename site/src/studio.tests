@@ -32,8 +32,11 @@ test "orders are done one after another, and then the dyer waits" {
 
 test "a long run of orders is done to the end" {
   var studio = with_white_cloth(24)
-  corners = List.filled(4, Order.dip_corner)
-  line_up(edit studio, [Order.fold(:squares), Order.clamp(:disc)] + corners + [Order.unfold])
+  corners = List.filled(4, Technique.dip_corner)
+  line_up(
+    edit studio,
+    [Technique.fold(:squares), Technique.clamp(:disc)] + corners + [Technique.unfold],
+  )
   wait(edit studio, 60)
   expect studio.bench.piece.taken() > 0 and studio.bench.piece.stack.is_flat()
 }
@@ -88,7 +91,7 @@ test "the studio says that it has orders until the last fold, block and dip of t
 
 test "a dyed piece is opened and aired before it's hung up, and a white one isn't kept" {
   var studio = with_white_cloth(24)
-  for job in [Job.new_cloth, Job.order(:fold(:fan)), Job.order(:dip_edge), Job.new_cloth] {
+  for job in [Job.new_cloth, Job.technique(:fold(:fan)), Job.technique(:dip_edge), Job.new_cloth] {
     studio.ask(job)
   }
 
@@ -162,11 +165,17 @@ fn Studio.drag_for(edit self, seconds: Int, tool: Tool, from: Vec2, to: Vec2) {
 }
 
 test "a sample is the person's once a button has folded, clamped, dipped or rinsed it" {
-  order = each(Order.fold(:fan), Order.clamp(:ring), Order.dip_corner, Order.rinse, Order.unfold)
+  technique = each(
+    Technique.fold(:fan),
+    Technique.clamp(:ring),
+    Technique.dip_corner,
+    Technique.rinse,
+    Technique.unfold,
+  )
   var studio = with_a_sample()
-  line_up(edit studio, [order])
+  line_up(edit studio, [technique])
   wait(edit studio, 4)
-  expect (studio.bench.piece.owner is :person) == (order is not :unfold)
+  expect (studio.bench.piece.owner is :person) == (technique is not :unfold)
 }
 
 test "so it is when that's done by hand" {
@@ -253,7 +262,7 @@ test "a line that's full of the person's pieces turns the dyer's away, but takes
 test "a piece that was asked for still comes down, if it loses its peg while the request waits" {
   var studio = Studio([], 8, 1.9, 1)
   ids = List.filled_by(4, _ => studio.dye_and_hang())
-  for job in [Job.order(:dip_all), Job.new_cloth, Job.take_down(ids[0])] { studio.ask(job) }
+  for job in [Job.technique(:dip_all), Job.new_cloth, Job.take_down(ids[0])] { studio.ask(job) }
   wait(edit studio, 20)
   expect studio.bench.piece.id == ids[0]
 }

@@ -1,8 +1,8 @@
 // Setting a studio up and letting it run, for other tests to use.
 import ./listing { cards_for }
-import ./orders { Order }
 import ./rules/weave { Across }
 import ./studio { Studio }
+import ./techniques { Technique }
 
 // The dyer is resting, and the cloth is `across` cells wide. The page's is 256, which is slow.
 pub fn with_white_cloth(across: Across, aspect: F32 = 1.9, seed: u32 = 1) -> Studio {
@@ -12,8 +12,8 @@ pub fn with_white_cloth(across: Across, aspect: F32 = 1.9, seed: u32 = 1) -> Stu
 }
 
 // No time passes, so they're all waiting before the first begins.
-pub fn line_up(edit studio: Studio, orders: [Order]) {
-  for order in orders { studio.ask(:order(order)) }
+pub fn line_up(edit studio: Studio, techniques: [Technique]) {
+  for technique in techniques { studio.ask(:technique(technique)) }
 }
 
 pub fn wait(edit studio: Studio, seconds: Int) { wait_moments(edit studio, seconds * 60) }

@@ -1,11 +1,11 @@
 // What a person can ask of the studio, for other tests to use. A job can hold a plan, and a
 // generated one would hold a plan that no piece ever had.
-import ./orders { Order }
 import ./recipes { Recipe }
 import ./studio { Studio }
+import ./techniques { Technique }
 
 pub type Wish =
-  | order(Order)
+  | technique(Technique)
   | new_cloth
   | recipe(Recipe)
   | take_down(id: u32)
@@ -14,7 +14,7 @@ pub type Wish =
 
 pub fn Wish.ask(self, edit studio: Studio) {
   match self {
-    :order(order) => studio.ask(:order(order))
+    :technique(technique) => studio.ask(:technique(technique))
     :new_cloth => studio.ask(:new_cloth)
     :recipe(recipe) => studio.ask(:recipe(recipe))
     :take_down(id) => studio.ask(:take_down(id))
