@@ -45,7 +45,7 @@ fn Kept.add(edit self, body: [u8]) -> Bool {
   match bytes.try_decode<Entry>(body) {
     some(:on_line(record)) if @line.size < most_hung => {
       piece = record.to_piece() else return false
-      if not (piece.is_open() and piece.is_dry() and piece.taken() > 0) { return false }
+      if not piece.is_fit_to_hang() { return false }
       @line.push(piece)
       true
     }

@@ -134,6 +134,8 @@ pub fn Piece.clamps(self) -> read List<Clamp> { @cloth.binding.clamps }
 
 pub fn Piece.is_open(self) -> Bool { @stack.is_flat() and @clamps().is_empty() }
 
+pub fn Piece.is_fit_to_hang(self) -> Bool { @taken() > 0 and @is_open() and @is_dry() }
+
 // When the clamps run out, the oldest is used again.
 pub fn Piece.add_clamp(edit self, clamp: Clamp) {
   spec before = (old @cloth).binding.clamps

@@ -6,16 +6,16 @@ import ./changes { Change }
 import ./dyer { Dyer }
 import ./gesture { Gesture, Tool, fingertip, is_on_bundle }
 import ./kept { Kept }
-import ./layout { Layout, cloth_size }
+import ./layout { Layout }
 import ./piece { Piece }
 import ./plane { easing }
-import ./pose { Pose }
 import ./recipes { Recipe }
 import ./remake { Remake }
 import ./rules/dye { dye_rate }
 import ./rules/weave { Across, Weave }
+import ./swapping { Bolt, can_be_put_away, swap_in }
 import ./techniques { Technique }
-import ./washing { Hung, Washing }
+import ./washing { Washing }
 import ./water { Water }
 
 pub const step_seconds: F32 = 1.0 / dye_rate
@@ -47,8 +47,7 @@ pub type Studio {
   next_recipe: Recipe = :snow_flowers,
   jobs: List<Job> = [],
   next_corner: Int = 0,
-  last_id: u32,
-  across: Across,
+  bolt: Bolt,
   rng: Rng,
 }
 
@@ -71,8 +70,7 @@ pub fn Studio.new(
     layout,
     bench,
     washing: Washing(pieces, layout),
-    last_id,
-    across,
+    bolt: Bolt(across, last_id),
     rng: random.new(seed),
   }
 
@@ -261,65 +259,42 @@ spec fn Studio.is_undisturbed(self) -> Bool {
 fn Studio.begin_next_job(edit self) {
   @recipe_in_hand = none
   if @jobs.is_empty() and @is_showing_recipes { @jobs.push(:recipe(@next_recipe)) }
-  if @jobs.is_empty() or (@jobs[0] is not :technique(_) and not @finish_piece()) { return }
+  if @jobs.is_empty() { return }
+  if @jobs[0] is not :technique(_) {
+    @work_toward_hanging()
+    if not can_be_put_away(@bench.piece) { return }
+  }
+
   match @jobs.remove(0) {
     :technique(technique) => {
       @dyer = Dyer(technique.steps(@bench.piece, @next_corner))
       @bench.worker = :person
       if technique.moves_on_a_corner(@bench.piece) { @next_corner += 1 }
     }
-    :new_cloth => @lay_white_cloth(@new_weave())
-    :take_down(id) => if @washing.take_down(id) is some(hung) { @replace_piece(hung) }
+    :new_cloth => @lay_white_cloth(@bolt.new_weave(edit @rng))
+    :take_down(id) => if @washing.take_down(id) is some(hung) {
+      swap_in(hung, edit @bench, edit @washing, @layout)
+    }
     :remake(remake) => {
       @lay_white_cloth(remake.weave)
       @bench.piece.note_work_by(:person)
       @remake = remake
     }
     :recipe(recipe) => {
-      @lay_white_cloth(@new_weave())
+      @lay_white_cloth(@bolt.new_weave(edit @rng))
       @dyer = Dyer([:pause(0.8)] + recipe.steps(edit @rng) + [:pause(4)])
       (@recipe_in_hand, @next_recipe) = (recipe, Recipe.all[(Int(recipe) + 1) % Recipe.all.size])
     }
   }
 }
 
-// A dyed piece is opened and aired before it's hung up. Returns whether that has been done.
-fn Studio.finish_piece(edit self) -> Bool {
-  if @bench.piece.taken() == 0 { return true }
-  if not @bench.piece.is_open() {
-    @dyer = Dyer([:unfold])
-    return false
-  }
-
-  // Nobody wants to wait for this, so the air works at twice its speed.
-  @bench.piece.step(:air)
-  @bench.piece.is_dry()
+// A dyed piece is opened and aired before it's hung up. Nobody wants to wait for that, so this
+// gives it a second moment of air for each one that passes.
+fn Studio.work_toward_hanging(edit self) {
+  if @bench.piece.taken() == 0 { return }
+  if @bench.piece.is_open() { @bench.piece.step(:air) } else { @dyer = Dyer([:unfold]) }
 }
-
-fn Studio.new_weave(edit self) -> Weave { Weave { across: @across, seed: u32.wrap(@rng.next()) } }
 
 fn Studio.lay_white_cloth(edit self, weave: Weave) {
-  var piece = Piece(weave)
-  @last_id += 1
-  piece.id = @last_id
-  left_edge = @layout.camera.top_left.x
-  @replace_piece(Hung {
-    piece,
-    at: vec2(left_edge - cloth_size, @layout.board.y - cloth_size / 2),
-    size: cloth_size,
-  })
-}
-
-// The piece that was on the board goes to the line, unless it was never dyed.
-fn Studio.replace_piece(edit self, take arriving: Hung) {
-  Hung { piece, at, size } = take arriving
-  var bench = Bench(piece, @layout)
-  bench.pose = Pose { pivot: vec2(0.5, 0), at, scale: size }
-  var leaving = replace(edit @bench, bench)
-  if leaving.piece.taken() == 0 { return }
-
-  // This also frees its paths, which take far more memory than its dye.
-  leaving.piece.remove_clamps()
-  (top, scale) = (leaving.pose.to_room(vec2(0.5, 0)), leaving.pose.scale)
-  @washing.hang(Hung { piece: leaving.piece, at: top, size: scale })
+  swap_in(@bolt.cut(weave, @layout), edit @bench, edit @washing, @layout)
 }
