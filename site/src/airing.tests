@@ -124,7 +124,7 @@ test "it calls off a recipe, and the piece that it turns blue is still the dyer'
   studio.wait_for_airing()
   wait(edit studio, 60)
   piece = studio.bench.piece
-  expect studio.recipe_in_hand is none and not piece.stack.is_flat()
+  expect studio.queue.in_hand is not :recipe(_, _) and not piece.stack.is_flat()
   expect piece.held.blue > 0 and piece.owner is :dyer
 }
 

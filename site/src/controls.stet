@@ -105,7 +105,7 @@ view Recipes(is_showing_all: Bool) {
   <select aria-label="Pattern" value={edit @pattern}>
     for recipe in Recipe.all { <option value={recipe.name}>{recipe.title}</option> }
   </select>
-  <button on.click={session.send(:ask(:recipe(@pattern)))}>"Make it"</button>
+  <button on.click={session.send(:make_recipe(@pattern))}>"Make it"</button>
   <span class="invitation">"Or drag the cloth, and dye your own."</span>
 }
 

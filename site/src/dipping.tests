@@ -44,7 +44,7 @@ test "a snowflake's dip and its rinse are one stay each, whichever comes first" 
 
 test "the dyer's Rose window has two dips and a rinse" {
   var studio = with_white_cloth(8, aspect: F32(each(1.9, 0.7)))
-  studio.ask(:recipe(:rose_window))
+  studio.make_recipe(:rose_window)
   wait(edit studio, 60)
   expect studio.stays() == [:vat, :vat, :rinse]
 }
@@ -55,10 +55,11 @@ test "a recipe has one stay for each of its dips, in that dip's tub" (
   is_wide: Bool,
 ) {
   var studio = with_white_cloth(2, aspect: if is_wide { 1.9 } else { 0.7 }, seed: seed)
-  studio.ask(:recipe(recipe))
+  studio.make_recipe(recipe)
   studio.step()
-  tubs = studio.dyer.steps.filter_map(step => if step is :dip(dip) { dip.tub } else { none })
-  while studio.recipe_in_hand is not none { studio.step() }
+  :recipe(_, dyer) = studio.queue.in_hand else panic("the recipe hasn't begun")
+  tubs = dyer.steps.filter_map(step => if step is :dip(dip) { dip.tub } else { none })
+  while studio.queue.in_hand is :recipe(_, _) { studio.step() }
   expect studio.stays() == tubs
 }
 

@@ -102,12 +102,13 @@ fn apply(input: Input, edit studio: Studio, canvas: HTMLCanvasElement) {
     :drag(at) => studio.drag(camera.top_left + at * camera.size)
     :release => studio.release()
     :cancel => studio.cancel_gesture()
-    :ask(job) => studio.ask(job)
+    :ask(order) => studio.ask(order)
     :make_again(last_step, changes) => studio.make_again(last_step: last_step, changes: changes)
     :save_sheet => {
       sheet = sheet_for(studio.bench.piece)
       Files.download(Files.from_bytes("indigo-plan.html", "text/html", sheet.text()))
     }
+    :make_recipe(recipe) => studio.make_recipe(recipe)
     :show_recipes => studio.show_recipes()
     :stay_on_this_piece => studio.stay_on_this_piece()
     :interrupt_recipe => studio.interrupt_recipe()

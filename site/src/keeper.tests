@@ -2,9 +2,9 @@ import shading { vec2 }
 import ./acts { Act }
 import ./gesture { Tool }
 import ./kept { Kept }
+import ./queue { Order }
 import ./recipes { Recipe }
 import ./samples
-import ./studio { Job }
 import ./test_files { before_plans, file_saved_from }
 import ./test_numbers { scatter_place }
 import ./test_studio { wait, wait_moments }
@@ -31,8 +31,8 @@ fn Visit.wait(edit self, seconds: Int) {
   @saves += 1
 }
 
-fn Visit.ask(edit self, jobs: [Job], seconds: Int) {
-  for job in jobs { @studio.ask(job) }
+fn Visit.ask(edit self, orders: [Order], seconds: Int) {
+  for order in orders { @studio.ask(order) }
   @wait(seconds)
 }
 
@@ -77,7 +77,7 @@ test "a person's pieces come back first on the line, and samples have the spare 
   var second = visit(file: first.file)
   expect second.line() == (mine + first_samples(3))[..4] and second.board() == Record.of(sample(3))
   second.wait(5)
-  expect second.studio.recipe_in_hand == Recipe.snow_flowers
+  expect second.studio.queue.in_hand is :recipe(:snow_flowers, _)
 }
 
 test "an overdyed sample and its untouched twin both hang, and each comes down when it's pressed" {
@@ -119,7 +119,8 @@ test "a block that's being moved isn't lost" {
 
 test "nothing is saved unless the person's pieces have changed" {
   var first = visit()
-  first.ask([:recipe(:moons)], 40)
+  first.studio.make_recipe(:moons)
+  first.wait(40)
   expect first.saves == 0
 
   // Green stays inside a bundle, long after it has stopped moving.

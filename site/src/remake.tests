@@ -19,7 +19,7 @@ const coarse = 36
 // Runs until the moment that a remake that has been asked for ends.
 fn Studio.see_it_through(edit self) {
   id = @bench.piece.id
-  while @bench.piece.id == id or @remake is not none { @step() }
+  while @bench.piece.id == id or @queue.in_hand is :remake(_) { @step() }
 }
 
 fn expect_the_same(made: Piece, first: Piece) {
@@ -59,7 +59,7 @@ test "so is a sample that's taken down, and a piece from a recipe" {
   wait(edit studio, 1)
   expect studio.bench.piece.cloth.binding.weave == Weave { across: 40, seed: 3 }
   studio.expect_to_repeat()
-  studio.ask(:recipe(recipe))
+  studio.make_recipe(recipe)
   wait(edit studio, 90)
   expect studio.bench.piece.owner is :dyer
   studio.expect_to_repeat()
@@ -111,7 +111,7 @@ test "a plan with no steps makes a white cloth with the same threads" {
   expect Report.of(studio).activity == "Making it again."
   wait(edit studio, 2)
   expect_the_same(studio.bench.piece, first)
-  expect studio.remake is none
+  expect studio.queue.in_hand is :nothing
 }
 
 fn Piece.moments_in_liquid(self) -> List<Int> {

@@ -1,7 +1,9 @@
 // What the page says in words about the dye house.
 import shading { Vec2, vec2 }
+import ./dyer { Dyer }
 import ./layout { Layout, board_size }
 import ./ledger { Ledger }
+import ./remake { Remake }
 import ./studio { Studio }
 import ./washing { hung_size, peg_place }
 
@@ -29,7 +31,7 @@ pub fn Report.of(studio: Studio) -> Report {
   piece = studio.bench.piece
   Report {
     activity: activity(studio),
-    is_showing_recipes: studio.is_showing_recipes,
+    is_showing_recipes: studio.queue.afterward is :all_in_turn,
     has_orders: studio.has_orders(),
     is_flat: piece.stack.is_flat(),
     layers: piece.layers,
@@ -46,21 +48,22 @@ fn activity(studio: Studio) -> Text? {
     return "The bundle won't take that fold."
   }
 
-  if studio.remake is some(remake) {
-    (reached, count) = remake.progress()
-    return if count == 0 {
-      "Making it again."
-    } else {
-      "Making it again: step {reached} of {count}."
-    }
+  match studio.queue.in_hand {
+    :nothing => try cloths_work(studio)
+    :steps(dyer) => try dyers_work(dyer, studio)
+    :recipe(recipe, dyer) => "{recipe.title}. {try dyers_work(dyer, studio)}"
+    :remake(remake) => remakes_work(remake)
   }
-
-  doing = try (dyers_work(studio) else cloths_work(studio))
-  if studio.recipe_in_hand is some(recipe) { "{recipe.title}. {doing}" } else { doing }
 }
 
-fn dyers_work(studio: Studio) -> Str? {
-  match try studio.dyer.steps.first() {
+fn remakes_work(remake: Remake) -> Text {
+  (reached, count) = remake.progress()
+  if count == 0 { "Making it again." } else { "Making it again: step {reached} of {count}." }
+}
+
+fn dyers_work(dyer: Dyer, studio: Studio) -> Str? {
+  step = dyer.steps.first() else return cloths_work(studio)
+  match step {
     :fold(_, _) => "Folding the cloth."
     :clamp(_) => "Clamping on blocks, which keep the dye out."
     :dip(dip) => cloths_work(studio)

@@ -6,8 +6,9 @@ import gpu
 import shading { Vec2 }
 import ./changes { Change }
 import ./gesture { Tool }
+import ./queue { Order }
+import ./recipes { Recipe }
 import ./report { Report }
-import ./studio { Job }
 
 // A pointer's place runs from (0, 0) to (1, 1) across the picture.
 pub type Input =
@@ -15,9 +16,10 @@ pub type Input =
   | drag(Vec2)
   | release
   | cancel
-  | ask(Job)
+  | ask(Order)
   | make_again(last_step: Size?, changes: Map<Size, Change>)
   | save_sheet
+  | make_recipe(Recipe)
   | show_recipes
   | stay_on_this_piece
   | interrupt_recipe
@@ -31,11 +33,8 @@ pub var latest: Report? = none
 var inbox: List<Input> = []
 
 // An order counts from its press, though the studio doesn't hear of it until the next frame.
-pub live has_orders = @latest?.has_orders == true or @inbox.any(is_an_order)
-
-fn is_an_order(input: Input) -> Bool {
-  input is :make_again(_, _) or (input is :ask(job) and job is not :recipe(_))
-}
+pub live has_orders =
+  @latest?.has_orders == true or @inbox.any(it => it is :ask(_) | :make_again(_, _))
 
 pub fn send(input: Input) {
   // The controls are always live, so whatever they send has to be acted on.

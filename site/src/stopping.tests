@@ -75,7 +75,7 @@ test "a recipe that's tapped in the vat takes nobody's peg, but one that's dragg
   }
 
   while studio.has_orders() { studio.step() }
-  studio.ask(:recipe(:snow_flowers))
+  studio.make_recipe(:snow_flowers)
   studio.wait_for("The dye is soaking in.")
   wait(edit studio, 1)
   (mine, recipe) = (studio.washing.hung.map(it => it.piece.id), studio.bench.piece.id)
@@ -98,12 +98,12 @@ test "a recipe that's tapped in the vat takes nobody's peg, but one that's dragg
   }
 }
 
-type Work = recipe(Recipe) | orders(Folding?, Technique, Technique) | remake(Folding?)
+type Errand = recipe(Recipe) | orders(Folding?, Technique, Technique) | remake(Folding?)
 
 // Returns when the cloth first meets the liquid, since there's most to go wrong from then on.
-fn Studio.begin(edit self, work: Work) {
-  match work {
-    :recipe(recipe) => @ask(:recipe(recipe))
+fn Studio.begin(edit self, errand: Errand) {
+  match errand {
+    :recipe(recipe) => @make_recipe(recipe)
     :orders(folding, second, third) => {
       if folding is some(chosen) { line_up(edit self, [:fold(chosen)]) }
       line_up(edit self, [:clamp(:disc), :dip_corner, second, third])
@@ -112,7 +112,7 @@ fn Studio.begin(edit self, work: Work) {
       @begin(:orders(folding, :air, :dip_all))
       wait(edit self, 20)
       @make_again()
-      while @remake is none { @step() }
+      while @queue.in_hand is not :remake(_) { @step() }
     }
   }
 
@@ -132,12 +132,16 @@ fn Studio.make(edit self, tap: Tap) {
   @release()
 }
 
+fn Studio.is_work_over(self) -> Bool {
+  @queue.in_hand is :nothing or (@queue.in_hand is :recipe(_, dyer) and dyer.steps.is_empty())
+}
+
 fn Studio.catch_up_with(edit self, other: Studio) {
   while @time < other.time { @step() }
 }
 
 test "whatever the dyer is doing, taps leave the piece, its plan and its owner as Escape would" (
-  work: Work,
+  errand: Errand,
   moments: u16,
   taps: [Tap; 2],
   between: u8,
@@ -145,13 +149,13 @@ test "whatever the dyer is doing, taps leave the piece, its plan and its owner a
 ) {
   set_time_limit(4m)
   var tapped = with_white_cloth(8, aspect: if is_wide { 1.9 } else { 0.7 })
-  tapped.begin(work)
+  tapped.begin(errand)
 
   // As with `scatter`, this spreads small numbers over the whole fifteen seconds.
   wait_moments(edit tapped, Int(moments) * 53 % 900)
 
   // If the work is over, the tap has a waiting order to stop.
-  if tapped.dyer.steps.is_empty() and tapped.remake is none { line_up(edit tapped, [:rinse]) }
+  if tapped.is_work_over() { line_up(edit tapped, [:rinse]) }
   var escaped = copy tapped
   escaped.stop_dyer()
   tapped.make(taps[0])

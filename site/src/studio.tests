@@ -1,5 +1,6 @@
 import ./rules/dye { Cell }
 import ./samples
+import ./techniques { Technique }
 import ./test_numbers { scatter_place }
 import ./test_studio { line_up, wait, wait_moments, with_white_cloth }
 import ./test_wishes { Wish }
@@ -8,7 +9,7 @@ test "left alone, the dyer makes every recipe in turn and keeps the newest on th
   var studio = Studio([samples.dye(:moons, 16, 1)], 16, 1.9, 1), made = List<Recipe>()
   for _ in 0..520 {
     wait(edit studio, 1)
-    if studio.recipe_in_hand is some(recipe) and made.last() != recipe { made.push(recipe) }
+    if studio.queue.in_hand is :recipe(recipe, _) and made.last() != recipe { made.push(recipe) }
   }
 
   expect made[..Recipe.all.size] == Recipe.all
@@ -27,16 +28,13 @@ test "orders are done one after another, and then the dyer waits" {
   wait(edit studio, 30)
   piece = studio.bench.piece
   expect piece.stack.panels.size == 16 and piece.clamps().size == 1 and piece.held.blue > 0
-  expect studio.bench.is_at_rest(studio.layout) and studio.dyer.steps.is_empty()
+  expect studio.bench.is_at_rest(studio.layout) and studio.queue.in_hand is :nothing
 }
 
 test "a long run of orders is done to the end" {
   var studio = with_white_cloth(24)
   corners = List.filled(4, Technique.dip_corner)
-  line_up(
-    edit studio,
-    [Technique.fold(:squares), Technique.clamp(:disc)] + corners + [Technique.unfold],
-  )
+  line_up(edit studio, [:fold(:squares), :clamp(:disc)] + corners + [:unfold])
   wait(edit studio, 60)
   expect studio.bench.piece.taken() > 0 and studio.bench.piece.stack.is_flat()
 }
@@ -91,10 +89,9 @@ test "the studio says that it has orders until the last fold, block and dip of t
 
 test "a dyed piece is opened and aired before it's hung up, and a white one isn't kept" {
   var studio = with_white_cloth(24)
-  for job in [Job.new_cloth, Job.technique(:fold(:fan)), Job.technique(:dip_edge), Job.new_cloth] {
-    studio.ask(job)
-  }
-
+  studio.ask(:new_cloth)
+  line_up(edit studio, [:fold(:fan), :dip_edge])
+  studio.ask(:new_cloth)
   wait(edit studio, 25)
   [hung] = studio.washing.hung else panic("one piece should be hanging")
   expect hung.piece.stack.is_flat() and hung.piece.held.green == 0 and hung.piece.held.blue > 0
@@ -106,18 +103,18 @@ test "an order stops a recipe, even in the middle of a dip" {
   while studio.bench.immersion(studio.layout) is none { studio.step() }
   line_up(edit studio, [:unfold])
   wait(edit studio, 20)
-  expect not studio.is_showing_recipes and studio.washing.hung.is_empty()
+  expect studio.queue.afterward is :rest and studio.washing.hung.is_empty()
   expect studio.bench.piece.stack.is_flat() and studio.bench.is_at_rest(studio.layout)
 }
 
 test "a recipe that hasn't begun is called off too, when a person takes over" {
   var studio = with_white_cloth(24)
   line_up(edit studio, [:dip_all])
-  studio.ask(:recipe(:moons))
+  studio.make_recipe(:moons)
   wait(edit studio, 1)
   line_up(edit studio, [:fold(:pleats)])
   wait(edit studio, 20)
-  expect studio.recipe_in_hand is none and studio.washing.hung.is_empty()
+  expect studio.queue.in_hand is not :recipe(_, _) and studio.washing.hung.is_empty()
   expect studio.bench.piece.taken() > 0 and studio.bench.piece.stack.panels.size == 8
 }
 
@@ -208,8 +205,11 @@ test "a piece that's only tapped, carried about, or called back from the vat sta
 test "a recipe that's stopped in the vat stays the dyer's, until the person dips it" {
   var studio = Studio([], 8, 1.9, 1)
   line_up(edit studio, [:dip_all])
-  studio.ask(:recipe(:moons))
-  while studio.recipe_in_hand is none or studio.bench.piece.taken() == 0 { studio.step() }
+  studio.make_recipe(:moons)
+  while studio.queue.in_hand is not :recipe(_, _) or studio.bench.piece.taken() == 0 {
+    studio.step()
+  }
+
   line_up(edit studio, [:unfold])
   wait(edit studio, 8)
   expect studio.bench.piece.owner is :dyer
@@ -244,7 +244,7 @@ test "a person's piece is still on the line after six recipes, behind the dyer's
 test "a line that's full of the person's pieces turns the dyer's away, but takes their fifth" {
   var studio = Studio([], 8, 1.9, 1)
   [a, b, c, d] = List.filled_by(4, _ => studio.dye_and_hang()) else panic("four pieces")
-  studio.ask(:recipe(:moons))
+  studio.make_recipe(:moons)
   wait(edit studio, 60)
   expect studio.bench.piece.held.blue > 0
   studio.ask(:new_cloth)
@@ -262,7 +262,9 @@ test "a line that's full of the person's pieces turns the dyer's away, but takes
 test "a piece that was asked for still comes down, if it loses its peg while the request waits" {
   var studio = Studio([], 8, 1.9, 1)
   ids = List.filled_by(4, _ => studio.dye_and_hang())
-  for job in [Job.technique(:dip_all), Job.new_cloth, Job.take_down(ids[0])] { studio.ask(job) }
+  line_up(edit studio, [:dip_all])
+  studio.ask(:new_cloth)
+  studio.ask(:take_down(ids[0]))
   wait(edit studio, 20)
   expect studio.bench.piece.id == ids[0]
 }

@@ -1,4 +1,4 @@
-// What a person can ask of the studio, for other tests to use. A job can hold a plan, and a
+// What a person can ask of the studio, for other tests to use. An order can hold a plan, and a
 // generated one would hold a plan that no piece ever had.
 import ./recipes { Recipe }
 import ./studio { Studio }
@@ -16,7 +16,7 @@ pub fn Wish.ask(self, edit studio: Studio) {
   match self {
     :technique(technique) => studio.ask(:technique(technique))
     :new_cloth => studio.ask(:new_cloth)
-    :recipe(recipe) => studio.ask(:recipe(recipe))
+    :recipe(recipe) => studio.make_recipe(recipe)
     :take_down(id) => studio.ask(:take_down(id))
     :make_again => studio.make_again()
     :make_to(step) => studio.make_again(last_step: step)
