@@ -206,11 +206,6 @@ pub fn Studio.step(edit self) {
     @queue.move_on(edit @bench, edit @washing, edit @bolt, @layout)
   }
 
-  // Without this step, the claim takes half a minute to prove.
-  prove if airs {
-    @is_airing_quickly() and identical(@bench.piece, old @bench.piece)
-  }
-
   @queue.work(edit @bench, @layout, step_seconds)
   @washing.step(@layout, step_seconds)
   @water.step(@bench, @layout, step_seconds)
