@@ -77,7 +77,8 @@ pub fn Studio.resize(edit self, aspect: F32) {
 pub fn Studio.ask(edit self, order: Order) {
   // No order is dropped, and none makes the dyer forget one that was waiting.
   claim @queue.orders == (old @queue).orders + [order]
-  claim @has_orders() and @queue.afterward is :rest
+  claim @has_orders()
+  claim @queue.afterward is :rest
 
   @interrupt_recipe()
   @queue.add(order)
